@@ -1,0 +1,60 @@
+const rides = """
+  ride,passenger,phone,pickup,from,to
+  R1,"Lee, Ann",+101,2027-01-09T05:00+01:00,Town,Airport
+  R2, Bo ,+102,2027-01-09T06:00+01:00,Airport,Village
+  """
+
+const drivers = """
+  driver,phone,base,start,end
+  Dee,+201,Town,2027-01-09T04:00+01:00,2027-01-09T09:00+01:00
+  """
+
+const travel = """
+  from,to,minutes
+  Town,Airport,30
+  Airport,Town,35
+  Village,Airport,50
+  Village,Town,20
+  Village,Village,5
+  Moon,Town,9000
+  """
+
+fn problem(rides_csv: Str = rides, drivers_csv: Str = drivers, travel_csv: Str = travel) -> Text {
+  _ = parse(rides_csv, drivers_csv, travel_csv) catch e { return e.message }
+  "none"
+}
+
+test "a travel time holds both ways, unless the way back has its own" {
+  day = parse(rides, drivers, travel)
+  expect day.places.map(place => place.name) == ["Town", "Airport", "Village"]
+  expect day.places.map(place => place.minutes_to) == [[0, 30, 20], [35, 0, 50], [20, 50, 5]]
+  expect day.rides.map(ride => ride.passenger) == ["Lee, Ann", "Bo"]
+}
+
+test "a mistake is refused, with its file" {
+  expect problem(rides.replace("R2", "R1")) == "rides.csv: R1 is listed twice"
+  expect problem(rides.replace("06:00+01:00", "06:00"))
+    == "rides.csv: the pickup of R2 has to be a time like 2027-01-09T05:30+01:00"
+  expect problem(rides.replace("+102", " ")).contains("can't be blank")
+  expect problem(rides.replace("Bo", "B\u{1b}o")).contains("control characters")
+  expect problem("") == "rides.csv: it has no header"
+  expect problem("R1,Ann,+101,2027-01-09T05:00+01:00,Town,Airport").starts_with("rides.csv: ")
+  expect problem(rides.replace("Village", "Vilage"))
+    == "travel.csv: there's no time between Town and Vilage"
+  expect problem(rides.replace("Town,Airport", "Town,Town"))
+    == "travel.csv: the trip of ride R1 would take no time"
+  expect problem(drivers_csv: drivers.replace("09:00", "04:00"))
+    == "drivers.csv: the hours of Dee don't end after they start"
+  expect problem(drivers_csv: drivers + "\nDi,+201,Town,2027-01-09T04:00Z,2027-01-09T09:00Z")
+    == "drivers.csv: +201 is listed twice"
+  expect problem(travel_csv: travel + "\nTown,Airport,31")
+    == "travel.csv: Town to Airport is listed twice"
+  expect problem(travel_csv: travel.replace("30", "-30")).starts_with("travel.csv: ")
+}
+
+test "a damaged file never causes a panic" (file: u8, position: u16, byte: u8) {
+  var texts = [rides, drivers, travel].map(text => copy text.bytes)
+  edit damaged = texts[Int(file) % 3]
+  damaged[Int(position) % damaged.size] = byte
+  _ = problem(texts[0].utf8_lossy(), texts[1].utf8_lossy(), texts[2].utf8_lossy())
+}
