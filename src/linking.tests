@@ -1,0 +1,63 @@
+import ./samples { random_schedule, schedule_of, valley }
+
+fn link_all(day: Schedule) -> List<Run> {
+  link(day, day.ride_ids(), day.driver_ids().map(driver => Candidate { driver }), (_, _) => true)
+}
+
+fn numbers(runs: [Run]) -> List<(Int, List<Int>)> {
+  runs.map(run => (Int(run.driver), run.rides.map(ride => Int(ride))))
+}
+
+test "a ride to the airport is linked to one that leaves it" {
+  day = valley([(340, 0, 1), (300, 1, 0), (400, 1, 0)], [(2, 0, 600), (1, 0, 600)])
+  expect numbers(link_all(day)) == [(1, [1, 0, 2])]
+  expect empty_minutes(day, DriverId(0), [RideId(1), RideId(2)]) == 20 + 30
+}
+
+test "a leftover joins the rides that a driver has accepted" {
+  day = valley([(300, 1, 0), (340, 0, 1), (400, 1, 0)], [(2, 0, 600), (1, 0, 600)])
+  candidates = [
+    Candidate { driver: DriverId(0) },
+    Candidate { driver: DriverId(1), accepted: [RideId(2), RideId(0)] },
+  ]
+  expect numbers(link(day, [RideId(1)], candidates, (_, _) => true)) == [(1, [1])]
+}
+
+test "a run isn't linked if its ends would be too far apart without its middle" {
+  // From 1 to 0 is 20 minutes by way of 2, and 90 by the direct road.
+  roads: [List<u32>] = [[0, 10, 10], [90, 0, 10], [10, 10, 0]]
+  day = schedule_of(roads, [(300, 0, 1), (310, 1, 2), (330, 0, 2)], [(0, 0, 600)])
+  expect link_all(day)[0].rides.size == 2
+}
+
+test "runs can be driven, share no ride, and leave out none that would fit" (seed: u64) {
+  day = random_schedule(seed, 14, 4)
+  may_offer = List.filled_by(14 * 4, at => (seed >> at) & 7 != 7)
+
+  // The first ride of each run of a first plan stands for one that was accepted.
+  first_plan = link_all(day)
+  candidates = day.driver_ids().map(driver => Candidate {
+    driver,
+    accepted: first_plan.filter(run => run.driver == driver).map(run => run.rides[0]),
+  })
+
+  free = day.ride_ids().filter(ride => not candidates.any(each => each.accepted.has(ride)))
+  runs = link(day, free, candidates, (driver, ride) => may_offer[Int(driver) * 14 + Int(ride)])
+
+  linked = runs.flat_map(run => run.rides)
+  expect Set.of(linked).size == linked.size and linked.all(ride => free.has(ride))
+  for candidate in candidates {
+    driver = candidate.driver
+    offered = runs.filter(run => run.driver == driver).flat_map(run => run.rides)
+    expect offered == day.in_pickup_order(offered)
+    for ride in free {
+      fits = may_offer[Int(driver) * 14 + Int(ride)]
+        and day.is_in_hours(driver, ride)
+        and (offered + candidate.accepted).all(
+          other => other == ride or day.can_share_driver(ride, other)
+        )
+      if offered.has(ride) { expect fits }
+      if not linked.has(ride) { expect not fits }
+    }
+  }
+}
