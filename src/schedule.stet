@@ -65,3 +65,8 @@ pub fn Schedule.is_in_hours(self, driver: DriverId, ride: RideId) -> Bool {
   @can_reach(driver, ride, @drivers[driver].start)
     and @dropoff(@rides[ride]) <= @drivers[driver].end
 }
+
+pub fn Schedule.describe(self, id: RideId) -> Text {
+  ride = @rides[id]
+  "{ride.name} at {ride.pickup.local()}, {@places[ride.from].name} to {@places[ride.to].name}"
+}

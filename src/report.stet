@@ -1,0 +1,26 @@
+// What the operator reads.
+import ./linking { Run }
+import ./schedule { RideId, Schedule }
+
+// Lists each driver's rides, then the rides that are in no run, and then the totals.
+pub fn runs_text(schedule: Schedule, runs: [Run]) -> Text {
+  var text = "", total_empty = 0, covered = Set<RideId>()
+  for run in runs {
+    empty = linking.empty_minutes(schedule, run.driver, run.rides)
+    heading = "{schedule.drivers[run.driver].name} ({empty} min empty)"
+    text += section(schedule, heading, run.rides)
+    total_empty += empty
+    covered.extend(run.rides)
+  }
+
+  left = schedule.ride_ids().filter(ride => not covered.has(ride))
+  text += section(schedule, "No driver", left)
+  text
+    + "Covered {covered.size} of {schedule.rides.size.with_noun("ride", "rides")}, with {total_empty} min of empty driving.\n"
+}
+
+fn section(schedule: Schedule, heading: Str, rides: [RideId]) -> Text {
+  if rides.is_empty() { return "" }
+  lines = schedule.in_pickup_order(rides).map(ride => "  {schedule.describe(ride)}\n")
+  "{heading}:\n{lines.join("")}"
+}
