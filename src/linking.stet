@@ -28,9 +28,17 @@ pub fn link(
     Route { driver, rides: schedule.in_pickup_order(candidate.accepted), may_take }
   })
 
+  var left = List<RideId>()
   for ride in schedule.in_pickup_order(rides) {
-    if cheapest_route(schedule, routes, ride) is some(at) { routes[at].insert(schedule, ride) }
+    at = cheapest_route(schedule, routes, ride, except: []) else {
+      left.push(ride)
+      continue
+    }
+
+    routes[at].insert(schedule, ride)
   }
+
+  while place_leftovers(schedule, edit routes, edit left) {}
 
   routes
     .map(route => Run {
@@ -52,16 +60,74 @@ pub fn empty_minutes(schedule: Schedule, driver: DriverId, rides: [RideId]) -> I
 }
 
 // Finds the route to which the ride adds the least empty driving.
-fn cheapest_route(schedule: Schedule, routes: [Route], ride: RideId) -> Size? {
+fn cheapest_route(schedule: Schedule, routes: [Route], ride: RideId, except: [Size]) -> Size? {
   var best: (Size, Int)? = none
   for at, route in routes {
-    if not route.has_room(schedule, ride) { continue }
+    if not route.has_room(schedule, ride) or except.has(at) { continue }
     added = route.added_minutes(schedule, ride)
     if best is some((_, least)) and least <= added { continue }
     best = (at, added)
   }
 
   (try best).0
+}
+
+// Returns whether it placed any.
+fn place_leftovers(schedule: Schedule, edit routes: [Route], edit left: List<RideId>) -> Bool {
+  // The searches share this, so that a pass tries to move each ride only once.
+  var tried = Set<RideId>(), still_left = List<RideId>()
+  for ride in left {
+    if not make_room(schedule, edit routes, ride, edit tried) { still_left.push(ride) }
+  }
+
+  placed_any = still_left.size < left.size
+  left = still_left
+  placed_any
+}
+
+// A leftover takes the place of `rides[1]` in `routes[0]`, which takes the place of `rides[2]` in
+// `routes[1]`, and so on. The last ride still needs a route. No route is in a chain twice.
+type Chain { rides: List<RideId>, routes: List<Size> }
+
+// Places the ride by the shortest chain of moves that it finds, and returns whether it found one.
+fn make_room(
+  schedule: Schedule,
+  edit routes: [Route],
+  ride: RideId,
+  edit tried: Set<RideId>,
+) -> Bool {
+  var chains = Deque<Chain>()
+  chains.push_back(Chain { rides: [ride], routes: [] })
+  while chains.pop_front() is some(chain) {
+    last = chain.rides[chain.routes.size]
+    if cheapest_route(schedule, routes, last, except: chain.routes) is some(end) {
+      for step, at in chain.routes {
+        routes[at].rides.retain(other => other != chain.rides[step + 1])
+        routes[at].insert(schedule, chain.rides[step])
+      }
+
+      routes[end].insert(schedule, last)
+      return true
+    }
+
+    for at, route in routes {
+      blocker = route.only_blocker(schedule, last) else continue
+      if not tried.has(blocker) and not chain.routes.has(at) {
+        tried.add(blocker)
+        chains.push_back(Chain { rides: chain.rides + [blocker], routes: chain.routes + [at] })
+      }
+    }
+  }
+
+  false
+}
+
+// The one ride that keeps `ride` out of this route, if there's just one and it may be moved.
+fn Route.only_blocker(self, schedule: Schedule, ride: RideId) -> RideId? {
+  if not @may_take[ride] { return none }
+  at = try @rides.find_where(other => not schedule.can_share_driver(ride, other))
+  is_alone = @rides[at + 1..].all(other => schedule.can_share_driver(ride, other))
+  if is_alone and @may_take[@rides[at]] { @rides[at] } else { none }
 }
 
 fn Route.has_room(self, schedule: Schedule, ride: RideId) -> Bool {

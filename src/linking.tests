@@ -61,3 +61,9 @@ test "runs can be driven, share no ride, and leave out none that would fit" (see
     }
   }
 }
+
+test "rides move along to make room for one that only one driver can take" {
+  // Each driver stops work sooner than the one before, and is further away.
+  day = valley([(300, 1, 0), (310, 1, 0), (320, 1, 0)], [(1, 0, 350), (2, 0, 340), (0, 0, 330)])
+  expect numbers(link_all(day)) == [(0, [2]), (1, [1]), (2, [0])]
+}
