@@ -38,7 +38,11 @@ pub fn link(
     routes[at].insert(schedule, ride)
   }
 
-  while place_leftovers(schedule, edit routes, edit left) {}
+  // This ends, since each pass but the last covers more rides, or as many with less empty driving.
+  loop {
+    placed_any = place_leftovers(schedule, edit routes, edit left)
+    if not shorten(schedule, edit routes) and not placed_any { break }
+  }
 
   routes
     .map(route => Run {
@@ -122,6 +126,65 @@ fn make_room(
   false
 }
 
+// Lets every two drivers trade rides where that saves empty driving, and returns whether any did.
+fn shorten(schedule: Schedule, edit routes: [Route]) -> Bool {
+  var traded_any = false
+  for first in 0..routes.size {
+    if not routes[first].rides.any(ride => routes[first].may_take[ride]) { continue }
+    for second in 0..routes.size {
+      if first == second { continue }
+      routes.edit_two(first, second, (a, b) => {
+        if trade_tails(schedule, edit a, edit b) or hand_over(schedule, edit a, edit b) {
+          traded_any = true
+        }
+      })
+    }
+  }
+
+  traded_any
+}
+
+// Cuts both routes just before one of `a`'s pickups, and joins each start to the other's end.
+fn trade_tails(schedule: Schedule, edit a: Route, edit b: Route) -> Bool {
+  for i in 0..a.rides.size {
+    if not b.may_take[a.rides[i]] { continue }
+    j = b.position_for(schedule, a.rides[i])
+    (a_place, b_place) = (a.place_before(schedule, i), b.place_before(schedule, j))
+    kept = a.minutes_to(schedule, a_place, i) + b.minutes_to(schedule, b_place, j)
+    traded = b.minutes_to(schedule, a_place, j) + a.minutes_to(schedule, b_place, i)
+    if traded < kept
+        and a.can_end_with(schedule, i, b.rides[j..])
+        and b.can_end_with(schedule, j, a.rides[i..]) {
+      a_tail = a.rides.split_off(i)
+      a.rides.append(b.rides.split_off(j))
+      b.rides.append(a_tail)
+      return true
+    }
+  }
+
+  false
+}
+
+// Moves one ride from `a` to `b`.
+fn hand_over(schedule: Schedule, edit a: Route, edit b: Route) -> Bool {
+  for at in 0..a.rides.size {
+    ride = a.rides[at]
+    if b.has_room(schedule, ride)
+        and b.added_minutes(schedule, ride) < a.detour(schedule, ride, at, at + 1) {
+      b.insert(schedule, a.rides.remove(at))
+      return true
+    }
+  }
+
+  false
+}
+
+fn Route.can_end_with(self, schedule: Schedule, cut: Size, tail: [RideId]) -> Bool {
+  tail.all(
+    ride => @may_take[ride] and @rides[..cut].all(other => schedule.can_share_driver(ride, other))
+  )
+}
+
 // The one ride that keeps `ride` out of this route, if there's just one and it may be moved.
 fn Route.only_blocker(self, schedule: Schedule, ride: RideId) -> RideId? {
   if not @may_take[ride] { return none }
@@ -136,10 +199,15 @@ fn Route.has_room(self, schedule: Schedule, ride: RideId) -> Bool {
 
 fn Route.added_minutes(self, schedule: Schedule, ride: RideId) -> Int {
   at = @position_for(schedule, ride)
-  place = @place_before(schedule, at)
+  @detour(schedule, ride, at, at)
+}
+
+// The empty driving that `ride` adds between the rides before `cut` and those from `resume` on.
+fn Route.detour(self, schedule: Schedule, ride: RideId, cut: Size, resume: Size) -> Int {
+  place = @place_before(schedule, cut)
   schedule.minutes(place, schedule.rides[ride].from)
-    + @minutes_to(schedule, schedule.rides[ride].to, at)
-    - @minutes_to(schedule, place, at)
+    + @minutes_to(schedule, schedule.rides[ride].to, resume)
+    - @minutes_to(schedule, place, resume)
 }
 
 fn Route.insert(edit self, schedule: Schedule, ride: RideId) {

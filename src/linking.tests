@@ -67,3 +67,51 @@ test "rides move along to make room for one that only one driver can take" {
   day = valley([(300, 1, 0), (310, 1, 0), (320, 1, 0)], [(1, 0, 350), (2, 0, 340), (0, 0, 330)])
   expect numbers(link_all(day)) == [(0, [2]), (1, [1]), (2, [0])]
 }
+
+test "two drivers trade runs when the first choice left a long empty drive" {
+  // Both are 20 minutes or less from the first pickup, but only one is near the second.
+  roads: [List<u32>] = [[0, 30, 30, 30], [30, 0, 10, 20], [30, 10, 0, 60], [30, 20, 60, 0]]
+  day = schedule_of(roads, [(300, 1, 0), (305, 2, 0)], [(2, 0, 600), (3, 0, 600)])
+  expect numbers(link_all(day)) == [(0, [1]), (1, [0])]
+}
+
+// Tries every way to give out the rides, and returns the least (rides left over, empty minutes).
+fn best_score(day: Schedule, rides: [RideId], edit runs: [List<RideId>]) -> (Int, Int) {
+  ride = rides.first() else {
+    empty = day.driver_ids().sum(driver => empty_minutes(day, driver, runs[Int(driver)]))
+    return (day.rides.size - runs.sum(run => run.size), empty)
+  }
+
+  var best = best_score(day, rides[1..], edit runs)
+  for driver in day.driver_ids() {
+    at = Int(driver)
+    if day.is_in_hours(driver, ride) and runs[at].all(other => day.can_share_driver(ride, other)) {
+      runs[at].push(ride)
+      score = best_score(day, rides[1..], edit runs)
+      if score < best { best = score }
+      _ = runs[at].pop()
+    }
+  }
+
+  best
+}
+
+test "on small mornings the runs are close to the best there are" {
+  var covered = 0, best_covered = 0, empty = 0, best_empty = 0
+  for seed in 0..200 {
+    day = random_schedule(u64(seed), 8, 3)
+    var nothing = List.filled(3, List<RideId>())
+    (least_left, least_empty) = best_score(day, day.in_pickup_order(day.ride_ids()), edit nothing)
+    runs = link_all(day)
+    count = runs.sum(run => run.rides.size)
+    covered += count
+    best_covered += 8 - least_left
+    if count == 8 - least_left {
+      empty += runs.sum(run => empty_minutes(day, run.driver, run.rides))
+      best_empty += least_empty
+    }
+  }
+
+  expect best_covered * 98 <= covered * 100 and covered <= best_covered
+  expect best_empty <= empty and empty * 100 <= best_empty * 115
+}
