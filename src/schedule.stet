@@ -23,7 +23,8 @@ pub data Ride {
 pub data Driver { name: Text, phone: Text, base: PlaceId, start: Moment, end: Moment }
 
 pub data Schedule { places: List<Place>, rides: List<Ride>, drivers: List<Driver> }
-  where every place in places { place.minutes_to.size == places.size },
+  where rides.size <= u32.max_value(),  // An id has 32 bits.
+    every place in places { place.minutes_to.size == places.size },
     every ride in rides { Int(ride.from) < places.size and Int(ride.to) < places.size },
     every driver in drivers { Int(driver.base) < places.size }
 

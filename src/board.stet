@@ -1,0 +1,120 @@
+// Who holds each ride. Nothing else can change that, so the rules about it are stated here.
+import bytes { Bytes }
+import ./schedule { DriverId, RideId, Schedule }
+
+pub type Holder = nobody | offered(DriverId) | accepted(DriverId)
+
+pub fn Holder.driver(self) -> DriverId? {
+  match self {
+    :nobody => none
+    :offered(driver) | :accepted(driver) => driver
+  }
+}
+
+// `holders` has one entry for each of the schedule's rides, in their order.
+pub type Board { pub readonly schedule: Schedule, pub readonly holders: List<Holder> }
+  claim @holders.size == @schedule.rides.size
+
+  // A driver holds no ride outside their hours.
+  claim every ride, holder in @holders {
+    if holder.driver() is some(driver) {
+      Int(driver) < @schedule.drivers.size and @schedule.is_in_hours(driver, RideId(ride))
+    }
+  }
+
+  // A driver can get between any two of their rides, accepted or offered.
+  // allow(slow-guard): It's tested once for each run, on a file that this program wrote.
+  claim every ride, holder in @holders {
+    every other in 0..ride {
+      if holder is not :nobody and @holders[other].driver() == holder.driver() {
+        @schedule.can_share_driver(RideId(ride), RideId(other))
+      }
+    }
+  }
+
+  // An accepted ride never goes to another driver.
+  claim every method { keeps_acceptances(old self, self) }
+
+pub Board is Bytes
+
+pub spec fn keeps_acceptances(was: Board, now: Board) -> Bool {
+  identical(now.schedule, was.schedule) and every ride, holder in was.holders {
+    if holder is :accepted(_) { now.holders[ride] == holder }
+  }
+}
+
+pub fn Board.new(take schedule: Schedule) -> Board {
+  claim every holder in result.holders { holder is :nobody }
+
+  holders = List.filled(schedule.rides.size, Holder.nobody)
+  Board { schedule, holders }
+}
+
+pub fn Board.holder(self, ride: RideId) -> Holder { @holders[Int(ride)] }
+
+pub fn Board.rides_with(self, holder: Holder) -> List<RideId> {
+  claim every ride in result { Int(ride) < @holders.size and @holder(ride) == holder }
+
+  @schedule.ride_ids().filter(ride => @holder(ride) == holder)
+}
+
+// Whether nobody holds the ride, and it fits the driver's hours and all their other rides.
+pub fn Board.is_open_to(self, driver: DriverId, ride: RideId) -> Bool {
+  @holder(ride) is :nobody
+    and @schedule.is_in_hours(driver, ride)
+    and every other, holder in @holders {
+      holder.driver() != driver or @schedule.can_share_driver(ride, RideId(other))
+    }
+}
+
+pub fn Board.offer(edit self, driver: DriverId, ride: RideId) {
+  require @is_open_to(driver, ride)
+  claim @holder(ride) == :offered(driver)
+  claim every other, holder in old @holders { other == Int(ride) or @holders[other] == holder }
+
+  @holders[Int(ride)] = :offered(driver)
+}
+
+// Gives the ride to the driver if it's on offer to them, or else if it's still open to them, as it
+// may be after their offer has ended.
+pub fn Board.accept(edit self, driver: DriverId, ride: RideId) {
+  claim if old @holder(ride) == :offered(driver) or old @is_open_to(driver, ride) {
+    @holder(ride) == :accepted(driver)
+  } else {
+    @holder(ride) == old @holder(ride)
+  }
+
+  claim every other, holder in old @holders { other == Int(ride) or @holders[other] == holder }
+
+  if @holder(ride) == :offered(driver) or @is_open_to(driver, ride) {
+    @holders[Int(ride)] = :accepted(driver)
+  }
+}
+
+// Frees every ride that's on offer to the driver.
+pub fn Board.withdraw(edit self, driver: DriverId) {
+  claim every ride, holder in old @holders {
+    @holders[ride] == if holder == :offered(driver) { :nobody } else { holder }
+  }
+
+  @holders = @holders.map(holder => if holder == :offered(driver) { :nobody } else { holder })
+}
+
+// The harm, worked out from the operator's numbers and not by the schedule's rules: a driver who
+// holds two rides is never late for the second.
+pub proof fn nobody_is_due_in_two_places(board: Board, a: Size, b: Size) {
+  require a < board.holders.size, b < board.holders.size, a != b
+  require board.holders[a] is :offered(one) | :accepted(one)
+    and board.holders[b] is :offered(another) | :accepted(another)
+    and one == another
+
+  spec first = board.schedule.rides[a]
+  spec second = board.schedule.rides[b]
+  spec trip = Int(board.schedule.places[first.from].minutes_to[Int(first.to)])
+  spec empty = Int(board.schedule.places[first.to].minutes_to[Int(second.from)])
+
+  // Sums of times stop at the end of a Moment's range, long after any date that can be written.
+  claim if first.pickup.at <= second.pickup.at < Moment.from_seconds(300_000_000_000) {
+    second.pickup.at - first.pickup.at >= 1m * (trip + empty)
+  }
+}

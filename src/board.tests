@@ -1,0 +1,35 @@
+import ./samples { valley }
+
+const xan = DriverId(0)
+const yul = DriverId(1)
+
+// The first two rides overlap, and the third can follow either.
+fn new_board() -> Board {
+  Board.new(valley([(300, 1, 0), (310, 1, 0), (400, 0, 1)], [(1, 0, 600), (1, 0, 400)]))
+}
+
+test "a late acceptance doesn't take a ride that's on offer to another driver, or theirs" {
+  var board = new_board()
+  board.offer(xan, RideId(0))
+  board.withdraw(xan)
+  board.offer(yul, RideId(0))
+  board.accept(xan, RideId(0))
+  expect board.holder(RideId(0)) == :offered(yul)
+
+  board.accept(yul, RideId(0))
+  board.withdraw(yul)
+  board.accept(xan, RideId(0))
+  expect board.holder(RideId(0)) == :accepted(yul)
+}
+
+test "a late acceptance gets a free ride, unless it clashes with the driver's next offer" {
+  var board = new_board()
+  board.offer(xan, RideId(1))
+  board.accept(xan, RideId(0))
+  board.accept(xan, RideId(2))
+  expect board.holders == [:nobody, :offered(xan), :accepted(xan)]
+}
+
+test "a ride that ends after a driver's hours isn't open to them" {
+  expect not new_board().is_open_to(yul, RideId(2))
+}
