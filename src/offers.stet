@@ -1,0 +1,85 @@
+// The offers so far, and what they've shown about each driver. This decides what's offered next.
+import bytes { Bytes }
+import ./board { Board }
+import ./linking { Candidate, Run }
+import ./schedule { DriverId, RideId, Schedule }
+
+pub data Offer { number: Int, driver: DriverId, rides: List<RideId>, expires: Moment }
+
+// A driver's answer, as the gateway gave it. It refuses the offer's rides that it doesn't name.
+pub data Reply { driver: Text, offer: Int, accept: List<Text> }
+
+// `passed` has the rides that the driver refused or let expire. `silences` counts the offers that
+// have expired since their last answer.
+data Standing { open: Offer? = none, passed: Set<RideId> = Set(), silences: Int = 0 }
+
+// Offers are numbered from 1, and are kept after they end, since an answer may come late.
+pub type Offers { made: List<Offer> = [], standings: SideTable<DriverId, Standing> }
+
+pub Offers is Bytes
+
+pub fn Offers.new(schedule: Schedule) -> Offers {
+  Offers { standings: SideTable.filled(schedule.drivers, Standing {}) }
+}
+
+pub fn Offers.open(self) -> List<Offer> { @standings.items.filter_map(standing => standing.open) }
+
+pub fn Offers.is_open(self, offer: Offer) -> Bool {
+  @standings[offer.driver].open?.number == offer.number
+}
+
+// Links the free rides into runs for the drivers who have no open offer. Those who have been silent
+// for longer only get what the others can't take, since a silence wastes a whole offer's time.
+pub fn Offers.next_runs(self, board: Board, now: Moment) -> List<Run> {
+  schedule = board.schedule
+  idle = schedule.driver_ids().filter(driver => @standings[driver].open is none)
+  var free = board.rides_with(:nobody), runs = List<Run>()
+  for silences in Set.of(idle.map(driver => @standings[driver].silences)).keys().sorted() {
+    if free.is_empty() { break }
+    candidates = idle
+      .filter(driver => @standings[driver].silences == silences)
+      .map(driver => Candidate { driver, accepted: board.rides_with(:accepted(driver)) })
+    linked = linking.link(schedule, free, candidates, (driver, ride) => {
+      not @standings[driver].passed.has(ride) and schedule.can_reach(driver, ride, now)
+    })
+
+    taken = Set.of(linked.flat_map(run => run.rides))
+    free.retain(ride => not taken.has(ride))
+    runs.append(linked)
+  }
+
+  runs
+}
+
+pub fn Offers.make(edit self, run: Run, expires: Moment) -> Offer {
+  offer = Offer { number: @made.size + 1, driver: run.driver, rides: run.rides, expires }
+  @made.push(offer)
+  @standings[run.driver].open = offer
+  offer
+}
+
+// The offer that a reply answers, or none if the reply names a driver or a ride that isn't in it.
+pub fn Offers.answered_by(self, schedule: Schedule, reply: Reply) -> Offer? {
+  if not 1 <= reply.offer <= @made.size { return none }
+  offer = @made[reply.offer - 1]
+  names = offer.rides.map(ride => schedule.rides[ride].name)
+  if schedule.drivers[offer.driver].name != reply.driver { return none }
+  if reply.accept.all(name => names.has(name)) { offer } else { none }
+}
+
+// A ride that the driver wanted but came too late for may be offered to them again.
+pub fn Offers.note_answer(edit self, offer: Offer, wanted: [RideId]) {
+  if @is_open(offer) { @standings[offer.driver].open = none }
+  edit standing = @standings[offer.driver]
+  standing.silences = 0
+  standing.passed.extend(offer.rides)
+  standing.passed.retain(ride => not wanted.has(ride))
+}
+
+// An offer that never went out says nothing about its rides, or an outage would use up the drivers.
+pub fn Offers.note_silence(edit self, offer: Offer, was_sent: Bool) {
+  edit standing = @standings[offer.driver]
+  standing.open = none
+  standing.silences += 1
+  if was_sent { standing.passed.extend(offer.rides) }
+}
