@@ -1,0 +1,87 @@
+// The messages that the gateway hasn't yet taken, and the order in which to try them.
+import bytes { Bytes }
+import ./offers { Offer }
+import ./schedule { DriverId, RideId }
+
+const retry_delay = 10s
+
+// The answer to a driver's reply. `rides` are all of theirs so far, and `missed` are those that the
+// reply asked for and didn't get.
+pub data Receipt { driver: DriverId, offer: Int, rides: List<RideId>, missed: List<RideId> }
+
+pub type Message =
+  | offer(Offer)
+  | receipt(Receipt)
+  | confirmation(ride: RideId, driver: DriverId)
+  | warning(ride: RideId)
+
+// A letter keeps its number however often it's tried, so that the gateway can drop a repeat.
+pub data Letter { number: Int, message: Message, failed_at: Moment? = none }
+
+// `unreachable` means that the gateway will never deliver it. After `unknown` it may have.
+pub type Delivery = sent | unreachable | unknown
+
+pub type Outbox {
+  pub readonly letters: List<Letter> = [],
+  pub readonly undeliverable: List<Message> = [],
+  last_number: Int = 0,
+}
+
+pub Outbox is Bytes
+
+pub fn Outbox.new() -> Outbox { Outbox {} }
+
+pub fn Outbox.post(edit self, take message: Message) {
+  @last_number += 1
+  @letters.push(Letter { number: @last_number, message })
+}
+
+// Returns at most `limit` letters to send at once, with those that haven't failed first. A driver's
+// letters go one at a time, or an old receipt could overtake a new one.
+pub fn Outbox.due(self, now: Moment, limit: Size) -> List<Letter> {
+  claim every letter in result { @letters.has(letter) }
+
+  var drivers = Set<DriverId>(), ready = List<Letter>()
+  for letter in @letters {
+    if letter.message is :offer(offer) and offer.expires <= now { continue }
+    if letter.message.driver() is some(driver) and not drivers.add(driver) { continue }
+
+    // A failure that seems to be in the future means that the clock was set back.
+    if letter.failed_at is some(at) and at <= now < at + retry_delay { continue }
+    ready.push(letter)
+  }
+
+  ready.sort_by(letter => letter.failed_at else Moment.epoch())
+  ready.truncate(limit)
+  ready
+}
+
+pub fn Outbox.record(edit self, number: Int, delivery: Delivery, now: Moment) {
+  at = @letters.find_where(letter => letter.number == number) else panic("it was due")
+  match delivery {
+    :sent => _ = @letters.remove(at)
+    :unreachable => @undeliverable.push(@letters.remove(at).message)
+    :unknown => @letters[at].failed_at = now
+  }
+}
+
+pub fn Outbox.has_offer_to(self, driver: DriverId) -> Bool {
+  @letters.any(letter => letter.message.is_offer_to(driver))
+}
+
+pub fn Outbox.drop_offer_to(edit self, driver: DriverId) {
+  @letters.retain(letter => not letter.message.is_offer_to(driver))
+}
+
+fn Message.is_offer_to(self, driver: DriverId) -> Bool {
+  self is :offer(offer) and offer.driver == driver
+}
+
+// The driver that it goes to, or none if it goes to a passenger.
+fn Message.driver(self) -> DriverId? {
+  match self {
+    :offer(offer) => offer.driver
+    :receipt(receipt) => receipt.driver
+    :confirmation(_, _) | :warning(_) => none
+  }
+}
