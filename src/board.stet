@@ -67,12 +67,17 @@ pub fn Board.is_open_to(self, driver: DriverId, ride: RideId) -> Bool {
     }
 }
 
-pub fn Board.offer(edit self, driver: DriverId, ride: RideId) {
-  require @is_open_to(driver, ride)
-  claim @holder(ride) == :offered(driver)
-  claim every other, holder in old @holders { other == Int(ride) or @holders[other] == holder }
+// The linker isn't proved, so each ride of its run is checked here.
+pub fn Board.offer(edit self, driver: DriverId, rides: [RideId]) {
+  claim every ride in rides { @holders.get(Int(ride)) == :offered(driver) }
+  claim every ride, holder in old @holders {
+    @holders[ride] == holder or (holder is :nobody and @holders[ride] == :offered(driver))
+  }
 
-  @holders[Int(ride)] = :offered(driver)
+  for ride in rides {
+    if not @is_open_to(driver, ride) { panic("a run only has rides that are open to its driver") }
+    @holders[Int(ride)] = :offered(driver)
+  }
 }
 
 // Gives the ride to the driver if it's on offer to them, or else if it's still open to them, as it

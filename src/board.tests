@@ -10,9 +10,9 @@ fn new_board() -> Board {
 
 test "a late acceptance doesn't take a ride that's on offer to another driver, or theirs" {
   var board = new_board()
-  board.offer(xan, RideId(0))
+  board.offer(xan, [RideId(0)])
   board.withdraw(xan)
-  board.offer(yul, RideId(0))
+  board.offer(yul, [RideId(0)])
   board.accept(xan, RideId(0))
   expect board.holder(RideId(0)) == :offered(yul)
 
@@ -24,7 +24,7 @@ test "a late acceptance doesn't take a ride that's on offer to another driver, o
 
 test "a late acceptance gets a free ride, unless it clashes with the driver's next offer" {
   var board = new_board()
-  board.offer(xan, RideId(1))
+  board.offer(xan, [RideId(1)])
   board.accept(xan, RideId(0))
   board.accept(xan, RideId(2))
   expect board.holders == [:nobody, :offered(xan), :accepted(xan)]

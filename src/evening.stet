@@ -1,0 +1,126 @@
+// All that's known about one evening's dispatch, and each way in which it can change. Nothing here
+// reads a clock, saves or sends. A message is posted in the same change as the facts that it tells.
+import bytes { Bytes }
+import ./board { Board, keeps_acceptances }
+import ./linking { Run }
+import ./offers { Offer, Offers, Reply }
+import ./outbox { Delivery, Letter, Message, Outbox, Receipt }
+import ./schedule { DriverId, RideId, Schedule }
+import ./stamp { Stamp }
+
+// `id` sets this evening's messages and replies apart from any other's at the gateway.
+pub type Evening {
+  pub readonly id: Text,
+  pub readonly cutoff: Stamp,
+  pub readonly board: Board,
+  pub readonly offers: Offers,
+  pub readonly outbox: Outbox,
+  pub readonly replies_read: Int = 0,
+  pub readonly is_closed: Bool = false,
+}
+  // Every message that's waiting to go out is true.
+  claim every letter in @outbox.letters { is_true(letter.message, @board, @is_closed) }
+
+  // An accepted ride never goes to another driver.
+  claim every method { keeps_acceptances(old @board, @board) }
+
+  // Only a reply gives a ride to a driver.
+  claim every method except [hear] { keeps_acceptances(@board, old @board) }
+
+  // Once the passengers' notices are written, no ride is offered or changes hands.
+  claim every method {
+    if old @is_closed { @is_closed and @board.holders == old @board.holders }
+  }
+
+pub Evening is Bytes
+
+pub fn is_true(message: Message, board: Board, is_closed: Bool) -> Bool {
+  match message {
+    :offer(offer) => not is_closed
+      and offer.rides.all(ride => board.holders.get(Int(ride))?.driver() == offer.driver)
+    :receipt(receipt) => receipt.rides.all(ride => is_accepted(board, ride, receipt.driver))
+    :confirmation(ride, driver) => is_closed and is_accepted(board, ride, driver)
+    :warning(ride) => is_closed and board.holders.get(Int(ride)) is some(:nobody)
+  }
+}
+
+fn is_accepted(board: Board, ride: RideId, driver: DriverId) -> Bool {
+  board.holders.get(Int(ride)) is some(:accepted(holder)) and holder == driver
+}
+
+pub fn Evening.new(take id: Text, cutoff: Stamp, take schedule: Schedule) -> Evening {
+  claim every holder in result.board.holders { holder is :nobody }
+
+  offers = Offers.new(schedule)
+  Evening { id, cutoff, board: Board.new(schedule), offers, outbox: Outbox.new() }
+}
+
+// Links the free rides into runs, and offers each to its driver.
+pub fn Evening.make_offers(edit self, offer_time: Duration, now: Moment) {
+  if @is_closed or now >= @cutoff.at { return }
+  expires = min(now + offer_time, @cutoff.at)
+  for run in @offers.next_runs(@board, now) { @offer_run(run, expires) }
+}
+
+fn Evening.offer_run(edit self, run: Run, expires: Moment) {
+  require not @is_closed
+
+  @board.offer(run.driver, run.rides)
+  @outbox.post(:offer(@offers.make(run, expires)))
+}
+
+// Takes the next reply, which is none if it couldn't be read. Returns false if it answers no offer.
+pub fn Evening.hear(edit self, reply: Reply?, now: Moment) -> Bool {
+  // A ride only goes to the driver who replied, and only if they asked for it.
+  claim every ride, holder in @board.holders {
+    if holder is :accepted(driver) and old @board.holders[ride] != holder {
+      reply is some(said)
+        and said.driver == @board.schedule.drivers[driver].name
+        and said.accept.has(@board.schedule.rides[ride].name)
+    }
+  }
+
+  @replies_read += 1
+  said = reply else return false
+  offer = @offers.answered_by(@board.schedule, said) else return false
+  driver = offer.driver
+  wanted = offer.rides.filter(ride => said.accept.has(@board.schedule.rides[ride].name))
+
+  if not @is_closed {
+    for ride in wanted {
+      if @board.schedule.can_reach(driver, ride, now) { @board.accept(driver, ride) }
+    }
+
+    if @offers.is_open(offer) { free_offered_rides(edit @board, edit @outbox, driver) }
+  }
+
+  @offers.note_answer(offer, wanted)
+  rides = @board.rides_with(:accepted(driver))
+  missed = wanted.filter(ride => not rides.has(ride))
+  @outbox.post(:receipt(Receipt { driver, offer: offer.number, rides, missed }))
+  true
+}
+
+// Ends the offers that had expired by a time up to which every reply has been heard.
+pub fn Evening.expire_offers(edit self, heard_until: Moment) {
+  for offer in @offers.open() {
+    if offer.expires <= heard_until { @give_up_on(offer) }
+  }
+}
+
+pub fn Evening.record_delivery(edit self, letter: Letter, delivery: Delivery, now: Moment) {
+  @outbox.record(letter.number, delivery, now)
+  if delivery is :unreachable and letter.message is :offer(offer) { @give_up_on(offer) }
+}
+
+fn Evening.give_up_on(edit self, offer: Offer) {
+  require not @is_closed
+
+  @offers.note_silence(offer, was_sent: not @outbox.has_offer_to(offer.driver))
+  free_offered_rides(edit @board, edit @outbox, offer.driver)
+}
+
+fn free_offered_rides(edit board: Board, edit outbox: Outbox, driver: DriverId) {
+  outbox.drop_offer_to(driver)
+  board.withdraw(driver)
+}
