@@ -105,6 +105,14 @@ pub fn Board.withdraw(edit self, driver: DriverId) {
   @holders = @holders.map(holder => if holder == :offered(driver) { :nobody } else { holder })
 }
 
+pub fn Board.withdraw_all(edit self) {
+  claim every ride, holder in old @holders {
+    @holders[ride] == if holder is :offered(_) { :nobody } else { holder }
+  }
+
+  @holders = @holders.map(holder => if holder is :offered(_) { :nobody } else { holder })
+}
+
 // The harm, worked out from the operator's numbers and not by the schedule's rules: a driver who
 // holds two rides is never late for the second.
 pub proof fn nobody_is_due_in_two_places(board: Board, a: Size, b: Size) {

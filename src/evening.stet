@@ -108,6 +108,37 @@ pub fn Evening.expire_offers(edit self, heard_until: Moment) {
   }
 }
 
+// Ends the offers that are still open, and writes each passenger's notice.
+pub fn Evening.close(edit self) {
+  require not @is_closed
+  claim @is_closed
+
+  // No passenger is left out.
+  claim every ride in @board.schedule.ride_ids() {
+    any letter in @outbox.letters { is_notice_of(letter.message, ride) }
+  }
+
+  @offers.end_all()
+  @outbox.drop_offers()
+  @board.withdraw_all()
+  @is_closed = true
+  for ride in @board.schedule.ride_ids() {
+    @outbox.post(
+      if @board.holder(ride) is :accepted(driver) {
+        :confirmation(ride, driver)
+      } else {
+        :warning(ride)
+      }
+    )
+  }
+}
+
+spec fn is_notice_of(message: Message, ride: RideId) -> Bool {
+  message is :confirmation(about, _) | :warning(about) and about == ride
+}
+
+pub fn Evening.is_finished(self) -> Bool { @is_closed and @outbox.letters.is_empty() }
+
 pub fn Evening.record_delivery(edit self, letter: Letter, delivery: Delivery, now: Moment) {
   @outbox.record(letter.number, delivery, now)
   if delivery is :unreachable and letter.message is :offer(offer) { @give_up_on(offer) }

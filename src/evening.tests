@@ -1,4 +1,4 @@
-import ./samples { minute, valley }
+import ./samples { minute, random_schedule, valley }
 
 const near = DriverId(0)
 const far = DriverId(1)
@@ -83,4 +83,92 @@ test "an offer that can't be delivered ends at once" {
   var evening = offered_evening()
   evening.record_delivery(evening.outbox.letters[0], :unreachable, minute(0))
   expect evening.board.rides_with(:nobody).size == 3 and evening.offers.open().is_empty()
+}
+
+test "at the cutoff a ride that's only offered gets a warning, and can't be accepted after it" {
+  var evening = offered_evening()
+  expect evening.hear(reply("D0", 1, ["R1"]), minute(1))
+  _ = send_all(edit evening, minute(1))
+  evening.make_offers(10m, minute(95))
+  evening.close()
+  expect evening.hear(reply("D1", 2, ["R0"]), minute(100))
+  expect send_all(edit evening, minute(99)) == [
+    :warning(RideId(0)),
+    :confirmation(RideId(1), near),
+    :warning(RideId(2)),
+    :receipt(Receipt { driver: far, offer: 2, rides: [], missed: [RideId(0)] }),
+  ]
+  expect evening.is_finished()
+}
+
+// `answer` picks one of the offers that were sent, however old, and accepts a ride for each bit.
+type Step = round | answer(offer: u8, bits: u8) | pass_time | deliver(Delivery) | restart
+
+// What the drivers have been sent, and which rides they've been told are theirs.
+type Phones { offers: List<Offer> = [], promised: Map<RideId, DriverId> = Map() }
+
+fn Phones.receive(edit self, message: Message) {
+  if message is :offer(offer) { @offers.push(offer) }
+  if message is :receipt(receipt) {
+    for ride in receipt.rides {
+      expect @promised.get_or_insert(ride, receipt.driver) == receipt.driver
+    }
+  }
+}
+
+fn answer(edit evening: Evening, offer: Offer, bits: u8, now: Moment) {
+  wanted = offer.rides.filter(ride => (bits >> Int(ride)) & 1 == 1)
+  is_in_time = evening.offers.is_open(offer)
+  expect evening.hear(
+    reply("D{Int(offer.driver)}", offer.number, wanted.map(ride => "R{Int(ride)}")),
+    now,
+  )
+  if is_in_time {
+    expect wanted.all(ride => evening.board.holder(ride) == :accepted(offer.driver))
+  }
+}
+
+test "whatever happens, passengers are told what their drivers were" (
+  seed: u64,
+  steps: List<Step>,
+) {
+  var evening = Evening.new("e", Stamp { at: minute(200) }, random_schedule(seed, 8, 3))
+  var now = minute(0), phones = Phones {}
+  for step in [Step.round, Step.deliver(:sent)] + steps {
+    match step {
+      :round => evening.make_offers(10m, now)
+      :answer(pick, bits) => if not phones.offers.is_empty() {
+        answer(edit evening, phones.offers[Int(pick) % phones.offers.size], bits, now)
+      }
+      :pass_time => {
+        now = min(now + 6m, minute(200))
+        evening.expire_offers(now)
+      }
+      :deliver(delivery) => for letter in evening.outbox.due(now, 9) {
+        phones.receive(letter.message)
+        evening.record_delivery(letter, delivery, now)
+      }
+      :restart =>
+        evening = bytes.try_decode<Evening>(bytes.encode(evening)) else panic("it reads back")
+    }
+
+    // No ride is stuck on an offer that has ended.
+    for ride in evening.board.schedule.ride_ids() {
+      if evening.board.holder(ride) is :offered(driver) {
+        expect evening.offers.open().any(offer => offer.driver == driver and offer.rides.has(ride))
+      }
+    }
+  }
+
+  evening.close()
+  last = send_all(edit evening, minute(201))
+  for message in last { phones.receive(message) }
+  expect last.filter(message => message is not :receipt(_))
+    == evening.board.schedule.ride_ids().map(ride => {
+      if phones.promised.get(ride) is some(driver) {
+        Message.confirmation(ride, driver)
+      } else {
+        Message.warning(ride)
+      }
+    })
 }

@@ -83,3 +83,7 @@ pub fn Offers.note_silence(edit self, offer: Offer, was_sent: Bool) {
   standing.silences += 1
   if was_sent { standing.passed.extend(offer.rides) }
 }
+
+pub fn Offers.end_all(edit self) {
+  for edit standing in @standings.items { standing.open = none }
+}

@@ -73,6 +73,8 @@ pub fn Outbox.drop_offer_to(edit self, driver: DriverId) {
   @letters.retain(letter => not letter.message.is_offer_to(driver))
 }
 
+pub fn Outbox.drop_offers(edit self) { @letters.retain(letter => letter.message is not :offer(_)) }
+
 fn Message.is_offer_to(self, driver: DriverId) -> Bool {
   self is :offer(offer) and offer.driver == driver
 }

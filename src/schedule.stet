@@ -1,9 +1,14 @@
 // Tomorrow's rides, the drivers and the roads, with the rules for what one driver can do.
+import bytes { Bytes }
 import ./stamp { Stamp }
 
 pub type PlaceId = index of Schedule.places
 pub type RideId = index of Schedule.rides
 pub type DriverId = index of Schedule.drivers
+
+pub PlaceId is Bytes
+pub RideId is Bytes
+pub DriverId is Bytes
 
 pub type Minutes = u32
 
