@@ -1,0 +1,89 @@
+// Turns a message into what the gateway is sent: words for a person, and fields for an app.
+import json { Json }
+import ./outbox { Message, Receipt }
+import ./offers { Offer }
+import ./schedule { DriverId, RideId, Schedule }
+import ./stamp { Stamp }
+
+pub type Kind = offer | receipt | confirmation | warning
+
+pub data Envelope {
+  kind: Kind,
+  to: Text,
+  driver: Text? = none,
+  offer: Int? = none,
+  expires: Moment? = none,
+  rides: List<Text>,
+  missed: List<Text>? = none,
+  text: Text,
+}
+
+pub Envelope is Json
+
+// An offer's expiry is shown by the same clock as the cutoff.
+pub fn envelope(schedule: Schedule, cutoff: Stamp, message: Message) -> Envelope {
+  match message {
+    :offer(offer) => offer_envelope(schedule, offer, Stamp { ..cutoff, at: offer.expires })
+    :receipt(receipt) => receipt_envelope(schedule, receipt)
+    :confirmation(ride, driver) => confirmation_envelope(schedule, ride, driver)
+    :warning(ride) => Envelope {
+      kind: :warning,
+      to: schedule.rides[ride].phone,
+      rides: names(schedule, [ride]),
+      text: "We're sorry: no driver has accepted your ride {schedule.describe(ride)}. Please arrange another way to travel.",
+    }
+  }
+}
+
+fn offer_envelope(schedule: Schedule, offer: Offer, expires: Stamp) -> Envelope {
+  var lines: List<Text> = ["Offer {offer.number}: take all, some or none by {expires.local()}."]
+  lines.append(offer.rides.map(ride => schedule.describe(ride)))
+  lines.push("A ride is yours once we confirm it.")
+  Envelope {
+    kind: :offer,
+    to: schedule.drivers[offer.driver].phone,
+    driver: schedule.drivers[offer.driver].name,
+    offer: offer.number,
+    expires: offer.expires,
+    rides: names(schedule, offer.rides),
+    text: lines.join("\n"),
+  }
+}
+
+// A driver only learns who a passenger is once the ride is theirs.
+fn receipt_envelope(schedule: Schedule, receipt: Receipt) -> Envelope {
+  rides = schedule.in_pickup_order(receipt.rides)
+  missed = names(schedule, receipt.missed)
+  var lines: List<Text> = ["We have your answer to offer {receipt.offer}."]
+  if not missed.is_empty() { lines.push("It came too late for {missed.join(", ")}.") }
+  lines.push(if rides.is_empty() { "You have no rides." } else { "These rides are yours:" })
+  for id in rides {
+    ride = schedule.rides[id]
+    lines.push("{schedule.describe(id)}, for {ride.passenger} ({ride.phone})")
+  }
+
+  Envelope {
+    kind: :receipt,
+    to: schedule.drivers[receipt.driver].phone,
+    driver: schedule.drivers[receipt.driver].name,
+    offer: receipt.offer,
+    rides: names(schedule, rides),
+    missed,
+    text: lines.join("\n"),
+  }
+}
+
+fn confirmation_envelope(schedule: Schedule, ride: RideId, id: DriverId) -> Envelope {
+  driver = schedule.drivers[id]
+  Envelope {
+    kind: :confirmation,
+    to: schedule.rides[ride].phone,
+    driver: driver.name,
+    rides: names(schedule, [ride]),
+    text: "{driver.name} ({driver.phone}) will drive you on ride {schedule.describe(ride)}.",
+  }
+}
+
+fn names(schedule: Schedule, rides: [RideId]) -> List<Text> {
+  rides.map(ride => schedule.rides[ride].name)
+}

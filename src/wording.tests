@@ -1,0 +1,50 @@
+import ./samples { minute, valley }
+
+fn sent(message: Message) -> Text {
+  day = valley([(340, 0, 1), (300, 1, 0), (400, 1, 0)], [(1, 0, 600), (2, 0, 600)])
+  json.encode(envelope(day, Stamp { at: minute(100), utc_offset: 3600 }, message))
+}
+
+test "an offer has its rides and its expiry, and doesn't name the passengers" {
+  offer = Offer {
+    number: 7,
+    driver: DriverId(1),
+    rides: [RideId(1), RideId(0)],
+    expires: minute(10),
+  }
+
+  expect sent(:offer(offer))
+    == `{"kind":"offer","to":"d1","driver":"D1","offer":7,`
+      + `"expires":"1970-01-01T00:10:00.000Z","rides":["R1","R0"],`
+      + `"text":"Offer 7: take all, some or none by 1970-01-01 01:10.\n`
+      + `R1 at 1970-01-01 05:00, P1 to P0\nR0 at 1970-01-01 05:40, P0 to P1\n`
+      + `A ride is yours once we confirm it."}`
+}
+
+test "a receipt says what was missed, and lists the driver's morning in order" {
+  receipt = Receipt {
+    driver: DriverId(1),
+    offer: 7,
+    rides: [RideId(0), RideId(1)],
+    missed: [RideId(2)],
+  }
+
+  expect sent(:receipt(receipt))
+    == `{"kind":"receipt","to":"d1","driver":"D1","offer":7,`
+      + `"rides":["R1","R0"],"missed":["R2"],`
+      + `"text":"We have your answer to offer 7.\nIt came too late for R2.\nThese rides are yours:\n`
+      + `R1 at 1970-01-01 05:00, P1 to P0, for Passenger 1 (p1)\n`
+      + `R0 at 1970-01-01 05:40, P0 to P1, for Passenger 0 (p0)"}`
+  expect sent(:receipt(Receipt { ..receipt, rides: [], missed: [] }))
+    .ends_with(`"We have your answer to offer 7.\nYou have no rides."}`)
+}
+
+test "a notice goes to the ride's passenger" {
+  expect sent(:confirmation(RideId(2), DriverId(1)))
+    == `{"kind":"confirmation","to":"p2","driver":"D1","rides":["R2"],`
+      + `"text":"D1 (d1) will drive you on ride R2 at 1970-01-01 06:40, P1 to P0."}`
+  expect sent(:warning(RideId(2)))
+    == `{"kind":"warning","to":"p2","rides":["R2"],`
+      + `"text":"We're sorry: no driver has accepted your ride R2 at 1970-01-01 06:40, P1 to P0. `
+      + `Please arrange another way to travel."}`
+}
