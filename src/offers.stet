@@ -1,5 +1,6 @@
 // The offers so far, and what they've shown about each driver. This decides what's offered next.
 import bytes { Bytes }
+import json { Json }
 import ./board { Board }
 import ./linking { Candidate, Run }
 import ./schedule { DriverId, RideId, Schedule }
@@ -8,6 +9,8 @@ pub data Offer { number: Int, driver: DriverId, rides: List<RideId>, expires: Mo
 
 // A driver's answer, as the gateway gave it. It refuses the offer's rides that it doesn't name.
 pub data Reply { driver: Text, offer: Int, accept: List<Text> }
+
+pub Reply is Json
 
 // `passed` has the rides that the driver refused or let expire. `silences` counts the offers that
 // have expired since their last answer.

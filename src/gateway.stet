@@ -1,0 +1,48 @@
+// The service that carries messages to phones, and keeps the drivers' replies. README.md has its
+// API.
+import json { Json, RawJson }
+import web
+import ./evening { Evening }
+import ./offers { Reply }
+import ./outbox { Delivery, Letter }
+import ./wording
+
+pub type Gateway { api: web.Client }
+
+// A reply is none if it can't be read. `has_more` says that others are already waiting.
+pub data Page { replies: List<Reply?>, has_more: Bool }
+
+// `problem` says why a letter's delivery is unknown.
+pub data Attempt { delivery: Delivery, problem: Text? = none }
+
+// Each reply is decoded by itself, so that a bad one can't block those behind it.
+data RawPage is Json { replies: List<RawJson>, has_more: Bool = false }
+
+// A call is tried once, since the caller has other work to do before it tries again.
+pub fn from_settings() -> Gateway {
+  api = web.from_env(url: "GATEWAY_URL", bearer: "GATEWAY_TOKEN")
+  Gateway { api: web.Client { ..api, timeout: 5s } }
+}
+
+pub fn Gateway.send(self, evening: Evening, letter: Letter) -> Attempt {
+  body = json.encode(wording.envelope(evening.board.schedule, evening.cutoff, letter.message))
+  key = "{evening.id}-{letter.number}"
+  call = web.Request { method: "POST", headers: [("idempotency-key", key)], body: :json(body) }
+  result = @api.send("/evenings/{evening.id}/messages", call)
+  match result.status() {
+    some(200..=299) => Attempt { delivery: :sent }
+
+    // Any other refusal may be a wrong address or token, which the operator can mend.
+    some(422) => Attempt { delivery: :unreachable }
+    else => Attempt { delivery: :unknown, problem: result.describe() }
+  }
+}
+
+// Returns the next replies that the evening hasn't heard.
+pub fn Gateway.read_replies(self, evening: Evening) -> Page {
+  page = @api.get_json<RawPage>("/evenings/{evening.id}/replies?after={evening.replies_read}")
+  Page {
+    replies: page.replies.map(raw => json.try_decode<Reply>(raw.text())),
+    has_more: page.has_more,
+  }
+}

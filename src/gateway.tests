@@ -1,0 +1,33 @@
+import ./samples { minute, valley }
+import ./schedule { RideId }
+import ./stamp { Stamp }
+
+fn new_gateway() -> Gateway {
+  Gateway { api: web.Client { site: web.site("https://gateway.example") } }
+}
+
+fn new_evening() -> Evening {
+  Evening.new("e1", Stamp { at: minute(100) }, valley([(300, 1, 0)], []))
+}
+
+test "only a 2xx counts as sent, and only a 422 as unreachable" {
+  statuses: [u16] = [200, 202, 422, 401, 404, 429, 500]
+  var http = web.FakeHttp { replies: statuses.map(status => web.reply(status)) }
+  letter = Letter { number: 3, message: :warning(RideId(0)) }
+  with Http = edit http {
+    expect statuses.map(_ => new_gateway().send(new_evening(), letter).delivery)
+      == [:sent, :sent, :unreachable, :unknown, :unknown, :unknown, :unknown]
+  }
+
+  expect http.sent.all(call => call.header("idempotency-key") == "e1-3")
+}
+
+test "a reply that can't be read keeps its place among the others" {
+  body = `{"replies":[{"driver":"D0","offer":1},null,{"driver":"D0","offer":1,"accept":[]}]}`
+  with Http = web.FakeHttp { replies: [web.reply(200, body)] } {
+    expect new_gateway().read_replies(new_evening()) == Page {
+      replies: [none, none, Reply { driver: "D0", offer: 1, accept: [] }],
+      has_more: false,
+    }
+  }
+}
