@@ -32,7 +32,7 @@ pub type Evening {
     if old @is_closed { @is_closed and @board.holders == old @board.holders }
   }
 
-pub Evening is Bytes
+pub Evening is Bytes { is_saved = true }
 
 pub fn is_true(message: Message, board: Board, is_closed: Bool) -> Bool {
   match message {
