@@ -139,6 +139,12 @@ spec fn is_notice_of(message: Message, ride: RideId) -> Bool {
 
 pub fn Evening.is_finished(self) -> Bool { @is_closed and @outbox.letters.is_empty() }
 
+// The receipts and notices that haven't reached anyone. A lost offer leaves nobody misinformed.
+pub fn Evening.untold(self) -> List<Message> {
+  messages = @outbox.undeliverable + @outbox.letters.map(letter => letter.message)
+  messages.filter(message => message is not :offer(_))
+}
+
 pub fn Evening.record_delivery(edit self, letter: Letter, delivery: Delivery, now: Moment) {
   @outbox.record(letter.number, delivery, now)
   if delivery is :unreachable and letter.message is :offer(offer) { @give_up_on(offer) }

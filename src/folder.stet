@@ -1,7 +1,11 @@
 // The folder that holds one evening's files.
 import io
-import ./input
+import uuid
+import ./evening { Evening }
+import ./input { BadInput }
 import ./schedule { Schedule }
+import ./stamp { Stamp }
+import ./store
 
 pub fn read_schedule(folder: Path) -> Schedule {
   input.parse(
@@ -12,5 +16,36 @@ pub fn read_schedule(folder: Path) -> Schedule {
 }
 
 fn read_csv(path: Path) -> Text {
-  io.read_text(path) catch e { fail input.BadInput { message: "{e}" } }
+  io.read_text(path) catch e { fail refusal("{e}") }
 }
+
+// Returns the evening that's saved in the folder, or else a new one from its CSV files.
+pub fn begin_or_resume(folder: Path, cutoff: Stamp) -> Evening {
+  saved = store.load(folder) else return begin(read_schedule(folder), cutoff)
+  if saved.cutoff.at != cutoff.at {
+    fail refusal(
+      "this folder's evening has its cutoff at {saved.cutoff.local()}. Use a new folder for a new evening"
+    )
+  }
+
+  // Refusing to go on would leave the passengers untold.
+  is_unchanged = (read_schedule(folder) == saved.board.schedule) catch _ { false }
+  if not is_unchanged {
+    Log.line(
+      "rides: the CSV files have changed, but the evening keeps the lists that it began with"
+    )
+  }
+
+  saved
+}
+
+fn begin(take schedule: Schedule, cutoff: Stamp) -> Evening {
+  if cutoff.at <= Clock.now() { fail refusal("the cutoff has already passed") }
+  if schedule.rides.first_where(ride => ride.pickup.at <= cutoff.at) is some(ride) {
+    fail refusal("the cutoff has to be before the pickup of {ride.name}")
+  }
+
+  Evening.new("{uuid.v4(Random.bytes(16))}", cutoff, schedule)
+}
+
+pub fn refusal(take message: Text) -> BadInput { BadInput { message } }

@@ -1,18 +1,34 @@
 import cli
+import client
 import io
 import system
-import ./folder
+import ./dispatcher
+import ./gateway
+import ./folder { refusal }
 import ./input { BadInput }
 import ./linking
 import ./report
+import ./stamp { Stamp }
+import ./store { Store }
 
 // Finds a driver for each of tomorrow's rides. FOLDER has rides.csv, drivers.csv and travel.csv.
 data Options { command: Command }
 
 type Command =
   | plan(folder: cli.File)  // show the runs that would be offered first, and send nothing
+  // offer the rides until the cutoff, and tell the passengers
+  | dispatch(folder: cli.File, Dispatch)
+
+data Dispatch {
+  cutoff: Text,              // when the passengers are told, such as 2027-01-08T21:00+01:00
+  offer_time: Period = 10m,  // how long a driver has to answer
+  round_time: Period = 2m,   // how often the leftovers are linked and offered again
+}
+
+type Period = Duration where it > 0s, "has to be more than 0s"
 
 Options is cli.Cli { command as "COMMAND" }
+Dispatch is cli.Cli { cutoff as "--cutoff TIME" }
 
 table Outcome    | exit_code: u8 {
   all_covered    | 0
@@ -33,9 +49,33 @@ fn plan(path: Path) -> Outcome {
   }
 }
 
+fn dispatch(path: Path, options: Dispatch) -> Outcome {
+  cutoff = Stamp.parse(options.cutoff)
+    else fail refusal("--cutoff has to be a time like 2027-01-08T21:00+01:00")
+  service = gateway.from_settings() catch e { fail refusal("{e}") }
+  var saved = Store.open(path) catch e {
+    fail refusal(
+      if e.reason is :busy { "another dispatch is running in this folder" } else { "{e}" }
+    )
+  }
+
+  var tonight = folder.begin_or_resume(path, cutoff)
+  pace = dispatcher.Pace { offer_time: options.offer_time, round_time: options.round_time }
+
+  // The dispatcher reports the gateway's failures itself, and not once for each call.
+  with Http = client.new_pool(quiet: true) {
+    dispatcher.run(edit saved, service, edit tonight, pace)
+  }
+
+  io.write_stdout(report.evening_text(tonight))
+  if not tonight.untold().is_empty() { return :unfinished }
+  if tonight.board.rides_with(:nobody).is_empty() { :all_covered } else { :some_uncovered }
+}
+
 fn run(command: Command) -> Outcome {
   match command {
     :plan(place) => plan(place.path())
+    :dispatch(place, options) => dispatch(place.path(), options)
   }
 }
 
@@ -48,6 +88,7 @@ fn main() -> u8 {
   outcome = run(options.command) catch failure {
     return match failure {
       BadInput(bad) => stop(:bad_input, bad.message)
+      store.Damaged(_) => stop(:bad_input, "evening.state is damaged")
       io.Error(e) => stop(:unfinished, "{e}")
     }
   }

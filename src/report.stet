@@ -1,6 +1,8 @@
 // What the operator reads.
+import ./evening { Evening }
 import ./linking { Run }
 import ./schedule { RideId, Schedule }
+import ./wording
 
 // Lists each driver's rides, then the rides that are in no run, and then the totals.
 pub fn runs_text(schedule: Schedule, runs: [Run]) -> Text {
@@ -17,6 +19,23 @@ pub fn runs_text(schedule: Schedule, runs: [Run]) -> Text {
   text += section(schedule, "No driver", left)
   text
     + "Covered {covered.size} of {schedule.rides.size.with_noun("ride", "rides")}, with {total_empty} min of empty driving.\n"
+}
+
+// Lists the accepted rides, and then each message that somebody still has to be given.
+pub fn evening_text(evening: Evening) -> Text {
+  schedule = evening.board.schedule
+  runs = schedule.driver_ids().filter_map(driver => {
+    rides = schedule.in_pickup_order(evening.board.rides_with(:accepted(driver)))
+    if rides.is_empty() { none } else { Run { driver, rides } }
+  })
+
+  var text = runs_text(schedule, runs)
+  for message in evening.untold() {
+    envelope = wording.envelope(schedule, evening.cutoff, message)
+    text += "Not delivered to {envelope.to}: {envelope.text.replace("\n", "\n  ")}\n"
+  }
+
+  text
 }
 
 fn section(schedule: Schedule, heading: Str, rides: [RideId]) -> Text {

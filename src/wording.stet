@@ -30,7 +30,7 @@ pub fn envelope(schedule: Schedule, cutoff: Stamp, message: Message) -> Envelope
       kind: :warning,
       to: schedule.rides[ride].phone,
       rides: names(schedule, [ride]),
-      text: "We're sorry: no driver has accepted your ride {schedule.describe(ride)}. Please arrange another way to travel.",
+      text: "We're sorry: we have no driver for your ride {schedule.describe(ride)}. Please arrange another way to travel.",
     }
   }
 }

@@ -45,6 +45,6 @@ test "a notice goes to the ride's passenger" {
       + `"text":"D1 (d1) will drive you on ride R2 at 1970-01-01 06:40, P1 to P0."}`
   expect sent(:warning(RideId(2)))
     == `{"kind":"warning","to":"p2","rides":["R2"],`
-      + `"text":"We're sorry: no driver has accepted your ride R2 at 1970-01-01 06:40, P1 to P0. `
+      + `"text":"We're sorry: we have no driver for your ride R2 at 1970-01-01 06:40, P1 to P0. `
       + `Please arrange another way to travel."}`
 }

@@ -1,0 +1,115 @@
+// The gateway and the drivers behind it, as they behave on a good day. It checks every message
+// against what has been said before.
+import json { Json }
+import server/scenarios { FakeResponse, PeerRequest, Peers }
+
+pub data Posted is Json {
+  kind: Text,
+  to: Text,
+  driver: Text = "",
+  offer: Int = 0,
+  rides: List<Text>,
+}
+
+// A driver answers each offer after `delay`, and accepts the rides in `wants`. One with no habit
+// never answers.
+data Habit { wants: List<Text>, delay: Duration }
+
+data Answer { at: Moment, driver: Text, accept: List<Text>, body: Text }
+
+// `messages` are by idempotency key. `owners` has the driver who was named for each ride.
+pub shared type FakeGateway {
+  pub messages: Map<Text, Posted> = Map(),
+  habits: Map<Text, Habit> = Map(),
+  answers: List<Answer> = [],
+  owners: Map<Text, Text> = Map(),
+}
+
+pub fn FakeGateway.new() -> FakeGateway { FakeGateway {} }
+
+pub fn FakeGateway.set_habit(edit self, driver: Str, wants: List<Text>, delay: Duration) {
+  @habits[driver] = Habit { wants, delay }
+}
+
+pub fn FakeGateway.offers(self) -> List<Text> {
+  offers = @messages.values().filter(message => message.kind == "offer")
+  offers.map(offer => "{offer.driver} {offer.rides.join(" ")}").sorted()
+}
+
+pub fn FakeGateway.notices(self) -> List<Text> {
+  @messages.values()
+    .filter_map(message => match message.kind {
+      "confirmation" => "{message.to} {message.driver}"
+      "warning" => "{message.to} warned"
+      else => none
+    })
+    .sorted()
+}
+
+pub FakeGateway is Peers {
+  fn respond(edit self, request: PeerRequest) -> FakeResponse {
+    expect request.header("authorization") == "Bearer placeholder-token"
+    match request.route {
+      ["POST", "evenings", _, "messages"] => @post(request)
+      ["GET", "evenings", _, "replies"] => @replies(request)
+      else => FakeResponse { status: 404 }
+    }
+  }
+}
+
+fn FakeGateway.post(edit self, request: PeerRequest) -> FakeResponse {
+  key = request.header("idempotency-key") else panic("a message has a key")
+  message = json.try_decode<Posted>(request.body) else panic("a message is JSON")
+  if @messages.get(key) is some(first) {
+    expect message == first
+  } else {
+    @check(message, request.at)
+    @messages[key] = message
+    if message.kind == "offer" { @answer(message, request.at) }
+  }
+
+  FakeResponse {}
+}
+
+fn FakeGateway.check(edit self, message: Posted, now: Moment) {
+  if message.kind is "confirmation" | "warning" {
+    expect not @messages.any((_, earlier) => earlier.to == message.to)
+  }
+
+  for ride in message.rides {
+    if message.kind is "receipt" | "confirmation" {
+      expect @answers.any(
+        said => said.at <= now and said.driver == message.driver and said.accept.has(ride)
+      )
+    }
+
+    // Nobody is ever told anything that contradicts a receipt, a confirmation or a warning.
+    if message.kind != "offer" {
+      expect @owners.get_or_insert(ride, message.driver) == message.driver
+    }
+  }
+}
+
+fn FakeGateway.answer(edit self, offer: Posted, now: Moment) {
+  habit = @habits.get(offer.driver) else return
+  accept = offer.rides.filter(ride => habit.wants.has(ride))
+  body = json.object()
+    .put("driver", offer.driver)
+    .put("offer", offer.offer)
+    .put("accept", accept)
+    .finish()
+  @answers.push(Answer { at: now + habit.delay, driver: offer.driver, accept, body })
+  @answers.sort_by(said => said.at)
+}
+
+// A page has just one reply, so that they're often left waiting.
+fn FakeGateway.replies(self, request: PeerRequest) -> FakeResponse {
+  after = request.query.get("after")?.to_int() else panic("a read says where it starts")
+  waiting = @answers.filter(said => said.at <= request.at)[after..].map(said => said.body)
+  FakeResponse {
+    body: json.object()
+      .raw_list("replies", waiting.first_items(1))
+      .put("has_more", waiting.size > 1)
+      .finish(),
+  }
+}
