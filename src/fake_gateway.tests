@@ -20,6 +20,9 @@ data Answer { at: Moment, driver: Text, accept: List<Text>, body: Text }
 // `messages` are by idempotency key. `owners` has the driver who was named for each ride.
 pub shared type FakeGateway {
   pub messages: Map<Text, Posted> = Map(),
+  pub dead_phones: List<Text> = [],
+  pub has_broken_replies: Bool = false,
+  now: Moment = Moment.epoch(),
   habits: Map<Text, Habit> = Map(),
   answers: List<Answer> = [],
   owners: Map<Text, Text> = Map(),
@@ -46,12 +49,21 @@ pub fn FakeGateway.notices(self) -> List<Text> {
     .sorted()
 }
 
+// The rides that drivers have been told are theirs.
+pub fn FakeGateway.promised_rides(self) -> Set<Text> {
+  receipts = @messages.values().filter(message => message.kind == "receipt")
+  Set.of(receipts.flat_map(receipt => receipt.rides))
+}
+
 pub FakeGateway is Peers {
   fn respond(edit self, request: PeerRequest) -> FakeResponse {
     expect request.header("authorization") == "Bearer placeholder-token"
+
+    // A reply that has arrived stays, even if the machine's clock is set back.
+    @now = max(@now, request.at)
     match request.route {
       ["POST", "evenings", _, "messages"] => @post(request)
-      ["GET", "evenings", _, "replies"] => @replies(request)
+      ["GET", "evenings", _, "replies"] if not @has_broken_replies => @replies(request)
       else => FakeResponse { status: 404 }
     }
   }
@@ -60,18 +72,19 @@ pub FakeGateway is Peers {
 fn FakeGateway.post(edit self, request: PeerRequest) -> FakeResponse {
   key = request.header("idempotency-key") else panic("a message has a key")
   message = json.try_decode<Posted>(request.body) else panic("a message is JSON")
+  if @dead_phones.has(message.to) { return FakeResponse { status: 422 } }
   if @messages.get(key) is some(first) {
     expect message == first
   } else {
-    @check(message, request.at)
+    @check(message)
     @messages[key] = message
-    if message.kind == "offer" { @answer(message, request.at) }
+    if message.kind == "offer" { @answer(message) }
   }
 
   FakeResponse {}
 }
 
-fn FakeGateway.check(edit self, message: Posted, now: Moment) {
+fn FakeGateway.check(edit self, message: Posted) {
   if message.kind is "confirmation" | "warning" {
     expect not @messages.any((_, earlier) => earlier.to == message.to)
   }
@@ -79,7 +92,7 @@ fn FakeGateway.check(edit self, message: Posted, now: Moment) {
   for ride in message.rides {
     if message.kind is "receipt" | "confirmation" {
       expect @answers.any(
-        said => said.at <= now and said.driver == message.driver and said.accept.has(ride)
+        said => said.at <= @now and said.driver == message.driver and said.accept.has(ride)
       )
     }
 
@@ -90,7 +103,7 @@ fn FakeGateway.check(edit self, message: Posted, now: Moment) {
   }
 }
 
-fn FakeGateway.answer(edit self, offer: Posted, now: Moment) {
+fn FakeGateway.answer(edit self, offer: Posted) {
   habit = @habits.get(offer.driver) else return
   accept = offer.rides.filter(ride => habit.wants.has(ride))
   body = json.object()
@@ -98,14 +111,14 @@ fn FakeGateway.answer(edit self, offer: Posted, now: Moment) {
     .put("offer", offer.offer)
     .put("accept", accept)
     .finish()
-  @answers.push(Answer { at: now + habit.delay, driver: offer.driver, accept, body })
+  @answers.push(Answer { at: @now + habit.delay, driver: offer.driver, accept, body })
   @answers.sort_by(said => said.at)
 }
 
 // A page has just one reply, so that they're often left waiting.
 fn FakeGateway.replies(self, request: PeerRequest) -> FakeResponse {
   after = request.query.get("after")?.to_int() else panic("a read says where it starts")
-  waiting = @answers.filter(said => said.at <= request.at)[after..].map(said => said.body)
+  waiting = @answers.filter(said => said.at <= @now)[after..].map(said => said.body)
   FakeResponse {
     body: json.object()
       .raw_list("replies", waiting.first_items(1))

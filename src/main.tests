@@ -1,7 +1,9 @@
 // These tests run the real main on a simulated machine, whose clock starts on 2027-03-01 just after
 // 09:00 UTC.
 import server/scenarios {
-  CommandResult, Peers, peer_address, remove_file, run_command, set_peer_deadline, write_file,
+  Behavior, CommandResult, Peers, move_clock, power_loss, read_file_bytes, set_disk_fault, set_peer,
+  set_peer_behavior, start_command, wait, peer_address, remove_file, run_command, set_peer_deadline,
+  write_file,
 }
 import ./fake_gateway { FakeGateway }
 
@@ -118,5 +120,153 @@ test "a wrong cutoff is refused before anything is sent" {
     expect run_command("dispatch day --cutoff {cutoff}")
       == CommandResult { exit_code: 2, stderr: "rides: {message}\n" }
     expect Peers.messages.is_empty()
+  })
+}
+
+// ## Lateness and failures
+
+const all_confirmed: List<Text> = ["+101 Xan", "+102 Xan", "+103 Xan", "+104 Yul"]
+const all_warned: List<Text> = ["+101 warned", "+102 warned", "+103 warned", "+104 warned"]
+
+fn drivers_accept_after(delay: Duration) {
+  for driver in ["Xan", "Yul"] { Peers.set_habit(driver, ["R1", "R2", "R3", "R4"], delay) }
+}
+
+test "a late acceptance loses to the driver who was asked next" {
+  with_tool(() => {
+    Peers.set_habit("Xan", ["R1", "R2", "R3"], 20s)
+    Peers.set_habit("Yul", ["R2", "R4"], 1s)
+    expect run_command(dispatch_day).exit_code == 0
+    expect Peers.notices() == ["+101 Xan", "+102 Yul", "+103 Xan", "+104 Yul"]
+  })
+}
+
+test "answers that came while the command was down count, even after the cutoff" {
+  with_tool(() => {
+    drivers_accept_after(5s)
+    _ = start_command(dispatch_day)
+    wait(3s)
+    power_loss()
+    wait(5m)
+    expect run_command(dispatch_day).exit_code == 0 and Peers.notices() == all_confirmed
+  })
+}
+
+test "an offer doesn't expire while its answer can't be read" {
+  with_tool(() => {
+    drivers_accept_after(5s)
+    running = start_command(dispatch_day)
+    wait(3s)
+    set_peer("gateway", :down)
+    wait(80s)
+    set_peer("gateway", :ok)
+    expect running.wait_for_exit(1m) == 0 and Peers.notices() == all_confirmed
+    expect Peers.offers().size == 2 and running.stderr().count("the gateway failed") == 1
+  })
+}
+
+test "passengers are warned even if the replies can never be read" {
+  with_tool(() => {
+    Peers.has_broken_replies = true
+    expect run_command(dispatch_day).exit_code == 1 and Peers.notices() == all_warned
+  })
+}
+
+test "notices that can't be sent are listed, and the next run sends them" {
+  with_tool(() => {
+    set_peer("gateway", :status(401))
+    result = run_command(dispatch_day)
+    expect result.exit_code == 3 and result.stdout.count("Not delivered to +10") == 4
+    expect result.stderr.contains("401") and not result.stderr.contains("placeholder-token")
+
+    set_peer("gateway", :ok)
+    expect run_command(dispatch_day).exit_code == 1 and Peers.notices() == all_warned
+  })
+}
+
+test "a passenger who can't be reached is listed, and holds up nobody" {
+  with_tool(() => {
+    drivers_accept_after(1s)
+    Peers.dead_phones = ["+104"]
+    result = run_command(dispatch_day)
+    expect result.exit_code == 3 and Peers.notices() == all_confirmed[..3]
+    expect result.stdout.ends_with(
+      "Not delivered to +104: Yul (+202) will drive you on ride R4 at 2027-03-02 05:00, Village to Airport.\n"
+    )
+  })
+}
+
+test "nobody is told of an acceptance that couldn't be saved" {
+  with_tool(() => {
+    drivers_accept_after(5s)
+    running = start_command(dispatch_day)
+    wait(4s)
+    set_disk_fault(:full)
+    expect running.wait_for_exit(2m) == 3 and Peers.messages.size == 2
+
+    set_disk_fault(:ok)
+    expect run_command(dispatch_day).exit_code == 0 and Peers.notices() == all_confirmed
+  })
+}
+
+test "a second dispatch in the same folder is refused" {
+  with_tool(() => {
+    drivers_accept_after(1s)
+    both = [start_command(dispatch_day), start_command(dispatch_day)]
+    expect both.map(each_run => each_run.wait_for_exit(2m) else -1).sorted() == [0, 2]
+    expect both.any(
+      each_run => each_run.stderr() == "rides: another dispatch is running in this folder\n"
+    )
+    expect Peers.notices() == all_confirmed
+  })
+}
+
+test "a finished evening keeps its lists and its cutoff, and sends nothing more" {
+  with_tool(() => {
+    drivers_accept_after(1s)
+    first = run_command(dispatch_day)
+    sent = Peers.messages.size
+
+    write_file("day/rides.csv", rides.replace("Ann", "Anne"))
+    stderr =
+      "rides: the CSV files have changed, but the evening keeps the lists that it began with\n"
+    expect run_command(dispatch_day) == CommandResult { stdout: first.stdout, stderr }
+    expect run_command(dispatch_day.replace("09:01", "10:00")).exit_code == 2
+
+    write_file("day/evening.state", "")
+    expect run_command(dispatch_day)
+      == CommandResult { exit_code: 2, stderr: "rides: evening.state is damaged\n" }
+    expect Peers.messages.size == sent
+  })
+}
+
+// The fake gateway checks the rest as each message arrives.
+test "whatever fails, each passenger gets one notice, which agrees with the drivers' receipts" {
+  set_time_limit(120s)
+  with_tool(() => {
+    Peers.set_habit("Xan", ["R1", "R2"], each(1s, 12s))
+    Peers.set_habit("Yul", ["R2", "R4"], 2s)
+    _ = simulate(() => run_command(dispatch_day))
+    power_loss()
+
+    // If the evening never began, its cutoff may have passed by now, and a later one is needed.
+    has_begun = read_file_bytes("day/evening.state") is not none
+    expect has_begun or Peers.messages.is_empty()
+    again = if has_begun { dispatch_day } else { dispatch_day.replace("09:01", "09:04") }
+    expect run_command(again).exit_code == 1 and Peers.notices().size == 4
+  })
+}
+
+test "a flaky gateway and a crash lose no acceptance" (seconds: u8) {
+  with_tool(() => {
+    drivers_accept_after(3s)
+    set_peer("gateway", :flaky(30))
+    _ = start_command(dispatch_day)
+    wait(1s * (Int(seconds) % 70))
+    power_loss()
+    _ = run_command(dispatch_day)
+    expect Peers.notices().size == 4
+    expect Peers.notices().filter(notice => not notice.ends_with("warned")).size
+      == Peers.promised_rides().size
   })
 }
