@@ -4,6 +4,7 @@ import io
 import system
 import ./dispatcher
 import ./gateway
+import ./evening { Evening }
 import ./folder { refusal }
 import ./input { BadInput }
 import ./linking
@@ -18,6 +19,7 @@ type Command =
   | plan(folder: cli.File)  // show the runs that would be offered first, and send nothing
   // offer the rides until the cutoff, and tell the passengers
   | dispatch(folder: cli.File, Dispatch)
+  | status(folder: cli.File)  // show who holds each ride, even while a dispatch is running
 
 data Dispatch {
   cutoff: Text,              // when the passengers are told, such as 2027-01-08T21:00+01:00
@@ -68,7 +70,17 @@ fn dispatch(path: Path, options: Dispatch) -> Outcome {
   }
 
   io.write_stdout(report.evening_text(tonight))
-  if not tonight.untold().is_empty() { return :unfinished }
+  outcome_of(tonight)
+}
+
+fn status(path: Path) -> Outcome {
+  tonight = store.load(path) else fail refusal("no evening has begun in this folder")
+  io.write_stdout(report.evening_text(tonight))
+  outcome_of(tonight)
+}
+
+fn outcome_of(tonight: Evening) -> Outcome {
+  if not tonight.is_closed or not tonight.untold().is_empty() { return :unfinished }
   if tonight.board.rides_with(:nobody).is_empty() { :all_covered } else { :some_uncovered }
 }
 
@@ -76,6 +88,7 @@ fn run(command: Command) -> Outcome {
   match command {
     :plan(place) => plan(place.path())
     :dispatch(place, options) => dispatch(place.path(), options)
+    :status(place) => status(place.path())
   }
 }
 

@@ -1,7 +1,7 @@
 // These tests run the real main on a simulated machine, whose clock starts on 2027-03-01 just after
 // 09:00 UTC.
 import server/scenarios {
-  Behavior, CommandResult, Peers, move_clock, power_loss, read_file_bytes, set_disk_fault, set_peer,
+  Behavior, CommandResult, Peers, power_loss, read_file_bytes, set_disk_fault, set_peer,
   set_peer_behavior, start_command, wait, peer_address, remove_file, run_command, set_peer_deadline,
   write_file,
 }
@@ -120,6 +120,33 @@ test "a wrong cutoff is refused before anything is sent" {
     expect run_command("dispatch day --cutoff {cutoff}")
       == CommandResult { exit_code: 2, stderr: "rides: {message}\n" }
     expect Peers.messages.is_empty()
+  })
+}
+
+test "status shows a running evening, and then its result" {
+  with_tool(() => {
+    expect run_command("status day")
+      == CommandResult { exit_code: 2, stderr: "rides: no evening has begun in this folder\n" }
+
+    Peers.set_habit("Xan", ["R1", "R3"], 1s)
+    running = start_command(dispatch_day)
+    wait(8s)
+    expected = """
+      Xan (30 min empty):
+        R1 at 2027-03-02 05:00, Town to Airport
+        R3 at 2027-03-02 07:00, Town to Airport
+      Offered to Yul:
+        R4 at 2027-03-02 05:00, Village to Airport
+      No driver:
+        R2 at 2027-03-02 06:00, Airport to Town
+      Covered 2 of 4 rides, with 30 min of empty driving.
+      The passengers haven't been told. The cutoff is at 2027-03-01 09:01.
+
+      """
+    expect run_command("status day") == CommandResult { exit_code: 3, stdout: expected }
+
+    expect running.wait_for_exit(1m) == 1
+    expect run_command("status day") == CommandResult { exit_code: 1, stdout: running.stdout() }
   })
 }
 

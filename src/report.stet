@@ -1,11 +1,12 @@
 // What the operator reads.
 import ./evening { Evening }
 import ./linking { Run }
+import ./offers { Offer }
 import ./schedule { RideId, Schedule }
 import ./wording
 
-// Lists each driver's rides, then the rides that are in no run, and then the totals.
-pub fn runs_text(schedule: Schedule, runs: [Run]) -> Text {
+// Lists each driver's rides, the open offers, the rides that are in neither, and the totals.
+pub fn runs_text(schedule: Schedule, runs: [Run], open: [Offer] = []) -> Text {
   var text = "", total_empty = 0, covered = Set<RideId>()
   for run in runs {
     empty = linking.empty_minutes(schedule, run.driver, run.rides)
@@ -15,13 +16,21 @@ pub fn runs_text(schedule: Schedule, runs: [Run]) -> Text {
     covered.extend(run.rides)
   }
 
-  left = schedule.ride_ids().filter(ride => not covered.has(ride))
+  var offered = Set<RideId>()
+  for offer in open {
+    // A late answer to an earlier offer may have taken some of these already.
+    rides = offer.rides.filter(ride => not covered.has(ride))
+    text += section(schedule, "Offered to {schedule.drivers[offer.driver].name}", rides)
+    offered.extend(rides)
+  }
+
+  left = schedule.ride_ids().filter(ride => not covered.has(ride) and not offered.has(ride))
   text += section(schedule, "No driver", left)
   text
     + "Covered {covered.size} of {schedule.rides.size.with_noun("ride", "rides")}, with {total_empty} min of empty driving.\n"
 }
 
-// Lists the accepted rides, and then each message that somebody still has to be given.
+// Lists who holds the rides, and then each message that somebody still has to be given.
 pub fn evening_text(evening: Evening) -> Text {
   schedule = evening.board.schedule
   runs = schedule.driver_ids().filter_map(driver => {
@@ -29,7 +38,11 @@ pub fn evening_text(evening: Evening) -> Text {
     if rides.is_empty() { none } else { Run { driver, rides } }
   })
 
-  var text = runs_text(schedule, runs)
+  var text = runs_text(schedule, runs, evening.offers.open())
+  if not evening.is_closed {
+    text += "The passengers haven't been told. The cutoff is at {evening.cutoff.local()}.\n"
+  }
+
   for message in evening.untold() {
     envelope = wording.envelope(schedule, evening.cutoff, message)
     text += "Not delivered to {envelope.to}: {envelope.text.replace("\n", "\n  ")}\n"
