@@ -12,6 +12,17 @@ import ./report
 import ./stamp { Stamp }
 import ./store { Store }
 
+// A letter only goes out once an evening that has it is saved. Evening's own claims then say that
+// the letter is true of what was saved.
+claim before gateway.Gateway.send(_, tonight, letter) {
+  tonight.outbox.letters.has(letter)
+    and any Store.save(_, saved) returned _ { identical(saved, tonight) }
+}
+
+// Nothing else reaches the gateway, or changes a file.
+claim never uses network except [gateway.Gateway.send, gateway.Gateway.read_replies]
+claim never uses files except [files.read, Store.open, Store.save]
+
 // Finds a driver for each of tomorrow's rides. FOLDER has rides.csv, drivers.csv and travel.csv.
 data Options { command: Command }
 
