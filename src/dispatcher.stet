@@ -96,7 +96,7 @@ fn make_offers(edit evening: Evening, offer_time: Duration) {
   evening.make_offers(offer_time, Clock.now())
   left = evening.board.rides_with(:nobody).size
   if left < free {
-    log("offered {free - left} of {free.with_noun("free ride", "free rides")}")
+    log("offered {(free - left).with_commas()} of {free.with_noun("free ride", "free rides")}")
   }
 }
 

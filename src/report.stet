@@ -26,8 +26,9 @@ pub fn runs_text(schedule: Schedule, runs: [Run], open: [Offer] = []) -> Text {
 
   left = schedule.ride_ids().filter(ride => not covered.has(ride) and not offered.has(ride))
   text += section(schedule, "No driver", left)
+  total = schedule.rides.size.with_noun("ride", "rides")
   text
-    + "Covered {covered.size} of {schedule.rides.size.with_noun("ride", "rides")}, with {total_empty} min of empty driving.\n"
+    + "Covered {covered.size.with_commas()} of {total}, with {total_empty.with_commas()} min of empty driving.\n"
 }
 
 // Lists who holds the rides, and then each message that somebody still has to be given.
