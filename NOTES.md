@@ -7,6 +7,7 @@ SPEC.md is silent on these. Each says what the program does today.
 - **Does a late acceptance count?** Yes, for each ride that nobody else holds and that still fits the driver's morning, until the passengers' notices are written. The driver is told which rides they got.
 - **May a driver give a ride back?** No. An acceptance is final, and a cancellation is for a person to handle.
 - **May two drivers be offered one ride at once?** No. Many drivers have offers at once, but for different rides, so a driver who answers in time gets what they take.
+- **What if a driver can't be told that their acceptance counted?** The ride stays theirs, and its passenger is confirmed. The report lists the undelivered receipt, and exits with 3, so that a person calls the driver.
 
 ## Rules that must always hold
 1. No ride ever belongs to two drivers, even when an acceptance arrives late.
@@ -15,3 +16,19 @@ SPEC.md is silent on these. Each says what the program does today.
 4. A passenger is told that a driver is coming only after that driver's acceptance is saved.
 5. At the cutoff every passenger gets one notice: a confirmation if the ride has a driver, and a warning if it hasn't.
 6. A crash and a restart lose no acceptance, and tell nobody anything twice.
+
+## Other rules
+- A driver has one open offer at a time, and one stretch of hours. Two drivers can't have the same phone.
+- Empty driving counts from a driver's base to their last pickup. The way home is in neither that nor their hours.
+- Covering more rides comes before driving less. Work isn't shared out evenly.
+- A driver isn't offered a ride again after refusing it or letting it expire, but may still answer the old offer. An offer that never went out, or an acceptance that came too late, doesn't count as a refusal.
+- Drivers whose latest offers went unanswered are only offered what the others can't take.
+- A ride isn't offered or given to a driver who could no longer get to it from their base.
+- No offer lasts past the cutoff. Notices wait for the cutoff, even if every ride is covered sooner.
+- A reply that can't be read, or that names a driver or a ride that isn't in its offer, is logged and ignored.
+- While the replies can't be read, no ride is freed by an expiry and no offer is made. The notices wait up to a minute past the cutoff for them.
+- A restart after the cutoff hears the waiting replies before it writes the notices. A reply after the notices gets no ride, and one after the command has ended gets no receipt.
+- A message that fails is tried again after 10 seconds. The command gives up 30 minutes after the cutoff, or after its own start if that's later.
+- A new evening's cutoff has to be in the future, and before the first pickup. A ride's trip has to take at least a minute.
+- Once an evening has begun, edits to its CSV files are ignored, with a warning, and a different cutoff is refused.
+- An offer doesn't name the passengers. A receipt gives their names and phones.
