@@ -15,14 +15,21 @@ pub data Posted is Json {
 // never answers.
 data Habit { wants: List<Text>, delay: Duration }
 
+// One try at sending a message, which may be a repeat.
+data Call { kind: Text, at: Moment }
+
 data Answer { at: Moment, driver: Text, accept: List<Text>, body: Text }
 
-// `messages` are by idempotency key. `owners` has the driver who was named for each ride.
+// `messages` are by idempotency key. `owners` has the driver who was named for each ride. A page of
+// replies is chosen as it's asked for, and then takes `page_delay` to arrive.
 pub shared type FakeGateway {
   pub messages: Map<Text, Posted> = Map(),
   pub dead_phones: List<Text> = [],
   pub has_broken_replies: Bool = false,
+  pub page_delay: Duration = 0s,
+  pub earliest_answer: Moment = Moment.epoch(),
   now: Moment = Moment.epoch(),
+  calls: List<Call> = [],
   habits: Map<Text, Habit> = Map(),
   answers: List<Answer> = [],
   owners: Map<Text, Text> = Map(),
@@ -55,6 +62,10 @@ pub fn FakeGateway.promised_rides(self) -> Set<Text> {
   Set.of(receipts.flat_map(receipt => receipt.rides))
 }
 
+pub fn FakeGateway.times_of(self, kind: Str) -> List<Moment> {
+  @calls.filter(call => call.kind == kind).map(call => call.at)
+}
+
 pub FakeGateway is Peers {
   fn respond(edit self, request: PeerRequest) -> FakeResponse {
     expect request.header("authorization") == "Bearer placeholder-token"
@@ -72,6 +83,7 @@ pub FakeGateway is Peers {
 fn FakeGateway.post(edit self, request: PeerRequest) -> FakeResponse {
   key = request.header("idempotency-key") else panic("a message has a key")
   message = json.try_decode<Posted>(request.body) else panic("a message is JSON")
+  @calls.push(Call { kind: message.kind, at: @now })
   if @dead_phones.has(message.to) { return FakeResponse { status: 422 } }
   if @messages.get(key) is some(first) {
     expect message == first
@@ -111,7 +123,8 @@ fn FakeGateway.answer(edit self, offer: Posted) {
     .put("offer", offer.offer)
     .put("accept", accept)
     .finish()
-  @answers.push(Answer { at: @now + habit.delay, driver: offer.driver, accept, body })
+  at = max(@now + habit.delay, @earliest_answer)
+  @answers.push(Answer { at, driver: offer.driver, accept, body })
   @answers.sort_by(said => said.at)
 }
 
@@ -124,5 +137,6 @@ fn FakeGateway.replies(self, request: PeerRequest) -> FakeResponse {
       .raw_list("replies", waiting.first_items(1))
       .put("has_more", waiting.size > 1)
       .finish(),
+    delay_ms: @page_delay.ms(),
   }
 }

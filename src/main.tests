@@ -297,3 +297,44 @@ test "a flaky gateway and a crash lose no acceptance" (seconds: u8) {
       == Peers.promised_rides().size
   })
 }
+
+// ## The cutoff
+
+// The time that's `offset` from the cutoff of `dispatch_day`.
+fn from_cutoff(offset: Duration) -> Moment {
+  (Stamp.parse("2027-03-01T09:01Z") else panic("that's a time")).at + offset
+}
+
+// The command looks at the time once a second, and the simulated disk and network add a little.
+fn is_just_after(time: Moment, due: Moment) -> Bool { due <= time < due + 1.5s }
+
+test "notices go out at the cutoff, even if every ride was covered long before" {
+  with_tool(() => {
+    drivers_accept_after(1s)
+    expect run_command(dispatch_day).exit_code == 0 and Peers.notices() == all_confirmed
+    expect Peers.times_of("confirmation").all(time => is_just_after(time, from_cutoff(0s)))
+  })
+}
+
+// A slow page can be asked for before the answers come, and arrive after the cutoff without them.
+test "an acceptance in the last moment before the cutoff counts" {
+  page_delay = each(0s, 3s, 4.5s)
+  with_tool(() => {
+    drivers_accept_after(0s)
+    Peers.earliest_answer = from_cutoff(-1ms)
+    Peers.page_delay = page_delay
+    expect run_command(dispatch_day.replace("10s", "10m")).exit_code == 0
+    expect Peers.notices() == all_confirmed
+  })
+}
+
+test "notices wait a minute for replies that can't be read, and no longer" {
+  with_tool(() => {
+    drivers_accept_after(5s)
+    running = start_command(dispatch_day)
+    wait(3s)
+    Peers.has_broken_replies = true
+    expect running.wait_for_exit(3m) == 1 and Peers.notices() == all_warned
+    expect Peers.times_of("warning").all(time => is_just_after(time, from_cutoff(1m)))
+  })
+}
