@@ -8,6 +8,7 @@ SPEC.md is silent on these. Each says what the program does today.
 - **May a driver give a ride back?** No. An acceptance is final, and a cancellation is for a person to handle.
 - **May two drivers be offered one ride at once?** No. Many drivers have offers at once, but for different rides, so a driver who answers in time gets what they take.
 - **What if a driver can't be told that their acceptance counted?** The ride stays theirs, and its passenger is confirmed. The report lists the undelivered receipt, and exits with 3, so that a person calls the driver.
+- **How long may a backlog of replies hold up the notices?** While the gateway keeps giving them, for 10 minutes after the cutoff, or after the command's start if that's later. An acceptance that's still unread by then gets no ride, since a flood would otherwise leave every passenger untold.
 
 ## Rules that must always hold
 1. No ride ever belongs to two drivers, even when an acceptance arrives late.
@@ -26,8 +27,8 @@ SPEC.md is silent on these. Each says what the program does today.
 - A ride isn't offered or given to a driver who could no longer get to it from their base.
 - No offer lasts past the cutoff. Notices wait for the cutoff, even if every ride is covered sooner.
 - A reply that can't be read, or that names a driver or a ride that isn't in its offer, is logged and ignored.
-- While the replies can't be read, no ride is freed by an expiry and no offer is made. The notices wait up to a minute past the cutoff for them.
-- A restart after the cutoff hears the waiting replies before it writes the notices. A reply after the notices gets no ride, and one after the command has ended gets no receipt.
+- While the replies can't be read, no ride is freed by an expiry and no offer is made. The notices wait for them until the cutoff is a minute past and they've been unreadable for a minute. A call that's under way then may finish first.
+- A restart after the cutoff hears the waiting replies before it writes the notices, within the limit on a backlog above. A reply after the notices gets no ride, and one after the command has ended gets no receipt.
 - A message that fails is tried again after 10 seconds. The command gives up 30 minutes after the cutoff, or after its own start if that's later.
 - A new evening's cutoff has to be in the future, and before the first pickup. A ride's trip has to take at least a minute.
 - Once an evening has begun, edits to its CSV files are ignored, with a warning, and a different cutoff is refused.

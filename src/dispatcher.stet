@@ -15,6 +15,10 @@ const idle_pause = 1s
 // How long the notices wait for the last replies if the gateway won't give them.
 const last_replies_wait = 1m
 
+// How long they wait for a backlog that it does give. Without this, a flood could hold them
+// forever.
+const backlog_wait = 10m
+
 // How long it goes on trying to send after the cutoff. Another run tries for as long again.
 const last_letters_wait = 30m
 
@@ -24,9 +28,14 @@ pub data Pace { offer_time: Duration, round_time: Duration }
 // Every reply that the gateway had at `asked_at` is in the page, unless it says that it has more.
 type Reading = read(page: Page, asked_at: Moment) | failed(Text)
 
+fn Reading.made_progress(self) -> Bool {
+  self is :read(page, _) and not (page.has_more and page.replies.is_empty())
+}
+
 // Returns once the passengers have their notices, or the gateway has been given up on.
 pub fn run(edit store: Store, gateway: Gateway, edit evening: Evening, pace: Pace) {
   var next_round = Clock.monotonic(), overdue_since: MonotonicTime? = none, was_failing = false
+  var last_progress = Clock.monotonic()
   loop {
     store.save(evening)
     if overdue_since is none and (evening.is_closed or Clock.now() >= evening.cutoff.at) {
@@ -54,7 +63,10 @@ pub fn run(edit store: Store, gateway: Gateway, edit evening: Evening, pace: Pac
       }
     }
 
-    if overdue >= last_replies_wait and not evening.is_closed { evening.close() }
+    if reading.made_progress() { last_progress = Clock.monotonic() }
+    is_stalled = clock.since(last_progress) >= last_replies_wait
+      and Clock.now() >= evening.cutoff.at + last_replies_wait
+    if (is_stalled or overdue >= backlog_wait) and not evening.is_closed { evening.close() }
 
     problem = first_problem(attempts, reading)
     if problem is some(text) and not was_failing {

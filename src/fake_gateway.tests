@@ -26,6 +26,7 @@ pub shared type FakeGateway {
   pub messages: Map<Text, Posted> = Map(),
   pub dead_phones: List<Text> = [],
   pub has_broken_replies: Bool = false,
+  pub has_stuck_pages: Bool = false,
   pub page_delay: Duration = 0s,
   pub earliest_answer: Moment = Moment.epoch(),
   now: Moment = Moment.epoch(),
@@ -39,6 +40,12 @@ pub fn FakeGateway.new() -> FakeGateway { FakeGateway {} }
 
 pub fn FakeGateway.set_habit(edit self, driver: Str, wants: List<Text>, delay: Duration) {
   @habits[driver] = Habit { wants, delay }
+}
+
+// Adds replies that answer no offer, ahead of any that are still to come.
+pub fn FakeGateway.add_junk(edit self, count: Size) {
+  @answers.grow_by(count, Answer { at: @now, driver: "", accept: [], body: "null" })
+  @answers.sort_by(said => said.at)
 }
 
 pub fn FakeGateway.offers(self) -> List<Text> {
@@ -130,6 +137,10 @@ fn FakeGateway.answer(edit self, offer: Posted) {
 
 // A page has just one reply, so that they're often left waiting.
 fn FakeGateway.replies(self, request: PeerRequest) -> FakeResponse {
+  if @has_stuck_pages {
+    return FakeResponse { body: `{"replies":[],"has_more":true}` }
+  }
+
   after = request.query.get("after")?.to_int() else panic("a read says where it starts")
   waiting = @answers.filter(said => said.at <= @now)[after..].map(said => said.body)
   FakeResponse {

@@ -338,3 +338,66 @@ test "notices wait a minute for replies that can't be read, and no longer" {
     expect Peers.times_of("warning").all(time => is_just_after(time, from_cutoff(1m)))
   })
 }
+
+test "if reads hang, only the one that's under way outlasts that minute" {
+  with_tool(() => {
+    Peers.page_delay = 1h
+    wait(1s * each(0..6))
+    expect run_command(dispatch_day).exit_code == 1 and Peers.notices() == all_warned
+    expect Peers.times_of("warning").all(time => from_cutoff(1m) <= time < from_cutoff(66.5s))
+  })
+}
+
+test "a restart after the cutoff hears a backlog that takes over a minute to read" {
+  with_tool(() => {
+    drivers_accept_after(5s)
+    _ = start_command(dispatch_day)
+    wait(3s)
+    power_loss()
+    Peers.add_junk(30)
+    Peers.page_delay = 4s
+    wait(5m)
+
+    // A short outage late in the backlog doesn't end the wait either.
+    running = start_command(dispatch_day)
+    wait(80s)
+    Peers.has_broken_replies = true
+    wait(20s)
+    Peers.has_broken_replies = false
+    expect running.wait_for_exit(2m) == 0 and Peers.notices() == all_confirmed
+    expect running.stderr().count("which matches no offer") == 30
+  })
+}
+
+test "a flood of replies holds up the notices for ten minutes at most" {
+  with_tool(() => {
+    Peers.add_junk(200)
+    Peers.page_delay = 4s
+    expect run_command(dispatch_day).exit_code == 1 and Peers.notices() == all_warned
+    expect Peers.times_of("warning").all(time => from_cutoff(10m) <= time < from_cutoff(10m + 13s))
+  })
+}
+
+test "pages that promise more and bring nothing count as unreadable" {
+  with_tool(() => {
+    Peers.has_stuck_pages = true
+    expect run_command(dispatch_day).exit_code == 1 and Peers.notices() == all_warned
+    expect Peers.times_of("warning").all(time => is_just_after(time, from_cutoff(1m)))
+  })
+}
+
+test "a restart long after the cutoff still waits for replies that can't be read" {
+  with_tool(() => {
+    drivers_accept_after(5s)
+    _ = start_command(dispatch_day)
+    wait(3s)
+    power_loss()
+    wait(1h)
+
+    Peers.has_broken_replies = true
+    running = start_command(dispatch_day)
+    wait(58s)
+    Peers.has_broken_replies = false
+    expect running.wait_for_exit(1m) == 0 and Peers.notices() == all_confirmed
+  })
+}
