@@ -85,6 +85,16 @@ test "an offer that can't be delivered ends at once" {
   expect evening.board.rides_with(:nobody).size == 3 and evening.offers.open().is_empty()
 }
 
+test "no offer is made at the cutoff" {
+  var evening = offered_evening()
+  evening.expire_offers(minute(10))
+  evening.make_offers(10m, minute(100))
+  expect evening.offers.open().is_empty()
+
+  evening.make_offers(10m, minute(100) - 1ms)
+  expect evening.offers.open().map(offer => offer.expires) == [minute(100)]
+}
+
 test "at the cutoff a ride that's only offered gets a warning, and can't be accepted after it" {
   var evening = offered_evening()
   expect evening.hear(reply("D0", 1, ["R1"]), minute(1))

@@ -25,6 +25,7 @@ data Answer { at: Moment, driver: Text, accept: List<Text>, body: Text }
 pub shared type FakeGateway {
   pub messages: Map<Text, Posted> = Map(),
   pub dead_phones: List<Text> = [],
+  pub has_broken_messages: Bool = false,
   pub has_broken_replies: Bool = false,
   pub has_stuck_pages: Bool = false,
   pub page_delay: Duration = 0s,
@@ -91,6 +92,7 @@ fn FakeGateway.post(edit self, request: PeerRequest) -> FakeResponse {
   key = request.header("idempotency-key") else panic("a message has a key")
   message = json.try_decode<Posted>(request.body) else panic("a message is JSON")
   @calls.push(Call { kind: message.kind, at: @now })
+  if @has_broken_messages { return FakeResponse { status: 500 } }
   if @dead_phones.has(message.to) { return FakeResponse { status: 422 } }
   if @messages.get(key) is some(first) {
     expect message == first

@@ -1,7 +1,7 @@
 // These tests run the real main on a simulated machine, whose clock starts on 2027-03-01 just after
 // 09:00 UTC.
 import server/scenarios {
-  Behavior, CommandResult, Peers, power_loss, read_file_bytes, set_disk_fault, set_peer,
+  Behavior, CommandResult, Peers, move_clock, power_loss, read_file_bytes, set_disk_fault, set_peer,
   set_peer_behavior, start_command, wait, peer_address, remove_file, run_command, set_peer_deadline,
   write_file,
 }
@@ -399,5 +399,57 @@ test "a restart long after the cutoff still waits for replies that can't be read
     wait(58s)
     Peers.has_broken_replies = false
     expect running.wait_for_exit(1m) == 0 and Peers.notices() == all_confirmed
+  })
+}
+
+// ## Other times
+
+test "an unanswered offer's rides move on when it expires" {
+  with_tool(() => {
+    _ = run_command(dispatch_day.replace("3s", "1s"))
+    offered = Peers.times_of("offer")
+    expect is_just_after(offered[2], offered[0] + 10s)
+  })
+}
+
+test "an answer in an offer's last moment keeps its rides from the next driver" {
+  page_delay = each(0s, 3s, 4.5s)
+  with_tool(() => {
+    drivers_accept_after(9.9s)
+    Peers.page_delay = page_delay
+    expect run_command(dispatch_day.replace("3s", "1s")).exit_code == 0
+    expect Peers.offers() == ["Xan R1 R2 R3", "Yul R4"] and Peers.notices() == all_confirmed
+  })
+}
+
+test "leftovers wait for the next round" {
+  with_tool(() => {
+    for driver in ["Xan", "Yul"] { Peers.set_habit(driver, [], 1s) }
+    _ = run_command(dispatch_day.replace("3s", "20s"))
+    offered = Peers.times_of("offer")
+    expect is_just_after(offered[2], offered[0] + 20s)
+  })
+}
+
+test "a notice that fails is tried every 10 seconds, until 30 minutes after the cutoff" {
+  with_tool(() => {
+    write_file("day/rides.csv", rides.lines()[..2].join("\n"))
+    Peers.has_broken_messages = true
+    expect run_command(dispatch_day).exit_code == 3
+    tries = Peers.times_of("warning")
+    for at in 1..tries.size { expect is_just_after(tries[at], tries[at - 1] + 10s) }
+    expect tries.last() is some(last) and from_cutoff(30m - 11s) <= last <= from_cutoff(30m + 1s)
+  })
+}
+
+test "a restart in the morning confirms no driver who can't get there any more" {
+  with_tool(() => {
+    drivers_accept_after(5s)
+    _ = start_command(dispatch_day)
+    wait(3s)
+    power_loss()
+    move_clock(20h)  // It's now 06:00 by the rides' clock.
+    expect run_command(dispatch_day).exit_code == 1
+    expect Peers.notices() == ["+101 warned", "+102 warned", "+103 Xan", "+104 warned"]
   })
 }
