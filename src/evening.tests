@@ -85,6 +85,17 @@ test "an offer that can't be delivered ends at once" {
   expect evening.board.rides_with(:nobody).size == 3 and evening.offers.open().is_empty()
 }
 
+test "an offer that expired before it went out is made again" {
+  was_sent = each(true, false)
+  var evening = offered_evening()
+  if was_sent { _ = send_all(edit evening, minute(0)) }
+  evening.expire_offers(minute(10))
+  evening.make_offers(10m, minute(10))
+  expect evening.hear(reply("D1", 2, []), minute(11))
+  evening.make_offers(10m, minute(11))
+  expect evening.board.rides_with(:offered(near)).size == if was_sent { 0 } else { 3 }
+}
+
 test "no offer is made at the cutoff" {
   var evening = offered_evening()
   evening.expire_offers(minute(10))

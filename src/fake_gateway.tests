@@ -8,6 +8,7 @@ pub data Posted is Json {
   to: Text,
   driver: Text = "",
   offer: Int = 0,
+  expires: Moment = Moment.epoch(),
   rides: List<Text>,
 }
 
@@ -35,6 +36,7 @@ pub shared type FakeGateway {
   habits: Map<Text, Habit> = Map(),
   answers: List<Answer> = [],
   owners: Map<Text, Text> = Map(),
+  accepted_in_time: List<(Text, Text)> = [],  // Each is a ride and its driver.
 }
 
 pub fn FakeGateway.new() -> FakeGateway { FakeGateway {} }
@@ -68,6 +70,14 @@ pub fn FakeGateway.notices(self) -> List<Text> {
 pub fn FakeGateway.promised_rides(self) -> Set<Text> {
   receipts = @messages.values().filter(message => message.kind == "receipt")
   Set.of(receipts.flat_map(receipt => receipt.rides))
+}
+
+// The acceptances that came before their offers expired, and that no passenger has been told of.
+pub fn FakeGateway.lost_acceptances(self) -> List<(Text, Text)> {
+  confirmations = @messages.values().filter(message => message.kind == "confirmation")
+  @accepted_in_time.filter(((ride, driver)) => {
+    not confirmations.any(message => message.driver == driver and message.rides == [ride])
+  })
 }
 
 pub fn FakeGateway.times_of(self, kind: Str) -> List<Moment> {
@@ -133,6 +143,10 @@ fn FakeGateway.answer(edit self, offer: Posted) {
     .put("accept", accept)
     .finish()
   at = max(@now + habit.delay, @earliest_answer)
+  if at < offer.expires {
+    @accepted_in_time.append(accept.map(ride => (ride, offer.driver)))
+  }
+
   @answers.push(Answer { at, driver: offer.driver, accept, body })
   @answers.sort_by(said => said.at)
 }

@@ -223,6 +223,29 @@ test "a passenger who can't be reached is listed, and holds up nobody" {
   })
 }
 
+test "a driver who can't be told keeps the ride, and is listed" {
+  with_tool(() => {
+    drivers_accept_after(5s)
+    running = start_command(dispatch_day)
+    wait(3s)
+    Peers.dead_phones = ["+202"]
+    expect running.wait_for_exit(2m) == 3 and Peers.notices() == all_confirmed
+    expect running.stdout().count("Not delivered") == 1
+    expect running.stdout().contains("Not delivered to +202: We have your answer to offer 2.")
+  })
+}
+
+// With the first evening's keys, the gateway would take the second one's messages for repeats.
+test "two evenings share no idempotency key" {
+  with_tool(() => {
+    _ = run_command(dispatch_day)
+    remove_file("day/evening.state")
+    write_file("day/rides.csv", rides.replace("+10", "+30"))
+    expect run_command(dispatch_day.replace("09:01", "09:02")).exit_code == 1
+    expect Peers.notices().size == 8 and Peers.offers().size == 8
+  })
+}
+
 test "nobody is told of an acceptance that couldn't be saved" {
   with_tool(() => {
     drivers_accept_after(5s)
@@ -281,6 +304,7 @@ test "whatever fails, each passenger gets one notice, which agrees with the driv
     expect has_begun or Peers.messages.is_empty()
     again = if has_begun { dispatch_day } else { dispatch_day.replace("09:01", "09:04") }
     expect run_command(again).exit_code == 1 and Peers.notices().size == 4
+    expect Peers.lost_acceptances() == []
   })
 }
 
@@ -295,6 +319,7 @@ test "a flaky gateway and a crash lose no acceptance" (seconds: u8) {
     expect Peers.notices().size == 4
     expect Peers.notices().filter(notice => not notice.ends_with("warned")).size
       == Peers.promised_rides().size
+    expect Peers.lost_acceptances() == []
   })
 }
 

@@ -37,6 +37,15 @@ test "a silent driver goes last, and only passes on an offer that was sent" {
     == if was_sent { [] } else { [near] }
 }
 
+test "a silent driver who answers no longer goes last" {
+  board = new_board()
+  var offers = Offers.new(board.schedule)
+  offer = first_offer(edit offers, board)
+  offers.note_silence(offer, was_sent: true)
+  offers.note_answer(offer, offer.rides)
+  expect first_offer(edit offers, board).driver == near
+}
+
 test "a ride isn't offered to a driver who could no longer get to it" {
   board = new_board()
   expect Offers.new(board.schedule).next_runs(board, minute(301))
