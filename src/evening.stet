@@ -4,7 +4,7 @@ import bytes { Bytes }
 import ./board { Board, keeps_acceptances }
 import ./linking { Run }
 import ./offers { Offer, Offers, Reply }
-import ./outbox { Delivery, Letter, Message, Outbox, Receipt }
+import ./outbox { Delivery, Letter, Message, Outbox, Receipt, keeps_numbers }
 import ./schedule { DriverId, RideId, Schedule }
 import ./stamp { Stamp }
 
@@ -31,6 +31,9 @@ pub type Evening {
   claim every method {
     if old @is_closed { @is_closed and @board.holders == old @board.holders }
   }
+
+  // A letter keeps its idempotency key, and no key is used again.
+  claim every method { @id == old @id and keeps_numbers(old @outbox, @outbox) }
 
 pub Evening is Bytes { is_saved = true }
 
@@ -137,6 +140,8 @@ spec fn is_notice_of(message: Message, ride: RideId) -> Bool {
   message is :confirmation(about, _) | :warning(about) and about == ride
 }
 
+pub fn Evening.idempotency_key(self, letter: Letter) -> Text { "{@id}-{letter.number}" }
+
 pub fn Evening.is_finished(self) -> Bool { @is_closed and @outbox.letters.is_empty() }
 
 // The receipts and notices that haven't reached anyone. A lost offer leaves nobody misinformed.
@@ -160,4 +165,13 @@ fn Evening.give_up_on(edit self, offer: Offer) {
 fn free_offered_rides(edit board: Board, edit outbox: Outbox, driver: DriverId) {
   outbox.drop_offer_to(driver)
   board.withdraw(driver)
+}
+
+// The harm: the gateway drops a message as a repeat of a different one, however long ago that went.
+pub proof fn no_two_messages_share_a_key(was: Evening, now: Evening, a: Letter, b: Letter) {
+  require now.id == was.id, keeps_numbers(was.outbox, now.outbox)
+  require was.outbox.letters.has(a), now.outbox.letters.has(b)
+  claim if was.idempotency_key(a) == now.idempotency_key(b) { a.message == b.message }
+
+  distinct_ints_print_differently(a.number, b.number)
 }

@@ -25,8 +25,15 @@ pub fn from_settings() -> Gateway {
 }
 
 pub fn Gateway.send(self, evening: Evening, letter: Letter) -> Attempt {
+  // Every call carries its letter's key.
+  claim before web.Client.send(_, _, request) {
+    request.headers is [(name, value)]
+      and name == "idempotency-key"
+      and value == evening.idempotency_key(letter)
+  }
+
   body = json.encode(wording.envelope(evening.board.schedule, evening.cutoff, letter.message))
-  key = "{evening.id}-{letter.number}"
+  key = evening.idempotency_key(letter)
   call = web.Request { method: "POST", headers: [("idempotency-key", key)], body: :json(body) }
   result = @api.send("/evenings/{evening.id}/messages", call)
   match result.status() {

@@ -26,8 +26,29 @@ pub type Outbox {
   pub readonly undeliverable: List<Message> = [],
   last_number: Int = 0,
 }
+  // No two letters share a number, and the next number is free.
+  claim every letter in @letters { letter.number <= @last_number }
+
+  // allow(slow-guard): It's tested once for each run, on a file that this program wrote.
+  claim every at, letter in @letters {
+    every earlier in 0..at { @letters[earlier].number < letter.number }
+  }
 
 pub Outbox is Bytes
+
+// Each letter in `now` was in `was` with the same number and message, or has a number that `was`
+// had never used.
+pub spec fn keeps_numbers(was: Outbox, now: Outbox) -> Bool {
+  was.last_number <= now.last_number
+    and every letter in now.letters { letter.number > was.last_number or is_waiting(was, letter) }
+}
+
+// Whether the letter is in the outbox, however often it has failed.
+pub spec fn is_waiting(outbox: Outbox, letter: Letter) -> Bool {
+  any other in outbox.letters {
+    other.number == letter.number and other.message == letter.message
+  }
+}
 
 pub fn Outbox.new() -> Outbox { Outbox {} }
 
@@ -86,4 +107,10 @@ fn Message.driver(self) -> DriverId? {
     :receipt(receipt) => receipt.driver
     :confirmation(_, _) | :warning(_) => none
   }
+}
+
+// A rule about each change holds across any number of them.
+pub proof fn numbers_stay_kept(first: Outbox, second: Outbox, third: Outbox) {
+  require keeps_numbers(first, second), keeps_numbers(second, third)
+  claim keeps_numbers(first, third)
 }
