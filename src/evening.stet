@@ -4,7 +4,9 @@ import bytes { Bytes }
 import ./board { Board, keeps_acceptances }
 import ./linking { Run }
 import ./offers { Offer, Offers, Reply }
-import ./outbox { Delivery, Letter, Message, Outbox, Receipt, keeps_numbers }
+import ./outbox {
+  Delivery, Letter, Message, Outbox, Receipt, is_waiting, keeps_letters, keeps_numbers,
+}
 import ./schedule { DriverId, RideId, Schedule }
 import ./stamp { Stamp }
 
@@ -34,6 +36,23 @@ pub type Evening {
 
   // A letter keeps its idempotency key, and no key is used again.
   claim every method { @id == old @id and keeps_numbers(old @outbox, @outbox) }
+
+  // Closing writes exactly one notice for each ride, and no other change writes any.
+  claim every method {
+    if @is_closed and not old @is_closed {
+      every ride in 0..@board.holders.size { notice_count(@outbox, RideId(ride)) == 1 }
+    } else {
+      every letter in @outbox.letters {
+        if letter.message is :confirmation(_, _) | :warning(_) { is_waiting(old @outbox, letter) }
+      }
+    }
+  }
+
+  // Only the gateway's answer takes a receipt or a notice out of the outbox.
+  claim every method except [record_delivery] {
+    keeps_letters(old @outbox, @outbox, settled: none)
+      and @outbox.undeliverable == old @outbox.undeliverable
+  }
 
 pub Evening is Bytes { is_saved = true }
 
@@ -125,7 +144,12 @@ pub fn Evening.close(edit self) {
   @outbox.drop_offers()
   @board.withdraw_all()
   @is_closed = true
-  for ride in @board.schedule.ride_ids() {
+  for done, ride in @board.schedule.ride_ids() {
+    invariant keeps_letters(old @outbox, @outbox, settled: none)
+    invariant every other in 0..@board.holders.size {
+      notice_count(@outbox, RideId(other)) == if other < done { 1 } else { 0 }
+    }
+
     @outbox.post(
       if @board.holder(ride) is :accepted(driver) {
         :confirmation(ride, driver)
@@ -134,6 +158,10 @@ pub fn Evening.close(edit self) {
       }
     )
   }
+}
+
+spec fn notice_count(outbox: Outbox, ride: RideId) -> Int {
+  outbox.letters.count(letter => is_notice_of(letter.message, ride))
 }
 
 spec fn is_notice_of(message: Message, ride: RideId) -> Bool {
@@ -146,11 +174,24 @@ pub fn Evening.is_finished(self) -> Bool { @is_closed and @outbox.letters.is_emp
 
 // The receipts and notices that haven't reached anyone. A lost offer leaves nobody misinformed.
 pub fn Evening.untold(self) -> List<Message> {
+  claim every letter in @outbox.letters {
+    letter.message is :offer(_) or result.has(letter.message)
+  }
+
+  claim every message in @outbox.undeliverable { message is :offer(_) or result.has(message) }
+
   messages = @outbox.undeliverable + @outbox.letters.map(letter => letter.message)
   messages.filter(message => message is not :offer(_))
 }
 
 pub fn Evening.record_delivery(edit self, letter: Letter, delivery: Delivery, now: Moment) {
+  // Only this letter can leave, and only if it was sent or is now listed as undeliverable.
+  claim keeps_letters(old @outbox, @outbox, if delivery is :unknown { none } else { letter.number })
+  claim if is_waiting(old @outbox, letter) {
+    @outbox.undeliverable
+      == old @outbox.undeliverable + if delivery is :unreachable { [letter.message] } else { [] }
+  }
+
   @outbox.record(letter.number, delivery, now)
   if delivery is :unreachable and letter.message is :offer(offer) { @give_up_on(offer) }
 }

@@ -91,6 +91,13 @@ fn status(path: Path) -> Outcome {
 }
 
 fn outcome_of(tonight: Evening) -> Outcome {
+  // It never reports a finished evening while somebody is still owed a receipt or a notice.
+  claim if result is not :unfinished {
+    tonight.is_closed
+      and tonight.outbox.letters.all(letter => letter.message is :offer(_))
+      and tonight.outbox.undeliverable.all(message => message is :offer(_))
+  }
+
   if not tonight.is_closed or not tonight.untold().is_empty() { return :unfinished }
   if tonight.board.rides_with(:nobody).is_empty() { :all_covered } else { :some_uncovered }
 }

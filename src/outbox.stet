@@ -50,6 +50,14 @@ pub spec fn is_waiting(outbox: Outbox, letter: Letter) -> Bool {
   }
 }
 
+// Every receipt and notice is still waiting, unless its number is `settled`. An offer may be
+// dropped, since it ends.
+pub spec fn keeps_letters(was: Outbox, now: Outbox, settled: Int?) -> Bool {
+  every letter in was.letters {
+    letter.message is :offer(_) or letter.number == settled or is_waiting(now, letter)
+  }
+}
+
 pub fn Outbox.new() -> Outbox { Outbox {} }
 
 pub fn Outbox.post(edit self, take message: Message) {
