@@ -23,6 +23,18 @@ pub type Evening {
   // Every message that's waiting to go out is true.
   claim every letter in @outbox.letters { is_true(letter.message, @board, @is_closed) }
 
+  // The open offers and the board agree.
+  claim @offers.cover_offered_rides(@board)
+  claim @offers.hold_their_rides(@board)
+
+  // No offer lasts past the cutoff, or past the notices.
+  claim @offers.end_by(@cutoff.at, @is_closed)
+
+  // An offer only goes out while it's open.
+  claim every letter in @outbox.letters {
+    if letter.message is :offer(offer) { @offers.open_to(offer.driver) == offer }
+  }
+
   // An accepted ride never goes to another driver.
   claim every method { keeps_acceptances(old @board, @board) }
 
@@ -86,6 +98,7 @@ pub fn Evening.make_offers(edit self, offer_time: Duration, now: Moment) {
 
 fn Evening.offer_run(edit self, run: Run, expires: Moment) {
   require not @is_closed
+  proved require expires <= @cutoff.at
 
   @board.offer(run.driver, run.rides)
   @outbox.post(:offer(@offers.make(run, expires)))
@@ -215,4 +228,16 @@ pub proof fn no_two_messages_share_a_key(was: Evening, now: Evening, a: Letter, 
   claim if was.idempotency_key(a) == now.idempotency_key(b) { a.message == b.message }
 
   distinct_ints_print_differently(a.number, b.number)
+}
+
+// The harm: two drivers both answer in time for one ride.
+pub proof fn no_ride_is_in_two_open_offers(evening: Evening, a: Offer, b: Offer, ride: RideId) {
+  require a.rides.has(ride), b.rides.has(ride)
+  claim if evening.offers.open().has(a) and evening.offers.open().has(b) { a == b }
+}
+
+// The harm: a ride is kept from every other driver, with no offer left that could expire.
+pub proof fn no_ride_is_stuck(evening: Evening, ride: RideId) {
+  require evening.board.holders.get(Int(ride)) is some(:offered(_))
+  claim any offer in evening.offers.open() { offer.rides.has(ride) }
 }

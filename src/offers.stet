@@ -18,8 +18,48 @@ data Standing { open: Offer? = none, passed: Set<RideId> = Set(), silences: Int 
 
 // Offers are numbered from 1, and are kept after they end, since an answer may come late.
 pub type Offers { made: List<Offer> = [], standings: SideTable<DriverId, Standing> }
+  claim every at, offer in @made { offer.number == at + 1 }
+
+  // A driver's open offer is one that was made to them.
+  claim every driver, standing in @standings.items {
+    if standing.open is some(offer) {
+      Int(offer.driver) == driver
+        and 1 <= offer.number <= @made.size
+        and @made[offer.number - 1] == offer
+    }
+  }
 
 pub Offers is Bytes
+
+pub spec fn Offers.open_to(self, driver: DriverId) -> Offer? {
+  if Int(driver) < @standings.items.size { @standings.items[Int(driver)].open } else { none }
+}
+
+// A ride that's held as offered is in its driver's open offer.
+pub spec fn Offers.cover_offered_rides(self, board: Board) -> Bool {
+  every ride, holder in board.holders {
+    if holder is :offered(driver) {
+      @open_to(driver) is some(offer) and offer.rides.has(RideId(ride))
+    }
+  }
+}
+
+// An open offer's rides are held for its driver, who may have accepted some by an earlier offer.
+pub spec fn Offers.hold_their_rides(self, board: Board) -> Bool {
+  every standing in @standings.items {
+    if standing.open is some(offer) {
+      every ride in offer.rides {
+        Int(ride) < board.holders.size and board.holders[Int(ride)].driver() == offer.driver
+      }
+    }
+  }
+}
+
+pub spec fn Offers.end_by(self, cutoff: Moment, is_closed: Bool) -> Bool {
+  every standing in @standings.items {
+    if standing.open is some(offer) { offer.expires <= cutoff and not is_closed }
+  }
+}
 
 pub fn Offers.new(schedule: Schedule) -> Offers {
   Offers { standings: SideTable.filled(schedule.drivers, Standing {}) }
@@ -55,6 +95,8 @@ pub fn Offers.next_runs(self, board: Board, now: Moment) -> List<Run> {
 }
 
 pub fn Offers.make(edit self, run: Run, expires: Moment) -> Offer {
+  // The linker isn't proved, and a second run for one driver would strand the first one's rides.
+  if @standings[run.driver].open is not none { panic("a run's driver has no open offer") }
   offer = Offer { number: @made.size + 1, driver: run.driver, rides: run.rides, expires }
   @made.push(offer)
   @standings[run.driver].open = offer
