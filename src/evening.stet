@@ -3,7 +3,7 @@
 import bytes { Bytes }
 import ./board { Board, keeps_acceptances }
 import ./linking { Run }
-import ./offers { Offer, Offers, Reply }
+import ./offers { Offer, Offers, Reply, keeps_offers }
 import ./outbox {
   Delivery, Letter, Message, Outbox, Receipt, is_waiting, keeps_letters, keeps_numbers,
 }
@@ -44,6 +44,16 @@ pub type Evening {
   // Once the passengers' notices are written, no ride is offered or changes hands.
   claim every method {
     if old @is_closed { @is_closed and @board.holders == old @board.holders }
+  }
+
+  claim every method { keeps_offers(old @offers, @offers) }
+
+  // An offer stays open until it's answered, it expires, it can't be delivered or the evening
+  // closes.
+  claim every method except [hear, expire_offers, record_delivery, give_up_on, close] {
+    every driver: DriverId {
+      if old @offers.open_to(driver) is some(offer) { @offers.open_to(driver) == offer }
+    }
   }
 
   // A letter keeps its idempotency key, and no key is used again.
@@ -115,6 +125,49 @@ pub fn Evening.hear(edit self, reply: Reply?, now: Moment) -> Bool {
     }
   }
 
+  // The ride was in the offer that they answered, and that offer was made to them.
+  claim every ride, holder in @board.holders {
+    if holder is :accepted(driver) and old @board.holders[ride] != holder {
+      reply is some(said)
+        and @offers.numbered(said.offer) is some(offer)
+        and offer.driver == driver
+        and offer.rides.has(RideId(ride))
+        and @board.schedule.can_reach(driver, RideId(ride), now)
+    }
+  }
+
+  // An answer to an open offer ends it, and gets each ride that it asks for and can still get to.
+  claim if reply is some(said) and (old self).open_offer_for(said) is some(offer) {
+    result and @offers.open_to(offer.driver) is none and every ride in offer.rides {
+      if said.accept.has(@board.schedule.rides[ride].name)
+          and @board.schedule.can_reach(offer.driver, ride, now) {
+        @board.holders[Int(ride)] == :accepted(offer.driver)
+      }
+    }
+  }
+
+  // It ends no other offer.
+  claim every driver: DriverId {
+    if old @offers.open_to(driver) is some(offer) and @offers.open_to(driver) != offer {
+      reply is some(said) and (old self).open_offer_for(said) == offer
+    }
+  }
+
+  // An answer gets a receipt with all of its driver's rides. Any other reply is only counted.
+  claim @replies_read == old @replies_read + 1
+  claim if result {
+    reply is some(said)
+      and @offers.numbered(said.offer) is some(offer)
+      and @outbox.letters.last()?.message is some(:receipt(receipt))
+      and receipt.driver == offer.driver
+      and receipt.offer == offer.number
+      and every ride, holder in @board.holders {
+        if holder == :accepted(offer.driver) { receipt.rides.has(RideId(ride)) }
+      }
+  } else {
+    identical(self, Evening { ..old self, replies_read: @replies_read })
+  }
+
   @replies_read += 1
   said = reply else return false
   offer = @offers.answered_by(@board.schedule, said) else return false
@@ -122,10 +175,7 @@ pub fn Evening.hear(edit self, reply: Reply?, now: Moment) -> Bool {
   wanted = offer.rides.filter(ride => said.accept.has(@board.schedule.rides[ride].name))
 
   if not @is_closed {
-    for ride in wanted {
-      if @board.schedule.can_reach(driver, ride, now) { @board.accept(driver, ride) }
-    }
-
+    accept_reachable(edit @board, driver, wanted, now)
     if @offers.is_open(offer) { free_offered_rides(edit @board, edit @outbox, driver) }
   }
 
@@ -136,9 +186,61 @@ pub fn Evening.hear(edit self, reply: Reply?, now: Moment) -> Bool {
   true
 }
 
+fn accept_reachable(edit board: Board, driver: DriverId, wanted: [RideId], now: Moment) {
+  for done, ride in wanted {
+    invariant every other, holder in old board.holders {
+      board.holders[other] == holder
+        or (board.holders[other] == :accepted(driver)
+          and (holder is :nobody or holder == :offered(driver))
+          and wanted.has(RideId(other))
+          and board.schedule.can_reach(driver, RideId(other), now))
+    }
+
+    invariant every other in wanted[..done] {
+      if old board.holders.get(Int(other))?.driver() == driver
+          and board.schedule.can_reach(driver, other, now) {
+        board.holders[Int(other)] == :accepted(driver)
+      }
+    }
+
+    if board.schedule.can_reach(driver, ride, now) { board.accept(driver, ride) }
+  }
+}
+
+// The open offer whose number and driver the reply names, unless it asks for a ride outside it.
+spec fn Evening.open_offer_for(self, reply: Reply) -> Offer? {
+  schedule = @board.schedule
+  offer = try @offers.numbered(reply.offer)
+  is_match = @offers.open_to(offer.driver) == offer
+    and schedule.drivers.get(Int(offer.driver))?.name == reply.driver
+    and every name in reply.accept {
+      any ride in offer.rides { schedule.rides.get(Int(ride))?.name == name }
+    }
+
+  if is_match { offer } else { none }
+}
+
 // Ends the offers that had expired by a time up to which every reply has been heard.
 pub fn Evening.expire_offers(edit self, heard_until: Moment) {
-  for offer in @offers.open() {
+  claim every driver: DriverId {
+    if old @offers.open_to(driver) is some(offer) and heard_until < offer.expires {
+      @offers.open_to(driver) == offer
+    } else {
+      @offers.open_to(driver) is none
+    }
+  }
+
+  open = @offers.open()
+  for done, offer in open {
+    invariant every driver: DriverId {
+      if old @offers.open_to(driver) is some(was)
+          and (heard_until < was.expires or not open[..done].has(was)) {
+        @offers.open_to(driver) == was
+      } else {
+        @offers.open_to(driver) is none
+      }
+    }
+
     if offer.expires <= heard_until { @give_up_on(offer) }
   }
 }
@@ -203,6 +305,12 @@ pub fn Evening.record_delivery(edit self, letter: Letter, delivery: Delivery, no
   claim if is_waiting(old @outbox, letter) {
     @outbox.undeliverable
       == old @outbox.undeliverable + if delivery is :unreachable { [letter.message] } else { [] }
+  }
+
+  // It only ends an offer that can't be delivered.
+  claim every driver: DriverId {
+    @offers.open_to(driver) == old @offers.open_to(driver)
+      or (delivery is :unreachable and letter.message is :offer(offer) and offer.driver == driver)
   }
 
   @outbox.record(letter.number, delivery, now)

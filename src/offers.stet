@@ -35,6 +35,14 @@ pub spec fn Offers.open_to(self, driver: DriverId) -> Offer? {
   if Int(driver) < @standings.items.size { @standings.items[Int(driver)].open } else { none }
 }
 
+// The offer that was made under this number, whether or not it's still open.
+pub spec fn Offers.numbered(self, number: Int) -> Offer? {
+  if 1 <= number <= @made.size { @made[number - 1] } else { none }
+}
+
+// An offer's number never comes to mean another offer.
+pub spec fn keeps_offers(was: Offers, now: Offers) -> Bool { was.made.is_prefix_of(now.made) }
+
 // A ride that's held as offered is in its driver's open offer.
 pub spec fn Offers.cover_offered_rides(self, board: Board) -> Bool {
   every ride, holder in board.holders {
@@ -65,7 +73,14 @@ pub fn Offers.new(schedule: Schedule) -> Offers {
   Offers { standings: SideTable.filled(schedule.drivers, Standing {}) }
 }
 
-pub fn Offers.open(self) -> List<Offer> { @standings.items.filter_map(standing => standing.open) }
+pub fn Offers.open(self) -> List<Offer> {
+  claim every offer in result { @open_to(offer.driver) == offer }
+  claim every driver: DriverId {
+    if @open_to(driver) is some(offer) { result.has(offer) }
+  }
+
+  @standings.items.filter_map(standing => standing.open)
+}
 
 pub fn Offers.is_open(self, offer: Offer) -> Bool {
   @standings[offer.driver].open?.number == offer.number
