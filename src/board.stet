@@ -131,3 +131,16 @@ pub proof fn nobody_is_due_in_two_places(board: Board, a: Size, b: Size) {
     second.pickup.at - first.pickup.at >= 1m * (trip + empty)
   }
 }
+
+// Nor does a driver have to leave their base early, or finish late.
+pub proof fn nobody_works_outside_their_hours(board: Board, at: Size, id: DriverId) {
+  require board.holders.get(at) is some(:offered(holder) | :accepted(holder)) and holder == id
+
+  spec driver = board.schedule.drivers[id]
+  spec ride = board.schedule.rides[at]
+  spec empty = Int(board.schedule.places[driver.base].minutes_to[Int(ride.from)])
+  spec trip = Int(board.schedule.places[ride.from].minutes_to[Int(ride.to)])
+  claim if driver.end < Moment.from_seconds(300_000_000_000) {
+    ride.pickup.at - driver.start >= 1m * empty and driver.end - ride.pickup.at >= 1m * trip
+  }
+}
