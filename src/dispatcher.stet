@@ -37,6 +37,10 @@ pub fn run(edit store: Store, gateway: Gateway, edit evening: Evening, pace: Pac
   var next_round = Clock.monotonic(), overdue_since: MonotonicTime? = none, was_failing = false
   var last_progress = Clock.monotonic()
   loop {
+    invariant overdue_since is none
+      or evening.is_closed
+      or any Clock.now returned time { time >= evening.cutoff.at }
+
     store.save(evening)
     if overdue_since is none and (evening.is_closed or Clock.now() >= evening.cutoff.at) {
       overdue_since = Clock.monotonic()
@@ -79,6 +83,10 @@ pub fn run(edit store: Store, gateway: Gateway, edit evening: Evening, pace: Pac
 }
 
 fn exchange(gateway: Gateway, evening: Evening, letters: [Letter]) -> (List<Attempt>, Reading) {
+  claim every at, letter in letters {
+    any Gateway.send(_, _, sent) returned attempt { sent == letter and result.0.get(at) == attempt }
+  }
+
   tasks.all(
     () => tasks.map(letters, letter => gateway.send(evening, letter)),
     () => read_replies(gateway, evening),

@@ -46,7 +46,9 @@ pub type Evening {
     if old @is_closed { @is_closed and @board.holders == old @board.holders }
   }
 
-  claim every method { keeps_offers(old @offers, @offers) }
+  claim every method {
+    @cutoff == old @cutoff and keeps_offers(old @offers, @offers)
+  }
 
   // An offer stays open until it's answered, it expires, it can't be delivered or the evening
   // closes.

@@ -32,6 +32,12 @@ pub fn Gateway.send(self, evening: Evening, letter: Letter) -> Attempt {
       and value == evening.idempotency_key(letter)
   }
 
+  // A letter is only settled by the gateway's own answer.
+  claim result.delivery is :unknown or any web.Client.send(_, _, _) returned answer {
+    answer.status() is some(status)
+      and if result.delivery is :sent { 200 <= status <= 299 } else { status == 422 }
+  }
+
   body = json.encode(wording.envelope(evening.board.schedule, evening.cutoff, letter.message))
   key = evening.idempotency_key(letter)
   call = web.Request { method: "POST", headers: [("idempotency-key", key)], body: :json(body) }

@@ -19,6 +19,22 @@ claim before gateway.Gateway.send(_, tonight, letter) {
     and any Store.save(_, saved) returned _ { identical(saved, tonight) }
 }
 
+// The evening is only told what the gateway said.
+claim before Evening.hear(_, reply, _) {
+  any gateway.Gateway.read_replies(_, _) returned page { page.replies.has(reply) }
+}
+
+claim before Evening.record_delivery(_, letter, delivery, _) {
+  any gateway.Gateway.send(_, _, sent) returned attempt {
+    sent == letter and attempt.delivery == delivery
+  }
+}
+
+// The notices aren't written until the clock has shown the cutoff.
+claim before Evening.close(tonight) {
+  any Clock.now returned time { time >= tonight.cutoff.at }
+}
+
 // Nothing else reaches the gateway, or changes a file.
 claim never uses network except [gateway.Gateway.send, gateway.Gateway.read_replies]
 claim never uses files except [files.read, Store.open, Store.save]
