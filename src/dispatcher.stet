@@ -4,7 +4,7 @@
 import clock
 import system
 import tasks
-import ./evening { Evening }
+import ./evening { Evening, continues }
 import ./gateway { Attempt, Gateway, Page }
 import ./outbox { Letter }
 import ./store { Store }
@@ -41,7 +41,11 @@ pub fn run(edit store: Store, gateway: Gateway, edit evening: Evening, pace: Pac
       or evening.is_closed
       or any Clock.now returned time { time >= evening.cutoff.at }
 
+    invariant continues(old evening, evening)
+    invariant if last Store.save(_, was) returned _ { continues(was, evening) }
+
     store.save(evening)
+    spec saved = evening
     if overdue_since is none and (evening.is_closed or Clock.now() >= evening.cutoff.at) {
       overdue_since = Clock.monotonic()
     }
@@ -54,6 +58,8 @@ pub fn run(edit store: Store, gateway: Gateway, edit evening: Evening, pace: Pac
 
     // These come before the replies, which may take an offer's letter out of the outbox.
     for at, letter in letters {
+      invariant continues(saved, evening)
+
       evening.record_delivery(letter, attempts[at].delivery, Clock.now())
     }
 
@@ -72,6 +78,7 @@ pub fn run(edit store: Store, gateway: Gateway, edit evening: Evening, pace: Pac
       and Clock.now() >= evening.cutoff.at + last_replies_wait
     if (is_stalled or overdue >= backlog_wait) and not evening.is_closed { evening.close() }
 
+    prove continues(saved, evening)
     problem = first_problem(attempts, reading)
     if problem is some(text) and not was_failing {
       log("the gateway failed, and will be tried again: {text}")
@@ -101,8 +108,12 @@ fn read_replies(gateway: Gateway, evening: Evening) -> Reading {
 
 // Returns the time up to which every reply has now been heard, or none if some may be waiting.
 fn hear_replies(edit evening: Evening, reading: Reading) -> Moment? {
+  claim continues(old evening, evening)
+
   :read(page, asked_at) = reading else return none
   for reply in page.replies {
+    invariant continues(old evening, evening)
+
     if not evening.hear(reply, Clock.now()) {
       log("ignored reply {evening.replies_read}, which matches no offer")
     }
@@ -112,6 +123,8 @@ fn hear_replies(edit evening: Evening, reading: Reading) -> Moment? {
 }
 
 fn make_offers(edit evening: Evening, offer_time: Duration) {
+  claim continues(old evening, evening)
+
   free = evening.board.rides_with(:nobody).size
   evening.make_offers(offer_time, Clock.now())
   left = evening.board.rides_with(:nobody).size

@@ -80,6 +80,14 @@ pub type Evening {
 
 pub Evening is Bytes { is_saved = true }
 
+// `now` is the same evening, has every acceptance, hasn't reopened, and reuses no key.
+pub spec fn continues(was: Evening, now: Evening) -> Bool {
+  now.id == was.id
+    and keeps_acceptances(was.board, now.board)
+    and (now.is_closed or not was.is_closed)
+    and keeps_numbers(was.outbox, now.outbox)
+}
+
 pub fn is_true(message: Message, board: Board, is_closed: Bool) -> Bool {
   match message {
     :offer(offer) => not is_closed

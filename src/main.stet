@@ -4,7 +4,7 @@ import io
 import system
 import ./dispatcher
 import ./gateway
-import ./evening { Evening }
+import ./evening { Evening, continues }
 import ./folder { refusal }
 import ./input { BadInput }
 import ./linking
@@ -17,6 +17,15 @@ import ./store { Store }
 claim before gateway.Gateway.send(_, tonight, letter) {
   tonight.outbox.letters.has(letter)
     and any Store.save(_, saved) returned _ { identical(saved, tonight) }
+}
+
+// A save never goes back on the evening that was loaded, or on the last save.
+claim before Store.save(_, now) {
+  last store.load returned loaded and if loaded is some(was) { continues(was, now) }
+}
+
+claim before Store.save(_, now) {
+  if last Store.save(_, was) returned _ { continues(was, now) }
 }
 
 // The evening is only told what the gateway said.
