@@ -15,8 +15,7 @@ const idle_pause = 1s
 // How long the notices wait for the last replies if the gateway won't give them.
 const last_replies_wait = 1m
 
-// How long they wait for a backlog that it does give. Without this, a flood could hold them
-// forever.
+// How long they wait for a backlog that it does give, or a flood could hold them forever.
 const backlog_wait = 10m
 
 // How long it goes on trying to send after the cutoff. Another run tries for as long again.
@@ -34,6 +33,10 @@ fn Reading.made_progress(self) -> Bool {
 
 // Returns once the passengers have their notices, or the gateway has been given up on.
 pub fn run(edit store: Store, gateway: Gateway, edit evening: Evening, pace: Pace) {
+  claim if succeeds {
+    evening.is_closed and last Store.save(_, was) returned _ and identical(was, evening)
+  }
+
   var next_round = Clock.monotonic(), overdue_since: MonotonicTime? = none, was_failing = false
   var last_progress = Clock.monotonic()
   loop {
@@ -41,8 +44,9 @@ pub fn run(edit store: Store, gateway: Gateway, edit evening: Evening, pace: Pac
       or evening.is_closed
       or any Clock.now returned time { time >= evening.cutoff.at }
 
+    // Each turn only builds on the last, which is what main's claims about saves rest on.
     invariant continues(old evening, evening)
-    invariant if last Store.save(_, was) returned _ { continues(was, evening) }
+      and if last Store.save(_, was) returned _ { continues(was, evening) }
 
     store.save(evening)
     spec saved = evening

@@ -344,8 +344,6 @@ pub proof fn no_two_messages_share_a_key(was: Evening, now: Evening, a: Letter, 
   require now.id == was.id, keeps_numbers(was.outbox, now.outbox)
   require was.outbox.letters.has(a), now.outbox.letters.has(b)
   claim if was.idempotency_key(a) == now.idempotency_key(b) { a.message == b.message }
-
-  distinct_ints_print_differently(a.number, b.number)
 }
 
 // The harm: two drivers both answer in time for one ride.
