@@ -1,4 +1,7 @@
 import system { FakeDisk }
+import ./board { Board }
+import ./offers { Offers }
+import ./outbox { Outbox }
 import ./samples { minute, valley }
 import ./stamp { Stamp }
 
@@ -29,6 +32,29 @@ test "a damaged file is refused, and not taken for a new evening" (position: u16
   if is_cut { contents.truncate(at) } else { contents[at] ^= 1 }
   io.save("day/evening.state", contents)
   expect load("day") fails Damaged {}
+}
+
+// An evening's fields, without its rules.
+data Forged is bytes.Bytes { id: Text, cutoff: Stamp, board: Board, offers: Offers, outbox: Outbox }
+
+test "a file with a good checksum is refused if its offers and its board disagree" {
+  (has_board, has_offers) = each((true, true), (true, false), (false, true))
+  evening = save_an_evening()
+  schedule = evening.board.schedule
+  encoded = bytes.encode(Forged {
+    id: evening.id,
+    cutoff: evening.cutoff,
+    board: if has_board { evening.board } else { Board.new(schedule) },
+    offers: if has_offers { evening.offers } else { Offers.new(schedule) },
+    outbox: Outbox.new(),
+  })
+
+  io.save("day/evening.state", concat([crc.crc32c(0, encoded).be_bytes(), encoded]))
+  if has_board and has_offers {
+    expect load("day") is not none
+  } else {
+    expect load("day") fails Damaged {}
+  }
 }
 
 test "a folder is open for one run at a time" {
