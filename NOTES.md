@@ -23,6 +23,7 @@ SPEC.md is silent on these. Each says what the program does today.
 - Empty driving counts from a driver's base to their last pickup. The way home is in neither that nor their hours.
 - Covering more rides comes before driving less. Work isn't shared out evenly.
 - A driver isn't offered a ride again after refusing it or letting it expire, but may still answer the old offer. An offer that never went out, or an acceptance that came too late, doesn't count as a refusal.
+- An offer that the gateway can never deliver ends at once, and its driver isn't offered those rides again. One whose delivery is unknown when it expires counts as never having gone out.
 - Drivers whose latest offers went unanswered are only offered what the others can't take.
 - A ride isn't offered or given to a driver who could no longer get to it from their base.
 - No offer lasts past the cutoff. Notices wait for the cutoff, even if every ride is covered sooner.

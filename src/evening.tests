@@ -85,15 +85,19 @@ test "an offer that can't be delivered ends at once" {
   expect evening.board.rides_with(:nobody).size == 3 and evening.offers.open().is_empty()
 }
 
-test "an offer that expired before it went out is made again" {
-  was_sent = each(true, false)
+test "an expired offer is only made again if the gateway neither took nor rejected it" {
+  (was_tried, delivery) = (each(true, false), each(Delivery.all))
   var evening = offered_evening()
-  if was_sent { _ = send_all(edit evening, minute(0)) }
+  if was_tried {
+    evening.record_delivery(evening.outbox.letters[0], delivery, minute(0))
+  }
+
   evening.expire_offers(minute(10))
   evening.make_offers(10m, minute(10))
   expect evening.hear(reply("D1", 2, []), minute(11))
   evening.make_offers(10m, minute(11))
-  expect evening.board.rides_with(:offered(near)).size == if was_sent { 0 } else { 3 }
+  was_settled = was_tried and delivery is not :unknown
+  expect evening.board.rides_with(:offered(near)).size == if was_settled { 0 } else { 3 }
 }
 
 test "no offer is made at the cutoff" {
