@@ -17,6 +17,9 @@ SPEC.md is silent on these. Each says what the program does today.
 4. A passenger is told that a driver is coming only after that driver's acceptance is saved.
 5. At the cutoff every passenger gets one notice: a confirmation if the ride has a driver, and a warning if it hasn't.
 6. A crash and a restart lose no acceptance, and tell nobody anything twice.
+7. A receipt or a notice is kept until it's delivered or listed as undeliverable, and no two messages share an idempotency key.
+8. A reply only wins rides of the offer that it answers. An answer in time gets those that it asks for, if the driver can still get to them.
+9. A ride is in one open offer at most, and is never held for an offer that has ended.
 
 ## Other rules
 - A driver has one open offer at a time, and one stretch of hours. Two drivers can't have the same phone.
