@@ -46,6 +46,10 @@ pub type Evening {
     if old @is_closed { @is_closed and @board.holders == old @board.holders }
   }
 
+  // Nothing else closes the evening, so main's claim on when `close` is called covers every way.
+  claim every method except [close] { @is_closed == old @is_closed }
+
+  // The cutoff is fixed, and so is each offer once it's made.
   claim every method {
     @cutoff == old @cutoff and keeps_offers(old @offers, @offers)
   }
@@ -312,6 +316,7 @@ pub fn Evening.untold(self) -> List<Message> {
 pub fn Evening.record_delivery(edit self, letter: Letter, delivery: Delivery, now: Moment) {
   // Only this letter can leave, and only if it was sent or is now listed as undeliverable.
   claim keeps_letters(old @outbox, @outbox, if delivery is :unknown { none } else { letter.number })
+  claim (old @outbox.undeliverable).is_prefix_of(@outbox.undeliverable)
   claim if is_waiting(old @outbox, letter) {
     @outbox.undeliverable
       == old @outbox.undeliverable + if delivery is :unreachable { [letter.message] } else { [] }
