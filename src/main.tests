@@ -3,7 +3,7 @@
 import server/scenarios {
   Behavior, CommandResult, Peers, move_clock, power_loss, read_file_bytes, set_disk_fault, set_peer,
   set_peer_behavior, start_command, wait, peer_address, remove_file, run_command, set_peer_deadline,
-  write_file,
+  write_file, main_host,
 }
 import ./fake_gateway { FakeGateway }
 
@@ -422,6 +422,19 @@ test "a restart long after the cutoff still waits for replies that can't be read
     Peers.has_broken_replies = true
     running = start_command(dispatch_day)
     wait(58s)
+    Peers.has_broken_replies = false
+    expect running.wait_for_exit(1m) == 0 and Peers.notices() == all_confirmed
+  })
+}
+
+test "one failed read after a pause doesn't lose the acceptances that came meanwhile" {
+  with_tool(() => {
+    drivers_accept_after(5s)
+    running = start_command(dispatch_day)
+    wait(3s)
+    main_host().pause(3m)
+    Peers.has_broken_replies = true
+    wait(3m + 1.5s)
     Peers.has_broken_replies = false
     expect running.wait_for_exit(1m) == 0 and Peers.notices() == all_confirmed
   })
