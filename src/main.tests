@@ -440,6 +440,35 @@ test "one failed read after a pause doesn't lose the acceptances that came meanw
   })
 }
 
+type Seconds = Int where 0 <= it <= 15
+
+// The pause may begin before the cutoff or after it, and outlast any of the command's limits.
+test "a pause of any length, in a short outage or a backlog, changes nobody's notice" (
+  outage_start: u8,
+  before_pause: Seconds,
+  pause_minutes: u8,
+  after_pause: Seconds,
+  has_backlog: Bool,
+) {
+  with_tool(() => {
+    drivers_accept_after(5s)
+    running = start_command(dispatch_day)
+    wait(3s)
+    if has_backlog {
+      Peers.add_junk(30)
+      Peers.page_delay = 4s
+    }
+
+    wait(1s * (Int(outage_start) % 90))
+    Peers.has_broken_replies = true
+    wait(1s * before_pause)
+    main_host().pause(1m * Int(pause_minutes))
+    wait(1m * Int(pause_minutes) + 1s * after_pause)
+    Peers.has_broken_replies = false
+    expect running.wait_for_exit(5m) == 0 and Peers.notices() == all_confirmed
+  })
+}
+
 // ## Other times
 
 test "an unanswered offer's rides move on when it expires" {
