@@ -34,6 +34,7 @@ SPEC.md is silent on these. Each says what the program does today.
 - While the replies can't be read, no ride is freed by an expiry and no offer is made. The notices wait for them until the cutoff is a minute past and they've been unreadable for a minute. A call that's under way then may finish first.
 - A restart after the cutoff hears the waiting replies before it writes the notices, within the limit on a backlog above. A reply after the notices gets no ride, and one after the command has ended gets no receipt.
 - A message that fails is tried again after 10 seconds. The command gives up 30 minutes after the cutoff, or after its own start if that's later.
+- If the command is frozen, as by Ctrl-Z or a stalled disk, at most 10 seconds of each freeze count toward its limits on unreadable replies, on a backlog and on sending.
 - A new evening's cutoff has to be in the future, and before the first pickup. A ride's trip has to take at least a minute.
 - Once an evening has begun, edits to its CSV files are ignored, with a warning, and a different cutoff is refused.
 - An offer doesn't name the passengers. A receipt gives their names and phones.

@@ -1,12 +1,12 @@
 // The loop that runs an evening. It alone changes the evening, so its tasks share nothing. Each
 // turn saves, then sends many letters and reads the replies all at once, and then applies what
 // came.
-import clock
 import system
 import tasks
 import ./evening { Evening, continues }
 import ./gateway { Attempt, Gateway, Page }
 import ./outbox { Letter }
+import ./stopwatch { Stopwatch }
 import ./store { Store }
 
 const letters_at_once = 64
@@ -37,8 +37,8 @@ pub fn run(edit store: Store, gateway: Gateway, edit evening: Evening, pace: Pac
     evening.is_closed and last Store.save(_, was) returned _ and identical(was, evening)
   }
 
-  var next_round = Clock.monotonic(), overdue_since: MonotonicTime? = none, was_failing = false
-  var last_progress = Clock.monotonic()
+  var next_round = Clock.monotonic(), was_failing = false
+  var stopwatch = Stopwatch.start(), overdue_since: Duration? = none, last_progress = 0s
   loop {
     invariant overdue_since is none
       or evening.is_closed
@@ -51,10 +51,10 @@ pub fn run(edit store: Store, gateway: Gateway, edit evening: Evening, pace: Pac
     store.save(evening)
     spec saved = evening
     if overdue_since is none and (evening.is_closed or Clock.now() >= evening.cutoff.at) {
-      overdue_since = Clock.monotonic()
+      overdue_since = stopwatch.read()
     }
 
-    overdue = if overdue_since is some(start) { clock.since(start) } else { 0s }
+    overdue = if overdue_since is some(start) { stopwatch.read() - start } else { 0s }
     if evening.is_finished() or (evening.is_closed and overdue >= last_letters_wait) { return }
 
     letters = evening.outbox.due(Clock.now(), letters_at_once)
@@ -77,8 +77,8 @@ pub fn run(edit store: Store, gateway: Gateway, edit evening: Evening, pace: Pac
       }
     }
 
-    if reading.made_progress() { last_progress = Clock.monotonic() }
-    is_stalled = clock.since(last_progress) >= last_replies_wait
+    if reading.made_progress() { last_progress = stopwatch.read() }
+    is_stalled = stopwatch.read() - last_progress >= last_replies_wait
       and Clock.now() >= evening.cutoff.at + last_replies_wait
     if (is_stalled or overdue >= backlog_wait) and not evening.is_closed { evening.close() }
 
