@@ -31,3 +31,19 @@ test "a reply that can't be read keeps its place among the others" {
     }
   }
 }
+
+const acceptance = `{"driver":"D0","offer":1,"accept":["R0"]}`
+const accepted = Reply { driver: "D0", offer: 1, accept: ["R0"] }
+
+fn read_page_of(replies: [List<u8>]) -> Page {
+  body = concat([`{"replies":[`, replies.join(","), "]}"])
+  with Http = web.FakeHttp { replies: [:response(web.Response { status: 200, body })] } {
+    new_gateway().read_replies(new_evening())
+  }
+}
+
+test "a name in Latin-1 doesn't block the reply behind it" {
+  latin_1 = concat([`{"driver":"Jos`, [0xe9], `","offer":2,"accept":[]}`])
+  page = read_page_of([latin_1, copy acceptance.bytes])
+  expect page.replies.size == 2 and page.replies[1] == accepted
+}
