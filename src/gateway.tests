@@ -47,3 +47,28 @@ test "a name in Latin-1 doesn't block the reply behind it" {
   page = read_page_of([latin_1, copy acceptance.bytes])
   expect page.replies.size == 2 and page.replies[1] == accepted
 }
+
+// The gateway passes on what a phone sent, and may only escape what JSON's syntax needs it to.
+fn quoted(bytes: [u8]) -> List<u8> {
+  escaped = bytes.map(byte => {
+    if byte < ' ' or byte is '"' | '\\' { concat(["\\u{Int(byte).hex(4)}"]) } else { [byte] }
+  })
+
+  concat([`"`, escaped.join(""), `"`])
+}
+
+test "whatever bytes a reply holds, those around it are read" (bytes: List<u8>) {
+  odd = each(
+    quoted(bytes),
+    concat([`{"driver":`, quoted(bytes), `,"offer":2,"accept":[]}`]),
+    concat([`{"driver":"D1","offer":2,"accept":[`, quoted(bytes), "]}"]),
+    concat([`{`, quoted(bytes), ":0}"]),
+  )
+  page = read_page_of([copy acceptance.bytes, odd, copy acceptance.bytes])
+  expect page.replies.size == 3 and page.replies[0] == accepted and page.replies[2] == accepted
+}
+
+test "an acceptance counts whatever bytes are in a field that isn't read" (bytes: List<u8>) {
+  reply = concat([`{"note":`, quoted(bytes), ",", acceptance[1..]])
+  expect read_page_of([reply]).replies == [accepted]
+}
