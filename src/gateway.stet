@@ -53,7 +53,14 @@ pub fn Gateway.send(self, evening: Evening, letter: Letter) -> Attempt {
 
 // Returns the next replies that the evening hasn't heard.
 pub fn Gateway.read_replies(self, evening: Evening) -> Page {
-  page = @api.get_json<RawPage>("/evenings/{evening.id}/replies?after={evening.replies_read}")
+  response = @api.request(
+    "/evenings/{evening.id}/replies?after={evening.replies_read}",
+    web.Request { decompress: true },
+  )
+
+  // Bytes that aren't UTF-8 would spoil the whole page, and every later try at it.
+  body = response.body.utf8_lossy().into_bytes()
+  page = web.Response { ..response, body }.parse_json<RawPage>()
   Page {
     replies: page.replies.map(raw => json.try_decode<Reply>(raw.text())),
     has_more: page.has_more,
