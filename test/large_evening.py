@@ -49,14 +49,32 @@ write("drivers.csv", "driver,phone,base,start,end",
 write("travel.csv", "from,to,minutes",
       (f"P{a},P{b},{travel[a][b]}" for a in range(PLACES) for b in range(PLACES)))
 
+
+class TimedGateway(Gateway):
+    """Keeps the first offer, with the time that it arrived."""
+
+    first_offer = None
+
+    def answer(self, offer):
+        self.first_offer = self.first_offer or (offer, time.time())
+        super().answer(offer)
+
+
 program = os.environ["PROGRAM"]
-gateway = Gateway(offer_seconds=8)
+gateway = TimedGateway(offer_seconds=8)
+started = time.time()
 cutoff = datetime.datetime.now(datetime.timezone.utc) + datetime.timedelta(seconds=40)
 first = gateway.start_dispatch(program, "day", cutoff, stdout=subprocess.DEVNULL)
 while len(gateway.replies) < 300 and first.poll() is None:
     time.sleep(0.05)
 first.kill()
 first.wait()
+
+# Linking is most of the wait for the first offer, on any machine, and mustn't use up its time.
+offer, arrived = gateway.first_offer
+expires = datetime.datetime.fromisoformat(offer["expires"].replace("Z", "+00:00")).timestamp()
+time_lost = gateway.offer_seconds - (expires - arrived)
+assert time_lost < (arrived - started) / 2, f"lost {time_lost:.1f} s of the {arrived - started:.1f} s wait"
 
 second = gateway.start_dispatch(program, "day", cutoff, stdout=subprocess.PIPE, text=True)
 try:
