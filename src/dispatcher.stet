@@ -5,6 +5,8 @@ import system
 import tasks
 import ./evening { Evening, continues }
 import ./gateway { Attempt, Gateway, Page }
+import ./linking
+import ./offers { Offers }
 import ./outbox { Letter }
 import ./stopwatch { Stopwatch }
 import ./store { Store }
@@ -128,6 +130,15 @@ fn hear_replies(edit evening: Evening, reading: Reading) -> Moment? {
 
 fn make_offers(edit evening: Evening, offer_time: Duration) {
   claim continues(old evening, evening)
+
+  // However long the linking takes, an offer has its whole time after it, or lasts to the cutoff.
+  claim before Offers.make(_, _, expires) {
+    after linking.link returned _ {
+      any Clock.now returned time {
+        expires >= time + offer_time or expires == old evening.cutoff.at
+      }
+    }
+  }
 
   free = evening.board.rides_with(:nobody).size
   evening.make_offers(offer_time, Clock.now())
