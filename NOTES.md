@@ -29,6 +29,7 @@ SPEC.md is silent on these. Each says what the program does today.
 - An offer that the gateway can never deliver ends at once, and its driver isn't offered those rides again. One whose delivery is unknown when it expires counts as never having gone out.
 - Drivers whose latest offers went unanswered are only offered what the others can't take.
 - A ride isn't offered or given to a driver who could no longer get to it from their base.
+- An offer's time runs from when its round's linking ends, so any wait for the gateway comes out of it.
 - No offer lasts past the cutoff. Notices wait for the cutoff, even if every ride is covered sooner.
 - A reply that can't be read, or that names a driver or a ride that isn't in its offer, is logged and ignored.
 - While the replies can't be read, no ride is freed by an expiry and no offer is made. The notices wait for them until the cutoff is a minute past and they've been unreadable for a minute. A call that's under way then may finish first.

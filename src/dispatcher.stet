@@ -141,7 +141,8 @@ fn make_offers(edit evening: Evening, offer_time: Duration) {
   }
 
   free = evening.board.rides_with(:nobody).size
-  evening.make_offers(offer_time, Clock.now())
+  runs = evening.next_runs(Clock.now())
+  evening.make_offers(runs, offer_time, Clock.now())
   left = evening.board.rides_with(:nobody).size
   if left < free {
     log("offered {(free - left).with_commas()} of {free.with_noun("free ride", "free rides")}")

@@ -113,11 +113,18 @@ pub fn Evening.new(take id: Text, cutoff: Stamp, take schedule: Schedule) -> Eve
   Evening { id, cutoff, board: Board.new(schedule), offers, outbox: Outbox.new() }
 }
 
-// Links the free rides into runs, and offers each to its driver.
-pub fn Evening.make_offers(edit self, offer_time: Duration, now: Moment) {
-  if @is_closed or now >= @cutoff.at { return }
+// Links the free rides into runs, which can take minutes on a large morning.
+pub fn Evening.next_runs(self, now: Moment) -> List<Run> {
+  if @takes_offers(now) { @offers.next_runs(@board, now) } else { [] }
+}
+
+fn Evening.takes_offers(self, now: Moment) -> Bool { not @is_closed and now < @cutoff.at }
+
+// Offers each run to its driver. The evening mustn't have changed since they were linked.
+pub fn Evening.make_offers(edit self, runs: [Run], offer_time: Duration, now: Moment) {
+  if not @takes_offers(now) { return }
   expires = min(now + offer_time, @cutoff.at)
-  for run in @offers.next_runs(@board, now) { @offer_run(run, expires) }
+  for run in runs { @offer_run(run, expires) }
 }
 
 fn Evening.offer_run(edit self, run: Run, expires: Moment) {

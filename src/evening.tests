@@ -3,11 +3,13 @@ import ./samples { minute, random_schedule, valley }
 const near = DriverId(0)
 const far = DriverId(1)
 
+fn Evening.offer_round(edit self, now: Moment) { @make_offers(@next_runs(now), 10m, now) }
+
 // Three rides make one run, which has just been offered to the near driver. The cutoff is at 100.
 fn offered_evening() -> Evening {
   day = valley([(300, 1, 0), (340, 0, 1), (400, 1, 0)], [(1, 0, 600), (2, 0, 600)])
   var evening = Evening.new("e", Stamp { at: minute(100) }, day)
-  evening.make_offers(10m, minute(0))
+  evening.offer_round(minute(0))
   evening
 }
 
@@ -27,7 +29,7 @@ fn send_all(edit evening: Evening, now: Moment) -> List<Message> {
 test "a driver takes part of a run, and the rest goes to another" {
   var evening = offered_evening()
   expect evening.hear(reply("D0", 1, ["R0", "R2"]), minute(1))
-  evening.make_offers(10m, minute(95))
+  evening.offer_round(minute(95))
   expect evening.board.holders == [:accepted(near), :offered(far), :accepted(near)]
   expect send_all(edit evening, minute(95)) == [
     :receipt(Receipt { driver: near, offer: 1, rides: [RideId(0), RideId(2)], missed: [] }),
@@ -42,7 +44,7 @@ test "a late acceptance gets just the rides that nobody else holds" {
   expect evening.offers.open().size == 1
 
   evening.expire_offers(minute(10))
-  evening.make_offers(10m, minute(10))
+  evening.offer_round(minute(10))
   expect evening.hear(reply("D1", 2, ["R1"]), minute(11))
   expect evening.hear(reply("D0", 1, ["R0", "R1"]), minute(12))
   expect evening.board.holders == [:accepted(near), :accepted(far), :nobody]
@@ -54,10 +56,10 @@ test "a driver who was too late is asked again if the ride comes free" {
   var evening = offered_evening()
   _ = send_all(edit evening, minute(0))
   evening.expire_offers(minute(10))
-  evening.make_offers(10m, minute(10))
+  evening.offer_round(minute(10))
   expect evening.hear(reply("D0", 1, ["R0"]), minute(11))
   expect evening.hear(reply("D1", 2, []), minute(12))
-  evening.make_offers(10m, minute(12))
+  evening.offer_round(minute(12))
   expect evening.board.holders == [:offered(near), :nobody, :nobody]
 
   // Another answer to the old offer leaves the new one open.
@@ -93,9 +95,9 @@ test "an expired offer is only made again if the gateway neither took nor reject
   }
 
   evening.expire_offers(minute(10))
-  evening.make_offers(10m, minute(10))
+  evening.offer_round(minute(10))
   expect evening.hear(reply("D1", 2, []), minute(11))
-  evening.make_offers(10m, minute(11))
+  evening.offer_round(minute(11))
   was_settled = was_tried and delivery is not :unknown
   expect evening.board.rides_with(:offered(near)).size == if was_settled { 0 } else { 3 }
 }
@@ -103,18 +105,26 @@ test "an expired offer is only made again if the gateway neither took nor reject
 test "no offer is made at the cutoff" {
   var evening = offered_evening()
   evening.expire_offers(minute(10))
-  evening.make_offers(10m, minute(100))
+  evening.offer_round(minute(100))
   expect evening.offers.open().is_empty()
 
-  evening.make_offers(10m, minute(100) - 1ms)
+  evening.offer_round(minute(100) - 1ms)
   expect evening.offers.open().map(offer => offer.expires) == [minute(100)]
+}
+
+test "no offer is made if the cutoff passes during the linking" {
+  var evening = offered_evening()
+  evening.expire_offers(minute(10))
+  runs = evening.next_runs(minute(99))
+  evening.make_offers(runs, 10m, minute(100))
+  expect runs.size == 1 and evening.offers.open().is_empty()
 }
 
 test "at the cutoff a ride that's only offered gets a warning, and can't be accepted after it" {
   var evening = offered_evening()
   expect evening.hear(reply("D0", 1, ["R1"]), minute(1))
   _ = send_all(edit evening, minute(1))
-  evening.make_offers(10m, minute(95))
+  evening.offer_round(minute(95))
   evening.close()
   expect evening.hear(reply("D1", 2, ["R0"]), minute(100))
   expect send_all(edit evening, minute(99)) == [
@@ -161,7 +171,7 @@ test "whatever happens, passengers are told what their drivers were" (
   var now = minute(0), phones = Phones {}
   for step in [Step.round, Step.deliver(:sent)] + steps {
     match step {
-      :round => evening.make_offers(10m, now)
+      :round => evening.offer_round(now)
       :answer(pick, bits) => if not phones.offers.is_empty() {
         answer(edit evening, phones.offers[Int(pick) % phones.offers.size], bits, now)
       }

@@ -14,7 +14,7 @@ fn save_an_evening() -> Evening {
 
   var store = Store.open("day")
   store.save(evening)
-  evening.make_offers(10m, minute(0))
+  evening.make_offers(evening.next_runs(minute(0)), 10m, minute(0))
   store.save(evening)
   evening
 }
