@@ -58,3 +58,13 @@ test "a damaged file never causes a panic" (file: u8, position: u16, byte: u8) {
   damaged[Int(position) % damaged.size] = byte
   _ = problem(texts[0].utf8_lossy(), texts[1].utf8_lossy(), texts[2].utf8_lossy())
 }
+
+fn problem_with_phones(first: Str, second: Str) -> Text {
+  another = "\nDi,{second},Town,2027-01-09T04:00Z,2027-01-09T09:00Z"
+  problem(drivers_csv: drivers.replace("+201", first) + another)
+}
+
+test "two drivers can't have one phone, with spaces or without" {
+  expect problem_with_phones("+15550201", "+1 555 0201")
+    == "drivers.csv: +1 555 0201 is listed twice"
+}
