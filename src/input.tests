@@ -68,3 +68,21 @@ test "two drivers can't have one phone, with spaces or without" {
   expect problem_with_phones("+15550201", "+1 555 0201")
     == "drivers.csv: +1 555 0201 is listed twice"
 }
+
+// Each of these is a digit, and the mark that's written before it.
+fn written(number: [(u8, u8)]) -> Text {
+  marks: [Str] = ["", " ", "-", ".", "(", ") ", "/", "+", "\u{a0}", "\u{2011}"]
+  "1" + number.map(((digit, mark)) => "{marks[Int(mark) % marks.size]}{digit % 10}").join("")
+}
+
+test "two phones are the same just if their digits are" (number: List<(u8, u8)>, last: u8) {
+  plain = "+1" + number.map(((digit, _)) => "{digit % 10}").join("") + "0"
+  spelled = written(number + [(last, 1)])
+  expect problem_with_phones(plain, spelled)
+    == if last % 10 == 0 { "drivers.csv: {spelled} is listed twice" } else { "none" }
+}
+
+test "an address with letters is compared as it's written" {
+  expect problem_with_phones("app:ann-1", "app:bo-1") == "none"
+  expect problem_with_phones("app:bo-1", "app:bo-1") == "drivers.csv: app:bo-1 is listed twice"
+}
