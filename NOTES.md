@@ -22,7 +22,7 @@ SPEC.md is silent on these. Each says what the program does today.
 9. A ride is in one open offer at most, and is never held for an offer that has ended.
 
 ## Other rules
-- A driver has one open offer at a time, and one stretch of hours. Two drivers can't have the same phone.
+- A driver has one open offer at a time, and one stretch of hours. Two drivers can't have the same phone. Numbers are compared by their digits, so one with and one without its country code count as two. A phone with letters is compared as it's written.
 - Empty driving counts from a driver's base to their last pickup. The way home is in neither that nor their hours.
 - Covering more rides comes before driving less. Work isn't shared out evenly.
 - A driver isn't offered a ride again after refusing it or letting it expire, but may still answer the old offer. An offer that never went out, or an acceptance that came too late, doesn't count as a refusal.

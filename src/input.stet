@@ -1,5 +1,6 @@
 // Turns the operator's three CSV files into a schedule, or says what's wrong with them.
 import csv
+import unicode
 import ./schedule { Driver, Minutes, Place, PlaceId, Ride, Schedule }
 import ./stamp { Stamp }
 
@@ -40,7 +41,7 @@ pub fn parse(rides_csv: Str, drivers_csv: Str, travel_csv: Str) -> Schedule {
 fn parse_rides(text: Str, edit place_ids: PlaceIds) -> List<Ride> {
   file = "rides.csv"
   rows = decode<RideRow>(file, text)
-  check_unique(file, rows.map(row => row.ride))
+  check_unique(file, rows.map(row => row.ride), name => name)
   rows.map(row => Ride {
     name: row.ride,
     passenger: row.passenger,
@@ -54,10 +55,10 @@ fn parse_rides(text: Str, edit place_ids: PlaceIds) -> List<Ride> {
 fn parse_drivers(text: Str, edit place_ids: PlaceIds) -> List<Driver> {
   file = "drivers.csv"
   rows = decode<DriverRow>(file, text)
-  check_unique(file, rows.map(row => row.driver))
+  check_unique(file, rows.map(row => row.driver), name => name)
 
   // One person under two names could be given two rides at one time.
-  check_unique(file, rows.map(row => row.phone))
+  check_unique(file, rows.map(row => row.phone), phone_key)
 
   rows.map(row => {
     start = parse_time(file, "the start of {row.driver}", row.start).at
@@ -108,10 +109,16 @@ fn parse_time(file: Str, what: Str, text: Str) -> Stamp {
   Stamp.parse(text) else fail bad(file, "{what} has to be a time like 2027-01-09T05:30+01:00")
 }
 
-fn check_unique(file: Str, names: [Text]) {
+// A number is known by its digits, however it's spaced. One with letters may be an app's address.
+fn phone_key(phone: Str) -> Text {
+  if phone.chars.any(unicode.is_letter) { return phone }
+  phone.chars.filter_map(unicode.digit_value).map(digit => "{digit}").join("")
+}
+
+fn check_unique(file: Str, names: [Text], key: fn(Str) -> Text) {
   var seen = Set<Text>()
   for name in names {
-    if not seen.add(name) { fail bad(file, "{name} is listed twice") }
+    if not seen.add(key(name)) { fail bad(file, "{name} is listed twice") }
   }
 }
 
