@@ -150,6 +150,10 @@ test "status shows a running evening, and then its result" {
   })
 }
 
+test "status exits with 2 if it's given a file for a folder" {
+  with_tool(() => { expect run_command("status day/rides.csv").exit_code == 2 })
+}
+
 // ## Lateness and failures
 
 const all_confirmed: List<Text> = ["+101 Xan", "+102 Xan", "+103 Xan", "+104 Yul"]
