@@ -154,6 +154,21 @@ test "status exits with 2 if it's given a file for a folder" {
   with_tool(() => { expect run_command("status day/rides.csv").exit_code == 2 })
 }
 
+test "any file that a command needs and can't read makes it exit with 2, and send nothing" {
+  (command, file) = each(
+    ("plan day", each("rides.csv", "drivers.csv", "travel.csv")),
+    (dispatch_day, each("rides.csv", "drivers.csv", "travel.csv", "evening.state")),
+    ("status day", "evening.state"),
+  )
+  with_tool(() => {
+    if read_file_bytes("day/{file}") is not none { remove_file("day/{file}") }
+    write_file("day/{file}/inside", "")
+    expect run_command(command)
+      == CommandResult { exit_code: 2, stderr: "rides: \"day/{file}\": it's a folder\n" }
+    expect Peers.messages.is_empty()
+  })
+}
+
 // ## Lateness and failures
 
 const all_confirmed: List<Text> = ["+101 Xan", "+102 Xan", "+103 Xan", "+104 Yul"]
