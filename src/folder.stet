@@ -19,9 +19,14 @@ fn read_csv(path: Path) -> Text {
   io.read_text(path) catch e { fail refusal("{e}") }
 }
 
+// Returns none if no evening has begun in this folder.
+pub fn read_evening(folder: Path) -> Evening? {
+  store.load(folder) catch io.Error(e) { fail refusal("{e}") }
+}
+
 // Returns the evening that's saved in the folder, or else a new one from its CSV files.
 pub fn begin_or_resume(folder: Path, cutoff: Stamp) -> Evening {
-  saved = store.load(folder) else return begin(read_schedule(folder), cutoff)
+  saved = read_evening(folder) else return begin(read_schedule(folder), cutoff)
   if saved.cutoff.at != cutoff.at {
     fail refusal(
       "this folder's evening has its cutoff at {saved.cutoff.local()}. Use a new folder for a new evening"

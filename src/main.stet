@@ -110,7 +110,7 @@ fn dispatch(path: Path, options: Dispatch) -> Outcome {
 }
 
 fn status(path: Path) -> Outcome {
-  tonight = store.load(path) else fail refusal("no evening has begun in this folder")
+  tonight = folder.read_evening(path) else fail refusal("no evening has begun in this folder")
   io.write_stdout(report.evening_text(tonight))
   outcome_of(tonight)
 }
