@@ -9,6 +9,12 @@ SPEC.md is silent on these. Each says what the program does today.
 - **May two drivers be offered one ride at once?** No. Many drivers have offers at once, but for different rides, so a driver who answers in time gets what they take.
 - **What if a driver can't be told that their acceptance counted?** The ride stays theirs, and its passenger is confirmed. The report lists the undelivered receipt, and exits with 3, so that a person calls the driver.
 - **How long may a backlog of replies hold up the notices?** While the gateway keeps giving them, for 10 minutes after the cutoff, or after the command's start if that's later. An acceptance that's still unread by then gets no ride, since a flood would otherwise leave every passenger untold.
+- **Should the notices wait longer if the gateway is down altogether, or the token is wrong?** They don't. After the minute for unreadable replies they're written for good, even though they can't be sent either. Unread acceptances get no ride, and the report doesn't say that any were unread. Waiting longer would save those, but would delay the warnings when only the reading is broken.
+- **Should a late acceptance win a ride that's only on offer to someone else?** It doesn't. So if every driver answers after their offer's time, the ride can go round until the cutoff, and its passenger is warned although several drivers said yes. It could instead be kept for the late driver, in case the open offer fails.
+- **Does an offer that went out just before it expired count as refused?** Yes. After an outage a driver may have had seconds to answer, and isn't offered those rides again. They could be asked again if they had less than some share of the time.
+- **By which clock are times shown?** A pickup by the offset that it was written with, and an offer's expiry by the cutoff's, with no label. So a file in UTC tells passengers the UTC hour. The offset could be shown, or a time zone given as an option.
+- **Should a row of travel.csv that names an unused place be refused?** It's skipped, so that one table serves every evening. But a misspelled row for the way back is then missed, and the time of the way there is used.
+- **Should a driver be told that their reply was ignored?** They aren't. If it names one ride that isn't in the offer, none of it counts, and the offer goes on to expire.
 
 ## Rules that must always hold
 1. No ride ever belongs to two drivers, even when an acceptance arrives late.
@@ -16,7 +22,7 @@ SPEC.md is silent on these. Each says what the program does today.
 3. A driver is never offered or given a ride outside their hours.
 4. A passenger is told that a driver is coming only after that driver's acceptance is saved.
 5. At the cutoff every passenger gets one notice: a confirmation if the ride has a driver, and a warning if it hasn't.
-6. A crash and a restart lose no acceptance, and tell nobody anything twice.
+6. A crash and a restart lose no acceptance, if the replies can be read within the limits below, and tell nobody anything twice.
 7. A receipt or a notice is kept until it's delivered or listed as undeliverable, and no two messages share an idempotency key.
 8. A reply only wins rides of the offer that it answers. An answer in time gets those that it asks for, if the driver can still get to them.
 9. A ride is in one open offer at most, and is never held for an offer that has ended.
