@@ -3,17 +3,9 @@
 ## Open questions
 SPEC.md is silent on these. Each says what the program does today.
 
-- **How are drivers and passengers reached?** Through one HTTP gateway, whose two calls README.md gives.
-- **Does a late acceptance count?** Yes, for each ride that nobody else holds and that still fits the driver's morning, until the passengers' notices are written. The driver is told which rides they got.
-- **May a driver give a ride back?** No. An acceptance is final, and a cancellation is for a person to handle.
-- **May two drivers be offered one ride at once?** No. Many drivers have offers at once, but for different rides, so a driver who answers in time gets what they take.
-- **What if a driver can't be told that their acceptance counted?** The ride stays theirs, and its passenger is confirmed. The report lists the undelivered receipt, and exits with 3, so that a person calls the driver.
-- **How long may a backlog of replies hold up the notices?** While the gateway keeps giving them, for 10 minutes after the cutoff, or after the command's start if that's later. An acceptance that's still unread by then gets no ride, since a flood would otherwise leave every passenger untold.
 - **Should the notices wait longer if the gateway is down altogether, or the token is wrong?** They don't. After the minute for unreadable replies they're written for good, even though they can't be sent either. Unread acceptances get no ride, and the report doesn't say that any were unread. Waiting longer would save those, but would delay the warnings when only the reading is broken.
 - **Should a late acceptance win a ride that's only on offer to someone else?** It doesn't. So if every driver answers after their offer's time, the ride can go round until the cutoff, and its passenger is warned although several drivers said yes. It could instead be kept for the late driver, in case the open offer fails.
 - **Does an offer that went out just before it expired count as refused?** Yes. After an outage a driver may have had seconds to answer, and isn't offered those rides again. They could be asked again if they had less than some share of the time.
-- **By which clock are times shown?** A pickup by the offset that it was written with, and an offer's expiry by the cutoff's, with no label. So a file in UTC tells passengers the UTC hour. The offset could be shown, or a time zone given as an option.
-- **Should a row of travel.csv that names an unused place be refused?** It's skipped, so that one table serves every evening. But a misspelled row for the way back is then missed, and the time of the way there is used.
 - **Should a driver be told that their reply was ignored?** They aren't. If it names one ride that isn't in the offer, none of it counts, and the offer goes on to expire.
 
 ## Rules that must always hold
@@ -31,6 +23,9 @@ SPEC.md is silent on these. Each says what the program does today.
 - A driver has one open offer at a time, and one stretch of hours. Two drivers can't have the same phone. Numbers are compared by their digits, so one with and one without its country code count as two. A phone with letters is compared as it's written.
 - Empty driving counts from a driver's base to their last pickup. The way home is in neither that nor their hours.
 - Covering more rides comes before driving less. Work isn't shared out evenly.
+- A late acceptance gets each ride that nobody else holds and that still fits the driver's morning, until the passengers' notices are written.
+- An acceptance is final. A cancellation is for a person to handle.
+- If a driver can't be told that their acceptance counted, the ride stays theirs and its passenger is confirmed. The report lists the receipt, so that a person calls the driver.
 - A driver isn't offered a ride again after refusing it or letting it expire, but may still answer the old offer. An offer that never went out, or an acceptance that came too late, doesn't count as a refusal.
 - An offer that the gateway can never deliver ends at once, and its driver isn't offered those rides again. One whose delivery is unknown when it expires counts as never having gone out.
 - Drivers whose latest offers went unanswered are only offered what the others can't take.
@@ -39,9 +34,11 @@ SPEC.md is silent on these. Each says what the program does today.
 - No offer lasts past the cutoff. Notices wait for the cutoff, even if every ride is covered sooner.
 - A reply that can't be read, or that names a driver or a ride that isn't in its offer, is logged and ignored.
 - While the replies can't be read, no ride is freed by an expiry and no offer is made. The notices wait for them until the cutoff is a minute past and they've been unreadable for a minute. A call that's under way then may finish first.
+- A backlog of replies holds up the notices for 10 minutes after the cutoff, or after the command's start if that's later. An acceptance that's still unread by then gets no ride.
 - A restart after the cutoff hears the waiting replies before it writes the notices, within the limit on a backlog above. A reply after the notices gets no ride, and one after the command has ended gets no receipt.
 - A message that fails is tried again after 10 seconds. The command gives up 30 minutes after the cutoff, or after its own start if that's later.
 - If the command is frozen, as by Ctrl-Z or a stalled disk, at most 10 seconds of each freeze count toward its limits on unreadable replies, on a backlog and on sending.
 - A new evening's cutoff has to be in the future, and before the first pickup. A ride's trip has to take at least a minute.
 - Once an evening has begun, edits to its CSV files are ignored, with a warning, and a different cutoff is refused.
+- An offer's expiry is shown by the cutoff's offset from UTC.
 - An offer doesn't name the passengers. A receipt gives their names and phones.

@@ -68,6 +68,55 @@ test "plan names a ride that nobody can drive" {
   })
 }
 
+test "a time is shown as it was written, even in UTC" {
+  with_tool(() => {
+    write_file("day/rides.csv", "{rides.lines()[0]}\nR1,Ann,+101,2027-03-02T03:00Z,Town,Airport")
+    expected = """
+      Xan (0 min empty):
+        R1 at 2027-03-02 03:00, Town to Airport
+      Covered 1 of 1 ride, with 0 min of empty driving.
+
+      """
+    expect run_command("plan day") == CommandResult { stdout: expected }
+  })
+}
+
+// Xan is the only driver, and has two rides from Town to Airport.
+fn plan_two_trips(second_pickup: Str, travel_rows: Str) -> CommandResult {
+  second = "R2,Bo,+102,2027-03-02T{second_pickup}+01:00,Town,Airport"
+  write_file("day/rides.csv", "{rides.lines()[..2].join("\n")}\n{second}")
+  write_file("day/drivers.csv", drivers.lines()[..2].join("\n"))
+  write_file("day/travel.csv", "from,to,minutes\n{travel_rows}")
+  run_command("plan day")
+}
+
+test "a row of travel.csv is skipped if it's misspelled or names a place that isn't used" {
+  (second_pickup, travel_rows, empty) = each(
+    ("06:15", "Town,Airport,30\nAirport,Town,45", 45),
+    ("06:00", "Town,Airport,30\nAirprot,Town,45", 30),
+    ("06:00", "Harbor,Airport,40\nTown,Airport,30\nHarbor,Hillside,20", 30),
+  )
+  with_tool(() => {
+    expected = """
+      Xan ({empty} min empty):
+        R1 at 2027-03-02 05:00, Town to Airport
+        R2 at 2027-03-02 {second_pickup}, Town to Airport
+      Covered 2 of 2 rides, with {empty} min of empty driving.
+
+      """
+    expect plan_two_trips(second_pickup, travel_rows) == CommandResult { stdout: expected }
+  })
+}
+
+test "a trip whose only row is misspelled is refused" {
+  with_tool(() => {
+    expect plan_two_trips("06:00", "Town,Airprot,30") == CommandResult {
+      exit_code: 2,
+      stderr: "rides: travel.csv: there's no time between Town and Airport\n",
+    }
+  })
+}
+
 test "a missing or wrong file exits with 2" {
   with_tool(() => {
     write_file("day/rides.csv", rides.replace("R2", "R1"))
