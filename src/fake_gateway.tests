@@ -51,6 +51,17 @@ pub fn FakeGateway.add_junk(edit self, count: Size) {
   @answers.sort_by(said => said.at)
 }
 
+// Adds a reply at once, whatever the driver's habit is.
+pub fn FakeGateway.add_reply(edit self, driver: Str, offer: Int, accept: List<Text>) {
+  @add_answer(@now, driver, offer, accept)
+}
+
+fn FakeGateway.add_answer(edit self, at: Moment, driver: Str, offer: Int, accept: List<Text>) {
+  body = json.object().put("driver", driver).put("offer", offer).put("accept", accept).finish()
+  @answers.push(Answer { at, driver, accept, body })
+  @answers.sort_by(said => said.at)
+}
+
 pub fn FakeGateway.offers(self) -> List<Text> {
   offers = @messages.values().filter(message => message.kind == "offer")
   offers.map(offer => "{offer.driver} {offer.rides.join(" ")}").sorted()
@@ -137,18 +148,12 @@ fn FakeGateway.check(edit self, message: Posted) {
 fn FakeGateway.answer(edit self, offer: Posted) {
   habit = @habits.get(offer.driver) else return
   accept = offer.rides.filter(ride => habit.wants.has(ride))
-  body = json.object()
-    .put("driver", offer.driver)
-    .put("offer", offer.offer)
-    .put("accept", accept)
-    .finish()
   at = max(@now + habit.delay, @earliest_answer)
   if at < offer.expires {
     @accepted_in_time.append(accept.map(ride => (ride, offer.driver)))
   }
 
-  @answers.push(Answer { at, driver: offer.driver, accept, body })
-  @answers.sort_by(said => said.at)
+  @add_answer(at, offer.driver, offer.offer, accept)
 }
 
 // A page has just one reply, so that they're often left waiting.

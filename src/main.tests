@@ -1,5 +1,6 @@
 // These tests run the real main on a simulated machine, whose clock starts on 2027-03-01 just after
 // 09:00 UTC.
+import codec
 import server/scenarios {
   Behavior, CommandResult, Peers, move_clock, power_loss, read_file_bytes, set_disk_fault, set_peer,
   set_peer_behavior, start_command, wait, peer_address, remove_file, run_command, set_peer_deadline,
@@ -586,5 +587,33 @@ test "a restart in the morning confirms no driver who can't get there any more" 
     move_clock(20h)  // It's now 06:00 by the rides' clock.
     expect run_command(dispatch_day).exit_code == 1
     expect Peers.notices() == ["+101 warned", "+102 warned", "+103 Xan", "+104 warned"]
+  })
+}
+
+// ## Evenings that earlier versions saved
+
+// Saved 6 seconds into `dispatch_day`, with the layout in saved/0003. Xan has taken R1 and R3, but
+// his receipt hasn't gone out. Yul has an open offer of R4.
+const old_state_hex: List<Text> = [
+  "a3668f73870207b911d85d429a189d32abd6ac01823411ea6564c1802a00c02197c1802a00c1c1f601832c2fa745",
+  "a0c6a302df30e04644546f776e43001e1447416972706f7274431e00324756696c6c61676543143200a406610ab8",
+  "15df3099662a69dd990100425231442b31303143416e6e827122ad4219100e1e0030fd2ab168060001425232442b",
+  "31303242426f827122ad4219100e1e00d49001b268060100425233442b313033424379827122ad4219100e1e0078",
+  "24d8b268060102425234442b313034424469827122ad4219100e1e0030fd2ab16806a205241fdf30f461996604a9",
+  "1e00c04b85b468064358616e1e008c6954b06806442b323031001e00c04b85b468064359756c1e008c6954b06806",
+  "442b32303202582465663930626635662d323737392d346561352d623164652d3539396138336333396263338271",
+  "22ad42001e008b9b41a16806837f10fecbb0dd03a103162c766bbff4c1a558840408a74517b38bfc014200024000",
+  "031e885e273ea1680660828098e9dfa2039717831da5e6e000610184a745766b0df98bfc4103021e64eaa03ea168",
+  "06010060a204a745766b0df98bfc43000102011e64eaa03ea16806004103021e64eaa03ea168060100",
+]
+
+test "an evening that an earlier version saved carries on" {
+  with_tool(() => {
+    write_file("day/evening.state", codec.from_hex(old_state_hex.join("")) else panic("it's hex"))
+    Peers.set_habit("Yul", ["R2"], 1s)
+    Peers.add_reply("Xan", 1, ["R1", "R3"])
+    expect run_command(dispatch_day).exit_code == 1
+    expect Peers.offers() == ["Yul R2"]
+    expect Peers.notices() == ["+101 Xan", "+102 Yul", "+103 Xan", "+104 warned"]
   })
 }
