@@ -103,7 +103,7 @@ pub FakeGateway is Peers {
     @now = max(@now, request.at)
     match request.route {
       ["POST", "evenings", _, "messages"] => @post(request)
-      ["GET", "evenings", _, "replies"] if not @has_broken_replies => @replies(request)
+      ["GET", "evenings", _, "replies"] => @replies(request)
       else => FakeResponse { status: 404 }
     }
   }
@@ -158,6 +158,7 @@ fn FakeGateway.answer(edit self, offer: Posted) {
 
 // A page has just one reply, so that they're often left waiting.
 fn FakeGateway.replies(self, request: PeerRequest) -> FakeResponse {
+  if @has_broken_replies { return FakeResponse { status: 500 } }
   if @has_stuck_pages {
     return FakeResponse { body: `{"replies":[],"has_more":true}` }
   }

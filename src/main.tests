@@ -4,7 +4,7 @@ import codec
 import server/scenarios {
   Behavior, CommandResult, Peers, move_clock, power_loss, read_file_bytes, set_disk_fault, set_peer,
   set_peer_behavior, start_command, wait, peer_address, remove_file, run_command, set_peer_deadline,
-  write_file, main_host,
+  write_file, main_host, HostProcess,
 }
 import ./fake_gateway { FakeGateway }
 
@@ -535,6 +535,52 @@ test "a pause of any length, in a short outage or a backlog, changes nobody's no
     wait(1m * Int(pause_minutes) + 1s * after_pause)
     Peers.has_broken_replies = false
     expect running.wait_for_exit(5m) == 0 and Peers.notices() == all_confirmed
+  })
+}
+
+// ## Outages at the cutoff
+
+const unread_line = "Some replies may have been unread when the passengers were told.\n"
+
+// Returns 3 seconds into the evening. Both drivers have their offers, and will accept in time.
+fn start_before_the_answers() -> HostProcess {
+  drivers_accept_after(5s)
+  running = start_command(dispatch_day)
+  wait(3s)
+  running
+}
+
+test "an outage until 5 minutes after the cutoff loses no acceptance" {
+  with_tool(() => {
+    running = start_before_the_answers()
+    set_peer("gateway", :status(503))
+    wait(6m)
+    set_peer("gateway", :ok)
+    expect running.wait_for_exit(1m) == 0 and Peers.notices() == all_confirmed
+    expect not running.stdout().contains(unread_line)
+  })
+}
+
+test "a token that's refused for good leaves the evening open, and the next run finishes it" {
+  with_tool(() => {
+    running = start_before_the_answers()
+    set_peer("gateway", :status(401))
+    expect running.wait_for_exit(30m + 55s) is none and running.wait_for_exit(4s) == 3
+    expect run_command("status day").stdout.contains("The passengers haven't been told.")
+
+    set_peer("gateway", :ok)
+    expect run_command(dispatch_day).exit_code == 0 and Peers.notices() == all_confirmed
+  })
+}
+
+test "notices wait 10 minutes for replies that can't be read, and the report says so" {
+  with_tool(() => {
+    running = start_before_the_answers()
+    Peers.has_broken_replies = true
+    expect running.wait_for_exit(12m) == 1 and Peers.notices() == all_warned
+    expect Peers.times_of("warning").all(time => is_just_after(time, from_cutoff(10m)))
+    expect running.stdout().ends_with("with 0 min of empty driving.\n{unread_line}")
+    expect run_command("status day") == CommandResult { exit_code: 1, stdout: running.stdout() }
   })
 }
 
