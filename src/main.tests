@@ -4,7 +4,7 @@ import codec
 import server/scenarios {
   Behavior, CommandResult, Peers, move_clock, power_loss, read_file_bytes, set_disk_fault, set_peer,
   set_peer_behavior, start_command, wait, peer_address, remove_file, run_command, set_peer_deadline,
-  write_file, main_host, HostProcess,
+  write_file, main_host, HostProcess, PeerResponse,
 }
 import ./fake_gateway { FakeGateway }
 
@@ -582,6 +582,55 @@ test "notices wait 10 minutes for replies that can't be read, and the report say
     expect running.stdout().ends_with("with 0 min of empty driving.\n{unread_line}")
     expect run_command("status day") == CommandResult { exit_code: 1, stdout: running.stdout() }
   })
+}
+
+table Outage    | response: PeerResponse | uses_up_the_wait: Bool {
+  no_connection | :down                  | false
+  bad_token     | :status(401)           | false
+  forbidden     | :status(403)           | false
+  not_found     | :status(404)           | true
+  too_many      | :status(429)           | true
+  unavailable   | :status(503)           | true
+  hanging       | :stall                 | true
+  hanging_up    | :drop                  | true
+}
+
+type Periods = Int where 0 <= it <= 8
+
+// An outage lasts for whole periods of 130 seconds from the cutoff, so that none ends near a limit.
+// Ten minutes are over in the 5th period, and thirty in the 14th.
+fn expect_outages_to_be_waited_out(periods: [Outage]) {
+  gives_up = periods.size >= 14
+  is_warned = periods.first_items(14).count(outage => outage.uses_up_the_wait) >= 5
+  exit_code = if is_warned { 1 } else { 0 }
+  with_tool(() => {
+    running = start_before_the_answers()
+    set_peer("gateway", :down)
+    wait(57s)
+    for outage in periods.first_items(14) {
+      set_peer("gateway", outage.response, optional: true)
+      wait(130s)
+    }
+
+    set_peer("gateway", :ok, optional: true)
+    expect running.wait_for_exit(1m) == if gives_up { 3 } else { exit_code }
+    expect running.stdout().contains(unread_line) == is_warned
+    expect running.stdout().contains("haven't been told") == (gives_up and not is_warned)
+
+    again = run_command(dispatch_day)
+    expect again.exit_code == exit_code and again.stdout.contains(unread_line) == is_warned
+    expect Peers.notices() == if is_warned { all_warned } else { all_confirmed }
+  })
+}
+
+test "an outage only uses up the wait if the gateway can be reached and takes the token" {
+  expect_outages_to_be_waited_out(List.filled(each(4, 5, 14), each(Outage.all)))
+}
+
+test "in any run of outages, an acceptance is only lost after that wait, and never silently" (
+  outages: [(Outage, Periods); 3],
+) {
+  expect_outages_to_be_waited_out(outages.flat_map(((outage, count)) => List.filled(count, outage)))
 }
 
 // ## Other times
