@@ -3,7 +3,6 @@
 ## Open questions
 SPEC.md is silent on these. Each says what the program does today.
 
-- **Should the notices wait longer if the gateway is down altogether, or the token is wrong?** They don't. After the minute for unreadable replies they're written for good, even though they can't be sent either. Unread acceptances get no ride, and the report doesn't say that any were unread. Waiting longer would save those, but would delay the warnings when only the reading is broken.
 - **Should a late acceptance win a ride that's only on offer to someone else?** It doesn't. So if every driver answers after their offer's time, the ride can go round until the cutoff, and its passenger is warned although several drivers said yes. It could instead be kept for the late driver, in case the open offer fails.
 - **Does an offer that went out just before it expired count as refused?** Yes. After an outage a driver may have had seconds to answer, and isn't offered those rides again. They could be asked again if they had less than some share of the time.
 - **Should a driver be told that their reply was ignored?** They aren't. If it names one ride that isn't in the offer, none of it counts, and the offer goes on to expire.
@@ -33,11 +32,12 @@ SPEC.md is silent on these. Each says what the program does today.
 - An offer's time runs from when its round's linking ends, so any wait for the gateway comes out of it.
 - No offer lasts past the cutoff. Notices wait for the cutoff, even if every ride is covered sooner.
 - A reply that can't be read, or that names a driver or a ride that isn't in its offer, is logged and ignored.
-- While the replies can't be read, no ride is freed by an expiry and no offer is made. The notices wait for them until the cutoff is a minute past and they've been unreadable for a minute. A call that's under way then may finish first.
-- A backlog of replies holds up the notices for 10 minutes after the cutoff, or after the command's start if that's later. An acceptance that's still unread by then gets no ride.
-- A restart after the cutoff hears the waiting replies before it writes the notices, within the limit on a backlog above. A reply after the notices gets no ride, and one after the command has ended gets no receipt.
+- While the replies can't be read, no ride is freed by an expiry and no offer is made.
+- The notices wait for replies that are failing or in a backlog for 10 minutes after the cutoff, or after the command's start if that's later. A call that's under way then may finish first. An acceptance that's still unread gets no ride, and the report and `status` say that some may have been unread, which doesn't change the exit code.
+- Time in which a read of the replies can't connect, or gets 401 or 403, doesn't count toward those 10 minutes. If they aren't over when the command gives up, the evening stays open and it exits with 3. A later run hears the replies and finishes it.
+- A restart after the cutoff hears the waiting replies before it writes the notices, within those 10 minutes. A reply after the notices gets no ride, and one after the command has ended gets no receipt.
 - A message that fails is tried again after 10 seconds. The command gives up 30 minutes after the cutoff, or after its own start if that's later.
-- If the command is frozen, as by Ctrl-Z or a stalled disk, at most 10 seconds of each freeze count toward its limits on unreadable replies, on a backlog and on sending.
+- If the command is frozen, as by Ctrl-Z or a stalled disk, at most 10 seconds of each freeze count toward the 10 minutes and the 30.
 - A new evening's cutoff has to be in the future, and before the first pickup. A ride's trip has to take at least a minute.
 - Once an evening has begun, edits to its CSV files are ignored, with a warning, and a different cutoff is refused.
 - An offer's expiry is shown by the cutoff's offset from UTC.

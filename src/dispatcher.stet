@@ -4,7 +4,7 @@
 import system
 import tasks
 import ./evening { Evening, continues }
-import ./gateway { Attempt, Gateway, Page }
+import ./gateway { Attempt, Gateway, Page, ReadFailure }
 import ./linking
 import ./offers { Offers }
 import ./outbox { Letter }
@@ -14,50 +14,38 @@ import ./store { Store }
 const letters_at_once = 64
 const idle_pause = 1s
 
-// How long the notices wait for the last replies if the gateway won't give them.
-const last_replies_wait = 1m
+// How long the notices wait for replies that are failing or in a backlog. Time for which the
+// command is shut out of the gateway doesn't count, since no notice could go out either.
+const last_replies_wait = 10m
 
-// How long they wait for a backlog that it does give, or a flood could hold them forever.
-const backlog_wait = 10m
-
-// How long it goes on trying to send after the cutoff. Another run tries for as long again.
-const last_letters_wait = 30m
+// How long it goes on trying after the cutoff. Another run tries for as long again.
+const give_up_wait = 30m
 
 // An offer lasts for `offer_time`. Leftovers collect for `round_time`, so that they can be linked.
 pub data Pace { offer_time: Duration, round_time: Duration }
 
 // Every reply that the gateway had at `asked_at` is in the page, unless it says that it has more.
-type Reading = read(page: Page, asked_at: Moment) | failed(Text)
+type Reading = read(page: Page, asked_at: Moment) | failed(ReadFailure)
 
-fn Reading.made_progress(self) -> Bool {
-  self is :read(page, _) and not (page.has_more and page.replies.is_empty())
-}
+fn Reading.is_shut_out(self) -> Bool { self is :failed(failure) and failure.is_shut_out }
 
-// Returns once the passengers have their notices, or the gateway has been given up on.
+// Returns once the passengers have their notices, or the gateway has been given up on. In that case
+// the evening may still be open.
 pub fn run(edit store: Store, gateway: Gateway, edit evening: Evening, pace: Pace) {
   claim if succeeds {
-    evening.is_closed and last Store.save(_, was) returned _ and identical(was, evening)
+    last Store.save(_, was) returned _ and identical(was, evening)
   }
 
   var next_round = Clock.monotonic(), was_failing = false
-  var stopwatch = Stopwatch.start(), overdue_since: Duration? = none, last_progress = 0s
+  var stopwatch = Stopwatch.start(), overdue = 0s, waited_for_replies = 0s
   loop {
-    invariant overdue_since is none
-      or evening.is_closed
-      or any Clock.now returned time { time >= evening.cutoff.at }
-
     // Each turn only builds on the last, which is what main's claims about saves rest on.
     invariant continues(old evening, evening)
       and if last Store.save(_, was) returned _ { continues(was, evening) }
 
     store.save(evening)
     spec saved = evening
-    if overdue_since is none and (evening.is_closed or Clock.now() >= evening.cutoff.at) {
-      overdue_since = stopwatch.read()
-    }
-
-    overdue = if overdue_since is some(start) { stopwatch.read() - start } else { 0s }
-    if evening.is_finished() or (evening.is_closed and overdue >= last_letters_wait) { return }
+    if evening.is_finished() or overdue >= give_up_wait { return }
 
     letters = evening.outbox.due(Clock.now(), letters_at_once)
     (attempts, reading) = exchange(gateway, evening, letters)
@@ -72,17 +60,25 @@ pub fn run(edit store: Store, gateway: Gateway, edit evening: Evening, pace: Pac
     // Offers only expire, and rides only move on, once every answer up to then has been heard.
     if hear_replies(edit evening, reading) is some(heard_until) {
       evening.expire_offers(heard_until)
-      if heard_until >= evening.cutoff.at and not evening.is_closed { evening.close() }
+      if heard_until >= evening.cutoff.at and not evening.is_closed {
+        evening.close(had_unread_replies: false)
+      }
+
       if Clock.monotonic() >= next_round {
         make_offers(edit evening, pace.offer_time)
         next_round = Clock.monotonic() + pace.round_time
       }
     }
 
-    if reading.made_progress() { last_progress = stopwatch.read() }
-    is_stalled = stopwatch.read() - last_progress >= last_replies_wait
-      and Clock.now() >= evening.cutoff.at + last_replies_wait
-    if (is_stalled or overdue >= backlog_wait) and not evening.is_closed { evening.close() }
+    (lap, now) = (stopwatch.lap(), Clock.now())
+    if evening.is_closed {
+      overdue += lap
+    } else if now >= evening.cutoff.at {
+      past_cutoff = min(lap, now - evening.cutoff.at)
+      overdue += past_cutoff
+      if not reading.is_shut_out() { waited_for_replies += past_cutoff }
+      if waited_for_replies >= last_replies_wait { evening.close(had_unread_replies: true) }
+    }
 
     prove continues(saved, evening)
     problem = first_problem(attempts, reading)
@@ -108,7 +104,7 @@ fn exchange(gateway: Gateway, evening: Evening, letters: [Letter]) -> (List<Atte
 
 fn read_replies(gateway: Gateway, evening: Evening) -> Reading {
   asked_at = Clock.now()
-  page = gateway.read_replies(evening) catch e { return :failed(e.operator_message()) }
+  page = gateway.read_replies(evening) catch e { return :failed(e) }
   :read(page, asked_at)
 }
 
@@ -150,7 +146,7 @@ fn make_offers(edit evening: Evening, offer_time: Duration) {
 }
 
 fn first_problem(attempts: [Attempt], reading: Reading) -> Text? {
-  if reading is :failed(problem) { return problem }
+  if reading is :failed(failure) { return failure.problem }
   attempts.filter_map(attempt => attempt.problem).first()
 }
 

@@ -11,6 +11,7 @@ import ./schedule { DriverId, RideId, Schedule }
 import ./stamp { Stamp }
 
 // `id` sets this evening's messages and replies apart from any other's at the gateway.
+// `had_unread_replies` means that it was closed before the replies had been read to their end.
 pub type Evening {
   pub readonly id: Text,
   pub readonly cutoff: Stamp,
@@ -19,6 +20,7 @@ pub type Evening {
   pub readonly outbox: Outbox,
   pub readonly replies_read: Int = 0,
   pub readonly is_closed: Bool = false,
+  pub readonly had_unread_replies: Bool = false,
 }
   // Every message that's waiting to go out is true.
   claim every letter in @outbox.letters { is_true(letter.message, @board, @is_closed) }
@@ -267,9 +269,9 @@ pub fn Evening.expire_offers(edit self, heard_until: Moment) {
 }
 
 // Ends the offers that are still open, and writes each passenger's notice.
-pub fn Evening.close(edit self) {
+pub fn Evening.close(edit self, had_unread_replies: Bool) {
   require not @is_closed
-  claim @is_closed
+  claim @is_closed and @had_unread_replies == had_unread_replies
 
   // No passenger is left out.
   claim every ride in @board.schedule.ride_ids() {
@@ -280,6 +282,7 @@ pub fn Evening.close(edit self) {
   @outbox.drop_offers()
   @board.withdraw_all()
   @is_closed = true
+  @had_unread_replies = had_unread_replies
   for done, ride in @board.schedule.ride_ids() {
     invariant keeps_letters(old @outbox, @outbox, settled: none)
     invariant every other in 0..@board.holders.size {

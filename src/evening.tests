@@ -125,7 +125,7 @@ test "at the cutoff a ride that's only offered gets a warning, and can't be acce
   expect evening.hear(reply("D0", 1, ["R1"]), minute(1))
   _ = send_all(edit evening, minute(1))
   evening.offer_round(minute(95))
-  evening.close()
+  evening.close(had_unread_replies: false)
   expect evening.hear(reply("D1", 2, ["R0"]), minute(100))
   expect send_all(edit evening, minute(99)) == [
     :warning(RideId(0)),
@@ -195,7 +195,7 @@ test "whatever happens, passengers are told what their drivers were" (
     }
   }
 
-  evening.close()
+  evening.close(had_unread_replies: false)
   last = send_all(edit evening, minute(201))
   for message in last { phones.receive(message) }
   expect last.filter(message => message is not :receipt(_))

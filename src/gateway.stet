@@ -12,6 +12,10 @@ pub type Gateway { api: web.Client }
 // A reply is none if it can't be read. `has_more` says that others are already waiting.
 pub data Page { replies: List<Reply?>, has_more: Bool }
 
+// `is_shut_out` means that no connection could be made or the token was refused, so no other call
+// would get through either.
+pub data ReadFailure { problem: Text, is_shut_out: Bool }
+
 // `problem` says why a letter's delivery is unknown.
 pub data Attempt { delivery: Delivery, problem: Text? = none }
 
@@ -53,11 +57,15 @@ pub fn Gateway.send(self, evening: Evening, letter: Letter) -> Attempt {
 
 // Returns the next replies that the evening hasn't heard.
 pub fn Gateway.read_replies(self, evening: Evening) -> Page {
-  response = @api.request(
-    "/evenings/{evening.id}/replies?after={evening.replies_read}",
-    web.Request { decompress: true },
-  )
+  call = web.Request { decompress: true }
+  result = @api.send("/evenings/{evening.id}/replies?after={evening.replies_read}", call)
+  is_shut_out = result is :not_sent(_) or result.status() is some(401 | 403)
+  parse_page(result.require_success(call)) catch e {
+    fail ReadFailure { problem: e.operator_message(), is_shut_out }
+  }
+}
 
+fn parse_page(take response: web.Response) -> Page {
   // Bytes that aren't UTF-8 would spoil the whole page, and every later try at it.
   body = response.body.utf8_lossy().into_bytes()
   page = web.Response { ..response, body }.parse_json<RawPage>()

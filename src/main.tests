@@ -270,10 +270,10 @@ test "passengers are warned even if the replies can never be read" {
 
 test "notices that can't be sent are listed, and the next run sends them" {
   with_tool(() => {
-    set_peer("gateway", :status(401))
+    set_peer("gateway", :status(503))
     result = run_command(dispatch_day)
     expect result.exit_code == 3 and result.stdout.count("Not delivered to +10") == 4
-    expect result.stderr.contains("401") and not result.stderr.contains("placeholder-token")
+    expect result.stderr.contains("503")
 
     set_peer("gateway", :ok)
     expect run_command(dispatch_day).exit_code == 1 and Peers.notices() == all_warned
@@ -422,23 +422,12 @@ test "an acceptance in the last moment before the cutoff counts" {
   })
 }
 
-test "notices wait a minute for replies that can't be read, and no longer" {
-  with_tool(() => {
-    drivers_accept_after(5s)
-    running = start_command(dispatch_day)
-    wait(3s)
-    Peers.has_broken_replies = true
-    expect running.wait_for_exit(3m) == 1 and Peers.notices() == all_warned
-    expect Peers.times_of("warning").all(time => is_just_after(time, from_cutoff(1m)))
-  })
-}
-
-test "if reads hang, only the one that's under way outlasts that minute" {
+test "if reads hang, only the one that's under way outlasts the 10 minutes" {
   with_tool(() => {
     Peers.page_delay = 1h
     wait(1s * each(0..6))
     expect run_command(dispatch_day).exit_code == 1 and Peers.notices() == all_warned
-    expect Peers.times_of("warning").all(time => from_cutoff(1m) <= time < from_cutoff(66.5s))
+    expect Peers.times_of("warning").all(time => from_cutoff(10m) <= time < from_cutoff(10m + 6.5s))
   })
 }
 
@@ -467,8 +456,10 @@ test "a flood of replies holds up the notices for ten minutes at most" {
   with_tool(() => {
     Peers.add_junk(200)
     Peers.page_delay = 4s
-    expect run_command(dispatch_day).exit_code == 1 and Peers.notices() == all_warned
+    result = run_command(dispatch_day)
+    expect result.exit_code == 1 and Peers.notices() == all_warned
     expect Peers.times_of("warning").all(time => from_cutoff(10m) <= time < from_cutoff(10m + 13s))
+    expect result.stdout.ends_with(unread_line)
   })
 }
 
@@ -476,7 +467,7 @@ test "pages that promise more and bring nothing count as unreadable" {
   with_tool(() => {
     Peers.has_stuck_pages = true
     expect run_command(dispatch_day).exit_code == 1 and Peers.notices() == all_warned
-    expect Peers.times_of("warning").all(time => is_just_after(time, from_cutoff(1m)))
+    expect Peers.times_of("warning").all(time => is_just_after(time, from_cutoff(10m)))
   })
 }
 
@@ -490,7 +481,7 @@ test "a restart long after the cutoff still waits for replies that can't be read
 
     Peers.has_broken_replies = true
     running = start_command(dispatch_day)
-    wait(58s)
+    wait(9m + 58s)
     Peers.has_broken_replies = false
     expect running.wait_for_exit(1m) == 0 and Peers.notices() == all_confirmed
   })
@@ -567,6 +558,7 @@ test "a token that's refused for good leaves the evening open, and the next run 
     set_peer("gateway", :status(401))
     expect running.wait_for_exit(30m + 55s) is none and running.wait_for_exit(4s) == 3
     expect run_command("status day").stdout.contains("The passengers haven't been told.")
+    expect running.stderr().contains("401") and not running.stderr().contains("placeholder-token")
 
     set_peer("gateway", :ok)
     expect run_command(dispatch_day).exit_code == 0 and Peers.notices() == all_confirmed

@@ -44,6 +44,10 @@ pub fn evening_text(evening: Evening) -> Text {
     text += "The passengers haven't been told. The cutoff is at {evening.cutoff.local()}.\n"
   }
 
+  if evening.had_unread_replies {
+    text += "Some replies may have been unread when the passengers were told.\n"
+  }
+
   for message in evening.untold() {
     envelope = wording.envelope(schedule, evening.cutoff, message)
     text += "Not delivered to {envelope.to}: {envelope.text.replace("\n", "\n  ")}\n"

@@ -5,14 +5,12 @@ import clock
 // A turn takes about 6 seconds if its calls time out, so a longer gap is the command's own delay.
 const longest_gap = 10s
 
-pub type Stopwatch { last_read: MonotonicTime, elapsed: Duration = 0s }
+pub type Stopwatch { last_read: MonotonicTime }
 
 pub fn Stopwatch.start() -> Stopwatch { Stopwatch { last_read: Clock.monotonic() } }
 
-// Returns the time at work since the start. It has to be read in every turn.
-pub fn Stopwatch.read(edit self) -> Duration {
+// Returns the time at work since the last lap. It has to be called in every turn.
+pub fn Stopwatch.lap(edit self) -> Duration {
   now = Clock.monotonic()
-  @elapsed += min(now - @last_read, longest_gap)
-  @last_read = now
-  @elapsed
+  min(now - replace(edit @last_read, now), longest_gap)
 }
