@@ -10,6 +10,9 @@ pub data Posted is Json {
   offer: Int = 0,
   expires: Moment = Moment.epoch(),
   rides: List<Text>,
+  missed: List<Text> = [],
+  waiting: List<Text> = [],
+  text: Text,
 }
 
 // A driver answers each offer after `delay`, and accepts the rides in `wants`. One with no habit
@@ -75,6 +78,10 @@ pub fn FakeGateway.notices(self) -> List<Text> {
       else => none
     })
     .sorted()
+}
+
+pub fn FakeGateway.receipts_to(self, driver: Str) -> List<Posted> {
+  @messages.values().filter(message => message.kind == "receipt" and message.driver == driver)
 }
 
 // The rides that drivers have been told are theirs.

@@ -625,6 +625,87 @@ test "in any run of outages, an acceptance is only lost after that wait, and nev
   expect_outages_to_be_waited_out(outages.flat_map(((outage, count)) => List.filled(count, outage)))
 }
 
+// ## Late drivers who wait
+
+// Xan is offered R1 first. When that expires at 10 seconds, it's offered to Yul.
+fn with_one_ride(scene: fn()) {
+  with_tool(() => {
+    write_file("day/rides.csv", rides.lines()[..2].join("\n"))
+    scene()
+  })
+}
+
+fn receipts_to(driver: Str) -> List<Text> {
+  Peers.receipts_to(driver).map(receipt => {
+    lists = [("has", receipt.rides), ("missed", receipt.missed), ("waits for", receipt.waiting)]
+    lists
+      .filter(((_, names)) => not names.is_empty())
+      .map(((verb, names)) => "{verb} {names.join(" ")}")
+      .join(", ")
+  })
+}
+
+test "if every driver accepts late, the first of them gets the ride" {
+  with_one_ride(() => {
+    drivers_accept_after(5.5s)
+    expect run_command(dispatch_day.replace("10s", "4s").replace("3s", "1s")).exit_code == 0
+    expect Peers.notices() == ["+101 Xan"] and Peers.offers() == ["Xan R1", "Yul R1"]
+  })
+}
+
+type Ending = expiry | refusal | cutoff | restart | unread_replies | dead_phone
+
+test "a late driver waits, and gets the ride however the next offer ends without it" {
+  ending = each(Ending.all)
+  command = if ending is :cutoff { dispatch_day.replace("10s", "40s") } else { dispatch_day }
+  with_one_ride(() => {
+    Peers.set_habit("Xan", ["R1"], if ending is :cutoff { 45s } else { 15s })
+    if ending is :refusal { Peers.set_habit("Yul", [], 6s) }
+    var running = start_command(command)
+    wait(5s)
+    Peers.has_broken_messages = ending is :dead_phone
+    wait(13s)
+    match ending {
+      :restart => {
+        expect receipts_to("Xan") == ["waits for R1"]
+        power_loss()
+        running = start_command(command)
+      }
+      :unread_replies => Peers.has_broken_replies = true
+      :dead_phone => Peers.dead_phones = ["+202"]
+      :expiry | :refusal | :cutoff => {}
+    }
+
+    Peers.has_broken_messages = false
+    expect running.wait_for_exit(12m) == 0 and Peers.notices() == ["+101 Xan"]
+    expect Peers.offers() == if ending is :dead_phone { ["Xan R1"] } else { ["Xan R1", "Yul R1"] }
+    expect receipts_to("Xan") == ["waits for R1", "has R1"]
+  })
+}
+
+test "a driver who answers in time keeps the ride from one who is waiting" {
+  with_one_ride(() => {
+    Peers.set_habit("Xan", ["R1"], 15s)
+    Peers.set_habit("Yul", ["R1"], 9.9s)
+    expect run_command(dispatch_day).exit_code == 0 and Peers.notices() == ["+101 Yul"]
+    expect receipts_to("Xan") == ["waits for R1", "missed R1"] and receipts_to("Yul") == ["has R1"]
+  })
+}
+
+// R1 and R4 have the same pickup time, and the drivers are offered each other's when theirs expire.
+test "a waiting driver who takes a ride at the same time misses the one that they waited for" {
+  with_tool(() => {
+    write_file("day/rides.csv", (rides.lines()[..2] + rides.lines()[4..]).join("\n"))
+    Peers.set_habit("Xan", ["R1"], 15s)
+    running = start_command(dispatch_day)
+    wait(5s)
+    Peers.set_habit("Xan", ["R4"], 4s)
+    Peers.set_habit("Yul", [], 7s)
+    expect running.wait_for_exit(2m) == 1 and Peers.notices() == ["+101 warned", "+104 Xan"]
+    expect receipts_to("Xan") == ["waits for R1", "has R4", "has R4, missed R1"]
+  })
+}
+
 // ## Other times
 
 test "an unanswered offer's rides move on when it expires" {
