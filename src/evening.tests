@@ -151,8 +151,12 @@ fn Phones.receive(edit self, message: Message) {
   }
 }
 
+fn picked(offer: Offer, bits: u8) -> List<RideId> {
+  offer.rides.filter(ride => (bits >> Int(ride)) & 1 == 1)
+}
+
 fn answer(edit evening: Evening, offer: Offer, bits: u8, now: Moment) {
-  wanted = offer.rides.filter(ride => (bits >> Int(ride)) & 1 == 1)
+  wanted = picked(offer, bits)
   is_in_time = evening.offers.is_open(offer)
   expect evening.hear(
     reply("D{Int(offer.driver)}", offer.number, wanted.map(ride => "R{Int(ride)}")),
@@ -206,4 +210,61 @@ test "whatever happens, passengers are told what their drivers were" (
         Message.warning(ride)
       }
     })
+}
+
+// A plain model of waiting. Each entry is a driver who said yes to a ride while it was on offer to
+// another, with the earliest first.
+type Queue { entries: List<(DriverId, RideId)> = [] }
+
+// Checks who has each ride that was waited for, once a change has ended its offer.
+fn Queue.check(edit self, before: Board, after: Board) {
+  var expected = copy after.holders
+  for (_, ride) in @entries {
+    if after.holder(ride).driver() != before.holder(ride).driver() { expected[Int(ride)] = :nobody }
+  }
+
+  for (driver, ride) in @entries {
+    fits = after.schedule.ride_ids().all(other => {
+      expected[Int(other)].driver() != driver or after.schedule.can_share_driver(ride, other)
+    })
+
+    if expected[Int(ride)] is :nobody and fits { expected[Int(ride)] = :accepted(driver) }
+  }
+
+  expect after.holders == expected
+  @entries.retain(((_, ride)) => after.holder(ride) is :offered(_))
+}
+
+// A round lasts for 6 minutes, and its answers may be to any offer so far.
+test "a ride that its offer doesn't take goes to the earliest late driver whom it fits" (
+  seed: u64,
+  rounds: [List<(u8, u8)>; 8],
+) {
+  var evening = Evening.new("e", Stamp { at: minute(200) }, random_schedule(seed, 8, 4))
+  var queue = Queue {}, phones = Phones {}
+  for round, answers in rounds {
+    now = minute(6 * round)
+    before_expiry = evening.board
+    evening.expire_offers(now)
+    queue.check(before_expiry, evening.board)
+
+    evening.offer_round(now)
+    for message in send_all(edit evening, now) { phones.receive(message) }
+    if phones.offers.is_empty() { continue }
+    for (pick, bits) in answers.first_items(3) {
+      offer = phones.offers[Int(pick) % phones.offers.size]
+      before = evening.board
+      answer(edit evening, offer, bits, now)
+      queue.check(before, evening.board)
+      for ride in picked(offer, bits) {
+        if evening.board.holder(ride) is :offered(_) { queue.entries.push((offer.driver, ride)) }
+      }
+    }
+
+    evening = bytes.try_decode<Evening>(bytes.encode(evening)) else panic("it reads back")
+  }
+
+  before_closing = evening.board
+  evening.close(had_unread_replies: false)
+  queue.check(before_closing, evening.board)
 }

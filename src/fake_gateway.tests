@@ -98,6 +98,19 @@ pub fn FakeGateway.lost_acceptances(self) -> List<(Text, Text)> {
   })
 }
 
+// The rides that drivers were told to wait for, with no later receipt that gave the outcome.
+pub fn FakeGateway.left_waiting(self) -> List<(Text, Text)> {
+  var waiting = List<(Text, Text)>()
+  for _, message in @messages {
+    if message.kind != "receipt" { continue }
+    settled = message.rides + message.missed
+    waiting.retain(((ride, driver)) => driver != message.driver or not settled.has(ride))
+    waiting.append(message.waiting.map(ride => (ride, message.driver)))
+  }
+
+  waiting
+}
+
 pub fn FakeGateway.times_of(self, kind: Str) -> List<Moment> {
   @calls.filter(call => call.kind == kind).map(call => call.at)
 }

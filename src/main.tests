@@ -692,6 +692,21 @@ test "a driver who answers in time keeps the ride from one who is waiting" {
   })
 }
 
+test "whatever fails while a driver waits, nobody is left waiting after the notices" {
+  set_time_limit(120s)
+  command = dispatch_day.replace("09:01Z", "09:00:12Z").replace("10s", "4s").replace("3s", "1s")
+  with_one_ride(() => {
+    drivers_accept_after(6.5s)
+    _ = start_command(command)
+    wait(5.5s)
+    power_loss()
+    _ = simulate(() => run_command(command))
+    power_loss()
+    expect run_command(command).exit_code == 0 and Peers.notices() == ["+101 Xan"]
+    expect Peers.left_waiting() == [] and receipts_to("Xan").last() == "has R1"
+  })
+}
+
 // R1 and R4 have the same pickup time, and the drivers are offered each other's when theirs expire.
 test "a waiting driver who takes a ride at the same time misses the one that they waited for" {
   with_tool(() => {
