@@ -3,7 +3,7 @@
 ## Open questions
 SPEC.md is silent on these. Each says what the program does today.
 
-- **Should a late acceptance win a ride that's only on offer to someone else?** It doesn't. So if every driver answers after their offer's time, the ride can go round until the cutoff, and its passenger is warned although several drivers said yes. It could instead be kept for the late driver, in case the open offer fails.
+- **Who gets a ride if the notices are written while replies are unread?** A waiting driver does, although the driver who had the offer may have accepted in time, unheard. That acceptance would get no ride in any case, and the alternative is to warn the passenger. It's the one limit on rule 10.
 - **Does an offer that went out just before it expired count as refused?** Yes. After an outage a driver may have had seconds to answer, and isn't offered those rides again. They could be asked again if they had less than some share of the time.
 - **Should a driver be told that their reply was ignored?** They aren't. If it names one ride that isn't in the offer, none of it counts, and the offer goes on to expire.
 
@@ -17,13 +17,18 @@ SPEC.md is silent on these. Each says what the program does today.
 7. A receipt or a notice is kept until it's delivered or listed as undeliverable, and no two messages share an idempotency key.
 8. A reply only wins rides of the offer that it answers. An answer in time gets those that it asks for, if the driver can still get to them.
 9. A ride is in one open offer at most, and is never held for an offer that has ended.
+10. A driver who answers in time never loses a ride to one who was waiting.
+11. Once the passengers' notices are written, nobody is left waiting, even after a crash.
 
 ## Other rules
 - A driver has one open offer at a time, and one stretch of hours. Two drivers can't have the same phone. Numbers are compared by their digits, so one with and one without its country code count as two. A phone with letters is compared as it's written.
 - Empty driving counts from a driver's base to their last pickup. The way home is in neither that nor their hours.
 - Covering more rides comes before driving less. Work isn't shared out evenly.
 - A late acceptance gets each ride that nobody else holds and that still fits the driver's morning, until the passengers' notices are written.
-- An acceptance is final. A cancellation is for a person to handle.
+- If the ride is only on offer to someone else, it waits. When that offer ends without taking it, the ride goes to the earliest waiting reply whose driver it still fits, before it's offered again and before the notices. Offers that expire together all end first.
+- Replies carry no time, so an answer counts as in time if it's heard before its offer has been ended, as it may be after an outage.
+- Waiting holds nothing, so a waiting driver may be offered a ride at the same time. If that's accepted or still on offer when the wait ends, they miss the one that they waited for.
+- An acceptance is final, even while it waits. A cancellation is for a person to handle.
 - If a driver can't be told that their acceptance counted, the ride stays theirs and its passenger is confirmed. The report lists the receipt, so that a person calls the driver.
 - A driver isn't offered a ride again after refusing it or letting it expire, but may still answer the old offer. An offer that never went out, or an acceptance that came too late, doesn't count as a refusal.
 - An offer that the gateway can never deliver ends at once, and its driver isn't offered those rides again. One whose delivery is unknown when it expires counts as never having gone out.

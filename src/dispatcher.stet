@@ -59,9 +59,9 @@ pub fn run(edit store: Store, gateway: Gateway, edit evening: Evening, pace: Pac
 
     // Offers only expire, and rides only move on, once every answer up to then has been heard.
     if hear_replies(edit evening, reading) is some(heard_until) {
-      evening.expire_offers(heard_until)
+      evening.expire_offers(heard_until, Clock.now())
       if heard_until >= evening.cutoff.at and not evening.is_closed {
-        evening.close(had_unread_replies: false)
+        evening.close(Clock.now(), had_unread_replies: false)
       }
 
       if Clock.monotonic() >= next_round {
@@ -77,7 +77,7 @@ pub fn run(edit store: Store, gateway: Gateway, edit evening: Evening, pace: Pac
       past_cutoff = min(lap, now - evening.cutoff.at)
       overdue += past_cutoff
       if not reading.is_shut_out() { waited_for_replies += past_cutoff }
-      if waited_for_replies >= last_replies_wait { evening.close(had_unread_replies: true) }
+      if waited_for_replies >= last_replies_wait { evening.close(now, had_unread_replies: true) }
     }
 
     prove continues(saved, evening)

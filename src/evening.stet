@@ -10,8 +10,13 @@ import ./outbox {
 import ./schedule { DriverId, RideId, Schedule }
 import ./stamp { Stamp }
 
+// A late acceptance of a ride that's on offer to another driver. `offer` is the one that it
+// answered.
+pub data Wait { driver: DriverId, offer: Int, ride: RideId }
+
 // `id` sets this evening's messages and replies apart from any other's at the gateway.
 // `had_unread_replies` means that it was closed before the replies had been read to their end.
+// `waits` are in the order of their replies.
 pub type Evening {
   pub readonly id: Text,
   pub readonly cutoff: Stamp,
@@ -21,6 +26,7 @@ pub type Evening {
   pub readonly replies_read: Int = 0,
   pub readonly is_closed: Bool = false,
   pub readonly had_unread_replies: Bool = false,
+  pub readonly waits: List<Wait> = [],
 }
   // Every message that's waiting to go out is true.
   claim every letter in @outbox.letters { is_true(letter.message, @board, @is_closed) }
@@ -203,10 +209,33 @@ pub fn Evening.hear(edit self, reply: Reply?, now: Moment) -> Bool {
   }
 
   @offers.note_answer(offer, wanted)
-  rides = @board.rides_with(:accepted(driver))
-  missed = wanted.filter(ride => not rides.has(ride))
-  @outbox.post(:receipt(Receipt { driver, offer: offer.number, rides, missed }))
+  @settle_waits(now)
+  for ride in wanted {
+    if @board.holder(ride) is :offered(other) and other != driver {
+      @waits.push_unique(Wait { driver, offer: offer.number, ride })
+    }
+  }
+
+  @outbox.post(:receipt(@receipt_for(driver, offer.number, wanted)))
   true
+}
+
+fn Evening.receipt_for(self, driver: DriverId, offer: Int, wanted: [RideId]) -> Receipt {
+  rides = @board.rides_with(:accepted(driver))
+  waiting = @waits.filter(wait => wait.offer == offer).map(wait => wait.ride)
+  missed = wanted.filter(ride => not rides.has(ride) and not waiting.has(ride))
+  Receipt { driver, offer, rides, missed, waiting }
+}
+
+// Ends the waits for rides that are no longer on offer. Each is tried as a late acceptance,
+// earliest first, and its driver is told the outcome.
+fn Evening.settle_waits(edit self, now: Moment) {
+  ended = @waits.filter(wait => @board.holder(wait.ride) is not :offered(_))
+  @waits.retain(wait => @board.holder(wait.ride) is :offered(_))
+  for wait in ended { accept_reachable(edit @board, wait.driver, [wait.ride], now) }
+  for (driver, offer), waits in ended.group_by(wait => (wait.driver, wait.offer)) {
+    @outbox.post(:receipt(@receipt_for(driver, offer, waits.map(wait => wait.ride))))
+  }
 }
 
 fn accept_reachable(edit board: Board, driver: DriverId, wanted: [RideId], now: Moment) {
@@ -244,7 +273,7 @@ spec fn Evening.open_offer_for(self, reply: Reply) -> Offer? {
 }
 
 // Ends the offers that had expired by a time up to which every reply has been heard.
-pub fn Evening.expire_offers(edit self, heard_until: Moment) {
+pub fn Evening.expire_offers(edit self, heard_until: Moment, now: Moment) {
   claim every driver: DriverId {
     if old @offers.open_to(driver) is some(offer) and heard_until < offer.expires {
       @offers.open_to(driver) == offer
@@ -266,10 +295,13 @@ pub fn Evening.expire_offers(edit self, heard_until: Moment) {
 
     if offer.expires <= heard_until { @give_up_on(offer) }
   }
+
+  // This comes last, or a waiting driver's own expired offer could keep them from a ride.
+  @settle_waits(now)
 }
 
-// Ends the offers that are still open, and writes each passenger's notice.
-pub fn Evening.close(edit self, had_unread_replies: Bool) {
+// Ends the offers that are still open and the waits, and writes each passenger's notice.
+pub fn Evening.close(edit self, now: Moment, had_unread_replies: Bool) {
   require not @is_closed
   claim @is_closed and @had_unread_replies == had_unread_replies
 
@@ -281,6 +313,7 @@ pub fn Evening.close(edit self, had_unread_replies: Bool) {
   @offers.end_all()
   @outbox.drop_offers()
   @board.withdraw_all()
+  @settle_waits(now)
   @is_closed = true
   @had_unread_replies = had_unread_replies
   for done, ride in @board.schedule.ride_ids() {
@@ -339,7 +372,10 @@ pub fn Evening.record_delivery(edit self, letter: Letter, delivery: Delivery, no
   }
 
   @outbox.record(letter.number, delivery, now)
-  if delivery is :unreachable and letter.message is :offer(offer) { @give_up_on(offer) }
+  if delivery is :unreachable and letter.message is :offer(offer) {
+    @give_up_on(offer)
+    @settle_waits(now)
+  }
 }
 
 fn Evening.give_up_on(edit self, offer: Offer) {

@@ -5,6 +5,8 @@ const far = DriverId(1)
 
 fn Evening.offer_round(edit self, now: Moment) { @make_offers(@next_runs(now), 10m, now) }
 
+fn Evening.pass_time_to(edit self, now: Moment) { @expire_offers(now, now) }
+
 // Three rides make one run, which has just been offered to the near driver. The cutoff is at 100.
 fn offered_evening() -> Evening {
   day = valley([(300, 1, 0), (340, 0, 1), (400, 1, 0)], [(1, 0, 600), (2, 0, 600)])
@@ -40,10 +42,10 @@ test "a driver takes part of a run, and the rest goes to another" {
 test "a late acceptance gets just the rides that nobody else holds" {
   var evening = offered_evening()
   _ = send_all(edit evening, minute(0))
-  evening.expire_offers(minute(10) - 1ms)
+  evening.pass_time_to(minute(10) - 1ms)
   expect evening.offers.open().size == 1
 
-  evening.expire_offers(minute(10))
+  evening.pass_time_to(minute(10))
   evening.offer_round(minute(10))
   expect evening.hear(reply("D1", 2, ["R1"]), minute(11))
   expect evening.hear(reply("D0", 1, ["R0", "R1"]), minute(12))
@@ -52,15 +54,56 @@ test "a late acceptance gets just the rides that nobody else holds" {
     == :receipt(Receipt { driver: near, offer: 1, rides: [RideId(0)], missed: [RideId(1)] })
 }
 
-test "a driver who was too late is asked again if the ride comes free" {
+// The near driver's offer has expired. The far driver has the next, and the near one waits for R0.
+fn waiting_evening() -> Evening {
   var evening = offered_evening()
   _ = send_all(edit evening, minute(0))
-  evening.expire_offers(minute(10))
+  evening.pass_time_to(minute(10))
   evening.offer_round(minute(10))
   expect evening.hear(reply("D0", 1, ["R0"]), minute(11))
+  evening
+}
+
+test "a waiting driver keeps their place, and is told the outcome once, whatever they send next" {
+  var evening = waiting_evening()
+  expect evening.hear(reply("D0", 1, each([], ["R0"])), minute(12))
   expect evening.hear(reply("D1", 2, []), minute(12))
+  waits = Receipt { driver: near, offer: 1, rides: [], missed: [], waiting: [RideId(0)] }
+  expect send_all(edit evening, minute(12)) == [
+    :receipt(waits),
+    :receipt(waits),
+    :receipt(Receipt { driver: near, offer: 1, rides: [RideId(0)], missed: [] }),
+    :receipt(Receipt { driver: far, offer: 2, rides: [], missed: [] }),
+  ]
+}
+
+test "a wait that ends too late to make the pickup gets no ride" {
+  var evening = waiting_evening()
+  if each(true, false) {
+    evening.expire_offers(minute(20), now: minute(301))
+  } else {
+    evening.close(minute(301), had_unread_replies: true)
+  }
+
+  expect evening.board.holder(RideId(0)) is :nobody
+  expect send_all(edit evening, minute(301))
+    .has(:receipt(Receipt { driver: near, offer: 1, rides: [], missed: [RideId(0)] }))
+}
+
+test "a driver who missed a ride is asked again once it fits" {
+  day = valley([(300, 1, 0), (300, 2, 0)], [(1, 0, 600), (2, 0, 600)])
+  var evening = Evening.new("e", Stamp { at: minute(100) }, day)
+  evening.offer_round(minute(0))
+  _ = send_all(edit evening, minute(0))
+  evening.pass_time_to(minute(10))
+  evening.offer_round(minute(10))
+
+  // The wait for R0 ends while the near driver's offer of R1 is in the way.
+  expect evening.hear(reply("D0", 1, ["R0"]), minute(11))
+  expect evening.hear(reply("D1", 4, []), minute(12))
+  expect evening.hear(reply("D0", 3, []), minute(12))
   evening.offer_round(minute(12))
-  expect evening.board.holders == [:offered(near), :nobody, :nobody]
+  expect evening.board.holders == [:offered(near), :nobody]
 
   // Another answer to the old offer leaves the new one open.
   expect evening.hear(reply("D0", 1, []), minute(13))
@@ -94,7 +137,7 @@ test "an expired offer is only made again if the gateway neither took nor reject
     evening.record_delivery(evening.outbox.letters[0], delivery, minute(0))
   }
 
-  evening.expire_offers(minute(10))
+  evening.pass_time_to(minute(10))
   evening.offer_round(minute(10))
   expect evening.hear(reply("D1", 2, []), minute(11))
   evening.offer_round(minute(11))
@@ -104,7 +147,7 @@ test "an expired offer is only made again if the gateway neither took nor reject
 
 test "no offer is made at the cutoff" {
   var evening = offered_evening()
-  evening.expire_offers(minute(10))
+  evening.pass_time_to(minute(10))
   evening.offer_round(minute(100))
   expect evening.offers.open().is_empty()
 
@@ -114,7 +157,7 @@ test "no offer is made at the cutoff" {
 
 test "no offer is made if the cutoff passes during the linking" {
   var evening = offered_evening()
-  evening.expire_offers(minute(10))
+  evening.pass_time_to(minute(10))
   runs = evening.next_runs(minute(99))
   evening.make_offers(runs, 10m, minute(100))
   expect runs.size == 1 and evening.offers.open().is_empty()
@@ -125,7 +168,7 @@ test "at the cutoff a ride that's only offered gets a warning, and can't be acce
   expect evening.hear(reply("D0", 1, ["R1"]), minute(1))
   _ = send_all(edit evening, minute(1))
   evening.offer_round(minute(95))
-  evening.close(had_unread_replies: false)
+  evening.close(minute(100), had_unread_replies: false)
   expect evening.hear(reply("D1", 2, ["R0"]), minute(100))
   expect send_all(edit evening, minute(99)) == [
     :warning(RideId(0)),
@@ -181,7 +224,7 @@ test "whatever happens, passengers are told what their drivers were" (
       }
       :pass_time => {
         now = min(now + 6m, minute(200))
-        evening.expire_offers(now)
+        evening.pass_time_to(now)
       }
       :deliver(delivery) => for letter in evening.outbox.due(now, 9) {
         phones.receive(letter.message)
@@ -199,7 +242,7 @@ test "whatever happens, passengers are told what their drivers were" (
     }
   }
 
-  evening.close(had_unread_replies: false)
+  evening.close(minute(200), had_unread_replies: false)
   last = send_all(edit evening, minute(201))
   for message in last { phones.receive(message) }
   expect last.filter(message => message is not :receipt(_))
@@ -245,7 +288,7 @@ test "a ride that its offer doesn't take goes to the earliest late driver whom i
   for round, answers in rounds {
     now = minute(6 * round)
     before_expiry = evening.board
-    evening.expire_offers(now)
+    evening.pass_time_to(now)
     queue.check(before_expiry, evening.board)
 
     evening.offer_round(now)
@@ -265,6 +308,6 @@ test "a ride that its offer doesn't take goes to the earliest late driver whom i
   }
 
   before_closing = evening.board
-  evening.close(had_unread_replies: false)
+  evening.close(minute(200), had_unread_replies: false)
   queue.check(before_closing, evening.board)
 }

@@ -40,7 +40,7 @@ claim before Evening.record_delivery(_, letter, delivery, _) {
 }
 
 // The notices aren't written until the clock has shown the cutoff.
-claim before Evening.close(tonight, _) {
+claim before Evening.close(tonight, _, _) {
   any Clock.now returned time { time >= tonight.cutoff.at }
 }
 

@@ -692,11 +692,24 @@ test "a driver who answers in time keeps the ride from one who is waiting" {
   })
 }
 
+test "an answer that may have been in time, behind failed reads, beats a waiting driver" {
+  with_one_ride(() => {
+    drivers_accept_after(15s)
+    running = start_command(dispatch_day)
+    wait(18s)
+    Peers.has_broken_replies = true
+    wait(20s)
+    Peers.has_broken_replies = false
+    expect running.wait_for_exit(1m) == 0 and Peers.notices() == ["+101 Yul"]
+    expect receipts_to("Xan") == ["waits for R1", "missed R1"]
+  })
+}
+
 test "whatever fails while a driver waits, nobody is left waiting after the notices" {
   set_time_limit(120s)
   command = dispatch_day.replace("09:01Z", "09:00:12Z").replace("10s", "4s").replace("3s", "1s")
   with_one_ride(() => {
-    drivers_accept_after(6.5s)
+    Peers.set_habit("Xan", ["R1"], 6.5s)
     _ = start_command(command)
     wait(5.5s)
     power_loss()

@@ -6,8 +6,14 @@ import ./schedule { DriverId, RideId }
 const retry_delay = 10s
 
 // The answer to a driver's reply. `rides` are all of theirs so far, and `missed` are those that the
-// reply asked for and didn't get.
-pub data Receipt { driver: DriverId, offer: Int, rides: List<RideId>, missed: List<RideId> }
+// reply asked for and didn't get. A later receipt gives the outcome for each ride in `waiting`.
+pub data Receipt {
+  driver: DriverId,
+  offer: Int,
+  rides: List<RideId>,
+  missed: List<RideId>,
+  waiting: List<RideId> = [],
+}
 
 pub type Message =
   | offer(Offer)

@@ -15,6 +15,7 @@ pub data Envelope {
   expires: Moment? = none,
   rides: List<Text>,
   missed: List<Text>? = none,
+  waiting: List<Text>? = none,
   text: Text,
 }
 
@@ -54,8 +55,14 @@ fn offer_envelope(schedule: Schedule, offer: Offer, expires: Stamp) -> Envelope 
 fn receipt_envelope(schedule: Schedule, receipt: Receipt) -> Envelope {
   rides = schedule.in_pickup_order(receipt.rides)
   missed = names(schedule, receipt.missed)
+  waiting = names(schedule, receipt.waiting)
   var lines: List<Text> = ["We have your answer to offer {receipt.offer}."]
   if not missed.is_empty() { lines.push("It came too late for {missed.join(", ")}.") }
+  if not waiting.is_empty() {
+    lines.push("Not yours yet: {waiting.join(", ")}.")
+    lines.push("Another driver has been asked, and we'll tell you the outcome.")
+  }
+
   lines.push(if rides.is_empty() { "You have no rides." } else { "These rides are yours:" })
   for id in rides {
     ride = schedule.rides[id]
@@ -69,6 +76,7 @@ fn receipt_envelope(schedule: Schedule, receipt: Receipt) -> Envelope {
     offer: receipt.offer,
     rides: names(schedule, rides),
     missed,
+    waiting,
     text: lines.join("\n"),
   }
 }

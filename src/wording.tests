@@ -31,12 +31,20 @@ test "a receipt says what was missed, and lists the driver's morning in order" {
 
   expect sent(:receipt(receipt))
     == `{"kind":"receipt","to":"d1","driver":"D1","offer":7,`
-      + `"rides":["R1","R0"],"missed":["R2"],`
+      + `"rides":["R1","R0"],"missed":["R2"],"waiting":[],`
       + `"text":"We have your answer to offer 7.\nIt came too late for R2.\nThese rides are yours:\n`
       + `R1 at 1970-01-01 05:00, P1 to P0, for Passenger 1 (p1)\n`
       + `R0 at 1970-01-01 05:40, P0 to P1, for Passenger 0 (p0)"}`
   expect sent(:receipt(Receipt { ..receipt, rides: [], missed: [] }))
     .ends_with(`"We have your answer to offer 7.\nYou have no rides."}`)
+}
+
+test "a receipt says that a ride that's waited for isn't the driver's yet" {
+  receipt = Receipt { driver: DriverId(1), offer: 7, rides: [], missed: [], waiting: [RideId(2)] }
+  expect sent(:receipt(receipt))
+    == `{"kind":"receipt","to":"d1","driver":"D1","offer":7,"rides":[],"missed":[],"waiting":["R2"],`
+      + `"text":"We have your answer to offer 7.\nNot yours yet: R2.\n`
+      + `Another driver has been asked, and we'll tell you the outcome.\nYou have no rides."}`
 }
 
 test "a notice goes to the ride's passenger" {

@@ -93,7 +93,7 @@ def check_drivable(driver, names):
 
 
 asked = {(reply["driver"], name) for reply in gateway.replies for name in reply["accept"]}
-promised, told = {}, {}
+promised, told, waiting = {}, {}, set()
 mornings = collections.defaultdict(set)
 for message in list(gateway.messages.values()):
     driver = message.get("driver")
@@ -104,11 +104,14 @@ for message in list(gateway.messages.values()):
         check_drivable(driver, mornings[driver])
         for name in message["rides"]:
             assert (driver, name) in asked and promised.setdefault(name, driver) == driver, message
+        waiting -= {(driver, name) for name in message["rides"] + message["missed"]}
+        waiting |= {(driver, name) for name in message["waiting"]}
     else:
         [name] = message["rides"]
         assert name not in told and message["to"] == f"phone-{name}", message
         told[name] = driver
 
+assert not waiting, waiting
 assert promised and told == {name: promised.get(name) for name in rides}
 assert second.returncode == (0 if len(promised) == RIDES else 1), second.returncode
 assert f"Covered {len(promised):,} of " in report
