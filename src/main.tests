@@ -734,6 +734,30 @@ test "a waiting driver who takes a ride at the same time misses the one that the
   })
 }
 
+// ## Offers that go out late
+
+// Xan is the only driver, and never answers. The gateway takes no message until `delay` has passed.
+fn start_with_messages_held(delay: Duration, offer_time: Duration) -> HostProcess {
+  write_file("day/drivers.csv", drivers.lines()[..2].join("\n"))
+  Peers.has_broken_messages = true
+  running = start_command(long_dispatch(offer_time))
+  wait(delay)
+  Peers.has_broken_messages = false
+  running
+}
+
+fn long_dispatch(offer_time: Duration) -> Text {
+  "dispatch day --cutoff 2027-03-01T09:12Z --offer-time {offer_time} --round-time 1s"
+}
+
+test "an offer of 10 minutes is made again if it went out after 6, but not after 4" {
+  (delay, offer_count) = each((6m, 2), (4m, 1))
+  with_one_ride(() => {
+    expect start_with_messages_held(delay, offer_time: 10m).wait_for_exit(10m) == 1
+    expect Peers.offers() == List.filled(offer_count, "Xan R1")
+  })
+}
+
 // ## Other times
 
 test "an unanswered offer's rides move on when it expires" {
