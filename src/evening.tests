@@ -311,3 +311,31 @@ test "a ride that its offer doesn't take goes to the earliest late driver whom i
   evening.close(minute(200), had_unread_replies: false)
   queue.check(before_closing, evening.board)
 }
+
+type Seconds = Int where 0 <= it <= 600
+
+test "silence only counts as a refusal if the driver had at least half of the offer's time" (
+  drawn: Seconds,
+  has_restart: Bool,
+) {
+  delay = each(1s * drawn, 5m, 5m + 1ms)
+  day = valley([(300, 1, 0)], [(1, 0, 600)])
+  var evening = Evening.new("e", Stamp { at: minute(100) }, day)
+  evening.offer_round(minute(20))
+  evening.record_delivery(evening.outbox.letters[0], :sent, minute(20) + delay)
+  if has_restart {
+    evening = bytes.try_decode<Evening>(bytes.encode(evening)) else panic("it reads back")
+  }
+
+  evening.pass_time_to(minute(30))
+  evening.offer_round(minute(30))
+  expect evening.offers.open().size == if delay > 5m { 1 } else { 0 }
+
+  // An offer that goes out at once is the last, but the first may still be answered.
+  _ = send_all(edit evening, minute(30))
+  evening.pass_time_to(minute(40))
+  evening.offer_round(minute(40))
+  expect evening.offers.open().is_empty()
+  expect evening.hear(reply("D0", 1, ["R0"]), minute(41))
+  expect evening.board.holders == [:accepted(near)]
+}

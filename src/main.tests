@@ -758,6 +758,24 @@ test "an offer of 10 minutes is made again if it went out after 6, but not after
   })
 }
 
+test "an offer's time is its own, even after a restart with another --offer-time" {
+  (delay, next_offer_time, offer_count) = each((6m, 1m, 2), (4m, 1h, 1))
+  with_one_ride(() => {
+    _ = start_with_messages_held(delay, offer_time: 10m)
+    power_loss()
+    expect run_command(long_dispatch(next_offer_time)).exit_code == 1
+    expect Peers.offers() == List.filled(offer_count, "Xan R1")
+  })
+}
+
+test "a slow read doesn't make an offer that went out at once seem late" {
+  with_one_ride(() => {
+    Peers.page_delay = 4.5s
+    expect run_command(dispatch_day.replace("10s", "6s")).exit_code == 1
+    expect Peers.offers() == ["Xan R1", "Yul R1"]
+  })
+}
+
 // ## Other times
 
 test "an unanswered offer's rides move on when it expires" {
