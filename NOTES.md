@@ -4,7 +4,6 @@
 SPEC.md is silent on these. Each says what the program does today.
 
 - **Who gets a ride if the notices are written while replies are unread?** A waiting driver does, although the driver who had the offer may have accepted in time, unheard. That acceptance would get no ride in any case, and the alternative is to warn the passenger. It's the one limit on rule 10.
-- **Does an offer that went out just before it expired count as refused?** Yes. After an outage a driver may have had seconds to answer, and isn't offered those rides again. They could be asked again if they had less than some share of the time.
 - **Should a driver be told that their reply was ignored?** They aren't. If it names one ride that isn't in the offer, none of it counts, and the offer goes on to expire.
 
 ## Rules that must always hold
@@ -32,6 +31,7 @@ SPEC.md is silent on these. Each says what the program does today.
 - If a driver can't be told that their acceptance counted, the ride stays theirs and its passenger is confirmed. The report lists the receipt, so that a person calls the driver.
 - A driver isn't offered a ride again after refusing it or letting it expire, but may still answer the old offer. An offer that never went out, or an acceptance that came too late, doesn't count as a refusal.
 - An offer that the gateway can never deliver ends at once, and its driver isn't offered those rides again. One whose delivery is unknown when it expires counts as never having gone out.
+- So does one that the gateway took with less than half of its time left, if it expires unanswered. That goes by when the command got the gateway's 2xx. An offer that was saved before this rule existed counts as having gone out in time.
 - Drivers whose latest offers went unanswered are only offered what the others can't take.
 - A ride isn't offered or given to a driver who could no longer get to it from their base.
 - An offer's time runs from when its round's linking ends, so any wait for the gateway comes out of it.

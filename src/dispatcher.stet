@@ -54,7 +54,7 @@ pub fn run(edit store: Store, gateway: Gateway, edit evening: Evening, pace: Pac
     for at, letter in letters {
       invariant continues(saved, evening)
 
-      evening.record_delivery(letter, attempts[at].delivery, Clock.now())
+      evening.record_delivery(letter, attempts[at].delivery, attempts[at].ended_at)
     }
 
     // Offers only expire, and rides only move on, once every answer up to then has been heard.
@@ -128,7 +128,7 @@ fn make_offers(edit evening: Evening, offer_time: Duration) {
   claim continues(old evening, evening)
 
   // However long the linking takes, an offer has its whole time after it, or lasts to the cutoff.
-  claim before Offers.make(_, _, expires) {
+  claim before Offers.make(_, _, _, expires) {
     after linking.link returned _ {
       any Clock.now returned time {
         expires >= time + offer_time or expires == old evening.cutoff.at

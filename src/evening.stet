@@ -132,15 +132,15 @@ fn Evening.takes_offers(self, now: Moment) -> Bool { not @is_closed and now < @c
 pub fn Evening.make_offers(edit self, runs: [Run], offer_time: Duration, now: Moment) {
   if not @takes_offers(now) { return }
   expires = min(now + offer_time, @cutoff.at)
-  for run in runs { @offer_run(run, expires) }
+  for run in runs { @offer_run(run, now, expires) }
 }
 
-fn Evening.offer_run(edit self, run: Run, expires: Moment) {
+fn Evening.offer_run(edit self, run: Run, now: Moment, expires: Moment) {
   require not @is_closed
   proved require expires <= @cutoff.at
 
   @board.offer(run.driver, run.rides)
-  @outbox.post(:offer(@offers.make(run, expires)))
+  @outbox.post(:offer(@offers.make(run, now, expires)))
 }
 
 // Takes the next reply, which is none if it couldn't be read. Returns false if it answers no offer.
@@ -372,9 +372,14 @@ pub fn Evening.record_delivery(edit self, letter: Letter, delivery: Delivery, no
   }
 
   @outbox.record(letter.number, delivery, now)
-  if delivery is :unreachable and letter.message is :offer(offer) {
-    @give_up_on(offer)
-    @settle_waits(now)
+  :offer(offer) = letter.message else return
+  match delivery {
+    :sent => @offers.note_sent(offer, now)
+    :unreachable => {
+      @give_up_on(offer)
+      @settle_waits(now)
+    }
+    :unknown => {}
   }
 }
 

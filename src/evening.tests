@@ -35,7 +35,13 @@ test "a driver takes part of a run, and the rest goes to another" {
   expect evening.board.holders == [:accepted(near), :offered(far), :accepted(near)]
   expect send_all(edit evening, minute(95)) == [
     :receipt(Receipt { driver: near, offer: 1, rides: [RideId(0), RideId(2)], missed: [] }),
-    :offer(Offer { number: 2, driver: far, rides: [RideId(1)], expires: minute(100) }),
+    :offer(Offer {
+      number: 2,
+      driver: far,
+      rides: [RideId(1)],
+      expires: minute(100),
+      made_at: minute(95),
+    }),
   ]
 }
 

@@ -16,8 +16,9 @@ pub data Page { replies: List<Reply?>, has_more: Bool }
 // would get through either.
 pub data ReadFailure { problem: Text, is_shut_out: Bool }
 
-// `problem` says why a letter's delivery is unknown.
-pub data Attempt { delivery: Delivery, problem: Text? = none }
+// `problem` says why a letter's delivery is unknown. `ended_at` is when this call ended, which may
+// be seconds before the others of its turn.
+pub data Attempt { delivery: Delivery, ended_at: Moment, problem: Text? = none }
 
 // Each reply is decoded by itself, so that a bad one can't block those behind it.
 data RawPage is Json { replies: List<RawJson>, has_more: Bool = false }
@@ -46,12 +47,13 @@ pub fn Gateway.send(self, evening: Evening, letter: Letter) -> Attempt {
   key = evening.idempotency_key(letter)
   call = web.Request { method: "POST", headers: [("idempotency-key", key)], body: :json(body) }
   result = @api.send("/evenings/{evening.id}/messages", call)
+  ended_at = Clock.now()
   match result.status() {
-    some(200..=299) => Attempt { delivery: :sent }
+    some(200..=299) => Attempt { delivery: :sent, ended_at }
 
     // Any other refusal may be a wrong address or token, which the operator can mend.
-    some(422) => Attempt { delivery: :unreachable }
-    else => Attempt { delivery: :unknown, problem: result.describe() }
+    some(422) => Attempt { delivery: :unreachable, ended_at }
+    else => Attempt { delivery: :unknown, ended_at, problem: result.describe() }
   }
 }
 

@@ -5,7 +5,14 @@ import ./board { Board }
 import ./linking { Candidate, Run }
 import ./schedule { DriverId, RideId, Schedule }
 
-pub data Offer { number: Int, driver: DriverId, rides: List<RideId>, expires: Moment }
+// `made_at` is none if the offer was saved by a version that didn't keep it.
+pub data Offer {
+  number: Int,
+  driver: DriverId,
+  rides: List<RideId>,
+  expires: Moment,
+  made_at: Moment? = none,
+}
 
 // A driver's answer, as the gateway gave it. It refuses the offer's rides that it doesn't name.
 pub data Reply { driver: Text, offer: Int, accept: List<Text> }
@@ -13,8 +20,13 @@ pub data Reply { driver: Text, offer: Int, accept: List<Text> }
 pub Reply is Json
 
 // `passed` has the rides that the driver refused or let expire. `silences` counts the offers that
-// have expired since their last answer.
-data Standing { open: Offer? = none, passed: Set<RideId> = Set(), silences: Int = 0 }
+// have expired since their last answer. `had_short_notice` is about the latest offer.
+data Standing {
+  open: Offer? = none,
+  passed: Set<RideId> = Set(),
+  silences: Int = 0,
+  had_short_notice: Bool = false,
+}
 
 // Offers are numbered from 1, and are kept after they end, since an answer may come late.
 pub type Offers { made: List<Offer> = [], standings: SideTable<DriverId, Standing> }
@@ -109,13 +121,27 @@ pub fn Offers.next_runs(self, board: Board, now: Moment) -> List<Run> {
   runs
 }
 
-pub fn Offers.make(edit self, run: Run, expires: Moment) -> Offer {
+pub fn Offers.make(edit self, run: Run, now: Moment, expires: Moment) -> Offer {
   // The linker isn't proved, and a second run for one driver would strand the first one's rides.
   if @standings[run.driver].open is not none { panic("a run's driver has no open offer") }
-  offer = Offer { number: @made.size + 1, driver: run.driver, rides: run.rides, expires }
+  offer = Offer {
+    number: @made.size + 1,
+    driver: run.driver,
+    rides: run.rides,
+    expires,
+    made_at: now,
+  }
+
   @made.push(offer)
   @standings[run.driver].open = offer
+  @standings[run.driver].had_short_notice = false
   offer
+}
+
+// It's short notice if the gateway took the open offer with less than half of its time left.
+pub fn Offers.note_sent(edit self, offer: Offer, now: Moment) {
+  @standings[offer.driver].had_short_notice =
+    offer.made_at is some(start) and offer.expires - now < now - start
 }
 
 // The offer that a reply answers, or none if the reply names a driver or a ride that isn't in it.
@@ -137,11 +163,12 @@ pub fn Offers.note_answer(edit self, offer: Offer, wanted: [RideId]) {
 }
 
 // An offer that never went out says nothing about its rides, or an outage would use up the drivers.
+// Nor does one that went out at short notice.
 pub fn Offers.note_silence(edit self, offer: Offer, was_sent: Bool) {
   edit standing = @standings[offer.driver]
   standing.open = none
   standing.silences += 1
-  if was_sent { standing.passed.extend(offer.rides) }
+  if was_sent and not standing.had_short_notice { standing.passed.extend(offer.rides) }
 }
 
 pub fn Offers.end_all(edit self) {

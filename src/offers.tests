@@ -9,7 +9,7 @@ fn new_board() -> Board {
 }
 
 fn first_offer(edit offers: Offers, board: Board) -> Offer {
-  offers.make(offers.next_runs(board, minute(0))[0], minute(10))
+  offers.make(offers.next_runs(board, minute(0))[0], minute(0), minute(10))
 }
 
 test "a driver has one open offer, and isn't offered what they refused" {
