@@ -776,6 +776,25 @@ test "a slow read doesn't make an offer that went out at once seem late" {
   })
 }
 
+// ## Answers that don't count
+
+test "a driver who names a ride outside their offer is told, and can answer again" {
+  with_tool(() => {
+    write_file("day/rides.csv", rides.lines()[..3].join("\n"))
+    running = start_command(dispatch_day)
+    wait(2s)
+    Peers.add_reply("Xan", 1, ["R1", "R2", "R9"])
+    wait(3s)
+    expect receipts_to("Xan") == [""]
+    text = Peers.receipts_to("Xan")[0].text
+    expect text.contains("wasn't counted") and text.contains("R1, R2")
+
+    Peers.add_reply("Xan", 1, ["R1", "R2"])
+    expect running.wait_for_exit(2m) == 0 and Peers.notices() == ["+101 Xan", "+102 Xan"]
+    expect Peers.offers() == ["Xan R1 R2"] and receipts_to("Xan") == ["", "has R1 R2"]
+  })
+}
+
 // ## Other times
 
 test "an unanswered offer's rides move on when it expires" {
