@@ -345,3 +345,36 @@ test "silence only counts as a refusal if the driver had at least half of the of
   expect evening.hear(reply("D0", 1, ["R0"]), minute(41))
   expect evening.board.holders == [:accepted(near)]
 }
+
+type Small = Int where 0 <= it <= 3
+
+// Offer 1, of R0 to R2, is D0's and has ended. Offer 2, of R1 and R2, is D1's and is open.
+test "a reply gets a receipt just if it's from its offer's driver, and a wrong one changes nothing" (
+  rides: List<Small>,
+  is_closed: Bool,
+) {
+  (driver, number) = (each(0..3), each(0..4))
+  var evening = offered_evening()
+  expect evening.hear(reply("D0", 1, ["R0"]), minute(1))
+  evening.offer_round(minute(2))
+  if is_closed { evening.close(minute(100), had_unread_replies: false) }
+  _ = send_all(edit evening, minute(3))
+
+  before = evening
+  is_theirs = (driver, number) is (0, 1) | (1, 2)
+  counts = is_theirs and rides.all(ride => driver <= ride <= 2)
+  expect evening.hear(reply("D{driver}", number, rides.map(ride => "R{ride}")), minute(3)) == counts
+
+  sent = send_all(edit evening, minute(3))
+  expect sent.size == if is_theirs { 1 } else { 0 }
+  if counts { return }
+  expect evening.board == before.board and evening.offers == before.offers
+  expect evening.waits == before.waits
+  for message in sent {
+    expect message is :receipt(receipt)
+      and receipt.driver == DriverId(driver)
+      and receipt.offer == number
+      and receipt.rides == before.board.rides_with(:accepted(receipt.driver))
+      and receipt.missed == []
+  }
+}
