@@ -4,7 +4,6 @@
 SPEC.md is silent on these. Each says what the program does today.
 
 - **Who gets a ride if the notices are written while replies are unread?** A waiting driver does, although the driver who had the offer may have accepted in time, unheard. That acceptance would get no ride in any case, and the alternative is to warn the passenger. It's the one limit on rule 10.
-- **Should a driver be told that their reply was ignored?** They aren't. If it names one ride that isn't in the offer, none of it counts, and the offer goes on to expire.
 
 ## Rules that must always hold
 1. No ride ever belongs to two drivers, even when an acceptance arrives late.
@@ -36,7 +35,7 @@ SPEC.md is silent on these. Each says what the program does today.
 - A ride isn't offered or given to a driver who could no longer get to it from their base.
 - An offer's time runs from when its round's linking ends, so any wait for the gateway comes out of it.
 - No offer lasts past the cutoff. Notices wait for the cutoff, even if every ride is covered sooner.
-- A reply that can't be read, or that names a driver or a ride that isn't in its offer, is logged and ignored.
+- A reply that can't be read, or that names a driver or a ride that isn't in its offer, is logged, wins nothing and leaves the offer as it was. If it can be read and is from that offer's driver, they get a receipt, even if the offer has ended.
 - While the replies can't be read, no ride is freed by an expiry and no offer is made.
 - The notices wait for replies that are failing or in a backlog for 10 minutes after the cutoff, or after the command's start if that's later. A call that's under way then may finish first. An acceptance that's still unread gets no ride, and the report and `status` say that some may have been unread, which doesn't change the exit code.
 - Time in which a read of the replies can't connect, or gets 401 or 403, doesn't count toward those 10 minutes. If they aren't over when the command gives up, the evening stays open and it exits with 3. A later run hears the replies and finishes it.

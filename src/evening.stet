@@ -143,7 +143,7 @@ fn Evening.offer_run(edit self, run: Run, now: Moment, expires: Moment) {
   @outbox.post(:offer(@offers.make(run, now, expires)))
 }
 
-// Takes the next reply, which is none if it couldn't be read. Returns false if it answers no offer.
+// Takes the next reply, which is none if it couldn't be read. Returns false if it doesn't count.
 pub fn Evening.hear(edit self, reply: Reply?, now: Moment) -> Bool {
   // A ride only goes to the driver who replied, and only if they asked for it.
   claim every ride, holder in @board.holders {
@@ -201,8 +201,13 @@ pub fn Evening.hear(edit self, reply: Reply?, now: Moment) -> Bool {
   said = reply else return false
   offer = @offers.answered_by(@board.schedule, said) else return false
   driver = offer.driver
-  wanted = offer.rides.filter(ride => said.accept.has(@board.schedule.rides[ride].name))
+  if not said.keeps_to(offer, @board.schedule) {
+    receipt = @receipt_for(driver, offer.number, wanted: [])
+    @outbox.post(:receipt(Receipt { ..receipt, could_accept: offer.rides }))
+    return false
+  }
 
+  wanted = offer.rides.filter(ride => said.accept.has(@board.schedule.rides[ride].name))
   if not @is_closed {
     accept_reachable(edit @board, driver, wanted, now)
     if @offers.is_open(offer) { free_offered_rides(edit @board, edit @outbox, driver) }

@@ -144,13 +144,16 @@ pub fn Offers.note_sent(edit self, offer: Offer, now: Moment) {
     offer.made_at is some(start) and offer.expires - now < now - start
 }
 
-// The offer that a reply answers, or none if the reply names a driver or a ride that isn't in it.
+// The offer that a reply answers, or none if the reply isn't from that offer's driver.
 pub fn Offers.answered_by(self, schedule: Schedule, reply: Reply) -> Offer? {
   if not 1 <= reply.offer <= @made.size { return none }
   offer = @made[reply.offer - 1]
+  if schedule.drivers[offer.driver].name == reply.driver { offer } else { none }
+}
+
+pub fn Reply.keeps_to(self, offer: Offer, schedule: Schedule) -> Bool {
   names = offer.rides.map(ride => schedule.rides[ride].name)
-  if schedule.drivers[offer.driver].name != reply.driver { return none }
-  if reply.accept.all(name => names.has(name)) { offer } else { none }
+  @accept.all(name => names.has(name))
 }
 
 // A ride that the driver wanted but came too late for may be offered to them again.

@@ -58,12 +58,10 @@ test "a reply has to match its offer" {
   offer = first_offer(edit offers, board)
   reply = Reply { driver: "D0", offer: 1, accept: ["R1"] }
   expect offers.answered_by(board.schedule, reply) == offer
+    and reply.keeps_to(offer, board.schedule)
+  expect not Reply { ..reply, accept: ["R1", "R9"] }.keeps_to(offer, board.schedule)
 
-  wrong = each(
-    Reply { ..reply, driver: "D1" },
-    Reply { ..reply, offer: 0 },
-    Reply { ..reply, offer: 2 },
-    Reply { ..reply, accept: ["R1", "R9"] },
-  )
+  wrong =
+    each(Reply { ..reply, driver: "D1" }, Reply { ..reply, offer: 0 }, Reply { ..reply, offer: 2 })
   expect offers.answered_by(board.schedule, wrong) is none
 }

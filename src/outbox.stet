@@ -7,12 +7,14 @@ const retry_delay = 10s
 
 // The answer to a driver's reply. `rides` are all of theirs so far, and `missed` are those that the
 // reply asked for and didn't get. A later receipt gives the outcome for each ride in `waiting`.
+// If the reply wasn't counted, `could_accept` has the rides of its offer.
 pub data Receipt {
   driver: DriverId,
   offer: Int,
   rides: List<RideId>,
   missed: List<RideId>,
   waiting: List<RideId> = [],
+  could_accept: List<RideId>? = none,
 }
 
 pub type Message =

@@ -56,7 +56,7 @@ fn receipt_envelope(schedule: Schedule, receipt: Receipt) -> Envelope {
   rides = schedule.in_pickup_order(receipt.rides)
   missed = names(schedule, receipt.missed)
   waiting = names(schedule, receipt.waiting)
-  var lines: List<Text> = ["We have your answer to offer {receipt.offer}."]
+  var lines: List<Text> = [receipt_opening(schedule, receipt)]
   if not missed.is_empty() { lines.push("It came too late for {missed.join(", ")}.") }
   if not waiting.is_empty() {
     lines.push("Not yours yet: {waiting.join(", ")}.")
@@ -79,6 +79,12 @@ fn receipt_envelope(schedule: Schedule, receipt: Receipt) -> Envelope {
     waiting,
     text: lines.join("\n"),
   }
+}
+
+fn receipt_opening(schedule: Schedule, receipt: Receipt) -> Text {
+  offered = receipt.could_accept else return "We have your answer to offer {receipt.offer}."
+  "Your answer to offer {receipt.offer} wasn't counted, since it names a ride that isn't in it.\n"
+    + "That offer has {names(schedule, offered).join(", ")}."
 }
 
 fn confirmation_envelope(schedule: Schedule, ride: RideId, id: DriverId) -> Envelope {

@@ -47,6 +47,15 @@ test "a receipt says that a ride that's waited for isn't the driver's yet" {
       + `Another driver has been asked, and we'll tell you the outcome.\nYou have no rides."}`
 }
 
+test "a receipt says that an answer wasn't counted, and names the offer's rides" {
+  offered: List<RideId> = [RideId(1), RideId(0)]
+  receipt = Receipt { driver: DriverId(1), offer: 7, rides: [], missed: [], could_accept: offered }
+  expect sent(:receipt(receipt))
+    == `{"kind":"receipt","to":"d1","driver":"D1","offer":7,"rides":[],"missed":[],"waiting":[],`
+      + `"text":"Your answer to offer 7 wasn't counted, since it names a ride that isn't in it.\n`
+      + `That offer has R1, R0.\nYou have no rides."}`
+}
+
 test "a notice goes to the ride's passenger" {
   expect sent(:confirmation(RideId(2), DriverId(1)))
     == `{"kind":"confirmation","to":"p2","driver":"D1","rides":["R2"],`
