@@ -43,11 +43,38 @@ pub type Evening {
     if letter.message is :offer(offer) { @offers.open_to(offer.driver) == offer }
   }
 
+  // A driver only waits for a ride that was offered to them, and not past the notices.
+  claim every wait in @waits { was_offered(@offers, wait) }
+  claim not @is_closed or @waits.is_empty()
+
   // An accepted ride never goes to another driver.
   claim every method { keeps_acceptances(old @board, @board) }
 
-  // Only a reply gives a ride to a driver.
-  claim every method except [hear] { keeps_acceptances(@board, old @board) }
+  // Only a reply gives a ride to a driver, at once or after a wait.
+  claim every method except [hear] {
+    every ride, holder in @board.holders {
+      if holder is :accepted(driver) and old @board.holders[ride] != holder {
+        waits_for(old @waits, driver, ride)
+      }
+    }
+  }
+
+  claim every method except [hear] {
+    every wait in @waits { (old @waits).has(wait) }
+  }
+
+  // A ride that's waited for is never left free, where it could be offered again. The callers of
+  // `give_up_on` settle the waits.
+  claim every method except [give_up_on] {
+    if are_on_offer(old @waits, old @board) { are_on_offer(@waits, @board) }
+  }
+
+  // A wait only ends with a receipt that gives its outcome.
+  claim every method {
+    every wait in old @waits {
+      @waits.has(wait) or any letter in @outbox.letters { gives_outcome(letter.message, wait) }
+    }
+  }
 
   // Once the passengers' notices are written, no ride is offered or changes hands.
   claim every method {
@@ -100,6 +127,35 @@ pub spec fn continues(was: Evening, now: Evening) -> Bool {
     and keeps_numbers(was.outbox, now.outbox)
 }
 
+spec fn was_offered(offers: Offers, wait: Wait) -> Bool {
+  offers.numbered(wait.offer) is some(offer)
+    and offer.driver == wait.driver
+    and offer.rides.has(wait.ride)
+}
+
+spec fn waits_for(waits: [Wait], driver: DriverId, ride: Int) -> Bool {
+  any wait in waits { wait.driver == driver and Int(wait.ride) == ride }
+}
+
+spec fn are_on_offer(waits: [Wait], board: Board) -> Bool {
+  every wait in waits { board.holders.get(Int(wait.ride)) is some(:offered(_)) }
+}
+
+// The ride is free, and suits the waiting driver's hours, their base and their other rides.
+spec fn could_take(board: Board, wait: Wait, now: Moment) -> Bool {
+  board.holders.get(Int(wait.ride)) is some(:nobody)
+    and Int(wait.driver) < board.schedule.drivers.size
+    and board.schedule.can_reach(wait.driver, wait.ride, now)
+    and board.is_open_to(wait.driver, wait.ride)
+}
+
+spec fn gives_outcome(message: Message, wait: Wait) -> Bool {
+  message is :receipt(receipt)
+    and receipt.driver == wait.driver
+    and receipt.offer == wait.offer
+    and (receipt.rides.has(wait.ride) or receipt.missed.has(wait.ride))
+}
+
 pub fn is_true(message: Message, board: Board, is_closed: Bool) -> Bool {
   match message {
     :offer(offer) => not is_closed
@@ -116,6 +172,7 @@ fn is_accepted(board: Board, ride: RideId, driver: DriverId) -> Bool {
 
 pub fn Evening.new(take id: Text, cutoff: Stamp, take schedule: Schedule) -> Evening {
   claim every holder in result.board.holders { holder is :nobody }
+  claim result.waits.is_empty()
 
   offers = Offers.new(schedule)
   Evening { id, cutoff, board: Board.new(schedule), offers, outbox: Outbox.new() }
@@ -145,23 +202,28 @@ fn Evening.offer_run(edit self, run: Run, now: Moment, expires: Moment) {
 
 // Takes the next reply, which is none if it couldn't be read. Returns false if it doesn't count.
 pub fn Evening.hear(edit self, reply: Reply?, now: Moment) -> Bool {
-  // A ride only goes to the driver who replied, and only if they asked for it.
+  // A ride only goes to a driver who can get to it, and who asks for it now or was waiting for it.
   claim every ride, holder in @board.holders {
     if holder is :accepted(driver) and old @board.holders[ride] != holder {
-      reply is some(said)
-        and said.driver == @board.schedule.drivers[driver].name
-        and said.accept.has(@board.schedule.rides[ride].name)
+      @board.schedule.can_reach(driver, RideId(ride), now)
+        and (@asks_for(reply, driver, RideId(ride)) or waits_for(old @waits, driver, ride))
     }
   }
 
-  // The ride was in the offer that they answered, and that offer was made to them.
+  // A driver only begins to wait for a ride that they ask for.
+  claim every wait in @waits {
+    (old @waits).has(wait) or @asks_for(reply, wait.driver, wait.ride)
+  }
+
+  // One who asks for a ride that's on offer to someone else does wait for it.
   claim every ride, holder in @board.holders {
-    if holder is :accepted(driver) and old @board.holders[ride] != holder {
-      reply is some(said)
-        and @offers.numbered(said.offer) is some(offer)
-        and offer.driver == driver
-        and offer.rides.has(RideId(ride))
-        and @board.schedule.can_reach(driver, RideId(ride), now)
+    every driver: DriverId {
+      if result
+          and holder is :offered(other)
+          and other != driver
+          and @asks_for(reply, driver, RideId(ride)) {
+        waits_for(@waits, driver, ride)
+      }
     }
   }
 
@@ -182,20 +244,25 @@ pub fn Evening.hear(edit self, reply: Reply?, now: Moment) -> Bool {
     }
   }
 
-  // An answer gets a receipt with all of its driver's rides. Any other reply is only counted.
+  // A reply from an offer's driver gets a receipt with all of their rides, and no other reply does.
   claim @replies_read == old @replies_read + 1
-  claim if result {
+  claim if result or @is_from_its_driver(reply) {
     reply is some(said)
       and @offers.numbered(said.offer) is some(offer)
       and @outbox.letters.last()?.message is some(:receipt(receipt))
       and receipt.driver == offer.driver
       and receipt.offer == offer.number
+      and (if result { receipt.could_accept is none } else { receipt.could_accept == offer.rides })
       and every ride, holder in @board.holders {
         if holder == :accepted(offer.driver) { receipt.rides.has(RideId(ride)) }
       }
   } else {
-    identical(self, Evening { ..old self, replies_read: @replies_read })
+    identical(@outbox, old @outbox)
   }
+
+  // One that doesn't count changes nothing else.
+  claim result
+    or identical(self, Evening { ..old self, replies_read: @replies_read, outbox: @outbox })
 
   @replies_read += 1
   said = reply else return false
@@ -215,17 +282,41 @@ pub fn Evening.hear(edit self, reply: Reply?, now: Moment) -> Bool {
 
   @offers.note_answer(offer, wanted)
   @settle_waits(now)
-  for ride in wanted {
-    if @board.holder(ride) is :offered(other) and other != driver {
-      @waits.push_unique(Wait { driver, offer: offer.number, ride })
-    }
-  }
-
+  add_waits(edit @waits, @board, offer, wanted)
   @outbox.post(:receipt(@receipt_for(driver, offer.number, wanted)))
   true
 }
 
+// Has the offer's driver wait for each wanted ride that's on offer to someone else.
+fn add_waits(edit waits: List<Wait>, board: Board, offer: Offer, wanted: [RideId]) {
+  for done, ride in wanted {
+    invariant every wait in old waits { waits.has(wait) }
+    invariant every wait in waits {
+      (old waits).has(wait)
+        or (wait.driver == offer.driver
+          and wait.offer == offer.number
+          and wanted.has(wait.ride)
+          and board.holders.get(Int(wait.ride)) is some(:offered(_)))
+    }
+
+    invariant every earlier in wanted[..done] {
+      if board.holders.get(Int(earlier)) is some(:offered(other)) and other != offer.driver {
+        waits_for(waits, offer.driver, Int(earlier))
+      }
+    }
+
+    if board.holder(ride) is :offered(other) and other != offer.driver {
+      waits.push_unique(Wait { driver: offer.driver, offer: offer.number, ride })
+    }
+  }
+}
+
 fn Evening.receipt_for(self, driver: DriverId, offer: Int, wanted: [RideId]) -> Receipt {
+  claim result.driver == driver and result.offer == offer and result.could_accept is none
+  claim every ride in wanted {
+    result.rides.has(ride) or result.missed.has(ride) or @waits.any(wait => wait.ride == ride)
+  }
+
   rides = @board.rides_with(:accepted(driver))
   waiting = @waits.filter(wait => wait.offer == offer).map(wait => wait.ride)
   missed = wanted.filter(ride => not rides.has(ride) and not waiting.has(ride))
@@ -235,12 +326,59 @@ fn Evening.receipt_for(self, driver: DriverId, offer: Int, wanted: [RideId]) -> 
 // Ends the waits for rides that are no longer on offer. Each is tried as a late acceptance,
 // earliest first, and its driver is told the outcome.
 fn Evening.settle_waits(edit self, now: Moment) {
+  claim are_on_offer(@waits, @board)
+
+  // The harm: a ride is left with no driver, although one who was waiting could take it.
+  claim every wait in old @waits { not could_take(@board, wait, now) }
+
+  // A ride only changes hands if it was free, and goes to a waiting driver who can get to it.
+  claim every ride, holder in @board.holders {
+    holder == old @board.holders[ride]
+      or (old @board.holders[ride] is :nobody
+        and holder is :accepted(driver)
+        and waits_for(old @waits, driver, ride)
+        and @board.schedule.can_reach(driver, RideId(ride), now))
+  }
+
   ended = @waits.filter(wait => @board.holder(wait.ride) is not :offered(_))
   @waits.retain(wait => @board.holder(wait.ride) is :offered(_))
-  for wait in ended { accept_reachable(edit @board, wait.driver, [wait.ride], now) }
-  for (driver, offer), waits in ended.group_by(wait => (wait.driver, wait.offer)) {
-    @outbox.post(:receipt(@receipt_for(driver, offer, waits.map(wait => wait.ride))))
+  accept_in_order(edit @board, ended, now)
+  @outbox.post_receipts(@outcomes_of(ended))
+}
+
+fn accept_in_order(edit board: Board, ended: [Wait], now: Moment) {
+  proved require every wait in ended { board.holders.get(Int(wait.ride)) is not some(:offered(_)) }
+
+  for done, wait in ended {
+    invariant identical(board.schedule, old board.schedule)
+    invariant every earlier in ended[..done] { not could_take(board, earlier, now) }
+    invariant every ride, holder in board.holders {
+      holder == old board.holders[ride]
+        or (old board.holders[ride] is :nobody
+          and holder is :accepted(driver)
+          and waits_for(ended, driver, ride)
+          and board.schedule.can_reach(driver, RideId(ride), now))
+    }
+
+    if board.schedule.can_reach(wait.driver, wait.ride, now) {
+      board.accept(wait.driver, wait.ride)
+    }
   }
+}
+
+// One receipt for each offer whose waits have ended.
+fn Evening.outcomes_of(self, ended: [Wait]) -> List<Receipt> {
+  proved require every wait in ended { not @waits.any(other => other.ride == wait.ride) }
+  claim every receipt in result { is_true(:receipt(receipt), @board, @is_closed) }
+  claim every wait in ended {
+    any receipt in result { gives_outcome(:receipt(receipt), wait) }
+  }
+
+  answers = Set.of(ended.map(wait => (wait.driver, wait.offer))).keys()
+  prove every wait in ended { answers.has((wait.driver, wait.offer)) }
+  answers.map(((driver, offer)) => {
+    @receipt_for(driver, offer, ended.filter(wait => wait.offer == offer).map(wait => wait.ride))
+  })
 }
 
 fn accept_reachable(edit board: Board, driver: DriverId, wanted: [RideId], now: Moment) {
@@ -262,6 +400,23 @@ fn accept_reachable(edit board: Board, driver: DriverId, wanted: [RideId], now: 
 
     if board.schedule.can_reach(driver, ride, now) { board.accept(driver, ride) }
   }
+}
+
+// The reply is in the driver's name, asks for the ride, and answers an offer of that ride to them.
+spec fn Evening.asks_for(self, reply: Reply?, driver: DriverId, ride: RideId) -> Bool {
+  reply is some(said)
+    and @board.schedule.drivers.get(Int(driver))?.name == said.driver
+    and @board.schedule.rides.get(Int(ride)) is some(booked)
+    and said.accept.has(booked.name)
+    and @offers.numbered(said.offer) is some(offer)
+    and offer.driver == driver
+    and offer.rides.has(ride)
+}
+
+spec fn Evening.is_from_its_driver(self, reply: Reply?) -> Bool {
+  reply is some(said)
+    and @offers.numbered(said.offer) is some(offer)
+    and @board.schedule.drivers.get(Int(offer.driver))?.name == said.driver
 }
 
 // The open offer whose number and driver the reply names, unless it asks for a ride outside it.

@@ -73,6 +73,22 @@ pub fn Outbox.post(edit self, take message: Message) {
   @letters.push(Letter { number: @last_number, message })
 }
 
+pub fn Outbox.post_receipts(edit self, receipts: [Receipt]) {
+  for done, receipt in receipts {
+    invariant keeps_numbers(old self, self) and @undeliverable == old @undeliverable
+    invariant every letter in old @letters { @letters.has(letter) }
+    invariant every letter in @letters {
+      (old @letters).has(letter) or (letter.message is :receipt(posted) and receipts.has(posted))
+    }
+
+    invariant every posted in receipts[..done] {
+      any letter in @letters { letter.message == :receipt(posted) }
+    }
+
+    @post(:receipt(receipt))
+  }
+}
+
 // Returns at most `limit` letters to send at once, with those that haven't failed first. A driver's
 // letters go one at a time, or an old receipt could overtake a new one.
 pub fn Outbox.due(self, now: Moment, limit: Size) -> List<Letter> {
