@@ -350,7 +350,6 @@ fn accept_in_order(edit board: Board, ended: [Wait], now: Moment) {
   proved require every wait in ended { board.holders.get(Int(wait.ride)) is not some(:offered(_)) }
 
   for done, wait in ended {
-    invariant identical(board.schedule, old board.schedule)
     invariant every earlier in ended[..done] { not could_take(board, earlier, now) }
     invariant every ride, holder in board.holders {
       holder == old board.holders[ride]

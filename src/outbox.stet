@@ -75,12 +75,6 @@ pub fn Outbox.post(edit self, take message: Message) {
 
 pub fn Outbox.post_receipts(edit self, receipts: [Receipt]) {
   for done, receipt in receipts {
-    invariant keeps_numbers(old self, self) and @undeliverable == old @undeliverable
-    invariant every letter in old @letters { @letters.has(letter) }
-    invariant every letter in @letters {
-      (old @letters).has(letter) or (letter.message is :receipt(posted) and receipts.has(posted))
-    }
-
     invariant every posted in receipts[..done] {
       any letter in @letters { letter.message == :receipt(posted) }
     }
