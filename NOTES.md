@@ -3,7 +3,7 @@
 ## Open questions
 SPEC.md is silent on these. Each says what the program does today.
 
-- **Who gets a ride if the notices are written while replies are unread?** A waiting driver does, although the driver who had the offer may have accepted in time, unheard. That acceptance would get no ride in any case, and the alternative is to warn the passenger. It's the one limit on rule 10.
+- **Who gets a ride if the notices are written while replies are unread?** A waiting driver does, although the driver who had the offer may have accepted in time, unheard. That acceptance would get no ride in any case, and the alternative is to warn the passenger. This limits rule 10.
 
 ## Rules that must always hold
 1. No ride ever belongs to two drivers, even when an acceptance arrives late.
@@ -29,8 +29,8 @@ SPEC.md is silent on these. Each says what the program does today.
 - An acceptance is final, even while it waits. A cancellation is for a person to handle.
 - If a driver can't be told that their acceptance counted, the ride stays theirs and its passenger is confirmed. The report lists the receipt, so that a person calls the driver.
 - A driver isn't offered a ride again after refusing it or letting it expire, but may still answer the old offer. An offer that never went out, or an acceptance that came too late, doesn't count as a refusal.
-- An offer that the gateway can never deliver ends at once, and its driver isn't offered those rides again. One whose delivery is unknown when it expires counts as never having gone out.
-- So does one that the gateway took with less than half of its time left, if it expires unanswered. That goes by when the command got the gateway's 2xx. An offer that was saved before this rule existed counts as having gone out in time.
+- An offer that the gateway can never deliver ends at once, and its driver isn't offered those rides again. The 422 is taken to mean that they never saw it, so a waiting driver gets the ride at once.
+- An offer that expires unanswered counts as never having gone out if its delivery is unknown, or if the gateway took it with less than half of its time left. That goes by when the command got the gateway's 2xx. An offer that was saved before this rule existed counts as having gone out in time.
 - Drivers whose latest offers went unanswered are only offered what the others can't take.
 - A ride isn't offered or given to a driver who could no longer get to it from their base.
 - An offer's time runs from when its round's linking ends, so any wait for the gateway comes out of it.
@@ -39,7 +39,7 @@ SPEC.md is silent on these. Each says what the program does today.
 - While the replies can't be read, no ride is freed by an expiry and no offer is made.
 - The notices wait for replies that are failing or in a backlog for 10 minutes after the cutoff, or after the command's start if that's later. A call that's under way then may finish first. An acceptance that's still unread gets no ride, and the report and `status` say that some may have been unread, which doesn't change the exit code.
 - Time in which a read of the replies can't connect, or gets 401 or 403, doesn't count toward those 10 minutes. If they aren't over when the command gives up, the evening stays open and it exits with 3. A later run hears the replies and finishes it.
-- A restart after the cutoff hears the waiting replies before it writes the notices, within those 10 minutes. A reply after the notices gets no ride, and one after the command has ended gets no receipt.
+- A restart after the cutoff hears the unread replies before it writes the notices, within those 10 minutes. A reply after the notices gets no ride, and one after the command has ended gets no receipt.
 - A message that fails is tried again after 10 seconds. The command gives up 30 minutes after the cutoff, or after its own start if that's later.
 - If the command is frozen, as by Ctrl-Z or a stalled disk, at most 10 seconds of each freeze count toward the 10 minutes and the 30.
 - A new evening's cutoff has to be in the future, and before the first pickup. A ride's trip has to take at least a minute.

@@ -69,10 +69,12 @@ pub type Evening {
     if are_on_offer(old @waits, old @board) { are_on_offer(@waits, @board) }
   }
 
-  // A wait only ends with a receipt that gives its outcome.
+  // A wait only ends once its ride isn't on offer, and with a receipt that gives its outcome.
   claim every method {
     every wait in old @waits {
-      @waits.has(wait) or any letter in @outbox.letters { gives_outcome(letter.message, wait) }
+      @waits.has(wait)
+        or (@board.holders.get(Int(wait.ride)) is not some(:offered(_))
+          and any letter in @outbox.letters { gives_outcome(letter.message, wait) })
     }
   }
 
