@@ -1,22 +1,23 @@
 # Notes
 
 ## Open questions
-SPEC.md is silent on these. Each says what the program does today.
-
-- **Who gets a ride if the notices are written while replies are unread?** A waiting driver does, although the driver who had the offer may have accepted in time, unheard. That acceptance would get no ride in any case, and the alternative is to warn the passenger. This limits rule 10.
+None.
 
 ## Rules that must always hold
 1. No ride ever belongs to two drivers, even when an acceptance arrives late.
 2. A driver has time to get between any two of their rides, accepted or offered, whatever part of a run they take.
 3. A driver is never offered or given a ride outside their hours.
 4. A passenger is told that a driver is coming only after that driver's acceptance is saved.
-5. At the cutoff every passenger gets one notice: a confirmation if the ride has a driver, and a warning if it hasn't.
+5. At the cutoff every passenger whose ride isn't cancelled gets one notice: a confirmation if the ride has a driver, and a warning if it hasn't. Only the operator's change brings another.
 6. A crash and a restart lose no acceptance, if the replies can be read within the limits below, and tell nobody anything twice.
-7. A receipt or a notice is kept until it's delivered or listed as undeliverable, and no two messages share an idempotency key.
-8. A reply only wins rides of the offer that it answers. An answer in time gets those that it asks for, if the driver can still get to them.
+7. Every message but an offer is kept until it's delivered, listed as undeliverable or replaced because a change made it untrue, and no two messages share an idempotency key.
+8. A reply only wins rides of the offer that it answers. An answer in time gets those that it asks for, if the driver can still get to them and no change has taken them out of the offer.
 9. A ride is in one open offer at most, and is never held for an offer that has ended.
-10. A driver who answers in time never loses a ride to one who was waiting.
+10. A driver who answers in time never loses a ride to one who was waiting, unless the operator assigns it, or the notices have to be written with that answer unread.
 11. Once the passengers' notices are written, nobody is left waiting, even after a crash.
+12. Once the notices are written and every message is delivered, each passenger's last message is true, and each driver's last receipt or update lists exactly their rides.
+13. A change that's reported as made survives any crash or simultaneous change, and a refused one never happens.
+14. A cancelled ride stays cancelled. A driver who was released from a ride is never offered it, and only gets it back by `assign`.
 
 ## Other rules
 - A driver has one open offer at a time, and one stretch of hours. Two drivers can't have the same phone. Numbers are compared by their digits, so one with and one without its country code count as two. A phone with letters is compared as it's written.
@@ -26,7 +27,7 @@ SPEC.md is silent on these. Each says what the program does today.
 - If the ride is only on offer to someone else, it waits. When that offer ends without taking it, the ride goes to the earliest waiting reply whose driver it still fits, before it's offered again and before the notices. Offers that expire together all end first.
 - Replies carry no time, so an answer counts as in time if it's heard before its offer has been ended, as it may be after an outage.
 - Waiting holds nothing, so a waiting driver may be offered a ride at the same time. If that's accepted or still on offer when the wait ends, they miss the one that they waited for.
-- An acceptance is final, even while it waits. A cancellation is for a person to handle.
+- A driver can't take an acceptance back, even while it waits. Only the operator's `cancel`, `release` or `assign` undoes one.
 - If a driver can't be told that their acceptance counted, the ride stays theirs and its passenger is confirmed. The report lists the receipt, so that a person calls the driver.
 - A driver isn't offered a ride again after refusing it or letting it expire, but may still answer the old offer. An offer that never went out, or an acceptance that came too late, doesn't count as a refusal.
 - An offer that the gateway can never deliver ends at once, and its driver isn't offered those rides again. The 422 is taken to mean that they never saw it, so a waiting driver gets the ride at once.
@@ -37,7 +38,7 @@ SPEC.md is silent on these. Each says what the program does today.
 - No offer lasts past the cutoff. Notices wait for the cutoff, even if every ride is covered sooner.
 - A reply that can't be read, or that names a driver or a ride that isn't in its offer, is logged, wins nothing and leaves the offer as it was. If it can be read and is from that offer's driver, they get a receipt, even if the offer has ended.
 - While the replies can't be read, no ride is freed by an expiry and no offer is made.
-- The notices wait for replies that are failing or in a backlog for 10 minutes after the cutoff, or after the command's start if that's later. A call that's under way then may finish first. An acceptance that's still unread gets no ride, and the report and `status` say that some may have been unread, which doesn't change the exit code.
+- The notices wait for replies that are failing or in a backlog for 10 minutes after the cutoff, or after the command's start if that's later. A call that's under way then may finish first. An acceptance that's still unread gets no ride, which may then go to a waiting driver, and the report and `status` say that some may have been unread, which doesn't change the exit code.
 - Time in which a read of the replies can't connect, or gets 401 or 403, doesn't count toward those 10 minutes. If they aren't over when the command gives up, the evening stays open and it exits with 3. A later run hears the replies and finishes it.
 - A restart after the cutoff hears the unread replies before it writes the notices, within those 10 minutes. A reply after the notices gets no ride, and one after the command has ended gets no receipt.
 - A message that fails is tried again after 10 seconds. The command gives up 30 minutes after the cutoff, or after its own start if that's later.
@@ -45,4 +46,12 @@ SPEC.md is silent on these. Each says what the program does today.
 - A new evening's cutoff has to be in the future, and before the first pickup. A ride's trip has to take at least a minute.
 - Once an evening has begun, edits to its CSV files are ignored, with a warning, and a different cutoff is refused.
 - An offer's expiry is shown by the cutoff's offset from UTC.
-- An offer doesn't name the passengers. A receipt gives their names and phones.
+- An offer doesn't name the passengers. A receipt or an update gives their names and phones.
+- `assign` and `who` go by the clock too: a driver who could no longer get to the ride from their base is ruled out.
+- A ride that's only on offer to a driver isn't theirs. It can't be released from them, `who` may list them, and losing it to `assign` doesn't count as a release.
+- A change takes its ride out of any open offer. If that offer hasn't been delivered, it goes out under the same number with its other rides, or ends if it has none. The driver doesn't count as having refused the ride, and an answer that asks for it is treated as a late one, without being called late.
+- A receipt calls a missed ride "no longer available" if it's cancelled, or if a change took it from that driver or from an offer of theirs.
+- A receipt that a change makes untrue is replaced by another receipt for the same offer. An update is replaced by one that has its other news too.
+- Once a change has replaced a waiting message, nothing goes to that person for 5 seconds, so that a call that the gateway is still acting on can't arrive last.
+- A change that changes nothing still exits with 3 if no dispatch is running and messages are waiting. Those that got 422 don't count as waiting.
+- A change that can't get its turn in 13 seconds, as when the dispatch was frozen in the middle of one, is refused.
