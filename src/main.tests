@@ -874,3 +874,34 @@ test "an evening that an earlier version saved carries on" {
     expect Peers.notices() == ["+101 Xan", "+102 Yul", "+103 Xan", "+104 warned"]
   })
 }
+
+// Saved 18 seconds into `dispatch_day`, with only R1 and R2, and the layout in saved/0004. Both are
+// on offer to Yul. Xan is waiting for R1, but the receipt that says so hasn't gone out.
+const waiting_state_hex: List<Text> = [
+  "e1b7e713890207b911cb36d85d429a189d32abd6aca6b501823411ea6562c1c1f601c1c1f601832c2fa745a0c6a3",
+  "02df30e04644546f776e43001e1447416972706f7274431e00324756696c6c61676543143200a206610ab815df30",
+  "99662a69dd990100425231442b31303143416e6e827122ad4219100e1e0030fd2ab168060001425232442b313032",
+  "42426f827122ad4219100e1e00d49001b26806a205241fdf30f461996604a91e00c04b85b468064358616e1e008c",
+  "6954b06806442b323031001e00c04b85b468064359756c1e008c6954b06806442b32303202a1030408ce7c8bfc01",
+  "0000582465663930626635662d323737392d346561352d623164652d353939613833633339626333827122ad4200",
+  "1e008b9b41a16806837f10fecbb0dd03a103162c766bbff4c1a558860408a74517b38bbf72e88bfc014040e04100",
+  "00031e8661ee3ea1680660828098e9dfa204230d9717831da5e600e00061010085a745766b2aa70df98bfc420001",
+  "021e9814c03ea168061e18ab583fa16806010060a205a745766b2aa70df98bfc420001011ee453083ea168061e64",
+  "eaa03ea1680600420001021e9814c03ea168061e18ab583fa16806010000",
+]
+
+fn restore_waiting_state() {
+  write_file("day/rides.csv", rides.lines()[..3].join("\n"))
+  write_file("day/evening.state", codec.from_hex(waiting_state_hex.join("")) else panic("it's hex"))
+  Peers.add_reply("Xan", 1, ["R1"])
+  wait(18s)
+}
+
+test "an evening that was saved while a driver waited carries on" {
+  with_tool(() => {
+    restore_waiting_state()
+    expect run_command(dispatch_day).exit_code == 1
+    expect receipts_to("Xan") == ["waits for R1", "has R1"]
+    expect Peers.notices() == ["+101 Xan", "+102 warned"]
+  })
+}
