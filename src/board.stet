@@ -11,6 +11,10 @@ pub fn Holder.driver(self) -> DriverId? {
   }
 }
 
+// What keeps a driver from a ride. `too_far` means that they could no longer get to it from their
+// base.
+pub type Obstacle = starts_later | ends_earlier | too_far | clash(RideId)
+
 // `holders` has one entry for each of the schedule's rides, in their order.
 pub type Board { pub readonly schedule: Schedule, pub readonly holders: List<Holder> }
   claim @holders.size == @schedule.rides.size
@@ -65,6 +69,40 @@ pub fn Board.is_open_to(self, driver: DriverId, ride: RideId) -> Bool {
     and every other, holder in @holders {
       holder.driver() != driver or @schedule.can_share_driver(ride, RideId(other))
     }
+}
+
+// All that keeps the driver from taking the ride, whoever holds it now.
+pub fn Board.obstacles(self, driver: DriverId, ride: RideId, now: Moment) -> List<Obstacle> {
+  claim result.is_empty() == (@fits(driver, ride) and @schedule.can_reach(driver, ride, now))
+
+  var found = @schedule.ride_ids()
+    .filter(other => other != ride and @holder(other).driver() == driver)
+    .filter(other => not @schedule.can_share_driver(ride, other))
+    .map(other => Obstacle.clash(other))
+  if not @schedule.can_reach(driver, ride, @schedule.drivers[driver].start) {
+    found.push(:starts_later)
+  } else if not @schedule.can_reach(driver, ride, now) {
+    found.push(:too_far)
+  }
+
+  if not @schedule.ends_in_hours(driver, ride) { found.push(:ends_earlier) }
+  found
+}
+
+// The ride is inside the driver's hours, and they can get between it and each of their others.
+pub spec fn Board.fits(self, driver: DriverId, ride: RideId) -> Bool {
+  @schedule.is_in_hours(driver, ride) and every other, holder in @holders {
+    if other != Int(ride) and holder.driver() == driver {
+      @schedule.can_share_driver(ride, RideId(other))
+    }
+  }
+}
+
+// The drivers who could take the ride over, in the schedule's order.
+pub fn Board.stand_ins(self, ride: RideId, now: Moment) -> List<DriverId> {
+  @schedule.driver_ids().filter(driver => {
+    @holder(ride) != :accepted(driver) and @obstacles(driver, ride, now).is_empty()
+  })
 }
 
 // The linker isn't proved, so each ride of its run is checked here.

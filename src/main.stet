@@ -2,6 +2,7 @@ import cli
 import client
 import io
 import system
+import ./board { Board }
 import ./dispatcher
 import ./gateway
 import ./evening { Evening, continues }
@@ -9,6 +10,7 @@ import ./folder { refusal }
 import ./input { BadInput }
 import ./linking
 import ./report
+import ./requests
 import ./stamp { Stamp }
 import ./store { Store }
 
@@ -55,7 +57,8 @@ type Command =
   | plan(folder: cli.File)  // show the runs that would be offered first, and send nothing
   // offer the rides until the cutoff, and tell the passengers
   | dispatch(folder: cli.File, Dispatch)
-  | status(folder: cli.File)  // show who holds each ride, even while a dispatch is running
+  | status(folder: cli.File)           // show who holds each ride, even while a dispatch is running
+  | who(folder: cli.File, ride: Text)  // list the drivers who could take a ride
 
 data Dispatch {
   cutoff: Text,              // when the passengers are told, such as 2027-01-08T21:00+01:00
@@ -70,7 +73,9 @@ Dispatch is cli.Cli { cutoff as "--cutoff TIME" }
 
 table Outcome    | exit_code: u8 {
   all_covered    | 0
+  done           | 0
   some_uncovered | 1
+  nobody_fits    | 1
   bad_input      | 2
   unfinished     | 3
 }
@@ -115,6 +120,14 @@ fn status(path: Path) -> Outcome {
   outcome_of(tonight)
 }
 
+fn who(path: Path, name: Str) -> Outcome {
+  rides = folder.read_evening(path)?.board else Board.new(folder.read_schedule(path))
+  ride = requests.ride_named(rides, name)
+  drivers = rides.stand_ins(ride, Clock.now())
+  io.write_stdout(report.stand_ins_text(rides, ride, drivers))
+  if drivers.is_empty() { :nobody_fits } else { :done }
+}
+
 fn outcome_of(tonight: Evening) -> Outcome {
   // It never reports a finished evening while somebody is still owed a receipt or a notice.
   claim if result is not :unfinished {
@@ -132,6 +145,7 @@ fn run(command: Command) -> Outcome {
     :plan(place) => plan(place.path())
     :dispatch(place, options) => dispatch(place.path(), options)
     :status(place) => status(place.path())
+    :who(place, ride) => who(place.path(), ride)
   }
 }
 

@@ -847,6 +847,121 @@ test "a restart in the morning confirms no driver who can't get there any more" 
   })
 }
 
+// ## Who could take a ride
+
+fn write_rows(file: Str, header_from: Str, rows: [Text]) {
+  write_file("day/{file}", "{header_from.lines()[0]}\n{rows.join("\n")}")
+}
+
+fn ride_row(number: Int, pickup: Str, from: Str, to: Str) -> Text {
+  "R{number},Ann,+1555010{number},2027-03-02T{pickup}+01:00,{from},{to}"
+}
+
+// Each is a name, a base, a start and an end.
+fn write_drivers(rows: [(Str, Str, Str, Str)]) {
+  write_rows("drivers.csv", drivers, List.filled_by(rows.size, at => {
+    (name, base, start, end) = rows[at]
+    "{name},+1555020{at + 1},{base},2027-03-02T{start}+01:00,2027-03-02T{end}+01:00"
+  }))
+}
+
+fn with_harbor(scene: fn()) {
+  with_tool(() => {
+    write_rows("rides.csv", rides, [
+      ride_row(1, "05:00", "Town", "Airport"),
+      ride_row(2, "05:00", "Harbor", "Airport"),
+    ])
+    write_rows("travel.csv", travel, [
+      "Town,Airport,30", "Harbor,Town,10", "Town,Harbor,25", "Harbor,Airport,35",
+    ])
+    scene()
+  })
+}
+
+fn refused(message: Str) -> CommandResult {
+  CommandResult { exit_code: 2, stderr: "rides: {message}\n" }
+}
+
+test "before an evening, who lists the nearest first, and ties as drivers.csv has them" {
+  with_harbor(() => {
+    write_drivers([
+      ("Mia", "Airport", "04:00", "09:00"),
+      ("Noor", "Harbor", "04:00", "09:00"),
+      ("Zoe", "Town", "04:00", "09:00"),
+      ("Ada", "Town", "04:00", "09:00"),
+    ])
+    from_town = """
+      Zoe (+15550203) adds 0 min empty
+      Ada (+15550204) adds 0 min empty
+      Noor (+15550202) adds 10 min empty
+      Mia (+15550201) adds 30 min empty
+
+      """
+    from_harbor = """
+      Noor (+15550202) adds 0 min empty
+      Zoe (+15550203) adds 25 min empty
+      Ada (+15550204) adds 25 min empty
+      Mia (+15550201) adds 35 min empty
+
+      """
+    expect run_command("who day R1") == CommandResult { stdout: from_town }
+    expect run_command("who day R2") == CommandResult { stdout: from_harbor }
+    expect read_file_bytes("day/evening.state") is none
+  })
+}
+
+test "who goes by each driver's hours to the minute, and by the clock" {
+  with_harbor(() => {
+    write_drivers([
+      ("Mia", "Airport", "04:30", "09:00"),
+      ("Noor", "Airport", "04:31", "09:00"),
+      ("Omar", "Town", "04:00", "05:30"),
+      ("Pia", "Town", "04:00", "05:29"),
+    ])
+    omar = "Omar (+15550203) adds 0 min empty\n"
+    expect run_command("who day R1")
+      == CommandResult { stdout: "{omar}Mia (+15550201) adds 30 min empty\n" }
+    expect run_command("who day R2")
+      == CommandResult { exit_code: 1, stdout: "Nobody can take R2.\n" }
+    expect run_command("who day R9") == refused("there's no ride R9")
+
+    move_clock(18h + 31m)  // It's now 04:31 by the rides' clock.
+    expect run_command("who day R1") == CommandResult { stdout: omar }
+  })
+}
+
+// Mia and Noor are based in Town. R1 is at 05:00 and R2 at 07:00, both from Town to Airport. Mia is
+// offered those two first.
+fn with_mia_and_noor(scene: fn(), more_rides: [Text] = []) {
+  with_tool(() => {
+    both = [ride_row(1, "05:00", "Town", "Airport"), ride_row(2, "07:00", "Town", "Airport")]
+    write_rows("rides.csv", rides, both + more_rides)
+    write_drivers([("Mia", "Town", "04:00", "09:00"), ("Noor", "Town", "04:00", "09:00")])
+    scene()
+  })
+}
+
+// Mia has R1 and R2, and R3 and R4 have no driver.
+fn with_four_rides_finished(scene: fn()) {
+  more = [ride_row(3, "06:00", "Airport", "Town"), ride_row(4, "05:59", "Town", "Airport")]
+  with_mia_and_noor(more_rides: more, () => {
+    Peers.set_habit("Mia", ["R1", "R2"], 1s)
+    expect run_command(dispatch_day).exit_code == 1
+    scene()
+  })
+}
+
+test "who counts a driver's other rides, and leaves out the ride's own driver" {
+  with_four_rides_finished(() => {
+    expect run_command("who day R3") == CommandResult {
+      stdout: "Mia (+15550201) adds -30 min empty\nNoor (+15550202) adds 30 min empty\n",
+    }
+
+    expect run_command("who day {each("R1", "R4")}")
+      == CommandResult { stdout: "Noor (+15550202) adds 0 min empty\n" }
+  })
+}
+
 // ## Evenings that earlier versions saved
 
 // Saved 6 seconds into `dispatch_day`, with the layout in saved/0003. Xan has taken R1 and R3, but

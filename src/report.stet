@@ -1,8 +1,9 @@
 // What the operator reads.
+import ./board { Board }
 import ./evening { Evening }
 import ./linking { Run }
 import ./offers { Offer }
-import ./schedule { RideId, Schedule }
+import ./schedule { DriverId, RideId, Schedule }
 import ./wording
 
 // Lists each driver's rides, the open offers, the rides that are in neither, and the totals.
@@ -54,6 +55,26 @@ pub fn evening_text(evening: Evening) -> Text {
   }
 
   text
+}
+
+// Lists the drivers by how much empty driving the ride would add for them, with the least first.
+pub fn stand_ins_text(board: Board, ride: RideId, drivers: [DriverId]) -> Text {
+  if drivers.is_empty() {
+    return "Nobody can take {board.schedule.rides[ride].name}.\n"
+  }
+
+  drivers
+    .map(id => (board.schedule.drivers[id], added_minutes(board, id, ride)))
+    .sorted_by(((_, added)) => added)
+    .map(((driver, added)) => "{driver.name} ({driver.phone}) adds {added} min empty\n")
+    .join("")
+}
+
+fn added_minutes(board: Board, driver: DriverId, ride: RideId) -> Int {
+  schedule = board.schedule
+  accepted = board.rides_with(:accepted(driver))
+  linking.empty_minutes(schedule, driver, schedule.in_pickup_order(accepted + [ride]))
+    - linking.empty_minutes(schedule, driver, schedule.in_pickup_order(accepted))
 }
 
 fn section(schedule: Schedule, heading: Str, rides: [RideId]) -> Text {

@@ -68,8 +68,11 @@ pub fn Schedule.can_reach(self, driver: DriverId, ride: RideId, leaving: Moment)
 }
 
 pub fn Schedule.is_in_hours(self, driver: DriverId, ride: RideId) -> Bool {
-  @can_reach(driver, ride, @drivers[driver].start)
-    and @dropoff(@rides[ride]) <= @drivers[driver].end
+  @can_reach(driver, ride, @drivers[driver].start) and @ends_in_hours(driver, ride)
+}
+
+pub fn Schedule.ends_in_hours(self, driver: DriverId, ride: RideId) -> Bool {
+  @dropoff(@rides[ride]) <= @drivers[driver].end
 }
 
 pub fn Schedule.describe(self, id: RideId) -> Text {
