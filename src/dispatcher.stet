@@ -1,6 +1,6 @@
-// The loop that runs an evening. It alone changes the evening, so its tasks share nothing. Each
-// turn saves, then sends many letters and reads the replies all at once, and then applies what
-// came.
+// The loop that runs an evening. Its tasks share nothing. Each turn saves, then sends many letters
+// and reads the replies all at once, and then applies what came. The operator's changes come in
+// between turns, and during a linking.
 import system
 import tasks
 import ./evening { Evening, continues }
@@ -65,7 +65,7 @@ pub fn run(edit store: Store, gateway: Gateway, edit evening: Evening, pace: Pac
       }
 
       if Clock.monotonic() >= next_round {
-        make_offers(edit evening, pace.offer_time)
+        make_offers(edit store, edit evening, pace.offer_time)
         next_round = Clock.monotonic() + pace.round_time
       }
     }
@@ -87,7 +87,8 @@ pub fn run(edit store: Store, gateway: Gateway, edit evening: Evening, pace: Pac
     }
 
     was_failing = problem is not none
-    if not is_busy(evening, attempts, reading) { _ = tasks.sleep(idle_pause) }
+    is_idle = not is_busy(evening, attempts, reading)
+    store.step_aside(edit evening, _ => if is_idle { _ = tasks.sleep(idle_pause) })
   }
 }
 
@@ -124,9 +125,7 @@ fn hear_replies(edit evening: Evening, reading: Reading) -> Moment? {
   if page.has_more { none } else { asked_at }
 }
 
-fn make_offers(edit evening: Evening, offer_time: Duration) {
-  claim continues(old evening, evening)
-
+fn make_offers(edit store: Store, edit evening: Evening, offer_time: Duration) {
   // However long the linking takes, an offer has its whole time after it, or lasts to the cutoff.
   claim before Offers.make(_, _, _, expires) {
     after linking.link returned _ {
@@ -136,8 +135,8 @@ fn make_offers(edit evening: Evening, offer_time: Duration) {
     }
   }
 
+  runs = store.step_aside(edit evening, saved => saved.next_runs(Clock.now()))
   free = evening.board.rides_with(:nobody).size
-  runs = evening.next_runs(Clock.now())
   evening.make_offers(runs, offer_time, Clock.now())
   left = evening.board.rides_with(:nobody).size
   if left < free {

@@ -48,7 +48,14 @@ claim before Evening.close(tonight, _, _) {
 
 // Nothing else reaches the gateway, or changes a file.
 claim never uses network except [gateway.Gateway.send, gateway.Gateway.read_replies]
-claim never uses files except [files.read, Store.open, Store.save]
+
+claim never uses files except [
+  files.read,
+  Store.open,
+  Store.open_to_dispatch,
+  Store.take_turn_back,
+  Store.save,
+]
 
 // Finds a driver for each of tomorrow's rides. FOLDER has rides.csv, drivers.csv and travel.csv.
 data Options { command: Command }
@@ -96,7 +103,7 @@ fn dispatch(path: Path, options: Dispatch) -> Outcome {
   cutoff = Stamp.parse(options.cutoff)
     else fail refusal("--cutoff has to be a time like 2027-01-08T21:00+01:00")
   service = gateway.from_settings() catch e { fail refusal("{e}") }
-  var saved = Store.open(path) catch e {
+  var saved = Store.open_to_dispatch(path) catch e {
     fail refusal(
       if e.reason is :busy { "another dispatch is running in this folder" } else { "{e}" }
     )
@@ -110,6 +117,7 @@ fn dispatch(path: Path, options: Dispatch) -> Outcome {
     dispatcher.run(edit saved, service, edit tonight, pace)
   }
 
+  saved.close()
   io.write_stdout(report.evening_text(tonight))
   outcome_of(tonight)
 }

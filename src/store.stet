@@ -1,20 +1,88 @@
 // Keeps the evening in one file, which is replaced whole, so a crash leaves the old or the new.
+//
+// Commands take turns with it, and whoever holds the folder's lock has the turn. A dispatch keeps
+// the turn while it sends, so no change can make a message untrue as it goes out. There are two
+// more locks: queue.lock is shared by those who are waiting for the turn, and dispatch.lock is held
+// by a dispatch for as long as it runs.
 import bytes
 import crc
 import io
 import ./evening { Evening }
 
+// A dispatch's turn takes about 6 seconds if its calls time out, and a change has 15 in all.
+const turn_wait = 12s
+const join_queue_wait = 1s
+
+// How long a dispatch lets the queue go first. One who is frozen in it mustn't stop the evening.
+const queue_wait = 5s
+
 pub data Damaged {}
 
-// Only one Store for a folder is open at a time. `written` is what this run last saved. It starts
-// empty, since a file that an earlier run left may not have reached the disk.
-pub unique type Store { folder: Path, lock: io.Lock, pub readonly written: List<u8> = [] }
+// An open Store has the turn, except during `step_aside`. `written` is what this run last saved. It
+// starts empty, since a file that another run left may not have reached the disk.
+pub unique type Store {
+  folder: Path,
+  turn: io.Lock?,
+  dispatching: io.File? = none,
+  pub readonly written: List<u8> = [],
+}
 
-// Fails with `busy` if another run has it open.
+// Fails with `busy` if the turn doesn't come in time.
 pub fn Store.open(folder: Path) -> Store {
   claim if succeeds { result.written.is_empty() }
 
-  Store { folder, lock: io.lock("{folder}/", 0s) }
+  turn = io.lock("{folder}/", 0s) catch io.Error { reason: :busy, .. } { queue_for_turn(folder) }
+  Store { folder, turn }
+}
+
+fn queue_for_turn(folder: Path) -> io.Lock {
+  _place = lock_file("{folder}/queue.lock", join_queue_wait, shared: true)
+  io.lock("{folder}/", turn_wait)
+}
+
+// Unlike io.lock, this makes a file that's open to the same users as the evening's own.
+fn lock_file(path: Path, wait: Duration, shared: Bool = false) -> io.File {
+  file = io.open_to_write(path, durable: false)
+  file.lock(wait, shared)
+  file
+}
+
+// Also fails with `busy` if another dispatch is running.
+pub fn Store.open_to_dispatch(folder: Path) -> Store {
+  claim if succeeds { result.written.is_empty() }
+
+  var store = Store.open(folder)
+  store.dispatching = lock_file("{folder}/dispatch.lock", 0s)
+  store
+}
+
+// A dispatch stops counting as one before it gives up its last turn, or a change could leave its
+// messages to a dispatch that had finished.
+pub fn Store.close(take self) { @dispatching = none }
+
+// Saves the evening, and lets other commands have their turns during `work`. The evening then has
+// their changes.
+pub fn Store.step_aside<T: Owned>(edit self, edit evening: Evening, work: fn(Evening) -> T) -> T {
+  @save(evening)
+  @turn = none
+  result = work(evening)
+  @take_turn_back()
+  if @load_if_changed() is some(changed) { evening = changed }
+  result
+}
+
+// Locks don't serve their waiters in order, so a busy dispatch would otherwise keep them all out.
+fn Store.take_turn_back(edit self) {
+  { _ = lock_file("{@folder}/queue.lock", queue_wait) } catch io.Error { reason: :busy, .. } {}
+  @turn = io.lock("{@folder}/")
+}
+
+// Checking a large evening's rules is too slow to do in every turn.
+fn Store.load_if_changed(edit self) -> Evening? {
+  contents = read_file(@folder)
+  if contents == @written { return none }
+  @written = []
+  decode(try contents)
 }
 
 pub fn Store.save(edit self, evening: Evening) {
@@ -29,11 +97,13 @@ pub fn Store.save(edit self, evening: Evening) {
 }
 
 // Returns none if no evening has begun in this folder.
-pub fn load(folder: Path) -> Evening? {
-  contents = io.read("{folder}/evening.state") catch io.Error { reason: :missing, .. } {
-    return none
-  }
+pub fn load(folder: Path) -> Evening? { decode(try read_file(folder)) }
 
+fn read_file(folder: Path) -> List<u8>? {
+  io.read("{folder}/evening.state") catch io.Error { reason: :missing, .. } { none }
+}
+
+fn decode(contents: [u8]) -> Evening {
   checksum = contents.be32(0) else fail Damaged {}
   if checksum != crc.crc32c(0, contents[4..]) { fail Damaged {} }
   bytes.try_decode<Evening>(contents[4..]) else fail Damaged {}

@@ -1,4 +1,5 @@
 import system { FakeDisk }
+import tasks
 import ./board { Board }
 import ./offers { Offers }
 import ./outbox { Outbox }
@@ -61,4 +62,52 @@ test "a folder is open for one run at a time" {
   io.make_folders("day")
   _first = Store.open("day")
   expect Store.open("day") fails io.Error { reason: :busy, .. }
+}
+
+// Hears one reply, as a mark that this command had its turn.
+fn mark_evening(edit evening: Evening) { _ = evening.hear(none, minute(1)) }
+
+fn run_a_command() {
+  var store = Store.open("day")
+  var evening = load("day") else panic("it has begun")
+  mark_evening(edit evening)
+  _ = tasks.sleep(200ms)
+  store.save(evening)
+}
+
+test "commands that come together all get their turns from a dispatch that never rests" {
+  var evening = save_an_evening()
+  var dispatch = Store.open_to_dispatch("day")
+  started = Clock.monotonic()
+  _ = tasks.all(
+    () => for _ in 0..2 {
+      _ = tasks.sleep(6s)
+      mark_evening(edit evening)
+      dispatch.step_aside(edit evening, _ => {})
+    },
+    () => {
+      _ = tasks.map_index(5, _ => run_a_command())
+      expect Clock.monotonic() - started < 8s
+    },
+  )
+
+  expect evening.replies_read == 7 and load("day") == evening
+}
+
+test "a command that's frozen in the queue doesn't stop a dispatch" {
+  var evening = save_an_evening()
+  var dispatch = Store.open_to_dispatch("day")
+  _frozen = lock_file("day/queue.lock", 0s, shared: true)
+  expect dispatch.step_aside(edit evening, _ => 1) == 1
+}
+
+test "a dispatch saves its evening again if the file has been removed" {
+  var evening = save_an_evening()
+  var dispatch = Store.open_to_dispatch("day")
+  dispatch.step_aside(edit evening, _ => io.remove("day/evening.state") catch _ {
+    panic("it's there")
+  })
+
+  dispatch.save(evening)
+  expect load("day") == evening
 }
