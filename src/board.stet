@@ -2,11 +2,11 @@
 import bytes { Bytes }
 import ./schedule { DriverId, RideId, Schedule }
 
-pub type Holder = nobody | offered(DriverId) | accepted(DriverId)
+pub type Holder = nobody | offered(DriverId) | accepted(DriverId) | cancelled
 
 pub fn Holder.driver(self) -> DriverId? {
   match self {
-    :nobody => none
+    :nobody | :cancelled => none
     :offered(driver) | :accepted(driver) => driver
   }
 }
@@ -14,6 +14,10 @@ pub fn Holder.driver(self) -> DriverId? {
 // What keeps a driver from a ride. `too_far` means that they could no longer get to it from their
 // base.
 pub type Obstacle = starts_later | ends_earlier | too_far | clash(RideId)
+
+// What the operator does to a ride.
+pub data Change { ride: RideId, action: Action }
+pub type Action = cancel
 
 // `holders` has one entry for each of the schedule's rides, in their order.
 pub type Board { pub readonly schedule: Schedule, pub readonly holders: List<Holder> }
@@ -30,14 +34,14 @@ pub type Board { pub readonly schedule: Schedule, pub readonly holders: List<Hol
   // allow(slow-guard): It's tested once for each run, on a file that this program wrote.
   claim every ride, holder in @holders {
     every other in 0..ride {
-      if holder is not :nobody and @holders[other].driver() == holder.driver() {
+      if holder.driver() is not none and @holders[other].driver() == holder.driver() {
         @schedule.can_share_driver(RideId(ride), RideId(other))
       }
     }
   }
 
-  // An accepted ride never goes to another driver.
-  claim every method { keeps_acceptances(old self, self) }
+  // Only the operator's change takes an accepted ride from its driver.
+  claim every method except [apply] { keeps_acceptances(old self, self) }
 
 pub Board is Bytes
 
@@ -149,6 +153,12 @@ pub fn Board.withdraw_all(edit self) {
   }
 
   @holders = @holders.map(holder => if holder is :offered(_) { :nobody } else { holder })
+}
+
+pub fn Board.apply(edit self, change: Change) {
+  @holders[Int(change.ride)] = match change.action {
+    :cancel => :cancelled
+  }
 }
 
 // The harm, worked out from the operator's numbers and not by the schedule's rules: a driver who

@@ -1,11 +1,14 @@
 // All that's known about one evening's dispatch, and each way in which it can change. Nothing here
 // reads a clock, saves or sends. A message is posted in the same change as the facts that it tells.
+part changes
+
 import bytes { Bytes }
-import ./board { Board, keeps_acceptances }
+import ./board { Board, Change, keeps_acceptances }
 import ./linking { Run }
 import ./offers { Offer, Offers, Reply, keeps_offers }
 import ./outbox {
-  Delivery, Letter, Message, Outbox, Receipt, is_waiting, keeps_letters, keeps_numbers,
+  Delivery, Letter, Message, News, Outbox, Receipt, Update, is_waiting, keeps_letters,
+  keeps_numbers,
 }
 import ./schedule { DriverId, RideId, Schedule }
 import ./stamp { Stamp }
@@ -47,8 +50,8 @@ pub type Evening {
   claim every wait in @waits { was_offered(@offers, wait) }
   claim not @is_closed or @waits.is_empty()
 
-  // An accepted ride never goes to another driver.
-  claim every method { keeps_acceptances(old @board, @board) }
+  // Only the operator's change takes an accepted ride from its driver.
+  claim every method except [apply] { keeps_acceptances(old @board, @board) }
 
   // Only a reply gives a ride to a driver, at once or after a wait.
   claim every method except [hear] {
@@ -78,8 +81,8 @@ pub type Evening {
     }
   }
 
-  // Once the passengers' notices are written, no ride is offered or changes hands.
-  claim every method {
+  // Once the passengers' notices are written, only the operator's change moves a ride.
+  claim every method except [apply] {
     if old @is_closed { @is_closed and @board.holders == old @board.holders }
   }
 
@@ -92,8 +95,8 @@ pub type Evening {
   }
 
   // An offer stays open until it's answered, it expires, it can't be delivered or the evening
-  // closes.
-  claim every method except [hear, expire_offers, record_delivery, give_up_on, close] {
+  // closes. `apply` says what a change does to it.
+  claim every method except [hear, expire_offers, record_delivery, give_up_on, close, apply] {
     every driver: DriverId {
       if old @offers.open_to(driver) is some(offer) { @offers.open_to(driver) == offer }
     }
@@ -102,10 +105,13 @@ pub type Evening {
   // A letter keeps its idempotency key, and no key is used again.
   claim every method { @id == old @id and keeps_numbers(old @outbox, @outbox) }
 
-  // Closing writes exactly one notice for each ride, and no other change writes any.
-  claim every method {
+  // Closing writes exactly one notice for each ride that isn't cancelled. Only the operator's
+  // change writes another.
+  claim every method except [apply] {
     if @is_closed and not old @is_closed {
-      every ride in 0..@board.holders.size { notice_count(@outbox, RideId(ride)) == 1 }
+      every ride, holder in @board.holders {
+        notice_count(@outbox, RideId(ride)) == if holder is :cancelled { 0 } else { 1 }
+      }
     } else {
       every letter in @outbox.letters {
         if letter.message is :confirmation(_, _) | :warning(_) { is_waiting(old @outbox, letter) }
@@ -113,8 +119,9 @@ pub type Evening {
     }
   }
 
-  // Only the gateway's answer takes a receipt or a notice out of the outbox.
-  claim every method except [record_delivery] {
+  // Only the gateway's answer or the operator's change takes a letter out of the outbox, unless
+  // it's an offer.
+  claim every method except [record_delivery, apply] {
     keeps_letters(old @outbox, @outbox, settled: none)
       and @outbox.undeliverable == old @outbox.undeliverable
   }
@@ -165,6 +172,8 @@ pub fn is_true(message: Message, board: Board, is_closed: Bool) -> Bool {
     :receipt(receipt) => receipt.rides.all(ride => is_accepted(board, ride, receipt.driver))
     :confirmation(ride, driver) => is_closed and is_accepted(board, ride, driver)
     :warning(ride) => is_closed and board.holders.get(Int(ride)) is some(:nobody)
+    :update(update) => update.rides.all(ride => is_accepted(board, ride, update.driver))
+    :cancellation(ride) => board.holders.get(Int(ride)) is some(:cancelled)
   }
 }
 
@@ -322,7 +331,18 @@ fn Evening.receipt_for(self, driver: DriverId, offer: Int, wanted: [RideId]) -> 
   rides = @board.rides_with(:accepted(driver))
   waiting = @waits.filter(wait => wait.offer == offer).map(wait => wait.ride)
   missed = wanted.filter(ride => not rides.has(ride) and not waiting.has(ride))
-  Receipt { driver, offer, rides, missed, waiting }
+  Receipt {
+    driver,
+    offer,
+    rides,
+    missed,
+    waiting,
+    gone: missed.filter(ride => @is_gone(driver, ride)),
+  }
+}
+
+fn Evening.is_gone(self, driver: DriverId, ride: RideId) -> Bool {
+  @board.holder(ride) is :cancelled or @offers.was_taken_out(driver, ride)
 }
 
 // Ends the waits for rides that are no longer on offer. Each is tried as a late acceptance,
@@ -468,7 +488,8 @@ pub fn Evening.close(edit self, now: Moment, had_unread_replies: Bool) {
 
   // No passenger is left out.
   claim every ride in @board.schedule.ride_ids() {
-    any letter in @outbox.letters { is_notice_of(letter.message, ride) }
+    @board.holder(ride) is :cancelled
+      or any letter in @outbox.letters { is_notice_of(letter.message, ride) }
   }
 
   @offers.end_all()
@@ -480,9 +501,11 @@ pub fn Evening.close(edit self, now: Moment, had_unread_replies: Bool) {
   for done, ride in @board.schedule.ride_ids() {
     invariant keeps_letters(old @outbox, @outbox, settled: none)
     invariant every other in 0..@board.holders.size {
-      notice_count(@outbox, RideId(other)) == if other < done { 1 } else { 0 }
+      notice_count(@outbox, RideId(other))
+        == if other < done and @board.holders[other] is not :cancelled { 1 } else { 0 }
     }
 
+    if @board.holder(ride) is :cancelled { continue }
     @outbox.post(
       if @board.holder(ride) is :accepted(driver) {
         :confirmation(ride, driver)
@@ -505,7 +528,7 @@ pub fn Evening.idempotency_key(self, letter: Letter) -> Text { "{@id}-{letter.nu
 
 pub fn Evening.is_finished(self) -> Bool { @is_closed and @outbox.letters.is_empty() }
 
-// The receipts and notices that haven't reached anyone. A lost offer leaves nobody misinformed.
+// The messages that haven't reached anyone, but for offers, whose loss leaves nobody misinformed.
 pub fn Evening.untold(self) -> List<Message> {
   claim every letter in @outbox.letters {
     letter.message is :offer(_) or result.has(letter.message)

@@ -378,3 +378,76 @@ test "a reply gets a receipt just if it's from its offer's driver, and a wrong o
       and receipt.missed == []
   }
 }
+
+// ## The operator's changes
+
+const r0 = RideId(0)
+const r1 = RideId(1)
+const r2 = RideId(2)
+
+fn Evening.cancel(edit self, ride: RideId, now: Moment) {
+  @apply(Change { ride, action: :cancel }, now)
+}
+
+test "an offer that hasn't gone out loses a cancelled ride, and ends if it has no other" {
+  var evening = offered_evening()
+  first = evening.outbox.letters[0]
+  evening.cancel(r1, minute(1))
+  expect evening.outbox.letters[0].number != first.number
+  expect evening.outbox.letters[0].message is :offer(rest)
+    and rest.number == 1
+    and rest.rides == [r0, r2]
+
+  evening.cancel(r0, minute(1))
+  evening.cancel(r2, minute(1))
+  expect evening.offers.open().is_empty()
+  expect send_all(edit evening, minute(1))
+    == [:cancellation(r1), :cancellation(r0), :cancellation(r2)]
+}
+
+test "a driver who waits for a ride that's cancelled is told once, even if nothing had gone out" {
+  var evening = waiting_evening()
+  if each(true, false) { _ = send_all(edit evening, minute(11)) }
+  evening.cancel(r0, minute(12))
+  expect evening.waits.is_empty()
+  expect send_all(edit evening, minute(13)).filter(message => message is :receipt(_))
+    == [:receipt(Receipt { driver: near, offer: 1, rides: [], missed: [r0], gone: [r0] })]
+}
+
+test "an undelivered receipt or update that lists a cancelled ride is replaced" {
+  delivery = each(Delivery.unknown, Delivery.unreachable)
+  var evening = offered_evening()
+  expect evening.hear(reply("D0", 1, ["R0", "R1", "R2"]), minute(1))
+  evening.record_delivery(evening.outbox.letters[0], delivery, minute(1))
+  evening.cancel(r0, minute(2))
+  evening.cancel(r1, minute(2))
+  expect evening.outbox.undeliverable.is_empty()
+  expect send_all(edit evening, minute(3)) == [
+    :cancellation(r0),
+    :receipt(Receipt { driver: near, offer: 1, rides: [r2], missed: [r0, r1], gone: [r0, r1] }),
+    :update(Update { driver: near, news: [:cancelled(r0), :cancelled(r1)], rides: [r2] }),
+    :cancellation(r1),
+  ]
+}
+
+test "a receipt for an answer that wasn't counted still says so when it's replaced" {
+  var evening = offered_evening()
+  expect evening.hear(reply("D0", 1, ["R0"]), minute(1))
+  _ = send_all(edit evening, minute(1))
+  expect not evening.hear(reply("D0", 1, ["R9"]), minute(1))
+  evening.cancel(r0, minute(2))
+  offered: List<RideId> = [r0, r1, r2]
+  expect send_all(edit evening, minute(3))[0]
+    == :receipt(Receipt { driver: near, offer: 1, rides: [], missed: [], could_accept: offered })
+}
+
+test "a message that replaces one that may be on its way waits 5 seconds, and no other does" {
+  var evening = offered_evening()
+  evening.close(minute(100), had_unread_replies: false)
+  evening.cancel(r0, minute(101))
+  expect send_all(edit evening, minute(101) + 4999ms) == [:warning(r1), :warning(r2)]
+
+  evening.cancel(r1, minute(101) + 4999ms)
+  expect send_all(edit evening, minute(101) + 4999ms) == [:cancellation(r1)]
+  expect send_all(edit evening, minute(101) + 5s) == [:cancellation(r0)]
+}

@@ -21,23 +21,28 @@ pub Reply is Json
 
 // `passed` has the rides that the driver refused or let expire. `silences` counts the offers that
 // have expired since their last answer. `had_short_notice` is about the latest offer.
+// `taken_out` has the rides that the operator's changes took out of their offers.
 data Standing {
   open: Offer? = none,
   passed: Set<RideId> = Set(),
   silences: Int = 0,
   had_short_notice: Bool = false,
+  taken_out: Set<RideId> = Set(),
 }
 
 // Offers are numbered from 1, and are kept after they end, since an answer may come late.
 pub type Offers { made: List<Offer> = [], standings: SideTable<DriverId, Standing> }
   claim every at, offer in @made { offer.number == at + 1 }
 
-  // A driver's open offer is one that was made to them.
+  // A driver's open offer is one that was made to them, less any rides that were taken out.
   claim every driver, standing in @standings.items {
     if standing.open is some(offer) {
       Int(offer.driver) == driver
         and 1 <= offer.number <= @made.size
-        and @made[offer.number - 1] == offer
+        and @made[offer.number - 1].driver == offer.driver
+        and @made[offer.number - 1].expires == offer.expires
+        and @made[offer.number - 1].made_at == offer.made_at
+        and every ride in offer.rides { @made[offer.number - 1].rides.has(ride) }
     }
   }
 
@@ -156,12 +161,13 @@ pub fn Reply.keeps_to(self, offer: Offer, schedule: Schedule) -> Bool {
   @accept.all(name => names.has(name))
 }
 
-// A ride that the driver wanted but came too late for may be offered to them again.
+// A ride that the driver wanted but came too late for may be offered to them again. So may one that
+// was taken out of their open offer, which they may never have seen.
 pub fn Offers.note_answer(edit self, offer: Offer, wanted: [RideId]) {
-  if @is_open(offer) { @standings[offer.driver].open = none }
+  open = if @is_open(offer) { @standings[offer.driver].open.take() } else { none }
   edit standing = @standings[offer.driver]
   standing.silences = 0
-  standing.passed.extend(offer.rides)
+  standing.passed.extend((open else offer).rides)
   standing.passed.retain(ride => not wanted.has(ride))
 }
 
@@ -173,6 +179,25 @@ pub fn Offers.note_silence(edit self, offer: Offer, was_sent: Bool) {
   standing.silences += 1
   if was_sent and not standing.had_short_notice { standing.passed.extend(offer.rides) }
 }
+
+// Returns what's left of the driver's open offer, or none if the ride wasn't in it.
+pub fn Offers.take_out(edit self, driver: DriverId, ride: RideId) -> Offer? {
+  offer = try @standings[driver].open
+  if not offer.rides.has(ride) { return none }
+  rest = Offer { ..offer, rides: offer.rides.filter(other => other != ride) }
+  @standings[driver].open = rest
+  @standings[driver].taken_out.add(ride)
+  rest
+}
+
+pub fn Offers.was_taken_out(self, driver: DriverId, ride: RideId) -> Bool {
+  @standings[driver].taken_out.has(ride)
+}
+
+// The rides that the offer with this number was made with.
+pub fn Offers.rides_in(self, number: Int) -> [RideId] { @made[number - 1].rides }
+
+pub fn Offers.end(edit self, driver: DriverId) { @standings[driver].open = none }
 
 pub fn Offers.end_all(edit self) {
   for edit standing in @standings.items { standing.open = none }

@@ -1,13 +1,18 @@
 // The messages that the gateway hasn't yet taken, and the order in which to try them.
 import bytes { Bytes }
+import ./board { Holder }
 import ./offers { Offer }
 import ./schedule { DriverId, RideId }
 
 const retry_delay = 10s
 
+// A call has 5 seconds, in which the gateway may act on it even if it failed or we were killed.
+const recall_delay = 5s
+
 // The answer to a driver's reply. `rides` are all of theirs so far, and `missed` are those that the
 // reply asked for and didn't get. A later receipt gives the outcome for each ride in `waiting`.
-// If the reply wasn't counted, `could_accept` has the rides of its offer.
+// If the reply wasn't counted, `could_accept` has the rides of its offer. `gone` are the missed
+// rides that the operator's changes put out of reach, for which the driver isn't called late.
 pub data Receipt {
   driver: DriverId,
   offer: Int,
@@ -15,6 +20,18 @@ pub data Receipt {
   missed: List<RideId>,
   waiting: List<RideId> = [],
   could_accept: List<RideId>? = none,
+  gone: List<RideId> = [],
+}
+
+// Tells a driver what the operator has changed. `rides` are all of theirs, as in a receipt.
+pub data Update { driver: DriverId, news: List<News>, rides: List<RideId> }
+
+pub type News = cancelled(RideId)
+
+pub fn News.ride(self) -> RideId {
+  match self {
+    :cancelled(ride) => ride
+  }
 }
 
 pub type Message =
@@ -22,6 +39,10 @@ pub type Message =
   | receipt(Receipt)
   | confirmation(ride: RideId, driver: DriverId)
   | warning(ride: RideId)
+  | update(Update)
+  | cancellation(ride: RideId)
+
+type Recipient = driver(DriverId) | passenger(RideId)
 
 // A letter keeps its number however often it's tried, so that the gateway can drop a repeat.
 pub data Letter { number: Int, message: Message, failed_at: Moment? = none }
@@ -29,10 +50,12 @@ pub data Letter { number: Int, message: Message, failed_at: Moment? = none }
 // `unreachable` means that the gateway will never deliver it. After `unknown` it may have.
 pub type Delivery = sent | unreachable | unknown
 
+// `recalled_at` has the last time that a letter to each person was recalled.
 pub type Outbox {
   pub readonly letters: List<Letter> = [],
   pub readonly undeliverable: List<Message> = [],
   last_number: Int = 0,
+  recalled_at: Map<Recipient, Moment> = Map(),
 }
   // No two letters share a number, and the next number is free.
   claim every letter in @letters { letter.number <= @last_number }
@@ -58,7 +81,7 @@ pub spec fn is_waiting(outbox: Outbox, letter: Letter) -> Bool {
   }
 }
 
-// Every receipt and notice is still waiting, unless its number is `settled`. An offer may be
+// Every letter is still waiting, unless its number is `settled`. An offer may be
 // dropped, since it ends.
 pub spec fn keeps_letters(was: Outbox, now: Outbox, settled: Int?) -> Bool {
   every letter in was.letters {
@@ -83,18 +106,20 @@ pub fn Outbox.post_receipts(edit self, receipts: [Receipt]) {
   }
 }
 
-// Returns at most `limit` letters to send at once, with those that haven't failed first. A driver's
-// letters go one at a time, or an old receipt could overtake a new one.
+// Returns at most `limit` letters to send at once, with those that haven't failed first. A person's
+// letters go one at a time, or an old one could arrive after a new one.
 pub fn Outbox.due(self, now: Moment, limit: Size) -> List<Letter> {
   claim every letter in result { @letters.has(letter) }
 
-  var drivers = Set<DriverId>(), ready = List<Letter>()
+  var recipients = Set<Recipient>(), ready = List<Letter>()
   for letter in @letters {
     if letter.message is :offer(offer) and offer.expires <= now { continue }
-    if letter.message.driver() is some(driver) and not drivers.add(driver) { continue }
+    recipient = letter.message.recipient()
+    if not recipients.add(recipient) { continue }
 
-    // A failure that seems to be in the future means that the clock was set back.
+    // A time that seems to be in the future means that the clock was set back.
     if letter.failed_at is some(at) and at <= now < at + retry_delay { continue }
+    if @recalled_at.get(recipient) is some(at) and at <= now < at + recall_delay { continue }
     ready.push(letter)
   }
 
@@ -112,6 +137,28 @@ pub fn Outbox.record(edit self, number: Int, delivery: Delivery, now: Moment) {
   }
 }
 
+// Removes and returns the undelivered messages that are untrue now that the ride has this holder.
+pub fn Outbox.recall(edit self, ride: RideId, holder: Holder, now: Moment) -> List<Message> {
+  listed = @undeliverable.filter(message => message.is_outdated_by(ride, holder))
+  waiting =
+    @letters.map(letter => letter.message).filter(message => message.is_outdated_by(ride, holder))
+  @undeliverable.retain(message => not message.is_outdated_by(ride, holder))
+  @letters.retain(letter => not letter.message.is_outdated_by(ride, holder))
+  for message in waiting { @recalled_at[message.recipient()] = now }
+  listed + waiting
+}
+
+// A change always ends the waits for its ride. An offer goes by its driver's open offer instead.
+fn Message.is_outdated_by(self, ride: RideId, holder: Holder) -> Bool {
+  match self {
+    :receipt(receipt) =>
+      receipt.waiting.has(ride) or receipt.rides.has(ride) != (holder == :accepted(receipt.driver))
+    :update(update) => update.rides.has(ride) != (holder == :accepted(update.driver))
+    :confirmation(about, _) | :warning(about) => about == ride
+    :offer(_) | :cancellation(_) => false
+  }
+}
+
 pub fn Outbox.has_offer_to(self, driver: DriverId) -> Bool {
   @letters.any(letter => letter.message.is_offer_to(driver))
 }
@@ -126,12 +173,12 @@ fn Message.is_offer_to(self, driver: DriverId) -> Bool {
   self is :offer(offer) and offer.driver == driver
 }
 
-// The driver that it goes to, or none if it goes to a passenger.
-fn Message.driver(self) -> DriverId? {
+fn Message.recipient(self) -> Recipient {
   match self {
-    :offer(offer) => offer.driver
-    :receipt(receipt) => receipt.driver
-    :confirmation(_, _) | :warning(_) => none
+    :offer(offer) => :driver(offer.driver)
+    :receipt(receipt) => :driver(receipt.driver)
+    :update(update) => :driver(update.driver)
+    :confirmation(ride, _) | :warning(ride) | :cancellation(ride) => :passenger(ride)
   }
 }
 

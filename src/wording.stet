@@ -1,11 +1,11 @@
 // Turns a message into what the gateway is sent: words for a person, and fields for an app.
 import json { Json }
-import ./outbox { Message, Receipt }
+import ./outbox { Message, News, Receipt, Update }
 import ./offers { Offer }
 import ./schedule { DriverId, RideId, Schedule }
 import ./stamp { Stamp }
 
-pub type Kind = offer | receipt | confirmation | warning
+pub type Kind = offer | receipt | confirmation | warning | update | cancellation
 
 pub data Envelope {
   kind: Kind,
@@ -33,6 +33,13 @@ pub fn envelope(schedule: Schedule, cutoff: Stamp, message: Message) -> Envelope
       rides: names(schedule, [ride]),
       text: "We're sorry: we have no driver for your ride {schedule.describe(ride)}. Please arrange another way to travel.",
     }
+    :update(update) => update_envelope(schedule, update)
+    :cancellation(ride) => Envelope {
+      kind: :cancellation,
+      to: schedule.rides[ride].phone,
+      rides: names(schedule, [ride]),
+      text: "Your ride {schedule.describe(ride)} has been cancelled.",
+    }
   }
 }
 
@@ -51,31 +58,27 @@ fn offer_envelope(schedule: Schedule, offer: Offer, expires: Stamp) -> Envelope 
   }
 }
 
-// A driver only learns who a passenger is once the ride is theirs.
 fn receipt_envelope(schedule: Schedule, receipt: Receipt) -> Envelope {
   rides = schedule.in_pickup_order(receipt.rides)
-  missed = names(schedule, receipt.missed)
+  late = names(schedule, receipt.missed.filter(ride => not receipt.gone.has(ride)))
+  gone = names(schedule, receipt.gone)
   waiting = names(schedule, receipt.waiting)
   var lines: List<Text> = [receipt_opening(schedule, receipt)]
-  if not missed.is_empty() { lines.push("It came too late for {missed.join(", ")}.") }
+  if not late.is_empty() { lines.push("It came too late for {late.join(", ")}.") }
+  if not gone.is_empty() { lines.push("No longer available: {gone.join(", ")}.") }
   if not waiting.is_empty() {
     lines.push("Not yours yet: {waiting.join(", ")}.")
     lines.push("Another driver has been asked, and we'll tell you the outcome.")
   }
 
-  lines.push(if rides.is_empty() { "You have no rides." } else { "These rides are yours:" })
-  for id in rides {
-    ride = schedule.rides[id]
-    lines.push("{schedule.describe(id)}, for {ride.passenger} ({ride.phone})")
-  }
-
+  lines.append(morning_lines(schedule, rides))
   Envelope {
     kind: :receipt,
     to: schedule.drivers[receipt.driver].phone,
     driver: schedule.drivers[receipt.driver].name,
     offer: receipt.offer,
     rides: names(schedule, rides),
-    missed,
+    missed: names(schedule, receipt.missed),
     waiting,
     text: lines.join("\n"),
   }
@@ -85,6 +88,37 @@ fn receipt_opening(schedule: Schedule, receipt: Receipt) -> Text {
   offered = receipt.could_accept else return "We have your answer to offer {receipt.offer}."
   "Your answer to offer {receipt.offer} wasn't counted, since it names a ride that isn't in it.\n"
     + "That offer has {names(schedule, offered).join(", ")}."
+}
+
+fn update_envelope(schedule: Schedule, update: Update) -> Envelope {
+  rides = schedule.in_pickup_order(update.rides)
+  lines = update.news.map(news => news_line(schedule, news)) + morning_lines(schedule, rides)
+  Envelope {
+    kind: :update,
+    to: schedule.drivers[update.driver].phone,
+    driver: schedule.drivers[update.driver].name,
+    rides: names(schedule, rides),
+    text: lines.join("\n"),
+  }
+}
+
+fn news_line(schedule: Schedule, news: News) -> Text {
+  match news {
+    :cancelled(ride) => "Ride {schedule.describe(ride)} has been cancelled."
+  }
+}
+
+// A driver only learns who a passenger is once the ride is theirs.
+fn morning_lines(schedule: Schedule, rides: [RideId]) -> List<Text> {
+  var lines: List<Text> = [
+    if rides.is_empty() { "You have no rides." } else { "These rides are yours:" },
+  ]
+  for id in rides {
+    ride = schedule.rides[id]
+    lines.push("{schedule.describe(id)}, for {ride.passenger} ({ride.phone})")
+  }
+
+  lines
 }
 
 fn confirmation_envelope(schedule: Schedule, ride: RideId, id: DriverId) -> Envelope {

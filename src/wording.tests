@@ -65,3 +65,32 @@ test "a notice goes to the ride's passenger" {
       + `"text":"We're sorry: we have no driver for your ride R2 at 1970-01-01 06:40, P1 to P0. `
       + `Please arrange another way to travel."}`
 }
+
+test "a receipt doesn't call a driver late for a ride that's gone" {
+  missed: List<RideId> = [RideId(0), RideId(2)]
+  receipt = Receipt { driver: DriverId(1), offer: 7, rides: [], missed, gone: [RideId(2)] }
+  expect sent(:receipt(receipt))
+    == `{"kind":"receipt","to":"d1","driver":"D1","offer":7,"rides":[],"missed":["R0","R2"],`
+      + `"waiting":[],"text":"We have your answer to offer 7.\nIt came too late for R0.\n`
+      + `No longer available: R2.\nYou have no rides."}`
+}
+
+test "an update says what changed, and lists the driver's morning in order" {
+  update = Update {
+    driver: DriverId(1),
+    news: [:cancelled(RideId(2))],
+    rides: [RideId(0), RideId(1)],
+  }
+
+  expect sent(:update(update))
+    == `{"kind":"update","to":"d1","driver":"D1","rides":["R1","R0"],`
+      + `"text":"Ride R2 at 1970-01-01 06:40, P1 to P0 has been cancelled.\nThese rides are yours:\n`
+      + `R1 at 1970-01-01 05:00, P1 to P0, for Passenger 1 (p1)\n`
+      + `R0 at 1970-01-01 05:40, P0 to P1, for Passenger 0 (p0)"}`
+}
+
+test "a cancellation goes to the ride's passenger" {
+  expect sent(:cancellation(RideId(2)))
+    == `{"kind":"cancellation","to":"p2","rides":["R2"],`
+      + `"text":"Your ride R2 at 1970-01-01 06:40, P1 to P0 has been cancelled."}`
+}
