@@ -25,7 +25,8 @@ data Call { kind: Text, at: Moment }
 data Answer { at: Moment, driver: Text, accept: List<Text>, body: Text }
 
 // `messages` are by idempotency key. `owners` has the driver who was named for each ride. A page of
-// replies is chosen as it's asked for, and then takes `page_delay` to arrive.
+// replies is chosen as it's asked for, and then takes `page_delay` to arrive. `changed` has the
+// rides that the operator will change, about which a message may contradict an earlier one.
 pub shared type FakeGateway {
   pub messages: Map<Text, Posted> = Map(),
   pub dead_phones: List<Text> = [],
@@ -34,6 +35,7 @@ pub shared type FakeGateway {
   pub has_stuck_pages: Bool = false,
   pub page_delay: Duration = 0s,
   pub earliest_answer: Moment = Moment.epoch(),
+  pub changed: List<Text> = [],
   now: Moment = Moment.epoch(),
   calls: List<Call> = [],
   habits: Map<Text, Habit> = Map(),
@@ -75,6 +77,7 @@ pub fn FakeGateway.notices(self) -> List<Text> {
     .filter_map(message => match message.kind {
       "confirmation" => "{message.to} {message.driver}"
       "warning" => "{message.to} warned"
+      "cancellation" => "{message.to} cancelled"
       else => none
     })
     .sorted()
@@ -82,6 +85,14 @@ pub fn FakeGateway.notices(self) -> List<Text> {
 
 pub fn FakeGateway.receipts_to(self, driver: Str) -> List<Posted> {
   @messages.values().filter(message => message.kind == "receipt" and message.driver == driver)
+}
+
+// Each message to the phone, in order, as its kind, its driver and its rides.
+pub fn FakeGateway.told(self, phone: Str) -> List<Text> {
+  @messages.values().filter(message => message.to == phone).map(message => {
+    missed = message.missed.map(ride => "-{ride}") + message.waiting.map(ride => "{ride}?")
+    ([message.kind, message.driver] + message.rides + missed).filter(word => word != "").join(" ")
+  })
 }
 
 // The rides that drivers have been told are theirs.
@@ -147,12 +158,17 @@ fn FakeGateway.post(edit self, request: PeerRequest) -> FakeResponse {
 }
 
 fn FakeGateway.check(edit self, message: Posted) {
-  if message.kind is "confirmation" | "warning" {
-    expect not @messages.any((_, earlier) => earlier.to == message.to)
+  if message.kind is "confirmation" | "warning" | "cancellation" {
+    may_follow = message.rides.all(ride => @changed.has(ride))
+    expect not @messages.any((_, earlier) => {
+      earlier.to == message.to and (earlier.kind == "cancellation" or not may_follow)
+    })
   }
 
   for ride in message.rides {
-    if message.kind is "receipt" | "confirmation" {
+    if @changed.has(ride) { continue }
+    expect message.kind != "cancellation"
+    if message.kind is "receipt" | "update" | "confirmation" {
       expect @answers.any(
         said => said.at <= @now and said.driver == message.driver and said.accept.has(ride)
       )

@@ -5,7 +5,9 @@ import ./evening { Evening }
 import ./input { BadInput }
 import ./schedule { Schedule }
 import ./stamp { Stamp }
-import ./store
+import ./store { Store }
+
+const not_begun = "no evening has begun in this folder"
 
 pub fn read_schedule(folder: Path) -> Schedule {
   input.parse(
@@ -22,6 +24,26 @@ fn read_csv(path: Path) -> Text {
 // Returns none if no evening has begun in this folder.
 pub fn read_evening(folder: Path) -> Evening? {
   store.load(folder) catch io.Error(e) { fail refusal("{e}") }
+}
+
+pub fn read_begun_evening(folder: Path) -> Evening {
+  read_evening(folder) else fail refusal(not_begun)
+}
+
+// Waits for a turn at the evening. A folder that has none is left as it is.
+pub fn open_to_change(folder: Path) -> Store {
+  {
+    if not store.has_evening(folder) { fail refusal(not_begun) }
+    Store.open(folder)
+  } catch io.Error(e) {
+    fail refusal(
+      if e.reason is :busy {
+        "another command is holding this folder, so nothing was changed"
+      } else {
+        "{e}"
+      }
+    )
+  }
 }
 
 // Returns the evening that's saved in the folder, or else a new one from its CSV files.

@@ -10,7 +10,7 @@ import ./folder { refusal }
 import ./input { BadInput }
 import ./linking
 import ./report
-import ./requests
+import ./requests { Request }
 import ./stamp { Stamp }
 import ./store { Store }
 
@@ -53,6 +53,7 @@ claim never uses files except [
   files.read,
   Store.open,
   Store.open_to_dispatch,
+  Store.has_running_dispatch,
   Store.take_turn_back,
   Store.save,
 ]
@@ -64,7 +65,8 @@ type Command =
   | plan(folder: cli.File)  // show the runs that would be offered first, and send nothing
   // offer the rides until the cutoff, and tell the passengers
   | dispatch(folder: cli.File, Dispatch)
-  | status(folder: cli.File)           // show who holds each ride, even while a dispatch is running
+  | status(folder: cli.File)  // show who holds each ride, even while a dispatch is running
+  | cancel(folder: cli.File, ride: Text)  // end a ride for good, and tell its passenger and driver
   | who(folder: cli.File, ride: Text)  // list the drivers who could take a ride
 
 data Dispatch {
@@ -123,14 +125,28 @@ fn dispatch(path: Path, options: Dispatch) -> Outcome {
 }
 
 fn status(path: Path) -> Outcome {
-  tonight = folder.read_evening(path) else fail refusal("no evening has begun in this folder")
+  tonight = folder.read_begun_evening(path)
   io.write_stdout(report.evening_text(tonight))
   outcome_of(tonight)
 }
 
+fn change(path: Path, request: Request) -> Outcome {
+  var saved = folder.open_to_change(path)
+  var tonight = folder.read_begun_evening(path)
+  tonight.apply(request.change_to(tonight.board), Clock.now())
+  needs_dispatch = not tonight.outbox.letters.is_empty() and not saved.has_running_dispatch()
+
+  // Even a change that was already made is saved, since its command may have been cut short.
+  saved.save(tonight)
+  saved.close()
+  advice = if needs_dispatch { "Run dispatch again to send the messages.\n" } else { "" }
+  io.write_stdout(request.done_line() + advice)
+  if needs_dispatch { :unfinished } else { :done }
+}
+
 fn who(path: Path, name: Str) -> Outcome {
   rides = folder.read_evening(path)?.board else Board.new(folder.read_schedule(path))
-  ride = requests.ride_named(rides, name)
+  ride = requests.live_ride_named(rides, name)
   drivers = rides.stand_ins(ride, Clock.now())
   io.write_stdout(report.stand_ins_text(rides, ride, drivers))
   if drivers.is_empty() { :nobody_fits } else { :done }
@@ -153,6 +169,7 @@ fn run(command: Command) -> Outcome {
     :plan(place) => plan(place.path())
     :dispatch(place, options) => dispatch(place.path(), options)
     :status(place) => status(place.path())
+    :cancel(place, ride) => change(place.path(), :cancel(ride))
     :who(place, ride) => who(place.path(), ride)
   }
 }

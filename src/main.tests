@@ -930,8 +930,8 @@ test "who goes by each driver's hours to the minute, and by the clock" {
   })
 }
 
-// Mia and Noor are based in Town. R1 is at 05:00 and R2 at 07:00, both from Town to Airport. Mia is
-// offered those two first.
+// Mia and Noor are based in Town. R1 is at 05:00 and R2 at 07:00, both from Town to Airport. With
+// no other rides, R1 is offered to Mia first, and R2 to Noor.
 fn with_mia_and_noor(scene: fn(), more_rides: [Text] = []) {
   with_tool(() => {
     both = [ride_row(1, "05:00", "Town", "Airport"), ride_row(2, "07:00", "Town", "Airport")]
@@ -959,6 +959,116 @@ test "who counts a driver's other rides, and leaves out the ride's own driver" {
 
     expect run_command("who day {each("R1", "R4")}")
       == CommandResult { stdout: "Noor (+15550202) adds 0 min empty\n" }
+  })
+}
+
+// ## Cancelling
+
+const mia = "+15550201"
+const first_passenger = "+15550101"
+
+fn done(line: Str) -> CommandResult { CommandResult { stdout: "{line}\n" } }
+
+fn done_but_unsent(line: Str) -> CommandResult {
+  CommandResult { exit_code: 3, stdout: "{line}\nRun dispatch again to send the messages.\n" }
+}
+
+// Returns 8 seconds into an evening in which the operator will change R1. Noor refuses every offer.
+fn start_with_mia_accepting(after: Duration = 1s) -> HostProcess {
+  Peers.changed = ["R1"]
+  Peers.set_habit("Mia", ["R1", "R2"], after)
+  Peers.set_habit("Noor", [], 1s)
+  running = start_command(dispatch_day)
+  wait(8s)
+  running
+}
+
+fn finish_with_mia_accepting() { expect start_with_mia_accepting().wait_for_exit(1m) == 0 }
+
+test "a cancelled ride's passenger and driver are told at once, and the report sets it apart" {
+  with_mia_and_noor(() => {
+    running = start_with_mia_accepting()
+    expect run_command("cancel day R1") == done("Cancelled R1.")
+    wait(1.5s)
+    expect Peers.told(first_passenger) == ["cancellation R1"]
+    expect Peers.told(mia).last_items(2) == ["receipt Mia R1 R2", "update Mia R2"]
+
+    sent = Peers.messages.size
+    expect run_command("cancel day R1") == done("Cancelled R1.")
+    expected = """
+      Mia (0 min empty):
+        R2 at 2027-03-02 07:00, Town to Airport
+      Cancelled:
+        R1 at 2027-03-02 05:00, Town to Airport
+      Covered 1 of 1 ride, with 0 min of empty driving.
+
+      """
+    expect running.wait_for_exit(1m) == 0 and running.stdout() == expected
+    expect Peers.notices() == ["+15550101 cancelled", "+15550102 Mia"]
+      and Peers.messages.size == sent + 1
+
+    saved = read_file_bytes("day/evening.state")
+    expect run_command("cancel day R1") == done("Cancelled R1.")
+    expect read_file_bytes("day/evening.state") == saved
+    expect run_command("who day R1") == refused("R1 has been cancelled")
+  })
+}
+
+test "an answer in time misses a ride that was cancelled, and gets the rest of its offer" {
+  with_mia_and_noor(() => {
+    write_drivers([("Mia", "Town", "04:00", "09:00")])
+    running = start_with_mia_accepting(after: 9s)
+    expect run_command("cancel day R1") == done("Cancelled R1.")
+    expect run_command("status day").stdout.starts_with("Offered to Mia:\n  R2 at")
+    expect running.wait_for_exit(1m) == 0 and Peers.offers() == ["Mia R1 R2"]
+    expect Peers.told(mia)[1..] == ["receipt Mia R2 -R1"]
+    expect not Peers.receipts_to("Mia")[0].text.contains("late")
+  })
+}
+
+test "with no dispatch running, a change says to run one, and that sends its messages" {
+  with_four_rides_finished(() => {
+    Peers.changed = ["R3"]
+    for _ in 0..2 {
+      expect run_command("cancel day R3") == done_but_unsent("Cancelled R3.")
+    }
+
+    again = run_command(dispatch_day)
+    expect again.exit_code == 1 and Peers.told("+15550103") == ["warning R3", "cancellation R3"]
+    expect again.stdout.ends_with(
+      "No driver:\n  R4 at 2027-03-02 05:59, Town to Airport\nCancelled:\n"
+        + "  R3 at 2027-03-02 06:00, Airport to Town\nCovered 2 of 3 rides, with 30 min of empty driving.\n"
+    )
+  })
+}
+
+test "a cancellation outlasts a dispatch that's killed at once, and is sent once" {
+  with_mia_and_noor(() => {
+    running = start_with_mia_accepting()
+    expect run_command("cancel day R1").exit_code == 0
+    wait(each(0s, 500ms, 1s))
+    if each(true, false) { running.signal(:kill) } else { power_loss() }
+    expect run_command(dispatch_day).stdout.contains("Cancelled:\n  R1")
+    expect Peers.told(first_passenger) == ["cancellation R1"]
+  })
+}
+
+test "a change is refused if no evening has begun, or if it names no ride" {
+  with_mia_and_noor(() => {
+    expect run_command("cancel {each("day", "nowhere")} R2")
+      == refused("no evening has begun in this folder")
+    finish_with_mia_accepting()
+    expect run_command("cancel day R9") == refused("there's no ride R9")
+  })
+}
+
+test "an evening that an earlier version saved can be changed" {
+  with_tool(() => {
+    restore_waiting_state()
+    Peers.changed = ["R1"]
+    expect run_command("cancel day R1") == done_but_unsent("Cancelled R1.")
+    expect run_command(dispatch_day).exit_code == 1 and receipts_to("Xan") == ["missed R1"]
+    expect Peers.notices() == ["+101 cancelled", "+102 warned"]
   })
 }
 

@@ -6,8 +6,14 @@ import ./offers { Offer }
 import ./schedule { DriverId, RideId, Schedule }
 import ./wording
 
-// Lists each driver's rides, the open offers, the rides that are in neither, and the totals.
-pub fn runs_text(schedule: Schedule, runs: [Run], open: [Offer] = []) -> Text {
+// Lists each driver's rides, the open offers, the rides with no driver, those that were cancelled,
+// and the totals.
+pub fn runs_text(
+  schedule: Schedule,
+  runs: [Run],
+  open: [Offer] = [],
+  cancelled: Set<RideId> = Set(),
+) -> Text {
   var text = "", total_empty = 0, covered = Set<RideId>()
   for run in runs {
     empty = linking.empty_minutes(schedule, run.driver, run.rides)
@@ -25,9 +31,11 @@ pub fn runs_text(schedule: Schedule, runs: [Run], open: [Offer] = []) -> Text {
     offered.extend(rides)
   }
 
-  left = schedule.ride_ids().filter(ride => not covered.has(ride) and not offered.has(ride))
+  booked = schedule.ride_ids().filter(ride => not cancelled.has(ride))
+  left = booked.filter(ride => not covered.has(ride) and not offered.has(ride))
   text += section(schedule, "No driver", left)
-  total = schedule.rides.size.with_noun("ride", "rides")
+  text += section(schedule, "Cancelled", cancelled.keys())
+  total = booked.size.with_noun("ride", "rides")
   text
     + "Covered {covered.size.with_commas()} of {total}, with {total_empty.with_commas()} min of empty driving.\n"
 }
@@ -40,7 +48,8 @@ pub fn evening_text(evening: Evening) -> Text {
     if rides.is_empty() { none } else { Run { driver, rides } }
   })
 
-  var text = runs_text(schedule, runs, evening.offers.open())
+  cancelled = Set.of(evening.board.rides_with(:cancelled))
+  var text = runs_text(schedule, runs, evening.offers.open(), cancelled)
   if not evening.is_closed {
     text += "The passengers haven't been told. The cutoff is at {evening.cutoff.local()}.\n"
   }

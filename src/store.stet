@@ -56,6 +56,12 @@ pub fn Store.open_to_dispatch(folder: Path) -> Store {
   store
 }
 
+// The answer holds for this turn, unless the dispatch is stopped.
+pub fn Store.has_running_dispatch(self) -> Bool {
+  _ = lock_file("{@folder}/dispatch.lock", 0s) catch io.Error { reason: :busy, .. } { return true }
+  false
+}
+
 // A dispatch stops counting as one before it gives up its last turn, or a change could leave its
 // messages to a dispatch that had finished.
 pub fn Store.close(take self) { @dispatching = none }
@@ -95,6 +101,8 @@ pub fn Store.save(edit self, evening: Evening) {
   io.save("{@folder}/evening.state", contents)
   @written = contents
 }
+
+pub fn has_evening(folder: Path) -> Bool { io.exists("{folder}/evening.state") }
 
 // Returns none if no evening has begun in this folder.
 pub fn load(folder: Path) -> Evening? { decode(try read_file(folder)) }
