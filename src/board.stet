@@ -17,10 +17,17 @@ pub type Obstacle = starts_later | ends_earlier | too_far | clash(RideId)
 
 // What the operator does to a ride.
 pub data Change { ride: RideId, action: Action }
-pub type Action = cancel
+pub type Action = cancel | release(DriverId)
 
-// `holders` has one entry for each of the schedule's rides, in their order.
-pub type Board { pub readonly schedule: Schedule, pub readonly holders: List<Holder> }
+pub type Refusal = cancelled | not_theirs(DriverId)
+
+// `holders` has one entry for each of the schedule's rides, in their order. `releases` has each
+// ride that has ever been taken from a driver, with that driver.
+pub type Board {
+  pub readonly schedule: Schedule,
+  pub readonly holders: List<Holder>,
+  pub readonly releases: Set<(RideId, DriverId)> = Set(),
+}
   claim @holders.size == @schedule.rides.size
 
   // A driver holds no ride outside their hours.
@@ -66,9 +73,15 @@ pub fn Board.rides_with(self, holder: Holder) -> List<RideId> {
   @schedule.ride_ids().filter(ride => @holder(ride) == holder)
 }
 
-// Whether nobody holds the ride, and it fits the driver's hours and all their other rides.
+pub fn Board.was_released(self, driver: DriverId, ride: RideId) -> Bool {
+  @releases.has((ride, driver))
+}
+
+// Whether nobody holds the ride, it was never taken from the driver, and it fits their hours and
+// all their other rides.
 pub fn Board.is_open_to(self, driver: DriverId, ride: RideId) -> Bool {
   @holder(ride) is :nobody
+    and not @was_released(driver, ride)
     and @schedule.is_in_hours(driver, ride)
     and every other, holder in @holders {
       holder.driver() != driver or @schedule.can_share_driver(ride, RideId(other))
@@ -102,10 +115,12 @@ pub spec fn Board.fits(self, driver: DriverId, ride: RideId) -> Bool {
   }
 }
 
-// The drivers who could take the ride over, in the schedule's order.
+// The drivers who could take the ride over and have never had it, in the schedule's order.
 pub fn Board.stand_ins(self, ride: RideId, now: Moment) -> List<DriverId> {
   @schedule.driver_ids().filter(driver => {
-    @holder(ride) != :accepted(driver) and @obstacles(driver, ride, now).is_empty()
+    @holder(ride) != :accepted(driver)
+      and not @was_released(driver, ride)
+      and @obstacles(driver, ride, now).is_empty()
   })
 }
 
@@ -156,8 +171,16 @@ pub fn Board.withdraw_all(edit self) {
 }
 
 pub fn Board.apply(edit self, change: Change) {
-  @holders[Int(change.ride)] = match change.action {
-    :cancel => :cancelled
+  ride = change.ride
+  was = @holder(ride)
+  match change.action {
+    :cancel => @holders[Int(ride)] = :cancelled
+    :release(driver) => {
+      if was is :cancelled { fail Refusal.cancelled }
+      if was != :accepted(driver) { fail Refusal.not_theirs(driver) }
+      @holders[Int(ride)] = :nobody
+      @releases.add((ride, driver))
+    }
   }
 }
 

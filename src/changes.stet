@@ -13,8 +13,19 @@ pub fn Evening.apply(edit self, change: Change, now: Moment) {
   untrue = @outbox.recall(ride, holder, now)
   @settle_waits(now)
   @replace_receipts(untrue)
-  if was is :accepted(driver) { @post_update(driver, :cancelled(ride), untrue) }
-  @outbox.post(:cancellation(ride))
+  if was is :accepted(driver) {
+    @post_update(
+      driver,
+      if holder is :cancelled { :cancelled(ride) } else { :released(ride) },
+      untrue,
+    )
+  }
+
+  if holder is :cancelled {
+    @outbox.post(:cancellation(ride))
+  } else if @is_closed {
+    @outbox.post(notice_for(ride, holder))
+  }
 }
 
 // An offer that hasn't gone out is posted again, since a key must always carry the same message.

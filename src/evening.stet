@@ -3,7 +3,7 @@
 part changes
 
 import bytes { Bytes }
-import ./board { Board, Change, keeps_acceptances }
+import ./board { Board, Change, Holder, keeps_acceptances }
 import ./linking { Run }
 import ./offers { Offer, Offers, Reply, keeps_offers }
 import ./outbox {
@@ -226,12 +226,14 @@ pub fn Evening.hear(edit self, reply: Reply?, now: Moment) -> Bool {
     (old @waits).has(wait) or @asks_for(reply, wait.driver, wait.ride)
   }
 
-  // One who asks for a ride that's on offer to someone else does wait for it.
+  // One who asks for a ride that's on offer to someone else does wait for it, unless they were
+  // released from it.
   claim every ride, holder in @board.holders {
     every driver: DriverId {
       if result
           and holder is :offered(other)
           and other != driver
+          and not @board.was_released(driver, RideId(ride))
           and @asks_for(reply, driver, RideId(ride)) {
         waits_for(@waits, driver, ride)
       }
@@ -298,7 +300,8 @@ pub fn Evening.hear(edit self, reply: Reply?, now: Moment) -> Bool {
   true
 }
 
-// Has the offer's driver wait for each wanted ride that's on offer to someone else.
+// Has the offer's driver wait for each wanted ride that's on offer to someone else, and that they
+// could win.
 fn add_waits(edit waits: List<Wait>, board: Board, offer: Offer, wanted: [RideId]) {
   for done, ride in wanted {
     invariant every wait in old waits { waits.has(wait) }
@@ -311,11 +314,14 @@ fn add_waits(edit waits: List<Wait>, board: Board, offer: Offer, wanted: [RideId
     }
 
     invariant every earlier in wanted[..done] {
-      if board.holders.get(Int(earlier)) is some(:offered(other)) and other != offer.driver {
+      if board.holders.get(Int(earlier)) is some(:offered(other))
+          and other != offer.driver
+          and not board.was_released(offer.driver, earlier) {
         waits_for(waits, offer.driver, Int(earlier))
       }
     }
 
+    if board.was_released(offer.driver, ride) { continue }
     if board.holder(ride) is :offered(other) and other != offer.driver {
       waits.push_unique(Wait { driver: offer.driver, offer: offer.number, ride })
     }
@@ -342,7 +348,9 @@ fn Evening.receipt_for(self, driver: DriverId, offer: Int, wanted: [RideId]) -> 
 }
 
 fn Evening.is_gone(self, driver: DriverId, ride: RideId) -> Bool {
-  @board.holder(ride) is :cancelled or @offers.was_taken_out(driver, ride)
+  @board.holder(ride) is :cancelled
+    or @board.was_released(driver, ride)
+    or @offers.was_taken_out(driver, ride)
 }
 
 // Ends the waits for rides that are no longer on offer. Each is tried as a late acceptance,
@@ -505,15 +513,12 @@ pub fn Evening.close(edit self, now: Moment, had_unread_replies: Bool) {
         == if other < done and @board.holders[other] is not :cancelled { 1 } else { 0 }
     }
 
-    if @board.holder(ride) is :cancelled { continue }
-    @outbox.post(
-      if @board.holder(ride) is :accepted(driver) {
-        :confirmation(ride, driver)
-      } else {
-        :warning(ride)
-      }
-    )
+    if @board.holder(ride) is not :cancelled { @outbox.post(notice_for(ride, @board.holder(ride))) }
   }
+}
+
+fn notice_for(ride: RideId, holder: Holder) -> Message {
+  if holder is :accepted(driver) { :confirmation(ride, driver) } else { :warning(ride) }
 }
 
 spec fn notice_count(outbox: Outbox, ride: RideId) -> Int {

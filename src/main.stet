@@ -67,6 +67,7 @@ type Command =
   | dispatch(folder: cli.File, Dispatch)
   | status(folder: cli.File)  // show who holds each ride, even while a dispatch is running
   | cancel(folder: cli.File, ride: Text)  // end a ride for good, and tell its passenger and driver
+  | release(folder: cli.File, ride: Text, driver: Text)  // take a ride from its driver
   | who(folder: cli.File, ride: Text)  // list the drivers who could take a ride
 
 data Dispatch {
@@ -130,10 +131,14 @@ fn status(path: Path) -> Outcome {
   outcome_of(tonight)
 }
 
-fn change(path: Path, request: Request) -> Outcome {
+fn make_change(path: Path, request: Request) -> Outcome {
   var saved = folder.open_to_change(path)
   var tonight = folder.read_begun_evening(path)
-  tonight.apply(request.change_to(tonight.board), Clock.now())
+  change = request.change_in(tonight.board.schedule)
+  tonight.apply(change, Clock.now()) catch reason {
+    fail refusal(requests.refusal_text(tonight.board, change.ride, reason))
+  }
+
   needs_dispatch = not tonight.outbox.letters.is_empty() and not saved.has_running_dispatch()
 
   // Even a change that was already made is saved, since its command may have been cut short.
@@ -146,7 +151,11 @@ fn change(path: Path, request: Request) -> Outcome {
 
 fn who(path: Path, name: Str) -> Outcome {
   rides = folder.read_evening(path)?.board else Board.new(folder.read_schedule(path))
-  ride = requests.live_ride_named(rides, name)
+  ride = requests.ride_named(rides.schedule, name)
+  if rides.holder(ride) is :cancelled {
+    fail refusal(requests.refusal_text(rides, ride, :cancelled))
+  }
+
   drivers = rides.stand_ins(ride, Clock.now())
   io.write_stdout(report.stand_ins_text(rides, ride, drivers))
   if drivers.is_empty() { :nobody_fits } else { :done }
@@ -169,7 +178,8 @@ fn run(command: Command) -> Outcome {
     :plan(place) => plan(place.path())
     :dispatch(place, options) => dispatch(place.path(), options)
     :status(place) => status(place.path())
-    :cancel(place, ride) => change(place.path(), :cancel(ride))
+    :cancel(place, ride) => make_change(place.path(), :cancel(ride))
+    :release(place, ride, driver) => make_change(place.path(), :release(ride, driver))
     :who(place, ride) => who(place.path(), ride)
   }
 }

@@ -1072,6 +1072,73 @@ test "an evening that an earlier version saved can be changed" {
   })
 }
 
+// ## Releasing
+
+test "a released ride is offered to others, and its driver's reply doesn't win it back" {
+  repeat_after = each(0s, 4s, 20s)  // R1 is then free, on offer to Noor, or free again.
+  with_mia_and_noor(() => {
+    running = start_with_mia_accepting()
+    Peers.set_habit("Noor", [], 5s)
+    expect run_command("release day R1 Noor") == refused("Noor doesn't have R1")
+    expect run_command("release day R1 Mia") == done("Released R1 from Mia.")
+    expect run_command("release day R1 Mia") == refused("Mia doesn't have R1")
+    wait(repeat_after)
+    Peers.add_reply("Mia", 1, ["R1"])
+
+    expect running.wait_for_exit(1m) == 1 and Peers.told(first_passenger) == ["warning R1"]
+    expect Peers.times_of("warning").all(time => is_just_after(time, from_cutoff(0s)))
+    expect Peers.offers() == ["Mia R1", "Mia R2", "Noor R1", "Noor R2"]
+    expect Peers.told(mia).last_items(2) == ["update Mia R2", "receipt Mia R2 -R1"]
+    expect run_command("who day R1").stdout == "Noor (+15550202) adds 0 min empty\n"
+  })
+}
+
+test "a release is refused for an unknown driver, or a ride that's only offered or is cancelled" {
+  with_mia_and_noor(() => {
+    _ = start_with_mia_accepting(after: 9s)
+    expect run_command("release day R1 Max") == refused("there's no driver Max")
+    expect run_command("release day R1 Mia") == refused("Mia doesn't have R1")
+    expect run_command("cancel day R1").exit_code == 0
+    expect run_command("release day R1 Mia") == refused("R1 has been cancelled")
+  })
+}
+
+test "a release after the notices warns the passenger" {
+  with_mia_and_noor(() => {
+    finish_with_mia_accepting()
+    expect run_command("release day R1 Mia") == done_but_unsent("Released R1 from Mia.")
+    expect run_command(dispatch_day).exit_code == 1 and Peers.told(mia).last() == "update Mia R2"
+    expect Peers.told(first_passenger) == ["confirmation Mia R1", "warning R1"]
+  })
+}
+
+test "a confirmation that keeps failing is never delivered once its ride is released" {
+  with_mia_and_noor(() => {
+    running = start_with_mia_accepting()
+    Peers.has_broken_messages = true
+    wait(80s)
+    expect run_command("release day R1 Mia") == done("Released R1 from Mia.")
+    tries = Peers.times_of("confirmation").size
+    Peers.has_broken_messages = false
+    expect running.wait_for_exit(1m) == 1 and Peers.told(first_passenger) == ["warning R1"]
+    expect Peers.times_of("confirmation").size == tries + 1  // That one is R2's.
+  })
+}
+
+test "a confirmation that can't be delivered is no longer listed once its ride is released" {
+  with_mia_and_noor(() => {
+    Peers.dead_phones = [first_passenger]
+    running = start_with_mia_accepting()
+    expect running.wait_for_exit(1m) == 3 and running.stdout().contains("will drive you")
+
+    expect run_command("release day R1 Mia").exit_code == 3
+    expect not run_command("status day").stdout.contains("will drive you")
+    Peers.dead_phones = []
+    expect run_command(dispatch_day).exit_code == 1
+      and Peers.told(first_passenger) == ["warning R1"]
+  })
+}
+
 // ## Evenings that earlier versions saved
 
 // Saved 6 seconds into `dispatch_day`, with the layout in saved/0003. Xan has taken R1 and R3, but

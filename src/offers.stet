@@ -115,7 +115,9 @@ pub fn Offers.next_runs(self, board: Board, now: Moment) -> List<Run> {
       .filter(driver => @standings[driver].silences == silences)
       .map(driver => Candidate { driver, accepted: board.rides_with(:accepted(driver)) })
     linked = linking.link(schedule, free, candidates, (driver, ride) => {
-      not @standings[driver].passed.has(ride) and schedule.can_reach(driver, ride, now)
+      not @standings[driver].passed.has(ride)
+        and not board.was_released(driver, ride)
+        and schedule.can_reach(driver, ride, now)
     })
 
     taken = Set.of(linked.flat_map(run => run.rides))

@@ -1,32 +1,44 @@
 // Reads what the operator typed about a ride, and words the answers.
-import ./board { Board, Change }
+import ./board { Board, Change, Refusal }
 import ./folder { refusal }
-import ./schedule { RideId }
+import ./schedule { DriverId, RideId, Schedule }
 
 // A change, with its ride and driver by name.
-pub type Request = cancel(ride: Text)
+pub type Request = cancel(ride: Text) | release(ride: Text, driver: Text)
 
-pub fn Request.change_to(self, board: Board) -> Change {
+pub fn Request.change_in(self, schedule: Schedule) -> Change {
   match self {
-    :cancel(ride) => Change { ride: ride_named(board, ride), action: :cancel }
+    :cancel(ride) => Change { ride: ride_named(schedule, ride), action: :cancel }
+    :release(ride, driver) => Change {
+      ride: ride_named(schedule, ride),
+      action: :release(driver_named(schedule, driver)),
+    }
   }
 }
 
 pub fn Request.done_line(self) -> Text {
   match self {
     :cancel(ride) => "Cancelled {ride}.\n"
+    :release(ride, driver) => "Released {ride} from {driver}.\n"
   }
 }
 
-// Refuses a cancelled ride too.
-pub fn live_ride_named(board: Board, name: Str) -> RideId {
-  ride = ride_named(board, name)
-  if board.holder(ride) is :cancelled { fail refusal("{name} has been cancelled") }
-  ride
+pub fn refusal_text(board: Board, ride: RideId, reason: Refusal) -> Text {
+  name = board.schedule.rides[ride].name
+  match reason {
+    :cancelled => "{name} has been cancelled"
+    :not_theirs(driver) => "{board.schedule.drivers[driver].name} doesn't have {name}"
+  }
 }
 
-fn ride_named(board: Board, name: Str) -> RideId {
-  at = board.schedule.rides.find_where(ride => ride.name == name)
+pub fn ride_named(schedule: Schedule, name: Str) -> RideId {
+  at = schedule.rides.find_where(ride => ride.name == name)
     else fail refusal("there's no ride {name}")
   RideId(at)
+}
+
+fn driver_named(schedule: Schedule, name: Str) -> DriverId {
+  at = schedule.drivers.find_where(driver => driver.name == name)
+    else fail refusal("there's no driver {name}")
+  DriverId(at)
 }

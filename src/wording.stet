@@ -105,6 +105,7 @@ fn update_envelope(schedule: Schedule, update: Update) -> Envelope {
 fn news_line(schedule: Schedule, news: News) -> Text {
   match news {
     :cancelled(ride) => "Ride {schedule.describe(ride)} has been cancelled."
+    :released(ride) => "Ride {schedule.describe(ride)} is no longer yours."
   }
 }
 
