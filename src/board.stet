@@ -17,9 +17,9 @@ pub type Obstacle = starts_later | ends_earlier | too_far | clash(RideId)
 
 // What the operator does to a ride.
 pub data Change { ride: RideId, action: Action }
-pub type Action = cancel | release(DriverId)
+pub type Action = cancel | release(DriverId) | assign(DriverId)
 
-pub type Refusal = cancelled | not_theirs(DriverId)
+pub type Refusal = cancelled | not_theirs(DriverId) | ruled_out(DriverId, List<Obstacle>)
 
 // `holders` has one entry for each of the schedule's rides, in their order. `releases` has each
 // ride that has ever been taken from a driver, with that driver.
@@ -170,16 +170,23 @@ pub fn Board.withdraw_all(edit self) {
   @holders = @holders.map(holder => if holder is :offered(_) { :nobody } else { holder })
 }
 
-pub fn Board.apply(edit self, change: Change) {
+pub fn Board.apply(edit self, change: Change, now: Moment) {
   ride = change.ride
   was = @holder(ride)
+  if was is :cancelled and change.action is not :cancel { fail Refusal.cancelled }
   match change.action {
     :cancel => @holders[Int(ride)] = :cancelled
     :release(driver) => {
-      if was is :cancelled { fail Refusal.cancelled }
       if was != :accepted(driver) { fail Refusal.not_theirs(driver) }
       @holders[Int(ride)] = :nobody
       @releases.add((ride, driver))
+    }
+    :assign(driver) => {
+      if was == :accepted(driver) { return }
+      obstacles = @obstacles(driver, ride, now)
+      if not obstacles.is_empty() { fail Refusal.ruled_out(driver, obstacles) }
+      @holders[Int(ride)] = :accepted(driver)
+      if was is :accepted(other) { @releases.add((ride, other)) }
     }
   }
 }

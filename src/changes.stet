@@ -5,7 +5,7 @@ part of evening
 pub fn Evening.apply(edit self, change: Change, now: Moment) {
   ride = change.ride
   was = @board.holder(ride)
-  @board.apply(change)
+  @board.apply(change, now)
   holder = @board.holder(ride)
   if holder == was { return }
 
@@ -21,6 +21,7 @@ pub fn Evening.apply(edit self, change: Change, now: Moment) {
     )
   }
 
+  if holder is :accepted(driver) { @post_update(driver, :assigned(ride), untrue) }
   if holder is :cancelled {
     @outbox.post(:cancellation(ride))
   } else if @is_closed {

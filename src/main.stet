@@ -68,6 +68,8 @@ type Command =
   | status(folder: cli.File)  // show who holds each ride, even while a dispatch is running
   | cancel(folder: cli.File, ride: Text)  // end a ride for good, and tell its passenger and driver
   | release(folder: cli.File, ride: Text, driver: Text)  // take a ride from its driver
+  // record an acceptance that was given by phone
+  | assign(folder: cli.File, ride: Text, driver: Text)
   | who(folder: cli.File, ride: Text)  // list the drivers who could take a ride
 
 data Dispatch {
@@ -180,6 +182,7 @@ fn run(command: Command) -> Outcome {
     :status(place) => status(place.path())
     :cancel(place, ride) => make_change(place.path(), :cancel(ride))
     :release(place, ride, driver) => make_change(place.path(), :release(ride, driver))
+    :assign(place, ride, driver) => make_change(place.path(), :assign(ride, driver))
     :who(place, ride) => who(place.path(), ride)
   }
 }

@@ -965,6 +965,7 @@ test "who counts a driver's other rides, and leaves out the ride's own driver" {
 // ## Cancelling
 
 const mia = "+15550201"
+const noor = "+15550202"
 const first_passenger = "+15550101"
 
 fn done(line: Str) -> CommandResult { CommandResult { stdout: "{line}\n" } }
@@ -1054,11 +1055,12 @@ test "a cancellation outlasts a dispatch that's killed at once, and is sent once
 }
 
 test "a change is refused if no evening has begun, or if it names no ride" {
+  (verb, driver) = each(("cancel", ""), ("release", "Noor"), ("assign", "Noor"))
   with_mia_and_noor(() => {
-    expect run_command("cancel {each("day", "nowhere")} R2")
+    expect run_command("{verb} {each("day", "nowhere")} R2 {driver}")
       == refused("no evening has begun in this folder")
     finish_with_mia_accepting()
-    expect run_command("cancel day R9") == refused("there's no ride R9")
+    expect run_command("{verb} day R9 {driver}") == refused("there's no ride R9")
   })
 }
 
@@ -1136,6 +1138,97 @@ test "a confirmation that can't be delivered is no longer listed once its ride i
     Peers.dead_phones = []
     expect run_command(dispatch_day).exit_code == 1
       and Peers.told(first_passenger) == ["warning R1"]
+  })
+}
+
+// ## Assigning
+
+test "an assignment outranks an open offer, and ends the wait for its ride" {
+  with_mia_and_noor(() => {
+    write_rows("rides.csv", rides, [ride_row(1, "05:00", "Town", "Airport")])
+    running = start_with_mia_accepting(after: 15s)
+    Peers.set_habit("Noor", ["R1"], 9s)
+    wait(10s)
+    expect run_command("assign day R1 Mia") == done("Assigned R1 to Mia.")
+
+    expect running.wait_for_exit(1m) == 0
+    expect Peers.told(mia) == ["offer Mia R1", "receipt Mia R1?", "receipt Mia R1", "update Mia R1"]
+    expect Peers.told(noor) == ["offer Noor R1", "receipt Noor -R1"]
+    expect not Peers.receipts_to("Noor")[0].text.contains("late")
+    expect Peers.told(first_passenger) == ["confirmation Mia R1"]
+    expect Peers.times_of("confirmation").all(time => is_just_after(time, from_cutoff(0s)))
+    expect run_command("who day R1").stdout == "Noor (+15550202) adds 0 min empty\n"
+  })
+}
+
+test "an assignment after the notices releases the other driver, who may be given the ride back" {
+  with_mia_and_noor(() => {
+    finish_with_mia_accepting()
+    sent = Peers.messages.size
+    expect run_command("assign day R1 Mia") == done("Assigned R1 to Mia.")
+    expect run_command("who day R1") == done("Noor (+15550202) adds 0 min empty")
+    expect run_command("assign day R1 Noor") == done_but_unsent("Assigned R1 to Noor.")
+    status = run_command("status day")
+    expect status.exit_code == 3 and status.stdout.count("Not delivered") == 3
+    expect status.stdout.contains(
+      "to {mia}: Ride R1 at 2027-03-02 05:00, Town to Airport is no longer yours."
+    )
+    expect status.stdout.contains(
+      "to {noor}: Ride R1 at 2027-03-02 05:00, Town to Airport is now yours."
+    )
+
+    expect run_command(dispatch_day).exit_code == 0 and Peers.messages.size == sent + 3
+    expect Peers.told(mia).last() == "update Mia R2" and Peers.told(noor).last() == "update Noor R1"
+    expect Peers.told(first_passenger) == ["confirmation Mia R1", "confirmation Noor R1"]
+    expect run_command("who day R1")
+      == CommandResult { exit_code: 1, stdout: "Nobody can take R1.\n" }
+    expect run_command("assign day R1 Mia") == done_but_unsent("Assigned R1 to Mia.")
+  })
+}
+
+test "a passenger isn't warned of a release that was made good before the warning went out" {
+  driver = each("Noor", "Mia")
+  with_mia_and_noor(() => {
+    finish_with_mia_accepting()
+    expect run_command("release day R1 Mia").exit_code == 3
+    expect run_command("assign day R1 {driver}").exit_code == 3
+    expect run_command(dispatch_day).exit_code == 0
+    expect Peers.told(first_passenger) == ["confirmation Mia R1", "confirmation {driver} R1"]
+    expect Peers.told(mia).filter(line => line.starts_with("update"))
+      == [if driver == "Mia" { "update Mia R1 R2" } else { "update Mia R2" }]
+  })
+}
+
+test "an assignment that's refused says why, and changes nothing" {
+  with_four_rides_finished(() => {
+    saved = read_file_bytes("day/evening.state")
+    expect run_command("assign day R4 Mia")
+      == refused("Mia can't take R4: it clashes with R1, which is theirs")
+    expect run_command("assign day R4 Max") == refused("there's no driver Max")
+
+    move_clock(20h)  // It's now just after 06:00 by the rides' clock.
+    expect run_command("assign day R4 Noor")
+      == refused("Noor can't take R4: it's now too late to get to it from their base")
+    expect run_command("assign day R1 Mia") == done("Assigned R1 to Mia.")
+    expect read_file_bytes("day/evening.state") == saved
+
+    expect run_command("cancel day R2").exit_code == 3
+    expect run_command("assign day R2 Mia") == refused("R2 has been cancelled")
+  })
+}
+
+test "an assignment is refused for a driver's hours, or for a ride that's on offer to them" {
+  with_harbor(() => {
+    write_drivers([("Mia", "Town", "04:00", "09:00"), ("Noor", "Airport", "04:31", "05:29")])
+    _ = start_command(dispatch_day)
+    wait(2s)
+    expect run_command("assign day R2 Mia")
+      == refused("Mia can't take R2: it clashes with R1, which is on offer to them")
+    expect run_command("assign day R1 Noor") == refused(
+      "Noor can't take R1: their hours start too late to get to it from their base, "
+        + "and their hours end before its drop-off"
+    )
+    expect run_command("assign day R1 Mia") == done("Assigned R1 to Mia.")
   })
 }
 

@@ -26,11 +26,11 @@ pub data Receipt {
 // Tells a driver what the operator has changed. `rides` are all of theirs, as in a receipt.
 pub data Update { driver: DriverId, news: List<News>, rides: List<RideId> }
 
-pub type News = cancelled(RideId) | released(RideId)
+pub type News = cancelled(RideId) | released(RideId) | assigned(RideId)
 
 pub fn News.ride(self) -> RideId {
   match self {
-    :cancelled(ride) | :released(ride) => ride
+    :cancelled(ride) | :released(ride) | :assigned(ride) => ride
   }
 }
 

@@ -1,10 +1,13 @@
 // Reads what the operator typed about a ride, and words the answers.
-import ./board { Board, Change, Refusal }
+import ./board { Board, Change, Obstacle, Refusal }
 import ./folder { refusal }
 import ./schedule { DriverId, RideId, Schedule }
 
 // A change, with its ride and driver by name.
-pub type Request = cancel(ride: Text) | release(ride: Text, driver: Text)
+pub type Request =
+  | cancel(ride: Text)
+  | release(ride: Text, driver: Text)
+  | assign(ride: Text, driver: Text)
 
 pub fn Request.change_in(self, schedule: Schedule) -> Change {
   match self {
@@ -13,6 +16,10 @@ pub fn Request.change_in(self, schedule: Schedule) -> Change {
       ride: ride_named(schedule, ride),
       action: :release(driver_named(schedule, driver)),
     }
+    :assign(ride, driver) => Change {
+      ride: ride_named(schedule, ride),
+      action: :assign(driver_named(schedule, driver)),
+    }
   }
 }
 
@@ -20,6 +27,7 @@ pub fn Request.done_line(self) -> Text {
   match self {
     :cancel(ride) => "Cancelled {ride}.\n"
     :release(ride, driver) => "Released {ride} from {driver}.\n"
+    :assign(ride, driver) => "Assigned {ride} to {driver}.\n"
   }
 }
 
@@ -28,6 +36,22 @@ pub fn refusal_text(board: Board, ride: RideId, reason: Refusal) -> Text {
   match reason {
     :cancelled => "{name} has been cancelled"
     :not_theirs(driver) => "{board.schedule.drivers[driver].name} doesn't have {name}"
+    :ruled_out(driver, obstacles) => {
+      reasons = obstacles.map(obstacle => obstacle_text(board, obstacle))
+      "{board.schedule.drivers[driver].name} can't take {name}: {reasons.join(", and ")}"
+    }
+  }
+}
+
+fn obstacle_text(board: Board, obstacle: Obstacle) -> Text {
+  match obstacle {
+    :starts_later => "their hours start too late to get to it from their base"
+    :ends_earlier => "their hours end before its drop-off"
+    :too_far => "it's now too late to get to it from their base"
+    :clash(other) => {
+      held = if board.holder(other) is :offered(_) { "is on offer to them" } else { "is theirs" }
+      "it clashes with {board.schedule.rides[other].name}, which {held}"
+    }
   }
 }
 

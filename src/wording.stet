@@ -106,6 +106,7 @@ fn news_line(schedule: Schedule, news: News) -> Text {
   match news {
     :cancelled(ride) => "Ride {schedule.describe(ride)} has been cancelled."
     :released(ride) => "Ride {schedule.describe(ride)} is no longer yours."
+    :assigned(ride) => "Ride {schedule.describe(ride)} is now yours."
   }
 }
 
