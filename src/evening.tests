@@ -1,4 +1,5 @@
 import ./samples { minute, random_schedule, valley }
+import ./wording
 
 const near = DriverId(0)
 const far = DriverId(1)
@@ -450,4 +451,233 @@ test "a message that replaces one that may be on its way waits 5 seconds, and no
   evening.cancel(r1, minute(101) + 4999ms)
   expect send_all(edit evening, minute(101) + 4999ms) == [:cancellation(r1)]
   expect send_all(edit evening, minute(101) + 5s) == [:cancellation(r0)]
+}
+
+// A change picks its ride and its driver, and a release is from whoever has the ride if `is_apt`.
+// `deliver` ends each call in the way that `outcomes` picks for it.
+type Event =
+  | round
+  | answer(offer: u8, bits: u8)
+  | pass_time
+  | deliver(outcomes: u8)
+  | restart
+  | cancel(ride: u8)
+  | release(ride: u8, driver: u8, is_apt: Bool)
+  | assign(ride: u8, driver: u8)
+
+// What the operator has done and the phones have received, kept by the ticket's words. `reported`
+// has the phones that got a 422, whose owners are left to the operator.
+type Witness {
+  cancelled: Set<RideId> = Set(),
+  released: Set<(RideId, DriverId)> = Set(),
+  seen: Set<Int> = Set(),
+  offers: List<Offer> = [],
+  passengers: Map<RideId, Message> = Map(),
+  mornings: Map<DriverId, List<RideId>> = Map(),
+  waiting: Set<(RideId, DriverId)> = Set(),
+  reported: Set<Text> = Set(),
+}
+
+fn owner(evening: Evening, ride: RideId) -> DriverId? {
+  if evening.board.holder(ride) is :accepted(driver) { driver } else { none }
+}
+
+fn Witness.truth_for(self, evening: Evening, ride: RideId) -> Message {
+  if @cancelled.has(ride) { return :cancellation(ride) }
+  if owner(evening, ride) is some(driver) { :confirmation(ride, driver) } else { :warning(ride) }
+}
+
+fn Witness.receive(edit self, evening: Evening, letter: Letter) {
+  if not @seen.add(letter.number) { return }
+  match letter.message {
+    :offer(offer) => {
+      expect offer.rides.all(
+        ride => not @cancelled.has(ride) and not @released.has((ride, offer.driver))
+      )
+      @offers.push(offer)
+    }
+    :receipt(receipt) => {
+      expect receipt.rides.all(ride => owner(evening, ride) == receipt.driver)
+      expect receipt.waiting.all(ride => not @cancelled.has(ride))
+      @mornings[receipt.driver] = receipt.rides
+      for ride in receipt.rides + receipt.missed {
+        _ = @waiting.swap_remove((ride, receipt.driver))
+      }
+
+      for ride in receipt.waiting { @waiting.add((ride, receipt.driver)) }
+    }
+    :update(update) => {
+      expect update.rides.all(ride => owner(evening, ride) == update.driver)
+      expect update.news.all(news => update.rides.has(news.ride()) == (news is :assigned(_)))
+      @mornings[update.driver] = update.rides
+    }
+    :confirmation(ride, _) | :warning(ride) | :cancellation(ride) => {
+      expect letter.message == @truth_for(evening, ride)
+      expect evening.is_closed or letter.message is :cancellation(_)
+      expect @passengers.get(ride) is not some(:cancellation(_))
+      @passengers[ride] = letter.message
+    }
+  }
+}
+
+// Worked out from the numbers, and not by the schedule's rules.
+fn could_drive(board: Board, id: DriverId, ride: RideId, now: Moment) -> Bool {
+  day = board.schedule
+  (driver, trip) = (day.drivers[id], day.rides[ride])
+  if max(now, driver.start) + 1m * day.minutes(driver.base, trip.from) > trip.pickup.at
+      or trip.pickup.at + 1m * day.minutes(trip.from, trip.to) > driver.end {
+    return false
+  }
+
+  held = board.rides_with(:accepted(id)) + board.rides_with(:offered(id))
+  held.filter(other => other != ride).map(other => day.rides[other]).all(other => {
+    (first, second) = if trip.pickup.at < other.pickup.at { (trip, other) } else { (other, trip) }
+    needed = day.minutes(first.from, first.to) + day.minutes(first.to, second.from)
+    second.pickup.at - first.pickup.at >= max(1m * needed, 1ms)
+  })
+}
+
+fn Witness.change(edit self, edit evening: Evening, change: Change, now: Moment) {
+  (ride, before) = (change.ride, evening)
+  had = owner(before, ride)
+  (is_allowed, holder) = match change.action {
+    :cancel => (true, Holder.cancelled)
+    :release(driver) => (had == driver, Holder.nobody)
+    :assign(driver) => {
+      fits = not @cancelled.has(ride) and could_drive(before.board, driver, ride, now)
+      if not @cancelled.has(ride) {
+        expect before.board.stand_ins(ride, now).has(driver)
+          == (fits and had != driver and not @released.has((ride, driver)))
+      }
+
+      (fits or had == driver, Holder.accepted(driver))
+    }
+  }
+
+  was_made = {
+    evening.apply(change, now)
+    true
+  } catch _ {
+    false
+  }
+
+  expect was_made == is_allowed
+  if not was_made or before.board.holder(ride) == holder {
+    expect evening == before
+    return
+  }
+
+  var expected = copy before.board.holders
+  expected[Int(ride)] = holder
+  expect evening.board.holders == expected
+  if holder is :cancelled {
+    @cancelled.add(ride)
+  } else if had is some(driver) {
+    @released.add((ride, driver))
+  }
+}
+
+fn Witness.answer(edit self, edit evening: Evening, offer: Offer, bits: u8, now: Moment) {
+  wanted = picked(offer, bits)
+  open = evening.offers.open().first_where(other => other.number == offer.number)
+  expect evening.hear(
+    reply("D{Int(offer.driver)}", offer.number, wanted.map(ride => "R{Int(ride)}")),
+    now,
+  )
+  some(:receipt(receipt)) = evening.outbox.letters.last()?.message else panic("it gets a receipt")
+  expect wanted.all(ride => (receipt.rides + receipt.missed + receipt.waiting).has(ride))
+  if open is some(rest) {
+    expect receipt.gone == receipt.missed
+    expect wanted.all(ride => receipt.rides.has(ride) or not rest.rides.has(ride))
+  }
+}
+
+// Each call is taken, fails after it has arrived, fails before that, or gets a 422.
+fn Witness.deliver(edit self, edit evening: Evening, outcomes: u8, now: Moment) {
+  for at, letter in evening.outbox.due(now, 4) {
+    outcome = (outcomes >> (2 * at)) & 3
+    if outcome <= 1 { @receive(evening, letter) }
+    if outcome == 3 {
+      @reported.add(wording.envelope(evening.board.schedule, evening.cutoff, letter.message).to)
+    }
+
+    delivery: Delivery = match outcome {
+      0 => :sent
+      3 => :unreachable
+      else => :unknown
+    }
+
+    evening.record_delivery(letter, delivery, now)
+  }
+}
+
+fn Witness.play(edit self, edit evening: Evening, event: Event, edit now: Moment) {
+  before = evening
+  match event {
+    :round => evening.offer_round(now)
+    :answer(pick, bits) => if not @offers.is_empty() {
+      offer = @offers[Int(pick) % @offers.size]
+      @answer(edit evening, offer, bits, now)
+    }
+    :pass_time => {
+      now = min(now + 6m, minute(199))
+      evening.pass_time_to(now)
+    }
+    :deliver(outcomes) => @deliver(edit evening, outcomes, now)
+    :restart =>
+      evening = bytes.try_decode<Evening>(bytes.encode(evening)) else panic("it reads back")
+    :cancel(ride) => @change(edit evening, Change { ride: RideId(ride % 6), action: :cancel }, now)
+    :release(pick, driver, is_apt) => {
+      ride = RideId(pick % 6)
+      from = if is_apt and owner(evening, ride) is some(holder) {
+        holder
+      } else {
+        DriverId(driver % 3)
+      }
+
+      @change(edit evening, Change { ride, action: :release(from) }, now)
+    }
+    :assign(ride, driver) => @change(
+      edit evening,
+      Change { ride: RideId(ride % 6), action: :assign(DriverId(driver % 3)) },
+      now,
+    )
+  }
+
+  expect Set.of(evening.board.rides_with(:cancelled)) == @cancelled
+  for (ride, driver) in @released {
+    expect evening.board.holder(ride) != :offered(driver)
+    expect not evening.waits.any(wait => wait.ride == ride and wait.driver == driver)
+    expect owner(evening, ride) != driver or owner(before, ride) == driver or event is :assign(_, _)
+  }
+}
+
+test "whatever is changed, no message is untrue as it goes out, and everyone's last is the truth" (
+  seed: u64,
+  rounds: [List<Event>; 4],
+  after_notices: List<Event>,
+) {
+  var evening = Evening.new("e", Stamp { at: minute(200) }, random_schedule(seed, 6, 3))
+  var now = minute(0), witness = Witness {}
+  for events in rounds {
+    for event in [Event.pass_time, Event.pass_time, Event.round, Event.deliver(0)]
+        + events.first_items(8) {
+      witness.play(edit evening, event, edit now)
+    }
+  }
+
+  evening.close(now, had_unread_replies: false)
+  for event in after_notices { witness.play(edit evening, event, edit now) }
+  while not evening.is_finished() { witness.deliver(edit evening, 0, now + 1m) }
+
+  for ride in evening.board.schedule.ride_ids() {
+    expect witness.passengers.get(ride) == witness.truth_for(evening, ride)
+      or evening.untold().has(witness.truth_for(evening, ride))
+  }
+
+  for driver in evening.board.schedule.driver_ids() {
+    if witness.reported.has("d{Int(driver)}") { continue }
+    expect (witness.mornings.get(driver) else []) == evening.board.rides_with(:accepted(driver))
+    expect not witness.waiting.any(((_, waiter)) => waiter == driver)
+  }
 }
