@@ -1,10 +1,11 @@
 // These tests run the real main on a simulated machine, whose clock starts on 2027-03-01 just after
 // 09:00 UTC.
 import codec
+import tasks
 import server/scenarios {
   Behavior, CommandResult, Peers, move_clock, power_loss, read_file_bytes, set_disk_fault, set_peer,
   set_peer_behavior, start_command, wait, peer_address, remove_file, run_command, set_peer_deadline,
-  write_file, main_host, HostProcess, PeerResponse,
+  write_file, main_host, HostProcess, PeerResponse, check_concurrent,
 }
 import ./fake_gateway { FakeGateway }
 
@@ -1229,6 +1230,119 @@ test "an assignment is refused for a driver's hours, or for a ride that's on off
         + "and their hours end before its drop-off"
     )
     expect run_command("assign day R1 Mia") == done("Assigned R1 to Mia.")
+  })
+}
+
+// ## Changes that come together, or are cut short
+
+// R1 and R2 have the same pickup time, and both drivers have refused both.
+fn start_with_two_refused_rides() -> HostProcess {
+  write_rows("rides.csv", rides, [1, 2].map(number => ride_row(number, "05:00", "Town", "Airport")))
+  Peers.changed = ["R1", "R2"]
+  for driver in ["Mia", "Noor"] { Peers.set_habit(driver, [], 1s) }
+  running = start_command(dispatch_day)
+  wait(8s)
+  running
+}
+
+test "of two clashing assignments at one moment, one works and the other is refused" {
+  is_running = each(true, false)
+  with_mia_and_noor(() => {
+    running = start_with_two_refused_rides()
+    if not is_running { expect running.wait_for_exit(1m) == 1 }
+    results = simulate(
+      only: [],
+      () => tasks.map(["R1", "R2"], ride => run_command("assign day {ride} Noor")),
+    )
+    expect results.map(result => result.exit_code).sorted()
+      == if is_running { [0, 2] } else { [2, 3] }
+
+    expect running.wait_for_exit(1m) == 1 and run_command(dispatch_day).exit_code == 1
+    won = if results[0].exit_code == 2 { "R2" } else { "R1" }
+    expect Peers.told(noor).filter(line => line.starts_with("update")) == ["update Noor {won}"]
+  })
+}
+
+test "two changes at once come out as one after the other" {
+  second = each("assign day R2 Noor", "cancel day R1", "assign day R1 Mia")
+  with_mia_and_noor(() => {
+    expect start_with_two_refused_rides().wait_for_exit(1m) == 1
+
+    // The first is paused for longer than a change waits for its turn.
+    check_concurrent("assign day R1 Noor", second, reads: ["status day"], busy: ["holding"])
+  })
+}
+
+test "whatever fails during a change, it's made in full or not at all, and is kept if reported" {
+  run_as_written()
+  with_mia_and_noor(() => {
+    finish_with_mia_accepting()
+    result = simulate(() => run_command("assign day R1 Noor"))
+    power_loss()
+    expect run_command(dispatch_day).exit_code == 0
+    is_made = Peers.told(noor).last() == "update Noor R1"
+    expect if result.stdout.starts_with("Assigned") {
+      is_made
+    } else {
+      result.exit_code != 2 or not is_made
+    }
+
+    expect Peers.told(first_passenger).last()
+      == if is_made { "confirmation Noor R1" } else { "confirmation Mia R1" }
+    expect Peers.told(mia).last() == if is_made { "update Mia R2" } else { "receipt Mia R1 R2" }
+  })
+}
+
+// The dispatch writes the notices and ends within a second or so of the cutoff.
+test "a change as the dispatch ends is either sent by it, or says to run it again" {
+  offset = 5ms * each(0..12)
+  with_mia_and_noor(() => {
+    running = start_with_mia_accepting()
+    wait(51s)
+    while Peers.notices().is_empty() { wait(5ms) }
+    wait(offset)
+    result = run_command("release day R1 Mia")
+    expect running.wait_for_exit(1m) == if result.exit_code == 0 { 1 } else { 0 }
+    if result.exit_code != 0 {
+      expect result == done_but_unsent("Released R1 from Mia.")
+      expect run_command(dispatch_day).exit_code == 1
+    }
+
+    expect Peers.told(first_passenger) == ["confirmation Mia R1", "warning R1"]
+  })
+}
+
+test "a confirmation that the gateway acts on late doesn't arrive after its replacement" {
+  is_killed = each(true, false)
+  with_mia_and_noor(() => {
+    var running = start_with_mia_accepting()
+    Peers.has_broken_messages = true
+    while Peers.times_of("confirmation").is_empty() { wait(100ms) }
+
+    // The next try is answered with 500, and takes effect all the same.
+    Peers.has_broken_messages = false
+    set_peer("gateway", :late(4.9s))
+    wait(11.5s)
+    set_peer("gateway", :ok)
+    if is_killed { running.signal(:kill) }
+    expect run_command("release day R1 Mia").stdout.starts_with("Released")
+    if is_killed { running = start_command(dispatch_day) }
+    expect running.wait_for_exit(1m) == 1
+    expect Peers.told(first_passenger) == ["confirmation Mia R1", "warning R1"]
+  })
+}
+
+test "changes take under 15 seconds while the dispatch is busy with a slow gateway" {
+  with_mia_and_noor(() => {
+    running = start_with_two_refused_rides()
+    Peers.add_junk(20)
+    Peers.page_delay = 4.9s
+    wait(2s)
+    started = Clock.monotonic()
+    commands = ["cancel day R1", "assign day R2 Mia", "assign day R2 Noor", "cancel day R1"]
+    expect tasks.map(commands, command => run_command(command).exit_code) == [0, 0, 0, 0]
+    expect Clock.monotonic() - started < 6s
+    expect running.wait_for_exit(5m) == 0
   })
 }
 

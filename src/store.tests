@@ -111,3 +111,11 @@ test "a dispatch saves its evening again if the file has been removed" {
   dispatch.save(evening)
   expect load("day") == evening
 }
+
+test "a command gives up on a turn that's never given back, within its 15 seconds" {
+  _ = save_an_evening()
+  _frozen = Store.open_to_dispatch("day")
+  started = Clock.monotonic()
+  expect Store.open("day") fails io.Error { reason: :busy, .. }
+  expect 10s < Clock.monotonic() - started <= 13s
+}
