@@ -196,7 +196,14 @@ pub fn Evening.next_runs(self, now: Moment) -> List<Run> {
 
 fn Evening.takes_offers(self, now: Moment) -> Bool { not @is_closed and now < @cutoff.at }
 
-// Offers each run to its driver. The evening mustn't have changed since they were linked.
+// What's left of runs that were linked before the operator's latest changes.
+pub fn Evening.still_open(self, runs: [Run]) -> List<Run> {
+  runs
+    .map(run => Run { ..run, rides: run.rides.filter(ride => @board.is_open_to(run.driver, ride)) })
+    .filter(run => not run.rides.is_empty())
+}
+
+// Offers each run to its driver. Its rides have to be open to them still.
 pub fn Evening.make_offers(edit self, runs: [Run], offer_time: Duration, now: Moment) {
   if not @takes_offers(now) { return }
   expires = min(now + offer_time, @cutoff.at)

@@ -1293,6 +1293,29 @@ test "whatever fails during a change, it's made in full or not at all, and is ke
   })
 }
 
+// The change waits for the first turn, whose read is slow, and so comes in during the linking.
+test "a run that was being linked loses the rides that a change has ruled out" {
+  (command, offer) = each(
+    ("cancel day R1", "Noor R2"),
+    ("assign day R1 Noor", "Mia R2"),
+    ("assign day R2 Mia", "Noor R1"),
+  )
+  with_mia_and_noor(() => {
+    write_rows(
+      "rides.csv",
+      rides,
+      [1, 2].map(number => ride_row(number, "05:00", "Town", "Airport")),
+    )
+    Peers.changed = ["R1", "R2"]
+    Peers.page_delay = 2s
+    running = start_command(dispatch_day)
+    wait(1s)
+    expect run_command(command).exit_code == 0
+    wait(7s)
+    expect Peers.offers() == [offer] and running.wait_for_exit(2m) == 1
+  })
+}
+
 // The dispatch writes the notices and ends within a second or so of the cutoff.
 test "a change as the dispatch ends is either sent by it, or says to run it again" {
   offset = 5ms * each(0..12)
