@@ -50,11 +50,61 @@ pub type Board {
   // Only the operator's change takes an accepted ride from its driver.
   claim every method except [apply] { keeps_acceptances(old self, self) }
 
+  // A cancellation or a release is never forgotten.
+  claim every method { keeps_changes(old self, self) }
+
+  // Only the operator's change brings a ride back to a driver who was released from it.
+  claim every method except [apply] { respects_releases(old self, self) }
+
 pub Board is Bytes
 
 pub spec fn keeps_acceptances(was: Board, now: Board) -> Bool {
   identical(now.schedule, was.schedule) and every ride, holder in was.holders {
     if holder is :accepted(_) { now.holders[ride] == holder }
+  }
+}
+
+pub spec fn keeps_changes(was: Board, now: Board) -> Bool {
+  identical(now.schedule, was.schedule)
+    and (every release in was.releases { now.releases.has(release) })
+    and every ride, holder in was.holders {
+      if holder is :cancelled { now.holders[ride] == holder }
+    }
+}
+
+pub spec fn respects_releases(was: Board, now: Board) -> Bool {
+  now.holders.size == was.holders.size and every ride, holder in now.holders {
+    if holder.driver() is some(driver) and was.releases.has((RideId(ride), driver)) {
+      was.holders[ride].driver() == driver
+    }
+  }
+}
+
+// `now` is `was` with the change made, and no other ride has moved.
+pub spec fn has_made(change: Change, was: Board, now: Board) -> Bool {
+  at = Int(change.ride)
+  now.holders.size == was.holders.size
+    and at < was.holders.size
+    and (every ride, holder in was.holders { ride == at or now.holders[ride] == holder })
+    and now.holders[at] == match change.action {
+      :cancel => Holder.cancelled
+      :release(_) => Holder.nobody
+      :assign(driver) => Holder.accepted(driver)
+    }
+    and if was.holders[at] is :accepted(driver) and now.holders[at] is not :cancelled {
+      now.holders[at] == was.holders[at] or now.releases.has((change.ride, driver))
+    }
+}
+
+pub spec fn Board.allows(self, change: Change, now: Moment) -> Bool {
+  holder = @holders.get(Int(change.ride)) else return false
+  match change.action {
+    :cancel => true
+    :release(driver) => holder == :accepted(driver)
+    :assign(driver) => holder == :accepted(driver)
+      or (holder is not :cancelled
+        and @fits(driver, change.ride)
+        and @schedule.can_reach(driver, change.ride, now))
   }
 }
 
@@ -171,6 +221,11 @@ pub fn Board.withdraw_all(edit self) {
 }
 
 pub fn Board.apply(edit self, change: Change, now: Moment) {
+  claim succeeds == (old self).allows(change, now)
+  claim if succeeds { has_made(change, old self, self) }
+  claim if @holders == old @holders { identical(self, old self) }
+  claim if fails { identical(self, old self) }
+
   ride = change.ride
   was = @holder(ride)
   if was is :cancelled and change.action is not :cancel { fail Refusal.cancelled }

@@ -3,6 +3,54 @@ part of evening
 
 // Fails with a Refusal if the board doesn't allow it.
 pub fn Evening.apply(edit self, change: Change, now: Moment) {
+  claim succeeds == old @board.allows(change, now)
+  claim if succeeds { has_made(change, old @board, @board) }
+
+  // A change that's refused, or that had been made already, leaves no trace.
+  claim if fails or @board.holders == old @board.holders { identical(self, old self) }
+
+  // An open offer's other rides stand.
+  claim every driver: DriverId {
+    if old @offers.open_to(driver) is some(offer) {
+      every ride in offer.rides {
+        ride == change.ride
+          or (@offers.open_to(driver) is some(rest)
+            and rest.number == offer.number
+            and rest.rides.has(ride))
+      }
+    }
+  }
+
+  // A driver who gains or loses the ride is sent an update with exactly their rides.
+  claim every driver: DriverId {
+    if is_accepted(@board, change.ride, driver) != is_accepted(old @board, change.ride, driver) {
+      any letter in @outbox.letters { updates(letter.message, driver, @board) }
+    }
+  }
+
+  // Its passenger is sent a cancellation, or a new notice if they've had one. No other is written.
+  claim if @board.holders != old @board.holders and (@is_closed or change.action is :cancel) {
+    any letter in @outbox.letters { is_to_passenger(letter.message, change.ride) }
+  }
+
+  claim every letter in @outbox.letters {
+    if letter.message is :confirmation(ride, _) | :warning(ride) | :cancellation(ride) {
+      ride == change.ride or is_waiting(old @outbox, letter)
+    }
+  }
+
+  // Only a message that the change makes untrue is taken back.
+  claim every letter in old @outbox.letters {
+    letter.message is :offer(_)
+      or is_waiting(@outbox, letter)
+      or letter.message.is_outdated_by(change.ride, @board.holder(change.ride))
+  }
+
+  claim every message in old @outbox.undeliverable {
+    @outbox.undeliverable.has(message)
+      or message.is_outdated_by(change.ride, @board.holder(change.ride))
+  }
+
   ride = change.ride
   was = @board.holder(ride)
   @board.apply(change, now)
@@ -10,9 +58,23 @@ pub fn Evening.apply(edit self, change: Change, now: Moment) {
   if holder == was { return }
 
   if was.driver() is some(driver) { take_out_of_offer(edit @offers, edit @outbox, driver, ride) }
+  prove keeps_letters(old @outbox, @outbox, settled: none) and keeps_numbers(old @outbox, @outbox)
   untrue = @outbox.recall(ride, holder, now)
-  @settle_waits(now)
+  spec recalled = @outbox
+  prove keeps_numbers(old @outbox, recalled)
+  prove every letter in old @outbox.letters {
+    letter.message is :offer(_)
+      or is_waiting(recalled, letter)
+      or letter.message.is_outdated_by(ride, holder)
+  }
+
+  prove every letter in recalled.letters {
+    letter.message is :offer(_) or is_waiting(old @outbox, letter)
+  }
+
+  @end_waits_for(ride)
   @replace_receipts(untrue)
+  prove adds_letters_to_drivers(recalled, @outbox) and keeps_numbers(recalled, @outbox)
   if was is :accepted(driver) {
     @post_update(
       driver,
@@ -22,11 +84,34 @@ pub fn Evening.apply(edit self, change: Change, now: Moment) {
   }
 
   if holder is :accepted(driver) { @post_update(driver, :assigned(ride), untrue) }
+  prove adds_letters_to_drivers(recalled, @outbox)
+  prove keeps_numbers(recalled, @outbox)
+  prove keeps_numbers(old @outbox, @outbox)
+  prove every letter in old @outbox.letters {
+    letter.message is :offer(_)
+      or is_waiting(@outbox, letter)
+      or letter.message.is_outdated_by(ride, holder)
+  }
+
+  prove every letter in @outbox.letters {
+    letter.message is :offer(_) | :receipt(_) | :update(_) or is_waiting(old @outbox, letter)
+  }
+
   if holder is :cancelled {
     @outbox.post(:cancellation(ride))
   } else if @is_closed {
     @outbox.post(notice_for(ride, holder))
   }
+}
+
+spec fn updates(message: Message, driver: DriverId, board: Board) -> Bool {
+  message is :update(update) and update.driver == driver and every ride, holder in board.holders {
+    update.rides.has(RideId(ride)) == (holder == :accepted(driver))
+  }
+}
+
+spec fn is_to_passenger(message: Message, ride: RideId) -> Bool {
+  message is :confirmation(about, _) | :warning(about) | :cancellation(about) and about == ride
 }
 
 // An offer that hasn't gone out is posted again, since a key must always carry the same message.
@@ -37,7 +122,30 @@ fn take_out_of_offer(edit offers: Offers, edit outbox: Outbox, driver: DriverId,
   if rest.rides.is_empty() { offers.end(driver) } else { outbox.post(:offer(rest)) }
 }
 
+// `now` is `was` with more letters to drivers.
+spec fn adds_letters_to_drivers(was: Outbox, now: Outbox) -> Bool {
+  was.letters.is_prefix_of(now.letters)
+    and now.undeliverable == was.undeliverable
+    and every letter in now.letters {
+      letter.message is :receipt(_) | :update(_) or was.letters.has(letter)
+    }
+}
+
+fn Evening.end_waits_for(edit self, ride: RideId) {
+  proved require @board.holders.get(Int(ride)) is not some(:offered(_))
+  claim identical(self, Evening { ..old self, waits: @waits, outbox: @outbox })
+  claim adds_letters_to_drivers(old @outbox, @outbox)
+  claim every wait in @waits { wait.ride != ride }
+
+  ended = @waits.filter(wait => wait.ride == ride)
+  @waits.retain(wait => wait.ride != ride)
+  @outbox.post_receipts(@outcomes_of(ended))
+}
+
 fn Evening.replace_receipts(edit self, untrue: [Message]) {
+  claim identical(self, Evening { ..old self, outbox: @outbox })
+  claim adds_letters_to_drivers(old @outbox, @outbox)
+
   for message in untrue {
     :receipt(receipt) = message else continue
     replacement = Message.receipt(@corrected(receipt))
@@ -62,6 +170,10 @@ fn Evening.corrected(self, receipt: Receipt) -> Receipt {
 
 // It also has the news of other rides from any updates that it replaces.
 fn Evening.post_update(edit self, driver: DriverId, latest: News, untrue: [Message]) {
+  claim identical(self, Evening { ..old self, outbox: @outbox })
+  claim adds_letters_to_drivers(old @outbox, @outbox)
+  claim any letter in @outbox.letters { updates(letter.message, driver, @board) }
+
   var news = List<News>()
   for message in untrue {
     if message is :update(update) and update.driver == driver {

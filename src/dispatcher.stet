@@ -9,7 +9,7 @@ import ./linking
 import ./offers { Offers }
 import ./outbox { Letter }
 import ./stopwatch { Stopwatch }
-import ./store { Store }
+import ./store { Store, decode }
 
 const letters_at_once = 64
 const idle_pause = 1s
@@ -39,9 +39,12 @@ pub fn run(edit store: Store, gateway: Gateway, edit evening: Evening, pace: Pac
   var next_round = Clock.monotonic(), was_failing = false
   var stopwatch = Stopwatch.start(), overdue = 0s, waited_for_replies = 0s
   loop {
-    // Each turn only builds on the last, which is what main's claims about saves rest on.
-    invariant continues(old evening, evening)
-      and if last Store.save(_, was) returned _ { continues(was, evening) }
+    // Each turn only builds on the last, or on what another command saved since. That's what main's
+    // claims about saves rest on.
+    invariant builds_on_what_was_read(old evening, evening)
+    invariant if last Store.save(_, was) returned _ {
+      continues(was, evening) or after Store.save returned _ { decode returned _ }
+    }
 
     store.save(evening)
     spec saved = evening
@@ -64,12 +67,16 @@ pub fn run(edit store: Store, gateway: Gateway, edit evening: Evening, pace: Pac
         evening.close(Clock.now(), had_unread_replies: false)
       }
 
+      prove continues(saved, evening)
+      prove builds_on_what_was_read(old evening, evening)
       if Clock.monotonic() >= next_round {
         make_offers(edit store, edit evening, pace.offer_time)
         next_round = Clock.monotonic() + pace.round_time
       }
     }
 
+    prove builds_on_what_was_read(old evening, evening)
+    spec linked = evening
     (lap, now) = (stopwatch.lap(), Clock.now())
     if evening.is_closed {
       overdue += lap
@@ -80,7 +87,8 @@ pub fn run(edit store: Store, gateway: Gateway, edit evening: Evening, pace: Pac
       if waited_for_replies >= last_replies_wait { evening.close(now, had_unread_replies: true) }
     }
 
-    prove continues(saved, evening)
+    prove continues(linked, evening)
+    prove builds_on_what_was_read(old evening, evening)
     problem = first_problem(attempts, reading)
     if problem is some(text) and not was_failing {
       log("the gateway failed, and will be tried again: {text}")
@@ -89,6 +97,15 @@ pub fn run(edit store: Store, gateway: Gateway, edit evening: Evening, pace: Pac
     was_failing = problem is not none
     is_idle = not is_busy(evening, attempts, reading)
     store.step_aside(edit evening, _ => if is_idle { _ = tasks.sleep(idle_pause) })
+  }
+}
+
+// `now` continues the latest evening that was read from the file, or else `first`.
+spec fn builds_on_what_was_read(first: Evening, now: Evening) -> Bool {
+  if last decode returned was {
+    continues(was, now)
+  } else {
+    decode never called and continues(first, now)
   }
 }
 
@@ -126,11 +143,25 @@ fn hear_replies(edit evening: Evening, reading: Reading) -> Moment? {
 }
 
 fn make_offers(edit store: Store, edit evening: Evening, offer_time: Duration) {
+  claim if succeeds {
+    last Store.save(_, was) returned _ and identical(was, old evening)
+  }
+
+  claim if succeeds {
+    if last decode returned was {
+      continues(was, evening) and after Store.save returned _ { decode returned _ }
+    } else {
+      decode never called and continues(old evening, evening)
+    }
+  }
+
   // However long the linking takes, an offer has its whole time after it, or lasts to the cutoff.
   claim before Offers.make(_, _, _, expires) {
     after linking.link returned _ {
       any Clock.now returned time {
-        expires >= time + offer_time or expires == old evening.cutoff.at
+        expires >= time + offer_time
+          or expires == old evening.cutoff.at
+          or any decode returned saved { expires == saved.cutoff.at }
       }
     }
   }

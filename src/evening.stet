@@ -3,7 +3,9 @@
 part changes
 
 import bytes { Bytes }
-import ./board { Board, Change, Holder, keeps_acceptances }
+import ./board {
+  Board, Change, Holder, has_made, keeps_acceptances, keeps_changes, respects_releases,
+}
 import ./linking { Run }
 import ./offers { Offer, Offers, Reply, keeps_offers }
 import ./outbox {
@@ -53,8 +55,13 @@ pub type Evening {
   // Only the operator's change takes an accepted ride from its driver.
   claim every method except [apply] { keeps_acceptances(old @board, @board) }
 
-  // Only a reply gives a ride to a driver, at once or after a wait.
-  claim every method except [hear] {
+  // A cancelled ride stays so, and only a change gives a driver a ride that they were released
+  // from.
+  claim every method { keeps_changes(old @board, @board) }
+  claim every method except [apply] { respects_releases(old @board, @board) }
+
+  // Only a change or a reply gives a ride to a driver, at once or after a wait.
+  claim every method except [hear, apply] {
     every ride, holder in @board.holders {
       if holder is :accepted(driver) and old @board.holders[ride] != holder {
         waits_for(old @waits, driver, ride)
@@ -128,10 +135,16 @@ pub type Evening {
 
 pub Evening is Bytes { is_saved = true }
 
-// `now` is the same evening, has every acceptance, hasn't reopened, and reuses no key.
+// `now` follows `was`, and has every acceptance.
 pub spec fn continues(was: Evening, now: Evening) -> Bool {
+  follows(was, now) and keeps_acceptances(was.board, now.board)
+}
+
+// `now` is the same evening, has every cancellation and release, hasn't reopened, and reuses no
+// key.
+pub spec fn follows(was: Evening, now: Evening) -> Bool {
   now.id == was.id
-    and keeps_acceptances(was.board, now.board)
+    and keeps_changes(was.board, now.board)
     and (now.is_closed or not was.is_closed)
     and keeps_numbers(was.outbox, now.outbox)
 }
@@ -455,17 +468,19 @@ spec fn Evening.is_from_its_driver(self, reply: Reply?) -> Bool {
     and @board.schedule.drivers.get(Int(offer.driver))?.name == said.driver
 }
 
-// The open offer whose number and driver the reply names, unless it asks for a ride outside it.
+// The open offer whose number and driver the reply names, unless it asks for a ride that was never
+// in it.
 spec fn Evening.open_offer_for(self, reply: Reply) -> Offer? {
   schedule = @board.schedule
   offer = try @offers.numbered(reply.offer)
-  is_match = @offers.open_to(offer.driver) == offer
+  open = try @offers.open_to(offer.driver)
+  is_match = open.number == offer.number
     and schedule.drivers.get(Int(offer.driver))?.name == reply.driver
     and every name in reply.accept {
       any ride in offer.rides { schedule.rides.get(Int(ride))?.name == name }
     }
 
-  if is_match { offer } else { none }
+  if is_match { open } else { none }
 }
 
 // Ends the offers that had expired by a time up to which every reply has been heard.

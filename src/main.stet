@@ -2,10 +2,10 @@ import cli
 import client
 import io
 import system
-import ./board { Board }
+import ./board { Board, has_made }
 import ./dispatcher
 import ./gateway
-import ./evening { Evening, continues }
+import ./evening { Evening, continues, follows }
 import ./folder { refusal }
 import ./input { BadInput }
 import ./linking
@@ -21,13 +21,22 @@ claim before gateway.Gateway.send(_, tonight, letter) {
     and any Store.save(_, saved) returned _ { identical(saved, tonight) }
 }
 
-// A save never goes back on the evening that was loaded, or on the last save.
+// A save never goes back on the evening that was last read, except as the operator's change says.
 claim before Store.save(_, now) {
-  last store.load returned loaded and if loaded is some(was) { continues(was, now) }
+  store.load returned _
+    and if last store.decode returned was {
+      continues(was, now)
+        or any Evening.apply(_, change, _) returned _ {
+          follows(was, now) and has_made(change, was.board, now.board)
+        }
+    }
 }
 
+// Nor does it go back on this run's last save, unless another command's has been read since.
 claim before Store.save(_, now) {
-  if last Store.save(_, was) returned _ { continues(was, now) }
+  if last Store.save(_, was) returned _ {
+    continues(was, now) or after Store.save returned _ { store.decode returned _ }
+  }
 }
 
 // The evening is only told what the gateway said.
@@ -134,6 +143,14 @@ fn status(path: Path) -> Outcome {
 }
 
 fn make_change(path: Path, request: Request) -> Outcome {
+  // It's only reported once it's saved, and nothing is saved if it's refused.
+  claim before io.write_stdout(_) {
+    last Store.save(_, now) returned _
+      and any Evening.apply(was, change, _) returned _ { has_made(change, was.board, now.board) }
+  }
+
+  claim if fails BadInput { Store.save never called }
+
   var saved = folder.open_to_change(path)
   var tonight = folder.read_begun_evening(path)
   change = request.change_in(tonight.board.schedule)

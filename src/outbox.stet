@@ -139,6 +139,19 @@ pub fn Outbox.record(edit self, number: Int, delivery: Delivery, now: Moment) {
 
 // Removes and returns the undelivered messages that are untrue now that the ride has this holder.
 pub fn Outbox.recall(edit self, ride: RideId, holder: Holder, now: Moment) -> List<Message> {
+  claim @last_number == old @last_number
+  claim every letter in @letters {
+    (old @letters).has(letter) and not letter.message.is_outdated_by(ride, holder)
+  }
+
+  claim every letter in old @letters {
+    @letters.has(letter) or letter.message.is_outdated_by(ride, holder)
+  }
+
+  claim every message in old @undeliverable {
+    @undeliverable.has(message) != message.is_outdated_by(ride, holder)
+  }
+
   listed = @undeliverable.filter(message => message.is_outdated_by(ride, holder))
   waiting =
     @letters.map(letter => letter.message).filter(message => message.is_outdated_by(ride, holder))
@@ -149,7 +162,7 @@ pub fn Outbox.recall(edit self, ride: RideId, holder: Holder, now: Moment) -> Li
 }
 
 // A change always ends the waits for its ride. An offer goes by its driver's open offer instead.
-fn Message.is_outdated_by(self, ride: RideId, holder: Holder) -> Bool {
+pub fn Message.is_outdated_by(self, ride: RideId, holder: Holder) -> Bool {
   match self {
     :receipt(receipt) =>
       receipt.waiting.has(ride) or receipt.rides.has(ride) != (holder == :accepted(receipt.driver))

@@ -69,6 +69,19 @@ pub fn Store.close(take self) { @dispatching = none }
 // Saves the evening, and lets other commands have their turns during `work`. The evening then has
 // their changes.
 pub fn Store.step_aside<T: Owned>(edit self, edit evening: Evening, work: fn(Evening) -> T) -> T {
+  claim if succeeds {
+    last Store.save(_, was) returned _ and identical(was, old evening)
+  }
+
+  // The evening only changes to one that's read after that save.
+  claim if succeeds {
+    if last decode returned was {
+      identical(was, evening) and after Store.save returned _ { decode returned _ }
+    } else {
+      decode never called and identical(evening, old evening)
+    }
+  }
+
   @save(evening)
   @turn = none
   result = work(evening)
@@ -111,7 +124,7 @@ fn read_file(folder: Path) -> List<u8>? {
   io.read("{folder}/evening.state") catch io.Error { reason: :missing, .. } { none }
 }
 
-fn decode(contents: [u8]) -> Evening {
+pub fn decode(contents: [u8]) -> Evening {
   checksum = contents.be32(0) else fail Damaged {}
   if checksum != crc.crc32c(0, contents[4..]) { fail Damaged {} }
   bytes.try_decode<Evening>(contents[4..]) else fail Damaged {}
