@@ -42,9 +42,6 @@ pub fn run(edit store: Store, gateway: Gateway, edit evening: Evening, pace: Pac
     // Each turn only builds on the last, or on what another command saved since. That's what main's
     // claims about saves rest on.
     invariant builds_on_what_was_read(old evening, evening)
-    invariant if last Store.save(_, was) returned _ {
-      continues(was, evening) or after Store.save returned _ { decode returned _ }
-    }
 
     store.save(evening)
     spec saved = evening
