@@ -28,7 +28,8 @@ pub fn Evening.apply(edit self, change: Change, now: Moment) {
     }
   }
 
-  // Its passenger is sent a cancellation, or a new notice if they've had one. No other is written.
+  // Its passenger is sent a cancellation, or a new notice once the notices are written. No other
+  // passenger is sent anything.
   claim if @board.holders != old @board.holders and (@is_closed or change.action is :cancel) {
     any letter in @outbox.letters { is_to_passenger(letter.message, change.ride) }
   }
@@ -40,12 +41,7 @@ pub fn Evening.apply(edit self, change: Change, now: Moment) {
   }
 
   // Only a message that the change makes untrue is taken back.
-  claim every letter in old @outbox.letters {
-    letter.message is :offer(_)
-      or is_waiting(@outbox, letter)
-      or letter.message.is_outdated_by(change.ride, @board.holder(change.ride))
-  }
-
+  claim keeps_true_letters(old @outbox, @outbox, change.ride, @board.holder(change.ride))
   claim every message in old @outbox.undeliverable {
     @outbox.undeliverable.has(message)
       or message.is_outdated_by(change.ride, @board.holder(change.ride))
@@ -58,49 +54,34 @@ pub fn Evening.apply(edit self, change: Change, now: Moment) {
   if holder == was { return }
 
   if was.driver() is some(driver) { take_out_of_offer(edit @offers, edit @outbox, driver, ride) }
-  prove keeps_letters(old @outbox, @outbox, settled: none) and keeps_numbers(old @outbox, @outbox)
   untrue = @outbox.recall(ride, holder, now)
   spec recalled = @outbox
   prove keeps_numbers(old @outbox, recalled)
-  prove every letter in old @outbox.letters {
-    letter.message is :offer(_)
-      or is_waiting(recalled, letter)
-      or letter.message.is_outdated_by(ride, holder)
-  }
-
-  prove every letter in recalled.letters {
-    letter.message is :offer(_) or is_waiting(old @outbox, letter)
-  }
+  prove keeps_true_letters(old @outbox, recalled, ride, holder)
 
   @end_waits_for(ride)
   @replace_receipts(untrue)
-  prove adds_letters_to_drivers(recalled, @outbox) and keeps_numbers(recalled, @outbox)
   if was is :accepted(driver) {
-    @post_update(
-      driver,
-      if holder is :cancelled { :cancelled(ride) } else { :released(ride) },
-      untrue,
-    )
+    loss: News = if holder is :cancelled { :cancelled(ride) } else { :released(ride) }
+    @post_update(driver, loss, untrue)
   }
 
   if holder is :accepted(driver) { @post_update(driver, :assigned(ride), untrue) }
-  prove adds_letters_to_drivers(recalled, @outbox)
-  prove keeps_numbers(recalled, @outbox)
-  prove keeps_numbers(old @outbox, @outbox)
-  prove every letter in old @outbox.letters {
-    letter.message is :offer(_)
-      or is_waiting(@outbox, letter)
-      or letter.message.is_outdated_by(ride, holder)
-  }
-
-  prove every letter in @outbox.letters {
-    letter.message is :offer(_) | :receipt(_) | :update(_) or is_waiting(old @outbox, letter)
-  }
+  prove adds_letters_to_drivers(recalled, @outbox) and keeps_numbers(recalled, @outbox)
+  prove keeps_true_letters(old @outbox, @outbox, ride, holder)
 
   if holder is :cancelled {
     @outbox.post(:cancellation(ride))
   } else if @is_closed {
     @outbox.post(notice_for(ride, holder))
+  }
+}
+
+spec fn keeps_true_letters(was: Outbox, now: Outbox, ride: RideId, holder: Holder) -> Bool {
+  every letter in was.letters {
+    letter.message is :offer(_)
+      or is_waiting(now, letter)
+      or letter.message.is_outdated_by(ride, holder)
   }
 }
 

@@ -181,7 +181,7 @@ fn who(path: Path, name: Str) -> Outcome {
 }
 
 fn outcome_of(tonight: Evening) -> Outcome {
-  // It never reports a finished evening while somebody is still owed a receipt or a notice.
+  // It never reports a finished evening while somebody is still owed a message.
   claim if result is not :unfinished {
     tonight.is_closed
       and tonight.outbox.letters.all(letter => letter.message is :offer(_))
