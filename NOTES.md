@@ -54,4 +54,4 @@ None.
 - A receipt that a change makes untrue is replaced by another receipt for the same offer. An update is replaced by one that has its other news too.
 - Once a change has replaced a waiting message, nothing goes to that person for 5 seconds, so that a call that the gateway is still acting on can't arrive last.
 - A change that changes nothing still exits with 3 if no dispatch is running and messages are waiting. Those that got 422 don't count as waiting.
-- A change that can't get its turn in 13 seconds, as when the dispatch was frozen in the middle of one, is refused.
+- A change that can't get its turn in 12 seconds, as when the dispatch was frozen in the middle of its calls, is refused.
