@@ -54,6 +54,7 @@ pub fn Evening.apply(edit self, change: Change, now: Moment) {
   if holder == was { return }
 
   if was.driver() is some(driver) { take_out_of_offer(edit @offers, edit @outbox, driver, ride) }
+  prove @offers.cover_offered_rides(@board)
   untrue = @outbox.recall(ride, holder, now)
   spec recalled = @outbox
   prove keeps_numbers(old @outbox, recalled)

@@ -1318,6 +1318,7 @@ test "a run that was being linked loses the rides that a change has ruled out" {
 
 // The dispatch writes the notices and ends within a second or so of the cutoff.
 test "a change as the dispatch ends is either sent by it, or says to run it again" {
+  run_as_written()
   offset = 5ms * each(0..12)
   with_mia_and_noor(() => {
     running = start_with_mia_accepting()
