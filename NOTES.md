@@ -1,12 +1,12 @@
 # Notes
 
 ## Open questions
-None.
+- What should `move` do if the ride's driver couldn't make the new time? The ticket keeps the driver without asking them, which would break rules 2 and 3. For now the move is refused, with the reasons, and the operator can release the ride and then move it. The other choice is to take the ride from the driver in the same step.
 
 ## Rules that must always hold
 1. No ride ever belongs to two drivers, even when an acceptance arrives late.
 2. A driver has time to get between any two of their rides, accepted or offered, whatever part of a run they take.
-3. A driver is never offered or given a ride outside their hours.
+3. A driver is never offered or given a ride outside their hours, or left with one by a move.
 4. A passenger is told that a driver is coming only after that driver's acceptance is saved.
 5. At the cutoff every passenger whose ride isn't cancelled gets one notice: a confirmation if the ride has a driver, and a warning if it hasn't. Only the operator's change brings another.
 6. A crash and a restart lose no acceptance, if the replies can be read within the limits below, and tell nobody anything twice.
@@ -18,18 +18,20 @@ None.
 12. Once the notices are written and every message is delivered, each passenger's last message is true, and each driver's last receipt or update lists exactly their rides.
 13. A change that's reported as made survives any crash or simultaneous change, and a refused one never happens.
 14. A cancelled ride stays cancelled. A driver who was released from a ride is never offered it, and only gets it back by `assign`.
+15. Once the notices are written and every message is delivered, a ride's passenger and driver were each last told its present time.
+16. Nobody wins a ride by answering an offer that showed it at another time.
 
 ## Other rules
 - A driver has one open offer at a time, and one stretch of hours. Two drivers can't have the same phone. Numbers are compared by their digits, so one with and one without its country code count as two. A phone with letters is compared as it's written.
 - Empty driving counts from a driver's base to their last pickup. The way home is in neither that nor their hours.
 - Covering more rides comes before driving less. Work isn't shared out evenly.
-- A late acceptance gets each ride that nobody else holds and that still fits the driver's morning, until the passengers' notices are written.
+- A late acceptance gets each ride that nobody else holds, that hasn't been moved since the offer and that still fits the driver's morning, until the passengers' notices are written.
 - If the ride is only on offer to someone else, it waits. When that offer ends without taking it, the ride goes to the earliest waiting reply whose driver it still fits, before it's offered again and before the notices. Offers that expire together all end first.
 - Replies carry no time, so an answer counts as in time if it's heard before its offer has been ended, as it may be after an outage.
 - Waiting holds nothing, so a waiting driver may be offered a ride at the same time. If that's accepted or still on offer when the wait ends, they miss the one that they waited for.
 - A driver can't take an acceptance back, even while it waits. Only the operator's `cancel`, `release` or `assign` undoes one.
 - If a driver can't be told that their acceptance counted, the ride stays theirs and its passenger is confirmed. The report lists the receipt, so that a person calls the driver.
-- A driver isn't offered a ride again after refusing it or letting it expire, but may still answer the old offer. An offer that never went out, or an acceptance that came too late, doesn't count as a refusal.
+- A driver isn't offered a ride again after refusing it or letting it expire, but may still answer the old offer. A move wipes out the ride's refusals, and an answer to an offer from before it neither adds one nor takes one back. An offer that never went out, or an acceptance that came too late, doesn't count as a refusal.
 - An offer that the gateway can never deliver ends at once, and its driver isn't offered those rides again. The 422 is taken to mean that they never saw it, so a waiting driver gets the ride at once.
 - An offer that expires unanswered counts as never having gone out if its delivery is unknown, or if the gateway took it with less than half of its time left. That goes by when the command got the gateway's 2xx. An offer that was saved before this rule existed counts as having gone out in time.
 - Drivers whose latest offers went unanswered are only offered what the others can't take.
@@ -49,9 +51,14 @@ None.
 - An offer doesn't name the passengers. A receipt or an update gives their names and phones.
 - `assign` and `who` go by the clock too: a driver who could no longer get to the ride from their base is ruled out.
 - A ride that's only on offer to a driver isn't theirs. It can't be released from them, `who` may list them, and losing it to `assign` doesn't count as a release.
-- A change takes its ride out of any open offer. If that offer hasn't been delivered, it goes out under the same number with its other rides, or ends if it has none. The driver doesn't count as having refused the ride, and an answer that asks for it is treated as a late one, without being called late.
-- A receipt calls a missed ride "no longer available" if it's cancelled, or if a change took it from that driver or from an offer of theirs.
+- A change takes its ride out of any open offer. If that offer hasn't been delivered, it goes out under the same number with its other rides, or ends if it has none. The driver doesn't count as having refused the ride, and an answer that asks for it isn't called late. Unless the ride was moved, it's otherwise treated as a late one.
+- A receipt calls a missed ride "no longer available" if it's cancelled, if it has been moved since that offer, or if a change took it from that driver or from an offer of theirs.
 - A receipt that a change makes untrue is replaced by another receipt for the same offer. An update is replaced by one that has its other news too.
 - Once a change has replaced a waiting message, nothing goes to that person for 5 seconds, so that a call that the gateway is still acting on can't arrive last.
+- A ride that has a driver can't be moved to an earlier time that they could no longer get to from their base. A later time isn't checked by the clock, since they may be on their way.
+- An offer from before a move stays out of date for that ride, even if it's moved back.
+- A ride already has a time if it's the same instant, by whatever offset. Such a move changes nothing, not even how the time is shown, and isn't refused if the time has passed.
+- A move replaces every undelivered message that shows the ride's time, even an update to a driver who has lost the ride.
+- A ride that's moved during a linking waits for the next round.
 - A change that changes nothing still exits with 3 if no dispatch is running and messages are waiting. Those that got 422 don't count as waiting.
 - A change that can't get its turn in 12 seconds, as when the dispatch was frozen in the middle of its calls, is refused.
