@@ -1428,3 +1428,39 @@ test "an evening that was saved while a driver waited carries on" {
     expect Peers.notices() == ["+101 Xan", "+102 warned"]
   })
 }
+
+// Saved after `with_mia_and_noor`'s evening had finished, with the layout in saved/0005. Mia has
+// R2. R1 was hers too and has been assigned to Noor, but the three messages about that haven't gone
+// out.
+const assigned_state_hex: List<Text> = [
+  "28a468b4890207b911cb36d85d429a189d32abd6aca6b503833411ea65646d62c1802a01c1802a00832c2fa745a0",
+  "c6a202df30e04644546f776e42001e47416972706f7274421e00a206610ab815df3099662a69dd99010042523149",
+  "2b313535353031303143416e6e827122ad4219100e1e0030fd2ab168060100425232492b31353535303130324341",
+  "6e6e827122ad4219100e1e007824d8b26806a205241fdf30f461996604a91e00c04b85b46806434d69611e008c69",
+  "54b06806492b3135353530323031001e00c04b85b46806444e6f6f721e008c6954b06806492b3135353530323032",
+  "006162000060582465663930626635662d323737392d346561352d623164652d3539396138336333396263338271",
+  "22ad42001e008b9b41a16806847f100123fecbb0dd0b60a303162c766bbff4c17bbc83a74581f78bfc410161c1fa",
+  "b2000009e0c17bbc83a74581f78bfc410061c15d4e00010ae0c2d56a00010be060828098e9dfa205230d7e119717",
+  "831da5e60060e000600060e0006101a305a745766b2aa70df98bfc4100011ec85b083ea168061e48f2a03ea16806",
+  "004101021ec85b083ea168061e48f2a03ea16806014101031eb03a373ea168061e30d1cf3ea16806000100",
+]
+
+fn restore_assigned_state() {
+  write_file(
+    "day/evening.state",
+    codec.from_hex(assigned_state_hex.join("")) else panic("it's hex"),
+  )
+  Peers.changed = ["R1", "R2"]
+  Peers.add_junk(3)
+  wait(2m)
+}
+
+test "an evening that was saved after a change carries on" {
+  with_mia_and_noor(() => {
+    restore_assigned_state()
+    result = run_command(dispatch_day)
+    expect result.exit_code == 0 and result.stderr == ""
+    expect Peers.told(mia) == ["update Mia R2"] and Peers.told(noor) == ["update Noor R1"]
+    expect Peers.notices() == ["{first_passenger} Noor"]
+  })
+}
