@@ -1,6 +1,7 @@
 // Who holds each ride. Nothing else can change that, so the rules about it are stated here.
 import bytes { Bytes }
-import ./schedule { DriverId, RideId, Schedule }
+import ./schedule { DriverId, Ride, RideId, Schedule }
+import ./stamp { Stamp }
 
 pub type Holder = nobody | offered(DriverId) | accepted(DriverId) | cancelled
 
@@ -17,9 +18,16 @@ pub type Obstacle = starts_later | ends_earlier | too_far | clash(RideId)
 
 // What the operator does to a ride.
 pub data Change { ride: RideId, action: Action }
-pub type Action = cancel | release(DriverId) | assign(DriverId)
+pub type Action = cancel | release(DriverId) | assign(DriverId) | move(Stamp)
 
-pub type Refusal = cancelled | not_theirs(DriverId) | ruled_out(DriverId, List<Obstacle>)
+// `would_strand` means that the ride's driver couldn't make its new time.
+pub type Refusal =
+  | cancelled
+  | not_theirs(DriverId)
+  | ruled_out(DriverId, List<Obstacle>)
+  | not_after_now
+  | not_after_cutoff(Stamp)
+  | would_strand(DriverId, List<Obstacle>)
 
 // `holders` has one entry for each of the schedule's rides, in their order. `releases` has each
 // ride that has ever been taken from a driver, with that driver.
@@ -65,7 +73,7 @@ pub spec fn keeps_acceptances(was: Board, now: Board) -> Bool {
 }
 
 pub spec fn keeps_changes(was: Board, now: Board) -> Bool {
-  identical(now.schedule, was.schedule)
+  now.holders.size == was.holders.size
     and (every release in was.releases { now.releases.has(release) })
     and every ride, holder in was.holders {
       if holder is :cancelled { now.holders[ride] == holder }
@@ -80,7 +88,7 @@ pub spec fn respects_releases(was: Board, now: Board) -> Bool {
   }
 }
 
-// `now` is `was` with the change made, and no other ride has moved.
+// `now` is `was` with the change made, and no other ride has changed.
 pub spec fn has_made(change: Change, was: Board, now: Board) -> Bool {
   at = Int(change.ride)
   now.holders.size == was.holders.size
@@ -90,10 +98,33 @@ pub spec fn has_made(change: Change, was: Board, now: Board) -> Bool {
       :cancel => Holder.cancelled
       :release(_) => Holder.nobody
       :assign(driver) => Holder.accepted(driver)
+      :move(_) => if was.holders[at] is :offered(_) and is_retimed(change.ride, was, now) {
+        Holder.nobody
+      } else {
+        was.holders[at]
+      }
+    }
+    and if change.action is :move(pickup) and pickup.at != was.schedule.rides[at].pickup.at {
+      differs_by_pickup(was.schedule, now.schedule, at, pickup)
+    } else {
+      identical(now.schedule, was.schedule)
     }
     and if was.holders[at] is :accepted(driver) and now.holders[at] is not :cancelled {
       now.holders[at] == was.holders[at] or now.releases.has((change.ride, driver))
     }
+}
+
+spec fn differs_by_pickup(was: Schedule, now: Schedule, at: Int, pickup: Stamp) -> Bool {
+  identical(now.places, was.places)
+    and identical(now.drivers, was.drivers)
+    and now.rides.size == was.rides.size
+    and every other, ride in was.rides {
+      now.rides[other] == if other == at { Ride { ..ride, pickup } } else { ride }
+    }
+}
+
+pub spec fn is_retimed(ride: RideId, was: Board, now: Board) -> Bool {
+  now.schedule.rides.get(Int(ride))?.pickup != was.schedule.rides.get(Int(ride))?.pickup
 }
 
 pub spec fn Board.allows(self, change: Change, now: Moment) -> Bool {
@@ -103,9 +134,19 @@ pub spec fn Board.allows(self, change: Change, now: Moment) -> Bool {
     :release(driver) => holder == :accepted(driver)
     :assign(driver) => holder == :accepted(driver)
       or (holder is not :cancelled
-        and @fits(driver, change.ride)
+        and @fits(@schedule, driver, change.ride)
         and @schedule.can_reach(driver, change.ride, now))
+    :move(pickup) => holder is not :cancelled and @allows_move(change.ride, pickup, now)
   }
+}
+
+spec fn Board.allows_move(self, ride: RideId, pickup: Stamp, now: Moment) -> Bool {
+  (was, moved) = (@pickup(ride).at, @schedule.with_pickup(ride, pickup))
+  pickup.at == was
+    or (pickup.at > now
+      and if @holder(ride) is :accepted(driver) {
+        @fits(moved, driver, ride) and (pickup.at > was or moved.can_reach(driver, ride, now))
+      })
 }
 
 pub fn Board.new(take schedule: Schedule) -> Board {
@@ -116,6 +157,8 @@ pub fn Board.new(take schedule: Schedule) -> Board {
 }
 
 pub fn Board.holder(self, ride: RideId) -> Holder { @holders[Int(ride)] }
+
+pub fn Board.pickup(self, ride: RideId) -> Stamp { @schedule.rides[ride].pickup }
 
 pub fn Board.rides_with(self, holder: Holder) -> List<RideId> {
   claim every ride in result { Int(ride) < @holders.size and @holder(ride) == holder }
@@ -140,27 +183,40 @@ pub fn Board.is_open_to(self, driver: DriverId, ride: RideId) -> Bool {
 
 // All that keeps the driver from taking the ride, whoever holds it now.
 pub fn Board.obstacles(self, driver: DriverId, ride: RideId, now: Moment) -> List<Obstacle> {
-  claim result.is_empty() == (@fits(driver, ride) and @schedule.can_reach(driver, ride, now))
+  @obstacles_in(@schedule, driver, ride, now)
+}
 
-  var found = @schedule.ride_ids()
+// The same, by a schedule that may have the ride at another time.
+fn Board.obstacles_in(
+  self,
+  schedule: Schedule,
+  driver: DriverId,
+  ride: RideId,
+  now: Moment,
+) -> List<Obstacle> {
+  proved require schedule.rides.size == @holders.size
+  claim result.is_empty()
+    == (@fits(schedule, driver, ride) and schedule.can_reach(driver, ride, now))
+
+  var found = schedule.ride_ids()
     .filter(other => other != ride and @holder(other).driver() == driver)
-    .filter(other => not @schedule.can_share_driver(ride, other))
+    .filter(other => not schedule.can_share_driver(ride, other))
     .map(other => Obstacle.clash(other))
-  if not @schedule.can_reach(driver, ride, @schedule.drivers[driver].start) {
+  if not schedule.can_reach(driver, ride, schedule.drivers[driver].start) {
     found.push(:starts_later)
-  } else if not @schedule.can_reach(driver, ride, now) {
+  } else if not schedule.can_reach(driver, ride, now) {
     found.push(:too_far)
   }
 
-  if not @schedule.ends_in_hours(driver, ride) { found.push(:ends_earlier) }
+  if not schedule.ends_in_hours(driver, ride) { found.push(:ends_earlier) }
   found
 }
 
 // The ride is inside the driver's hours, and they can get between it and each of their others.
-pub spec fn Board.fits(self, driver: DriverId, ride: RideId) -> Bool {
-  @schedule.is_in_hours(driver, ride) and every other, holder in @holders {
+pub spec fn Board.fits(self, schedule: Schedule, driver: DriverId, ride: RideId) -> Bool {
+  schedule.is_in_hours(driver, ride) and every other, holder in @holders {
     if other != Int(ride) and holder.driver() == driver {
-      @schedule.can_share_driver(ride, RideId(other))
+      schedule.can_share_driver(ride, RideId(other))
     }
   }
 }
@@ -223,7 +279,10 @@ pub fn Board.withdraw_all(edit self) {
 pub fn Board.apply(edit self, change: Change, now: Moment) {
   claim succeeds == (old self).allows(change, now)
   claim if succeeds { has_made(change, old self, self) }
-  claim if @holders == old @holders { identical(self, old self) }
+  claim if @holders == old @holders and not is_retimed(change.ride, old self, self) {
+    identical(self, old self)
+  }
+
   claim if fails { identical(self, old self) }
 
   ride = change.ride
@@ -242,6 +301,21 @@ pub fn Board.apply(edit self, change: Change, now: Moment) {
       if not obstacles.is_empty() { fail Refusal.ruled_out(driver, obstacles) }
       @holders[Int(ride)] = :accepted(driver)
       if was is :accepted(other) { @releases.add((ride, other)) }
+    }
+    :move(pickup) => {
+      if pickup.at == @pickup(ride).at { return }
+      if pickup.at <= now { fail Refusal.not_after_now }
+      moved = @schedule.with_pickup(ride, pickup)
+      if was is :accepted(driver) {
+        // The clock doesn't rule out a delay, since the driver may have left their base already.
+        leaving = if pickup.at < @pickup(ride).at { now } else { moved.drivers[driver].start }
+        obstacles = @obstacles_in(moved, driver, ride, leaving)
+        if not obstacles.is_empty() { fail Refusal.would_strand(driver, obstacles) }
+      } else {
+        @holders[Int(ride)] = :nobody
+      }
+
+      @schedule = moved
     }
   }
 }

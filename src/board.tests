@@ -44,3 +44,42 @@ test "all that rules a driver out is given, and a ride doesn't clash with itself
   late_start = Board.new(valley([(300, 1, 0)], [(2, 281, 600)]))
   expect late_start.obstacles(xan, RideId(0), minute(0)) == [:starts_later]
 }
+
+fn Board.move_to(edit self, ride: Int, pickup: Int, now: Int = 0) {
+  @apply(Change { ride: RideId(ride), action: :move(Stamp { at: minute(pickup) }) }, minute(now))
+}
+
+test "a ride that has a driver is only moved to a time that they can make, to the minute" {
+  var board = Board.new(valley([(300, 1, 0), (400, 1, 0)], [(2, 200, 600)]))
+  board.accept(xan, RideId(0))
+  if each(true, false) { board.accept(xan, RideId(1)) } else { board.offer(xan, [RideId(1)]) }
+  (allowed, refused, obstacle) = each(
+    (220, 219, Obstacle.starts_later),
+    (340, 341, Obstacle.clash(RideId(1))),
+    (460, 459, Obstacle.clash(RideId(1))),
+    (570, 571, Obstacle.ends_earlier),
+  )
+
+  before = board
+  expect board.move_to(0, refused) fails Refusal.would_strand(xan, [obstacle])
+  expect board == before
+
+  board.move_to(0, allowed)
+  expect board.pickup(RideId(0)).at == minute(allowed) and board.holders == before.holders
+}
+
+test "the clock can rule out an earlier pickup for its driver, but not a later one" {
+  var board = Board.new(valley([(300, 1, 0)], [(2, 200, 600)]))
+  board.accept(xan, RideId(0))
+  expect board.move_to(0, 289, now: 270) fails Refusal.would_strand(xan, [:too_far])
+  board.move_to(0, 290, now: 270)
+  board.move_to(0, 295, now: 289)
+  expect board.move_to(0, 296, now: 296) fails Refusal.not_after_now
+}
+
+test "a ride that's only on offer can be moved to any time, and is then free" {
+  var board = new_board()
+  board.offer(xan, [RideId(0), RideId(2)])
+  board.move_to(0, each(301, 400, 9000))
+  expect board.holders == [:nobody, :nobody, :offered(xan)]
+}

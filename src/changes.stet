@@ -1,13 +1,15 @@
 // The operator's changes to an evening, and the messages that they call for.
 part of evening
 
-// Fails with a Refusal if the board doesn't allow it.
+// Fails with a Refusal if it isn't allowed.
 pub fn Evening.apply(edit self, change: Change, now: Moment) {
-  claim succeeds == old @board.allows(change, now)
+  claim succeeds
+    == (old @board.allows(change, now)
+      and if change.action is :move(pickup) { pickup.at > @cutoff.at })
   claim if succeeds { has_made(change, old @board, @board) }
 
   // A change that's refused, or that had been made already, leaves no trace.
-  claim if fails or @board.holders == old @board.holders { identical(self, old self) }
+  claim if fails or not has_changed(change.ride, old @board, @board) { identical(self, old self) }
 
   // An open offer's other rides stand.
   claim every driver: DriverId {
@@ -21,16 +23,20 @@ pub fn Evening.apply(edit self, change: Change, now: Moment) {
     }
   }
 
-  // A driver who gains or loses the ride is sent an update with exactly their rides.
+  // A driver who gains or loses the ride, or whose ride is moved, is sent an update with exactly
+  // their rides.
   claim every driver: DriverId {
-    if is_accepted(@board, change.ride, driver) != is_accepted(old @board, change.ride, driver) {
+    if is_accepted(@board, change.ride, driver) != is_accepted(old @board, change.ride, driver)
+        or (is_accepted(@board, change.ride, driver)
+          and is_retimed(change.ride, old @board, @board)) {
       any letter in @outbox.letters { updates(letter.message, driver, @board) }
     }
   }
 
   // Its passenger is sent a cancellation, or a new notice once the notices are written. No other
   // passenger is sent anything.
-  claim if @board.holders != old @board.holders and (@is_closed or change.action is :cancel) {
+  claim if has_changed(change.ride, old @board, @board)
+      and (@is_closed or change.action is :cancel) {
     any letter in @outbox.letters { is_to_passenger(letter.message, change.ride) }
   }
 
@@ -41,35 +47,43 @@ pub fn Evening.apply(edit self, change: Change, now: Moment) {
   }
 
   // Only a message that the change makes untrue is taken back.
-  claim keeps_true_letters(old @outbox, @outbox, change.ride, @board.holder(change.ride))
+  claim keeps_true_letters(old @outbox, @outbox, change)
   claim every message in old @outbox.undeliverable {
-    @outbox.undeliverable.has(message)
-      or message.is_outdated_by(change.ride, @board.holder(change.ride))
+    @outbox.undeliverable.has(message) or message.is_outdated_by(change)
   }
 
   ride = change.ride
-  was = @board.holder(ride)
+  if change.action is :move(pickup) and pickup.at <= @cutoff.at {
+    fail Refusal.not_after_cutoff(@cutoff)
+  }
+
+  (was, was_at) = (@board.holder(ride), @board.pickup(ride))
   @board.apply(change, now)
-  holder = @board.holder(ride)
-  if holder == was { return }
+  (holder, is_moved) = (@board.holder(ride), @board.pickup(ride) != was_at)
+  if holder == was and not is_moved { return }
 
   if was.driver() is some(driver) { take_out_of_offer(edit @offers, edit @outbox, driver, ride) }
   prove @offers.cover_offered_rides(@board)
-  untrue = @outbox.recall(ride, holder, now)
+  untrue = @outbox.recall(change, now)
   spec recalled = @outbox
   prove keeps_numbers(old @outbox, recalled)
-  prove keeps_true_letters(old @outbox, recalled, ride, holder)
+  prove keeps_true_letters(old @outbox, recalled, change)
 
   @end_waits_for(ride)
   @replace_receipts(untrue)
-  if was is :accepted(driver) {
+  if is_moved {
+    @replace_updates_to_others(ride, untrue)
+  } else if was is :accepted(driver) {
     loss: News = if holder is :cancelled { :cancelled(ride) } else { :released(ride) }
     @post_update(driver, loss, untrue)
   }
 
-  if holder is :accepted(driver) { @post_update(driver, :assigned(ride), untrue) }
+  if holder is :accepted(driver) {
+    @post_update(driver, if is_moved { :moved(ride) } else { :assigned(ride) }, untrue)
+  }
+
   prove adds_letters_to_drivers(recalled, @outbox) and keeps_numbers(recalled, @outbox)
-  prove keeps_true_letters(old @outbox, @outbox, ride, holder)
+  prove keeps_true_letters(old @outbox, @outbox, change)
 
   if holder is :cancelled {
     @outbox.post(:cancellation(ride))
@@ -78,11 +92,13 @@ pub fn Evening.apply(edit self, change: Change, now: Moment) {
   }
 }
 
-spec fn keeps_true_letters(was: Outbox, now: Outbox, ride: RideId, holder: Holder) -> Bool {
+spec fn has_changed(ride: RideId, was: Board, now: Board) -> Bool {
+  now.holders != was.holders or is_retimed(ride, was, now)
+}
+
+spec fn keeps_true_letters(was: Outbox, now: Outbox, change: Change) -> Bool {
   every letter in was.letters {
-    letter.message is :offer(_)
-      or is_waiting(now, letter)
-      or letter.message.is_outdated_by(ride, holder)
+    letter.message is :offer(_) or is_waiting(now, letter) or letter.message.is_outdated_by(change)
   }
 }
 
@@ -150,7 +166,19 @@ fn Evening.corrected(self, receipt: Receipt) -> Receipt {
   }
 }
 
-// It also has the news of other rides from any updates that it replaces.
+// A driver who has lost the moved ride still has to hear so.
+fn Evening.replace_updates_to_others(edit self, ride: RideId, untrue: [Message]) {
+  claim identical(self, Evening { ..old self, outbox: @outbox })
+  claim adds_letters_to_drivers(old @outbox, @outbox)
+
+  for message in untrue {
+    if message is :update(update) and not is_accepted(@board, ride, update.driver) {
+      @outbox.post(:update(Update { ..update, rides: @board.rides_with(:accepted(update.driver)) }))
+    }
+  }
+}
+
+// It also has the news that's still true from any updates that it replaces.
 fn Evening.post_update(edit self, driver: DriverId, latest: News, untrue: [Message]) {
   claim identical(self, Evening { ..old self, outbox: @outbox })
   claim adds_letters_to_drivers(old @outbox, @outbox)
@@ -159,7 +187,7 @@ fn Evening.post_update(edit self, driver: DriverId, latest: News, untrue: [Messa
   var news = List<News>()
   for message in untrue {
     if message is :update(update) and update.driver == driver {
-      news.append(update.news.filter(earlier => earlier.ride() != latest.ride()))
+      news.append(update.news.filter(earlier => not latest.supersedes(earlier)))
     }
   }
 

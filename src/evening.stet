@@ -4,7 +4,8 @@ part changes
 
 import bytes { Bytes }
 import ./board {
-  Board, Change, Holder, has_made, keeps_acceptances, keeps_changes, respects_releases,
+  Board, Change, Holder, Refusal, has_made, is_retimed, keeps_acceptances, keeps_changes,
+  respects_releases,
 }
 import ./linking { Run }
 import ./offers { Offer, Offers, Reply, keeps_offers }

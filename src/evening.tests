@@ -453,6 +453,54 @@ test "a message that replaces one that may be on its way waits 5 seconds, and no
   expect send_all(edit evening, minute(101) + 5s) == [:cancellation(r0)]
 }
 
+fn Evening.move_to(edit self, ride: RideId, pickup: Int, now: Moment) {
+  @apply(Change { ride, action: :move(Stamp { at: minute(pickup) }) }, now)
+}
+
+test "a move replaces what shows the old time, and its driver hears of it once" {
+  delivery = each(Delivery.unknown, Delivery.unreachable)
+  var evening = offered_evening()
+  expect evening.hear(reply("D0", 1, ["R0"]), minute(1))
+  evening.close(minute(100), had_unread_replies: false)
+  for letter in evening.outbox.due(minute(100), 9) {
+    evening.record_delivery(
+      letter,
+      if letter.message is :warning(_) { :sent } else { delivery },
+      minute(100),
+    )
+  }
+
+  for pickup in [310, 320] { evening.move_to(r0, pickup, minute(101)) }
+  expect evening.outbox.undeliverable.is_empty()
+  expect evening.outbox.letters.all(letter => letter.number > 5)
+  expect send_all(edit evening, minute(102)) == [
+    :receipt(Receipt { driver: near, offer: 1, rides: [r0], missed: [] }),
+    :update(Update { driver: near, news: [:moved(r0)], rides: [r0] }),
+    :confirmation(r0, near),
+  ]
+}
+
+test "drivers still hear of an assignment that hadn't gone out when its ride was moved" {
+  var evening = offered_evening()
+  expect evening.hear(reply("D0", 1, ["R0"]), minute(1))
+  _ = send_all(edit evening, minute(1))
+  evening.apply(Change { ride: r0, action: :assign(far) }, minute(2))
+  before = evening.outbox
+  evening.move_to(r0, 310, minute(2))
+  expect not evening.outbox.letters.any(letter => before.letters.has(letter))
+  expect send_all(edit evening, minute(3)) == [
+    :update(Update { driver: near, news: [:released(r0)], rides: [] }),
+    :update(Update { driver: far, news: [:assigned(r0), :moved(r0)], rides: [r0] }),
+  ]
+}
+
+test "a move to the same instant changes nothing, by any offset and even once it has passed" {
+  var evening = offered_evening()
+  pickup = Stamp { at: minute(300), utc_offset: each(0, 3600) }
+  evening.apply(Change { ride: r0, action: :move(pickup) }, minute(each(1, 301)))
+  expect evening == offered_evening()
+}
+
 // A change picks its ride and its driver, and a release is from whoever has the ride if `is_apt`.
 // `deliver` ends each call in the way that `outcomes` picks for it.
 type Event =
@@ -552,6 +600,7 @@ fn Witness.change(edit self, edit evening: Evening, change: Change, now: Moment)
 
       (fits or had == driver, Holder.accepted(driver))
     }
+    :move(_) => panic("no event is a move")
   }
 
   was_made = {

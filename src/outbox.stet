@@ -1,6 +1,6 @@
 // The messages that the gateway hasn't yet taken, and the order in which to try them.
 import bytes { Bytes }
-import ./board { Holder }
+import ./board { Change }
 import ./offers { Offer }
 import ./schedule { DriverId, RideId }
 
@@ -26,12 +26,17 @@ pub data Receipt {
 // Tells a driver what the operator has changed. `rides` are all of theirs, as in a receipt.
 pub data Update { driver: DriverId, news: List<News>, rides: List<RideId> }
 
-pub type News = cancelled(RideId) | released(RideId) | assigned(RideId)
+pub type News = cancelled(RideId) | released(RideId) | assigned(RideId) | moved(RideId)
 
 pub fn News.ride(self) -> RideId {
   match self {
-    :cancelled(ride) | :released(ride) | :assigned(ride) => ride
+    :cancelled(ride) | :released(ride) | :assigned(ride) | :moved(ride) => ride
   }
+}
+
+// A driver whose new ride is then moved has to hear both.
+pub fn News.supersedes(self, earlier: News) -> Bool {
+  @ride() == earlier.ride() and (self is not :moved(_) or earlier is :moved(_))
 }
 
 pub type Message =
@@ -137,36 +142,39 @@ pub fn Outbox.record(edit self, number: Int, delivery: Delivery, now: Moment) {
   }
 }
 
-// Removes and returns the undelivered messages that are untrue now that the ride has this holder.
-pub fn Outbox.recall(edit self, ride: RideId, holder: Holder, now: Moment) -> List<Message> {
+// Removes and returns the undelivered messages that the change has made untrue.
+pub fn Outbox.recall(edit self, change: Change, now: Moment) -> List<Message> {
   claim @last_number == old @last_number
   claim every letter in @letters {
-    (old @letters).has(letter) and not letter.message.is_outdated_by(ride, holder)
+    (old @letters).has(letter) and not letter.message.is_outdated_by(change)
   }
 
   claim every letter in old @letters {
-    @letters.has(letter) or letter.message.is_outdated_by(ride, holder)
+    @letters.has(letter) or letter.message.is_outdated_by(change)
   }
 
   claim every message in old @undeliverable {
-    @undeliverable.has(message) != message.is_outdated_by(ride, holder)
+    @undeliverable.has(message) != message.is_outdated_by(change)
   }
 
-  listed = @undeliverable.filter(message => message.is_outdated_by(ride, holder))
-  waiting =
-    @letters.map(letter => letter.message).filter(message => message.is_outdated_by(ride, holder))
-  @undeliverable.retain(message => not message.is_outdated_by(ride, holder))
-  @letters.retain(letter => not letter.message.is_outdated_by(ride, holder))
+  listed = @undeliverable.filter(message => message.is_outdated_by(change))
+  waiting = @letters.map(letter => letter.message).filter(message => message.is_outdated_by(change))
+  @undeliverable.retain(message => not message.is_outdated_by(change))
+  @letters.retain(letter => not letter.message.is_outdated_by(change))
   for message in waiting { @recalled_at[message.recipient()] = now }
   listed + waiting
 }
 
 // A change always ends the waits for its ride. An offer goes by its driver's open offer instead.
-pub fn Message.is_outdated_by(self, ride: RideId, holder: Holder) -> Bool {
+// A message is worded as it's sent, so a move has to take back each one that shows the ride's time,
+// or its key would come to carry other words.
+pub fn Message.is_outdated_by(self, change: Change) -> Bool {
+  (ride, action) = (change.ride, change.action)
   match self {
     :receipt(receipt) =>
-      receipt.waiting.has(ride) or receipt.rides.has(ride) != (holder == :accepted(receipt.driver))
-    :update(update) => update.rides.has(ride) != (holder == :accepted(update.driver))
+      receipt.waiting.has(ride) or receipt.rides.has(ride) != (action == :assign(receipt.driver))
+    :update(update) => update.rides.has(ride) != (action == :assign(update.driver))
+      or (action is :move(_) and update.news.any(news => news.ride() == ride))
     :confirmation(about, _) | :warning(about) => about == ride
     :offer(_) | :cancellation(_) => false
   }

@@ -36,11 +36,19 @@ pub fn refusal_text(board: Board, ride: RideId, reason: Refusal) -> Text {
   match reason {
     :cancelled => "{name} has been cancelled"
     :not_theirs(driver) => "{board.schedule.drivers[driver].name} doesn't have {name}"
-    :ruled_out(driver, obstacles) => {
-      reasons = obstacles.map(obstacle => obstacle_text(board, obstacle))
-      "{board.schedule.drivers[driver].name} can't take {name}: {reasons.join(", and ")}"
-    }
+    :ruled_out(driver, obstacles) =>
+      "{board.schedule.drivers[driver].name} can't take {name}: {obstacles_text(board, obstacles)}"
+    :not_after_now => "the new time of {name} has already passed"
+    :not_after_cutoff(cutoff) =>
+      "the new time of {name} has to be after the cutoff, at {cutoff.local()}"
+    :would_strand(driver, obstacles) =>
+      "{board.schedule.drivers[driver].name} has {name}, and couldn't make the new time: "
+        + "{obstacles_text(board, obstacles)}. To move it, release it first"
   }
+}
+
+fn obstacles_text(board: Board, obstacles: [Obstacle]) -> Text {
+  obstacles.map(obstacle => obstacle_text(board, obstacle)).join(", and ")
 }
 
 fn obstacle_text(board: Board, obstacle: Obstacle) -> Text {

@@ -39,6 +39,12 @@ pub fn Schedule.driver_ids(self) -> List<DriverId> {
   List.filled_by(@drivers.size, at => DriverId(at))
 }
 
+pub fn Schedule.with_pickup(take self, ride: RideId, pickup: Stamp) -> Schedule {
+  var moved = self
+  moved.rides[ride].pickup = pickup
+  moved
+}
+
 pub fn Schedule.in_pickup_order(self, rides: [RideId]) -> List<RideId> {
   rides.sorted_by(ride => (@rides[ride].pickup.at, Int(ride)))
 }

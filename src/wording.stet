@@ -107,6 +107,8 @@ fn news_line(schedule: Schedule, news: News) -> Text {
     :cancelled(ride) => "Ride {schedule.describe(ride)} has been cancelled."
     :released(ride) => "Ride {schedule.describe(ride)} is no longer yours."
     :assigned(ride) => "Ride {schedule.describe(ride)} is now yours."
+    :moved(ride) =>
+      "Ride {schedule.rides[ride].name} has been moved to {schedule.rides[ride].pickup.local()}."
   }
 }
 

@@ -89,6 +89,17 @@ test "an update says what changed, and lists the driver's morning in order" {
       + `R0 at 1970-01-01 05:40, P0 to P1, for Passenger 0 (p0)"}`
 }
 
+test "an update gives a moved ride's new time" {
+  expect sent(:update(Update {
+    driver: DriverId(1),
+    news: [:moved(RideId(0))],
+    rides: [RideId(0)],
+  }))
+    == `{"kind":"update","to":"d1","driver":"D1","rides":["R0"],`
+      + `"text":"Ride R0 has been moved to 1970-01-01 05:40.\nThese rides are yours:\n`
+      + `R0 at 1970-01-01 05:40, P0 to P1, for Passenger 0 (p0)"}`
+}
+
 test "a cancellation goes to the ride's passenger" {
   expect sent(:cancellation(RideId(2)))
     == `{"kind":"cancellation","to":"p2","rides":["R2"],`
