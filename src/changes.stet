@@ -63,6 +63,7 @@ pub fn Evening.apply(edit self, change: Change, now: Moment) {
   if holder == was and not is_moved { return }
 
   if was.driver() is some(driver) { take_out_of_offer(edit @offers, edit @outbox, driver, ride) }
+  if is_moved { @offers.note_move(ride) }
   prove @offers.cover_offered_rides(@board)
   untrue = @outbox.recall(change, now)
   spec recalled = @outbox

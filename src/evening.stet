@@ -308,7 +308,8 @@ pub fn Evening.hear(edit self, reply: Reply?, now: Moment) -> Bool {
     return false
   }
 
-  wanted = offer.rides.filter(ride => said.accept.has(@board.schedule.rides[ride].name))
+  asked = offer.rides.filter(ride => said.accept.has(@board.schedule.rides[ride].name))
+  wanted = asked.filter(ride => not @offers.predates_move(offer.number, ride))
   if not @is_closed {
     accept_reachable(edit @board, driver, wanted, now)
     if @offers.is_open(offer) { free_offered_rides(edit @board, edit @outbox, driver) }
@@ -317,7 +318,7 @@ pub fn Evening.hear(edit self, reply: Reply?, now: Moment) -> Bool {
   @offers.note_answer(offer, wanted)
   @settle_waits(now)
   add_waits(edit @waits, @board, offer, wanted)
-  @outbox.post(:receipt(@receipt_for(driver, offer.number, wanted)))
+  @outbox.post(:receipt(@receipt_for(driver, offer.number, wanted: asked)))
   true
 }
 
@@ -364,14 +365,15 @@ fn Evening.receipt_for(self, driver: DriverId, offer: Int, wanted: [RideId]) -> 
     rides,
     missed,
     waiting,
-    gone: missed.filter(ride => @is_gone(driver, ride)),
+    gone: missed.filter(ride => @is_gone(driver, offer, ride)),
   }
 }
 
-fn Evening.is_gone(self, driver: DriverId, ride: RideId) -> Bool {
+fn Evening.is_gone(self, driver: DriverId, offer: Int, ride: RideId) -> Bool {
   @board.holder(ride) is :cancelled
     or @board.was_released(driver, ride)
     or @offers.was_taken_out(driver, ride)
+    or @offers.predates_move(offer, ride)
 }
 
 // Ends the waits for rides that are no longer on offer. Each is tried as a late acceptance,
@@ -452,7 +454,8 @@ fn accept_reachable(edit board: Board, driver: DriverId, wanted: [RideId], now: 
   }
 }
 
-// The reply is in the driver's name, asks for the ride, and answers an offer of that ride to them.
+// The reply is in the driver's name, asks for the ride, and answers an offer of that ride to them
+// that was made since it was last moved.
 spec fn Evening.asks_for(self, reply: Reply?, driver: DriverId, ride: RideId) -> Bool {
   reply is some(said)
     and @board.schedule.drivers.get(Int(driver))?.name == said.driver
@@ -461,6 +464,7 @@ spec fn Evening.asks_for(self, reply: Reply?, driver: DriverId, ride: RideId) ->
     and @offers.numbered(said.offer) is some(offer)
     and offer.driver == driver
     and offer.rides.has(ride)
+    and not @offers.predates_move(offer.number, ride)
 }
 
 spec fn Evening.is_from_its_driver(self, reply: Reply?) -> Bool {

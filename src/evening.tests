@@ -501,6 +501,54 @@ test "a move to the same instant changes nothing, by any offset and even once it
   expect evening == offered_evening()
 }
 
+fn last_message(evening: Evening) -> Message? { evening.outbox.letters.last()?.message }
+
+test "an offer from before a move doesn't win the ride, even if it's moved back or offered again" {
+  var evening = offered_evening()
+  _ = send_all(edit evening, minute(0))
+  evening.move_to(r0, 290, minute(1))
+  if each(true, false) { evening.move_to(r0, 300, minute(1)) }
+
+  // The first answer is in time. At the second, the ride is on offer to the same driver again.
+  missed = Receipt { driver: near, offer: 1, rides: [r1], missed: [r0], gone: [r0] }
+  for _ in 0..2 {
+    expect evening.hear(reply("D0", 1, ["R0", "R1"]), minute(2))
+    expect last_message(evening) == :receipt(missed)
+    evening.offer_round(minute(2))
+    expect evening.board.holder(r0) == :offered(near)
+  }
+
+  expect evening.hear(reply("D0", 2, ["R0"]), minute(3))
+  evening.move_to(r0, 280, minute(3))
+  expect evening.hear(reply("D0", 1, ["R0"]), minute(3))
+  expect last_message(evening)
+    == :receipt(Receipt { driver: near, offer: 1, rides: [r0, r1], missed: [] })
+}
+
+test "a driver who waits for a ride that's moved misses it, and isn't called late" {
+  var evening = waiting_evening()
+  if each(true, false) { _ = send_all(edit evening, minute(11)) }
+  evening.move_to(r0, 290, minute(12))
+  expect evening.waits.is_empty() and evening.board.holder(r0) is :nobody
+  expect send_all(edit evening, minute(13)).filter(message => message is :receipt(_))
+    == [:receipt(Receipt { driver: near, offer: 1, rides: [], missed: [r0], gone: [r0] })]
+}
+
+test "only an answer to the new time counts as a refusal of a moved ride, or takes one back" {
+  var evening = Evening.new("e", Stamp { at: minute(100) }, valley([(300, 1, 0)], [(1, 0, 600)]))
+  evening.offer_round(minute(0))
+  expect evening.hear(reply("D0", 1, []), minute(1))
+  evening.move_to(r0, 310, minute(2))
+  expect evening.hear(reply("D0", 1, []), minute(3))
+  evening.offer_round(minute(3))
+  expect evening.board.holder(r0) == :offered(near)
+
+  expect evening.hear(reply("D0", 2, []), minute(4))
+  expect evening.hear(reply("D0", 1, ["R0"]), minute(4))
+  evening.offer_round(minute(4))
+  expect evening.board.holder(r0) is :nobody
+}
+
 // A change picks its ride and its driver, and a release is from whoever has the ride if `is_apt`.
 // `deliver` ends each call in the way that `outcomes` picks for it.
 type Event =

@@ -21,7 +21,8 @@ pub Reply is Json
 
 // `passed` has the rides that the driver refused or let expire. `silences` counts the offers that
 // have expired since their last answer. `had_short_notice` is about the latest offer.
-// `taken_out` has the rides that the operator's changes took out of their offers.
+// `taken_out` has the rides that the operator's changes took out of their offers. Neither set goes
+// back past a ride's latest move.
 data Standing {
   open: Offer? = none,
   passed: Set<RideId> = Set(),
@@ -31,7 +32,13 @@ data Standing {
 }
 
 // Offers are numbered from 1, and are kept after they end, since an answer may come late.
-pub type Offers { made: List<Offer> = [], standings: SideTable<DriverId, Standing> }
+// `moved_after` has, for each ride that has been moved, how many offers came before its latest
+// move.
+pub type Offers {
+  made: List<Offer> = [],
+  standings: SideTable<DriverId, Standing>,
+  moved_after: Map<RideId, Int> = Map(),
+}
   claim every at, offer in @made { offer.number == at + 1 }
 
   // A driver's open offer is one that was made to them, less any rides that were taken out.
@@ -164,12 +171,14 @@ pub fn Reply.keeps_to(self, offer: Offer, schedule: Schedule) -> Bool {
 }
 
 // A ride that the driver wanted but came too late for may be offered to them again. So may one that
-// was taken out of their open offer, which they may never have seen.
+// was taken out of their open offer, which they may never have seen. The answer says nothing about
+// a ride that has been moved since.
 pub fn Offers.note_answer(edit self, offer: Offer, wanted: [RideId]) {
   open = if @is_open(offer) { @standings[offer.driver].open.take() } else { none }
+  shown = (open else offer).rides.filter(ride => not @predates_move(offer.number, ride))
   edit standing = @standings[offer.driver]
   standing.silences = 0
-  standing.passed.extend((open else offer).rides)
+  standing.passed.extend(shown)
   standing.passed.retain(ride => not wanted.has(ride))
 }
 
@@ -194,6 +203,20 @@ pub fn Offers.take_out(edit self, driver: DriverId, ride: RideId) -> Offer? {
 
 pub fn Offers.was_taken_out(self, driver: DriverId, ride: RideId) -> Bool {
   @standings[driver].taken_out.has(ride)
+}
+
+// Every driver may be asked afresh. The ride has to be out of any open offer by now.
+pub fn Offers.note_move(edit self, ride: RideId) {
+  @moved_after[ride] = @made.size
+  for edit standing in @standings.items {
+    standing.passed.swap_remove(ride)
+    standing.taken_out.swap_remove(ride)
+  }
+}
+
+// Whether the ride has been moved since the offer with this number was made.
+pub fn Offers.predates_move(self, number: Int, ride: RideId) -> Bool {
+  @moved_after.get(ride) is some(count) and number <= count
 }
 
 // The rides that the offer with this number was made with.
