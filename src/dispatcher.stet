@@ -165,7 +165,7 @@ fn make_offers(edit store: Store, edit evening: Evening, offer_time: Duration) {
 
   linked_for = copy evening.board
   var runs = store.step_aside(edit evening, saved => saved.next_runs(Clock.now()))
-  if evening.board != linked_for { runs = evening.still_open(runs) }
+  if evening.board != linked_for { runs = evening.still_open(runs, linked_for) }
   free = evening.board.rides_with(:nobody).size
   evening.make_offers(runs, offer_time, Clock.now())
   left = evening.board.rides_with(:nobody).size

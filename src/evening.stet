@@ -210,10 +210,16 @@ pub fn Evening.next_runs(self, now: Moment) -> List<Run> {
 
 fn Evening.takes_offers(self, now: Moment) -> Bool { not @is_closed and now < @cutoff.at }
 
-// What's left of runs that were linked before the operator's latest changes.
-pub fn Evening.still_open(self, runs: [Run]) -> List<Run> {
+// What's left of runs that were linked before the operator's latest changes. A ride that has been
+// moved since is left out, as it may now clash with the rest of its run.
+pub fn Evening.still_open(self, runs: [Run], linked_for: Board) -> List<Run> {
   runs
-    .map(run => Run { ..run, rides: run.rides.filter(ride => @board.is_open_to(run.driver, ride)) })
+    .map(run => Run {
+      ..run,
+      rides: run.rides.filter(ride => {
+        @board.pickup(ride) == linked_for.pickup(ride) and @board.is_open_to(run.driver, ride)
+      }),
+    })
     .filter(run => not run.rides.is_empty())
 }
 

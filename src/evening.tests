@@ -549,6 +549,19 @@ test "only an answer to the new time counts as a refusal of a moved ride, or tak
   expect evening.board.holder(r0) is :nobody
 }
 
+test "a run that was being linked loses a ride that's moved, or that a move leaves no time for" {
+  (moved, pickup) = each((r0, 320), (r1, 400))
+  var evening = offered_evening()
+  evening.pass_time_to(minute(10))
+  evening.apply(Change { ride: r0, action: :assign(far) }, minute(10))
+  (linked_for, runs) = (evening.board, evening.next_runs(minute(10)))
+  expect runs == [Run { driver: far, rides: [r1, r2] }]
+
+  evening.move_to(moved, pickup, minute(10))
+  evening.make_offers(evening.still_open(runs, linked_for), 10m, minute(10))
+  expect evening.offers.open().map(offer => offer.rides) == [[r2]]
+}
+
 // A change picks its ride and its driver, and a release is from whoever has the ride if `is_apt`.
 // `deliver` ends each call in the way that `outcomes` picks for it.
 type Event =
