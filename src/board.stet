@@ -30,11 +30,13 @@ pub type Refusal =
   | would_strand(DriverId, List<Obstacle>)
 
 // `holders` has one entry for each of the schedule's rides, in their order. `releases` has each
-// ride that has ever been taken from a driver, with that driver.
+// ride that has ever been taken from a driver, with that driver. `booked_pickups` has the time that
+// each moved ride began the evening with.
 pub type Board {
   pub readonly schedule: Schedule,
   pub readonly holders: List<Holder>,
   pub readonly releases: Set<(RideId, DriverId)> = Set(),
+  booked_pickups: Map<RideId, Stamp> = Map(),
 }
   claim @holders.size == @schedule.rides.size
 
@@ -159,6 +161,13 @@ pub fn Board.new(take schedule: Schedule) -> Board {
 pub fn Board.holder(self, ride: RideId) -> Holder { @holders[Int(ride)] }
 
 pub fn Board.pickup(self, ride: RideId) -> Stamp { @schedule.rides[ride].pickup }
+
+// The schedule as the evening began with it, before any move.
+pub fn Board.as_booked(self) -> Schedule {
+  var booked = @schedule
+  for ride, pickup in @booked_pickups { booked = booked.with_pickup(ride, pickup) }
+  booked
+}
 
 pub fn Board.rides_with(self, holder: Holder) -> List<RideId> {
   claim every ride in result { Int(ride) < @holders.size and @holder(ride) == holder }
@@ -315,6 +324,7 @@ pub fn Board.apply(edit self, change: Change, now: Moment) {
         @holders[Int(ride)] = :nobody
       }
 
+      if not @booked_pickups.has(ride) { @booked_pickups[ride] = @pickup(ride) }
       @schedule = moved
     }
   }

@@ -38,6 +38,7 @@ pub shared type FakeGateway {
   pub changed: List<Text> = [],
   now: Moment = Moment.epoch(),
   calls: List<Call> = [],
+  tried: Map<Text, Posted> = Map(),
   habits: Map<Text, Habit> = Map(),
   answers: List<Answer> = [],
   owners: Map<Text, Text> = Map(),
@@ -144,11 +145,10 @@ fn FakeGateway.post(edit self, request: PeerRequest) -> FakeResponse {
   key = request.header("idempotency-key") else panic("a message has a key")
   message = json.try_decode<Posted>(request.body) else panic("a message is JSON")
   @calls.push(Call { kind: message.kind, at: @now })
+  expect @tried.get_or_insert(key, message) == message
   if @has_broken_messages { return FakeResponse { status: 500 } }
   if @dead_phones.has(message.to) { return FakeResponse { status: 422 } }
-  if @messages.get(key) is some(first) {
-    expect message == first
-  } else {
+  if not @messages.has(key) {
     @check(message)
     @messages[key] = message
     if message.kind == "offer" { @answer(message) }

@@ -56,7 +56,7 @@ pub fn begin_or_resume(folder: Path, cutoff: Stamp) -> Evening {
   }
 
   // Refusing to go on would leave the passengers untold.
-  is_unchanged = (read_schedule(folder) == saved.board.schedule) catch _ { false }
+  is_unchanged = (read_schedule(folder) == saved.board.as_booked()) catch _ { false }
   if not is_unchanged {
     Log.line(
       "rides: the CSV files have changed, but the evening keeps the lists that it began with"

@@ -79,6 +79,8 @@ type Command =
   | release(folder: cli.File, ride: Text, driver: Text)  // take a ride from its driver
   // record an acceptance that was given by phone
   | assign(folder: cli.File, ride: Text, driver: Text)
+  // give a ride a new pickup time, such as 2027-01-09T05:30+01:00
+  | move(folder: cli.File, ride: Text, time: Text)
   | who(folder: cli.File, ride: Text)  // list the drivers who could take a ride
 
 data Dispatch {
@@ -200,6 +202,7 @@ fn run(command: Command) -> Outcome {
     :cancel(place, ride) => make_change(place.path(), :cancel(ride))
     :release(place, ride, driver) => make_change(place.path(), :release(ride, driver))
     :assign(place, ride, driver) => make_change(place.path(), :assign(ride, driver))
+    :move(place, ride, time) => make_change(place.path(), :move(ride, requests.parse_pickup(time)))
     :who(place, ride) => who(place.path(), ride)
   }
 }

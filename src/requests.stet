@@ -2,12 +2,14 @@
 import ./board { Board, Change, Obstacle, Refusal }
 import ./folder { refusal }
 import ./schedule { DriverId, RideId, Schedule }
+import ./stamp { Stamp }
 
 // A change, with its ride and driver by name.
 pub type Request =
   | cancel(ride: Text)
   | release(ride: Text, driver: Text)
   | assign(ride: Text, driver: Text)
+  | move(ride: Text, pickup: Stamp)
 
 pub fn Request.change_in(self, schedule: Schedule) -> Change {
   match self {
@@ -20,6 +22,7 @@ pub fn Request.change_in(self, schedule: Schedule) -> Change {
       ride: ride_named(schedule, ride),
       action: :assign(driver_named(schedule, driver)),
     }
+    :move(ride, pickup) => Change { ride: ride_named(schedule, ride), action: :move(pickup) }
   }
 }
 
@@ -28,6 +31,7 @@ pub fn Request.done_line(self) -> Text {
     :cancel(ride) => "Cancelled {ride}.\n"
     :release(ride, driver) => "Released {ride} from {driver}.\n"
     :assign(ride, driver) => "Assigned {ride} to {driver}.\n"
+    :move(ride, pickup) => "Moved {ride} to {pickup.local()}.\n"
   }
 }
 
@@ -61,6 +65,10 @@ fn obstacle_text(board: Board, obstacle: Obstacle) -> Text {
       "it clashes with {board.schedule.rides[other].name}, which {held}"
     }
   }
+}
+
+pub fn parse_pickup(text: Str) -> Stamp {
+  Stamp.parse(text) else fail refusal("\"{text}\" isn't a time like 2027-01-09T05:30+01:00")
 }
 
 pub fn ride_named(schedule: Schedule, name: Str) -> RideId {
