@@ -1,4 +1,5 @@
 import ./samples { minute, random_schedule, valley }
+import ./schedule { Ride }
 import ./wording
 
 const near = DriverId(0)
@@ -563,6 +564,7 @@ test "a run that was being linked loses a ride that's moved, or that a move leav
 }
 
 // A change picks its ride and its driver, and a release is from whoever has the ride if `is_apt`.
+// A move's times begin just before the cutoff, and end after every driver's hours.
 // `deliver` ends each call in the way that `outcomes` picks for it.
 type Event =
   | round
@@ -573,9 +575,12 @@ type Event =
   | cancel(ride: u8)
   | release(ride: u8, driver: u8, is_apt: Bool)
   | assign(ride: u8, driver: u8)
+  | move(ride: u8, time: u8)
 
 // What the operator has done and the phones have received, kept by the ticket's words. `reported`
-// has the phones that got a 422, whose owners are left to the operator.
+// has the phones that got a 422, whose owners are left to the operator. `outdated` has each offer
+// that was received, with each of its rides that has been moved since. `words` are by the letter's
+// number, and `last_words` by phone, leaving out offers.
 type Witness {
   cancelled: Set<RideId> = Set(),
   released: Set<(RideId, DriverId)> = Set(),
@@ -585,6 +590,9 @@ type Witness {
   mornings: Map<DriverId, List<RideId>> = Map(),
   waiting: Set<(RideId, DriverId)> = Set(),
   reported: Set<Text> = Set(),
+  outdated: Set<(Int, RideId)> = Set(),
+  words: Map<Int, Text> = Map(),
+  last_words: Map<Text, Text> = Map(),
 }
 
 fn owner(evening: Evening, ride: RideId) -> DriverId? {
@@ -598,6 +606,8 @@ fn Witness.truth_for(self, evening: Evening, ride: RideId) -> Message {
 
 fn Witness.receive(edit self, evening: Evening, letter: Letter) {
   if not @seen.add(letter.number) { return }
+  sent = wording.envelope(evening.board.schedule, evening.cutoff, letter.message)
+  if sent.kind is not :offer { @last_words[sent.to] = sent.text }
   match letter.message {
     :offer(offer) => {
       expect offer.rides.all(
@@ -617,7 +627,9 @@ fn Witness.receive(edit self, evening: Evening, letter: Letter) {
     }
     :update(update) => {
       expect update.rides.all(ride => owner(evening, ride) == update.driver)
-      expect update.news.all(news => update.rides.has(news.ride()) == (news is :assigned(_)))
+      expect update.news.all(
+        news => update.rides.has(news.ride()) == (news is :assigned(_) | :moved(_))
+      )
       @mornings[update.driver] = update.rides
     }
     :confirmation(ride, _) | :warning(ride) | :cancellation(ride) => {
@@ -630,9 +642,9 @@ fn Witness.receive(edit self, evening: Evening, letter: Letter) {
 }
 
 // Worked out from the numbers, and not by the schedule's rules.
-fn could_drive(board: Board, id: DriverId, ride: RideId, now: Moment) -> Bool {
+fn could_drive(board: Board, id: DriverId, ride: RideId, pickup: Stamp, now: Moment) -> Bool {
   day = board.schedule
-  (driver, trip) = (day.drivers[id], day.rides[ride])
+  (driver, trip) = (day.drivers[id], Ride { ..day.rides[ride], pickup })
   if max(now, driver.start) + 1m * day.minutes(driver.base, trip.from) > trip.pickup.at
       or trip.pickup.at + 1m * day.minutes(trip.from, trip.to) > driver.end {
     return false
@@ -648,12 +660,13 @@ fn could_drive(board: Board, id: DriverId, ride: RideId, now: Moment) -> Bool {
 
 fn Witness.change(edit self, edit evening: Evening, change: Change, now: Moment) {
   (ride, before) = (change.ride, evening)
-  had = owner(before, ride)
+  (had, was_at) = (owner(before, ride), before.board.schedule.rides[ride].pickup)
+  pickup = if change.action is :move(time) { time } else { was_at }
   (is_allowed, holder) = match change.action {
     :cancel => (true, Holder.cancelled)
     :release(driver) => (had == driver, Holder.nobody)
     :assign(driver) => {
-      fits = not @cancelled.has(ride) and could_drive(before.board, driver, ride, now)
+      fits = not @cancelled.has(ride) and could_drive(before.board, driver, ride, pickup, now)
       if not @cancelled.has(ride) {
         expect before.board.stand_ins(ride, now).has(driver)
           == (fits and had != driver and not @released.has((ride, driver)))
@@ -661,7 +674,20 @@ fn Witness.change(edit self, edit evening: Evening, change: Change, now: Moment)
 
       (fits or had == driver, Holder.accepted(driver))
     }
-    :move(_) => panic("no event is a move")
+    :move(_) => if pickup == was_at {
+      (not @cancelled.has(ride), before.board.holder(ride))
+    } else {
+      leaving = if pickup.at < was_at.at { now } else { minute(0) }
+      is_possible = not @cancelled.has(ride) and pickup.at > max(now, evening.cutoff.at)
+      if had is some(driver) {
+        (
+          is_possible and could_drive(before.board, driver, ride, pickup, leaving),
+          Holder.accepted(driver),
+        )
+      } else {
+        (is_possible, Holder.nobody)
+      }
+    }
   }
 
   was_made = {
@@ -672,7 +698,7 @@ fn Witness.change(edit self, edit evening: Evening, change: Change, now: Moment)
   }
 
   expect was_made == is_allowed
-  if not was_made or before.board.holder(ride) == holder {
+  if not was_made or (before.board.holder(ride) == holder and pickup == was_at) {
     expect evening == before
     return
   }
@@ -680,7 +706,17 @@ fn Witness.change(edit self, edit evening: Evening, change: Change, now: Moment)
   var expected = copy before.board.holders
   expected[Int(ride)] = holder
   expect evening.board.holders == expected
-  if holder is :cancelled {
+  expect evening.board.schedule.rides
+    == before.board.schedule.rides.map(other => if other.name == "R{Int(ride)}" {
+      Ride { ..other, pickup }
+    } else {
+      other
+    })
+
+  expect evening.board.as_booked() == before.board.as_booked()
+  if change.action is :move(_) {
+    for offer in @offers { @outdated.add((offer.number, ride)) }
+  } else if holder is :cancelled {
     @cancelled.add(ride)
   } else if had is some(driver) {
     @released.add((ride, driver))
@@ -690,12 +726,19 @@ fn Witness.change(edit self, edit evening: Evening, change: Change, now: Moment)
 fn Witness.answer(edit self, edit evening: Evening, offer: Offer, bits: u8, now: Moment) {
   wanted = picked(offer, bits)
   open = evening.offers.open().first_where(other => other.number == offer.number)
+  before = evening
   expect evening.hear(
     reply("D{Int(offer.driver)}", offer.number, wanted.map(ride => "R{Int(ride)}")),
     now,
   )
   some(:receipt(receipt)) = evening.outbox.letters.last()?.message else panic("it gets a receipt")
   expect wanted.all(ride => (receipt.rides + receipt.missed + receipt.waiting).has(ride))
+  for ride in wanted.filter(ride => @outdated.has((offer.number, ride))) {
+    has_it = owner(evening, ride) == offer.driver
+    expect has_it == (owner(before, ride) == offer.driver)
+    expect has_it or receipt.gone.has(ride)
+  }
+
   if open is some(rest) {
     expect receipt.gone == receipt.missed
     expect wanted.all(ride => receipt.rides.has(ride) or not rest.rides.has(ride))
@@ -706,10 +749,10 @@ fn Witness.answer(edit self, edit evening: Evening, offer: Offer, bits: u8, now:
 fn Witness.deliver(edit self, edit evening: Evening, outcomes: u8, now: Moment) {
   for at, letter in evening.outbox.due(now, 4) {
     outcome = (outcomes >> (2 * at)) & 3
+    sent = wording.envelope(evening.board.schedule, evening.cutoff, letter.message)
+    expect @words.get_or_insert(letter.number, sent.text) == sent.text
     if outcome <= 1 { @receive(evening, letter) }
-    if outcome == 3 {
-      @reported.add(wording.envelope(evening.board.schedule, evening.cutoff, letter.message).to)
-    }
+    if outcome == 3 { @reported.add(sent.to) }
 
     delivery: Delivery = match outcome {
       0 => :sent
@@ -752,8 +795,13 @@ fn Witness.play(edit self, edit evening: Evening, event: Event, edit now: Moment
       Change { ride: RideId(ride % 6), action: :assign(DriverId(driver % 3)) },
       now,
     )
+    :move(ride, time) => {
+      pickup = Stamp { at: minute(190 + 10 * (Int(time) % 52)) }
+      @change(edit evening, Change { ride: RideId(ride % 6), action: :move(pickup) }, now)
+    }
   }
 
+  expect not evening.waits.any(wait => @outdated.has((wait.offer, wait.ride)))
   expect Set.of(evening.board.rides_with(:cancelled)) == @cancelled
   for (ride, driver) in @released {
     expect evening.board.holder(ride) != :offered(driver)
@@ -783,6 +831,15 @@ test "whatever is changed, no message is untrue as it goes out, and everyone's l
   for ride in evening.board.schedule.ride_ids() {
     expect witness.passengers.get(ride) == witness.truth_for(evening, ride)
       or evening.untold().has(witness.truth_for(evening, ride))
+
+    present = "R{Int(ride)} at {evening.board.schedule.rides[ride].pickup.local()}"
+    if not evening.untold().has(witness.truth_for(evening, ride)) {
+      expect witness.last_words.get("p{Int(ride)}") is some(text) and text.contains(present)
+    }
+
+    if owner(evening, ride) is some(driver) and not witness.reported.has("d{Int(driver)}") {
+      expect witness.last_words.get("d{Int(driver)}") is some(text) and text.contains(present)
+    }
   }
 
   for driver in evening.board.schedule.driver_ids() {
