@@ -1461,6 +1461,55 @@ test "whatever fails during a change, it's made in full or not at all, and is ke
   })
 }
 
+test "a move and another change at once come out as one after the other" {
+  second = each("assign day R2 Noor", "move day R1 2027-03-02T05:30+01:00", "cancel day R1")
+  with_mia_and_noor(() => {
+    expect start_with_two_refused_rides().wait_for_exit(1m) == 1
+    expect move("R2", "07:00").exit_code == 3 and run_command("assign day R1 Noor").exit_code == 3
+
+    // Noor can't have R2 as well once R1 is at 06:30.
+    first = "move day R1 2027-03-02T06:30+01:00"
+    check_concurrent(first, second, reads: ["status day"], busy: ["holding"])
+  })
+}
+
+test "whatever fails during a move, everyone is last told the time that was kept" {
+  with_mia_and_noor(() => {
+    finish_with_mia_accepting()
+    result = simulate(() => move("R1", "05:30"))
+    power_loss()
+    again = run_command(dispatch_day)
+    is_made = again.stdout.contains("R1 at 2027-03-02 05:30")
+    expect again.exit_code == 0 and again.stderr == ""
+    expect if result.stdout.starts_with("Moved") {
+      is_made
+    } else {
+      result.exit_code != 2 or not is_made
+    }
+
+    present = "R1 at 2027-03-02 {if is_made { "05:30" } else { "05:00" }}"
+    expect last_text(first_passenger).contains(present) and last_text(mia).contains(present)
+  })
+}
+
+// A confirmation with the old time has failed, and is waiting to be tried again.
+test "whatever fails while a move is sent, its new time is the last that anyone is told" {
+  with_mia_and_noor(() => {
+    _ = start_with_mia_accepting()
+    Peers.has_broken_messages = true
+    wait(55s)
+    power_loss()
+    Peers.has_broken_messages = false
+    expect move("R1", "05:30").exit_code == 3
+    _ = simulate(() => run_command(dispatch_day))
+    power_loss()
+    expect run_command(dispatch_day).exit_code == 0
+    expect Peers.told(first_passenger) == ["confirmation Mia R1"]
+    expect Peers.told(mia).last_items(2) == ["receipt Mia R1 R2", "update Mia R1 R2"]
+    expect [first_passenger, mia].all(phone => last_text(phone).contains("R1 at 2027-03-02 05:30"))
+  })
+}
+
 // The change waits for the first turn, whose read is slow, and so comes in during the linking.
 test "a run that was being linked loses the rides that a change has ruled out" {
   (command, offer) = each(
@@ -1481,6 +1530,19 @@ test "a run that was being linked loses the rides that a change has ruled out" {
     expect run_command(command).exit_code == 0
     wait(7s)
     expect Peers.offers() == [offer] and running.wait_for_exit(2m) == 1
+  })
+}
+
+test "a ride that's moved onto another of its run during the linking waits for the next round" {
+  with_mia_and_noor(() => {
+    write_drivers([("Mia", "Town", "04:00", "09:00")])
+    Peers.page_delay = 2s
+    running = start_command(dispatch_day)
+    wait(1s)
+    expect move("R1", "07:00").exit_code == 0
+    wait(7s)
+    expect Peers.offers() == ["Mia R2"] and running.wait_for_exit(2m) == 1
+    expect Peers.offers() == ["Mia R1", "Mia R2"]
   })
 }
 
@@ -1521,6 +1583,21 @@ test "a confirmation that the gateway acts on late doesn't arrive after its repl
     if is_killed { running = start_command(dispatch_day) }
     expect running.wait_for_exit(1m) == 1
     expect Peers.told(first_passenger) == ["confirmation Mia R1", "warning R1"]
+  })
+}
+
+test "an old time that the gateway acts on late doesn't arrive after the new one" {
+  with_mia_and_noor(() => {
+    running = start_with_mia_accepting()
+    Peers.has_broken_messages = true
+    while Peers.times_of("confirmation").is_empty() { wait(100ms) }
+
+    Peers.has_broken_messages = false
+    set_peer("gateway", :late(4.9s))
+    wait(11.5s)
+    set_peer("gateway", :ok)
+    expect move("R1", "05:30") == done(moved_to_half_past) and running.wait_for_exit(1m) == 0
+    expect Peers.told(first_passenger).size == 2 and last_text(first_passenger).contains("05:30")
   })
 }
 
