@@ -13,7 +13,7 @@ import time
 
 sys.dont_write_bytecode = True
 sys.path.insert(0, str(pathlib.Path(__file__).resolve().parent.parent / "example"))
-from city import check_drivable, drivers, rides, write_day
+from city import check_drivable, drivers, rides, stamp, write_day
 from demo import Gateway
 
 OPERATORS = 3
@@ -22,7 +22,7 @@ write_day()
 program = os.environ["PROGRAM"]
 gateway = Gateway(offer_seconds=8)
 cutoff = datetime.datetime.now(datetime.timezone.utc) + datetime.timedelta(seconds=25)
-made, seconds = {}, []
+made, moved, seconds = {}, [], []
 
 
 def run(verb, *names):
@@ -32,12 +32,26 @@ def run(verb, *names):
     return result
 
 
+# Keeps `rides` up to date, which the checks below go by.
+def move(ride, minute):
+    result = run("move", ride, stamp(minute))
+    if result.returncode == 2:
+        assert "couldn't make the new time" in result.stderr, result
+        return
+    assert result.returncode == (3 if "Run dispatch again" in result.stdout else 0), result
+    rides[ride] = rides[ride]._replace(pickup=minute)
+    moved.append(ride)
+
+
 # Each operator has rides of their own, so `made` has the last change to each.
 def operate(number):
     dice = random.Random(number)
-    for ride in list(rides)[number::OPERATORS]:
+    own = list(rides)[number::OPERATORS]
+    for ride in own:
         if time.time() > cutoff.timestamp() + 8:
             return
+        retimed = dice.choice(own[len(own) // 2:])
+        move(retimed, rides[retimed].pickup + dice.choice([-40, -5, 5, 40]))
         lines = run("who", ride).stdout.splitlines()
         driver = dice.choice(lines).split()[0]
         plan = dice.choice([["cancel"], ["assign"], ["assign", "release"], ["assign", "cancel"]])
@@ -92,9 +106,14 @@ for ride in rides:
     message = last[f"phone-{ride}"]
     told = {"cancellation": "Cancelled", "warning": "No driver"}.get(message["kind"]) or message["driver"]
     assert told == holders[ride], message
+    present = f"{ride} at {stamp(rides[ride].pickup).replace('T', ' ').removesuffix('Z')}"
+    assert present in message["text"] and f"  {present}" in report, message
+    if told in drivers:
+        assert present in last[f"phone-{told}"]["text"], (present, last[f"phone-{told}"])
 for driver in drivers:
     assert set(last.get(f"phone-{driver}", {"rides": []})["rides"]) == mornings[driver], driver
     check_drivable(driver, mornings[driver])
 
-assert made and max(seconds) < 15, max(seconds)
-print(f"{len(made)} rides were changed. The slowest of {len(seconds)} commands took {max(seconds):.1f} s.")
+assert made and moved and max(seconds) < 15, max(seconds)
+print(f"{len(made)} rides were changed, and {len(moved)} moved.",
+      f"The slowest of {len(seconds)} commands took {max(seconds):.1f} s.")
