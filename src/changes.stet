@@ -11,6 +11,22 @@ pub fn Evening.apply(edit self, change: Change, now: Moment) {
   // A change that's refused, or that had been made already, leaves no trace.
   claim if fails or not has_changed(change.ride, old @board, @board) { identical(self, old self) }
 
+  // A move puts every offer so far out of date for its ride, and does so for no other.
+  claim if is_retimed(change.ride, old @board, @board) { @offers.all_predate_move(change.ride) }
+  claim every ride: RideId {
+    every number: Int {
+      is_retimed(ride, old @board, @board)
+        or @offers.predates_move(number, ride) == old @offers.predates_move(number, ride)
+    }
+  }
+
+  // The harm: a letter that was written for the old time is still tried.
+  claim every letter in @outbox.letters {
+    if is_retimed(change.ride, old @board, @board) and shows_time_of(letter.message, change.ride) {
+      not is_waiting(old @outbox, letter)
+    }
+  }
+
   // An open offer's other rides stand.
   claim every driver: DriverId {
     if old @offers.open_to(driver) is some(offer) {
@@ -106,6 +122,15 @@ spec fn keeps_true_letters(was: Outbox, now: Outbox, change: Change) -> Bool {
 spec fn updates(message: Message, driver: DriverId, board: Board) -> Bool {
   message is :update(update) and update.driver == driver and every ride, holder in board.holders {
     update.rides.has(RideId(ride)) == (holder == :accepted(driver))
+  }
+}
+
+spec fn shows_time_of(message: Message, ride: RideId) -> Bool {
+  match message {
+    :offer(offer) => offer.rides.has(ride)
+    :receipt(receipt) => receipt.rides.has(ride)
+    :update(update) => update.rides.has(ride) or any news in update.news { news.ride() == ride }
+    :confirmation(about, _) | :warning(about) | :cancellation(about) => about == ride
   }
 }
 

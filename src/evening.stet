@@ -8,7 +8,7 @@ import ./board {
   respects_releases,
 }
 import ./linking { Run }
-import ./offers { Offer, Offers, Reply, keeps_offers }
+import ./offers { Offer, Offers, Reply, has_same_moves, keeps_offers }
 import ./outbox {
   Delivery, Letter, Message, News, Outbox, Receipt, Update, is_waiting, keeps_letters,
   keeps_numbers,
@@ -80,6 +80,11 @@ pub type Evening {
     if are_on_offer(old @waits, old @board) { are_on_offer(@waits, @board) }
   }
 
+  // Nobody waits by an offer that showed the ride at another time.
+  claim every method {
+    if are_up_to_date(old @waits, old @offers) { are_up_to_date(@waits, @offers) }
+  }
+
   // A wait only ends once its ride isn't on offer, and with a receipt that gives its outcome.
   claim every method {
     every wait in old @waits {
@@ -101,6 +106,9 @@ pub type Evening {
   claim every method {
     @cutoff == old @cutoff and keeps_offers(old @offers, @offers)
   }
+
+  // Only a move puts an offer out of date.
+  claim every method except [apply] { has_same_moves(old @offers, @offers) }
 
   // An offer stays open until it's answered, it expires, it can't be delivered or the evening
   // closes. `apply` says what a change does to it.
@@ -158,6 +166,10 @@ spec fn was_offered(offers: Offers, wait: Wait) -> Bool {
 
 spec fn waits_for(waits: [Wait], driver: DriverId, ride: Int) -> Bool {
   any wait in waits { wait.driver == driver and Int(wait.ride) == ride }
+}
+
+spec fn are_up_to_date(waits: [Wait], offers: Offers) -> Bool {
+  every wait in waits { not offers.predates_move(wait.offer, wait.ride) }
 }
 
 spec fn are_on_offer(waits: [Wait], board: Board) -> Bool {
@@ -316,6 +328,12 @@ pub fn Evening.hear(edit self, reply: Reply?, now: Moment) -> Bool {
 
   asked = offer.rides.filter(ride => said.accept.has(@board.schedule.rides[ride].name))
   wanted = asked.filter(ride => not @offers.predates_move(offer.number, ride))
+  prove if @offers.open_to(driver) is some(open) and open.number == offer.number {
+    every ride in open.rides {
+      if asked.has(ride) { wanted.has(ride) }
+    }
+  }
+
   if not @is_closed {
     accept_reachable(edit @board, driver, wanted, now)
     if @offers.is_open(offer) { free_offered_rides(edit @board, edit @outbox, driver) }

@@ -53,6 +53,16 @@ pub type Offers {
     }
   }
 
+  // Neither an open offer nor the next one is out of date for any of its rides.
+  claim every _, count in @moved_after { count <= @made.size }
+  claim every standing in @standings.items {
+    if standing.open is some(offer) {
+      every ride in offer.rides {
+        if @moved_after.get(ride) is some(count) { count < offer.number }
+      }
+    }
+  }
+
 pub Offers is Bytes
 
 pub spec fn Offers.open_to(self, driver: DriverId) -> Offer? {
@@ -64,8 +74,21 @@ pub spec fn Offers.numbered(self, number: Int) -> Offer? {
   if 1 <= number <= @made.size { @made[number - 1] } else { none }
 }
 
-// An offer's number never comes to mean another offer.
-pub spec fn keeps_offers(was: Offers, now: Offers) -> Bool { was.made.is_prefix_of(now.made) }
+// An offer's number never comes to mean another offer, and one that's out of date stays so.
+pub spec fn keeps_offers(was: Offers, now: Offers) -> Bool {
+  was.made.is_prefix_of(now.made) and every ride, count in was.moved_after {
+    now.moved_after.get(ride) is some(latest) and latest >= count
+  }
+}
+
+pub spec fn has_same_moves(was: Offers, now: Offers) -> Bool {
+  identical(now.moved_after, was.moved_after)
+}
+
+// Every offer so far is out of date for the ride.
+pub spec fn Offers.all_predate_move(self, ride: RideId) -> Bool {
+  every offer in @made { @predates_move(offer.number, ride) }
+}
 
 // A ride that's held as offered is in its driver's open offer.
 pub spec fn Offers.cover_offered_rides(self, board: Board) -> Bool {
@@ -205,8 +228,18 @@ pub fn Offers.was_taken_out(self, driver: DriverId, ride: RideId) -> Bool {
   @standings[driver].taken_out.has(ride)
 }
 
-// Every driver may be asked afresh. The ride has to be out of any open offer by now.
+// Every driver may be asked afresh.
 pub fn Offers.note_move(edit self, ride: RideId) {
+  proved require every driver: DriverId {
+    if @open_to(driver) is some(offer) { not offer.rides.has(ride) }
+  }
+
+  claim keeps_offers(old self, self) and @made == old @made and @all_predate_move(ride)
+  claim every driver: DriverId { @open_to(driver) == old @open_to(driver) }
+  claim every other: RideId {
+    other == ride or @moved_after.get(other) == old @moved_after.get(other)
+  }
+
   @moved_after[ride] = @made.size
   for edit standing in @standings.items {
     standing.passed.swap_remove(ride)
