@@ -192,6 +192,9 @@ pub fn Board.is_open_to(self, driver: DriverId, ride: RideId) -> Bool {
 
 // All that keeps the driver from taking the ride, whoever holds it now.
 pub fn Board.obstacles(self, driver: DriverId, ride: RideId, now: Moment) -> List<Obstacle> {
+  claim result.is_empty()
+    == (@fits(@schedule, driver, ride) and @schedule.can_reach(driver, ride, now))
+
   @obstacles_in(@schedule, driver, ride, now)
 }
 
