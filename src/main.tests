@@ -942,6 +942,14 @@ fn with_mia_and_noor(scene: fn(), more_rides: [Text] = []) {
   })
 }
 
+// The same without Noor, so that both rides are offered to Mia.
+fn with_mia_alone(scene: fn()) {
+  with_mia_and_noor(() => {
+    write_drivers([("Mia", "Town", "04:00", "09:00")])
+    scene()
+  })
+}
+
 // Mia has R1 and R2, and R3 and R4 have no driver.
 fn with_four_rides_finished(scene: fn()) {
   more = [ride_row(3, "06:00", "Airport", "Town"), ride_row(4, "05:59", "Town", "Airport")]
@@ -1719,5 +1727,39 @@ test "a ride can be moved in an evening that an earlier version saved" {
     expect [mia, noor, first_passenger].all(
       phone => last_text(phone).contains("R1 at 2027-03-02 05:30")
     )
+  })
+}
+
+// Saved 8 seconds into `dispatch_day`, with the layout in saved/0006. Mia, the only driver, refused
+// R1 and R2, and that receipt got 422. She then accepted both, and that receipt was delivered.
+const listed_state_hex: List<Text> = [
+  "0c126e5c890207b911cb36d85d429a189d32abd6aca6b502843411ea65646ddefc62c1802a00c1802a00832c2fa7",
+  "45a0c6a202df30e04644546f776e42001e47416972706f7274421e00a206610ab815df3099662a69dd9901004252",
+  "31492b313535353031303143416e6e827122ad4219100e1e0030fd2ab168060100425232492b3135353530313032",
+  "43416e6e827122ad4219100e1e007824d8b26806a105241fdf30f461996604a91e00c04b85b46806434d69611e00",
+  "8c6954b06806492b313535353032303100606060582465663930626635662d323737392d346561352d623164652d",
+  "353939613833633339626333827122ad42001e008b9b41a16806847f100123fecbb0dd03606061c1a558870408a7",
+  "4517b3ccb58bbf72e88bfc01404040e0400083809886b9e9dfa105230d7e119717831da5e60060e0006060a105a7",
+  "45766b2aa70df98bfc420001011ec85b083ea168061e48f2a03ea16806000000",
+]
+
+// Its rides.csv has a note of two lines.
+fn restore_listed_state() {
+  write_rows("rides.csv", "{rides.lines()[0]},notes", [
+    ride_row(1, "05:00", "Town", "Airport") + ",\"two bags\none pram\"",
+    ride_row(2, "07:00", "Town", "Airport") + ",",
+  ])
+  write_file("day/evening.state", codec.from_hex(listed_state_hex.join("")) else panic("it's hex"))
+  Peers.add_reply("Mia", 1, [])
+  Peers.add_reply("Mia", 1, ["R1", "R2"])
+  wait(8s)
+}
+
+test "an evening that began with a note of two lines carries on, and doesn't blame the files" {
+  with_mia_alone(() => {
+    restore_listed_state()
+    expect run_command("who day R1").stdout == "Nobody can take R1.\n"
+    expect run_command(dispatch_day).stderr == ""
+    expect Peers.notices() == ["+15550101 Mia", "+15550102 Mia"]
   })
 }
