@@ -1,7 +1,7 @@
 # Notes
 
 ## Open questions
-- What should `move` do if the ride's driver couldn't make the new time? The ticket keeps the driver without asking them, which would break rules 2 and 3. For now the move is refused, with the reasons, and the operator can release the ride and then move it. The other choice is to take the ride from the driver in the same step.
+None.
 
 ## Rules that must always hold
 1. No ride ever belongs to two drivers, even when an acceptance arrives late.
