@@ -1623,6 +1623,67 @@ test "changes take under 15 seconds while the dispatch is busy with a slow gatew
   })
 }
 
+// ## A long ride among short ones
+
+// R1 goes to the coast at 04:30, and takes up Mia's whole morning.
+fn with_a_long_ride(short_rides: [Text], scene: fn()) {
+  with_mia_alone(() => {
+    write_rows("rides.csv", rides, [ride_row(1, "04:30", "Town", "Coast")] + short_rides)
+    write_rows("travel.csv", travel, ["Town,Airport,30", "Town,Coast,120", "Airport,Coast,120"])
+    scene()
+  })
+}
+
+// R2 is at 04:40.
+fn hourly_rides(count: Size) -> List<Text> {
+  List.filled_by(count, at => ride_row(at + 2, "0{at + 4}:40", "Town", "Airport"))
+}
+
+test "plan leaves out a long ride for two or more short ones" {
+  (count, empty) = each((4, 90), (2, 30))
+  with_a_long_ride(hourly_rides(count), () => {
+    lines = List.filled_by(count, at => "  R{at + 2} at 2027-03-02 0{at + 4}:40, Town to Airport\n")
+    expect run_command("plan day") == CommandResult {
+      exit_code: 1,
+      stdout: "Mia ({empty} min empty):\n{lines.join("")}"
+        + "No driver:\n  R1 at 2027-03-02 04:30, Town to Coast\n"
+        + "Covered {count} of {count + 1} rides, with {empty} min of empty driving.\n",
+    }
+  })
+}
+
+test "plan keeps a long ride if the short ones clash with each other" {
+  short_rides = [ride_row(2, "04:40", "Airport", "Town"), ride_row(3, "05:39", "Airport", "Town")]
+  with_a_long_ride(short_rides, () => {
+    expected = """
+      Mia (0 min empty):
+        R1 at 2027-03-02 04:30, Town to Coast
+      No driver:
+        R2 at 2027-03-02 04:40, Airport to Town
+        R3 at 2027-03-02 05:39, Airport to Town
+      Covered 1 of 3 rides, with 0 min of empty driving.
+
+      """
+    expect run_command("plan day") == CommandResult { exit_code: 1, stdout: expected }
+  })
+}
+
+test "the short rides are offered first, and the long one if they're refused" {
+  takes_short = each(true, false)
+  short: List<Text> = ["R2", "R3", "R4", "R5"]
+  with_a_long_ride(hourly_rides(4), () => {
+    Peers.set_habit("Mia", if takes_short { short } else { ["R1"] }, 1s)
+    running = start_command(dispatch_day)
+    wait(20s)
+    Peers.add_reply("Mia", 1, short)
+    expect running.wait_for_exit(1m) == 1 and Peers.told(mia)[0] == "offer Mia R2 R3 R4 R5"
+
+    (first, rest) = if takes_short { ("warned", "Mia") } else { ("Mia", "warned") }
+    expect Peers.notices()
+      == List.filled_by(5, at => "+1555010{at + 1} {if at == 0 { first } else { rest }}")
+  })
+}
+
 // ## Evenings that earlier versions saved
 
 // Saved 6 seconds into `dispatch_day`, with the layout in saved/0003. Xan has taken R1 and R3, but
