@@ -1,3 +1,4 @@
+import random
 import ./samples { random_schedule, schedule_of, valley }
 
 fn link_all(day: Schedule) -> List<Run> {
@@ -58,6 +59,54 @@ test "runs can be driven, share no ride, and leave out none that would fit" (see
         )
       if offered.has(ride) { expect fits }
       if not linked.has(ride) { expect not fits }
+    }
+  }
+}
+
+// There are too few drivers, and place 0 is hours from the others. Pickups often tie.
+fn crowded_schedule(edit rng: random.Rng) -> Schedule {
+  travel = List.filled_by(5, from => List.filled_by(5, to => {
+    u32(rng.below(5) * 10 + if (from == 0) != (to == 0) { 100 } else { 0 })
+  }))
+
+  rides =
+    List.filled_by(3 + rng.below(28), _ => (300 + rng.below(30) * 10, rng.below(5), rng.below(5)))
+  drivers = List.filled_by(1 + rng.below(4), _ => (rng.below(5), 200, 500 + rng.below(20) * 10))
+  schedule_of(travel, rides, drivers)
+}
+
+fn can_drive(day: Schedule, driver: DriverId, rides: [RideId]) -> Bool {
+  rides.all(
+    a => day.is_in_hours(driver, a) and rides.all(b => a == b or day.can_share_driver(a, b))
+  )
+}
+
+test "no run has a ride whose place two leftovers could fill" (seed: u64) {
+  var rng = random.new(seed +% u64(each(0..10)))
+  day = crowded_schedule(edit rng)
+  may_offer = day.drivers.map(_ => day.rides.map(_ => rng.below(6) > 0))
+  candidates = day.driver_ids().map(driver => Candidate {
+    driver,
+    accepted: day.ride_ids().filter(ride => {
+      Int(ride) == Int(driver) and day.is_in_hours(driver, ride) and rng.below(2) == 0
+    }),
+  })
+
+  free = day.ride_ids().filter(ride => not candidates.any(each => each.accepted.has(ride)))
+  runs = link(day, free, candidates, (driver, ride) => may_offer[Int(driver)][Int(ride)])
+  left = free.filter(ride => not runs.any(run => run.rides.has(ride)))
+  expect runs.sum(run => run.rides.size) == free.size - left.size
+  for run in runs {
+    morning = run.rides + candidates[Int(run.driver)].accepted
+    expect can_drive(day, run.driver, morning)
+    expect run.rides.all(ride => may_offer[Int(run.driver)][Int(ride)])
+
+    choices = left.filter(ride => may_offer[Int(run.driver)][Int(ride)])
+    for ride in run.rides {
+      rest = morning.filter(other => other != ride)
+      expect not choices.any(
+        a => choices.any(b => a != b and can_drive(day, run.driver, rest + [a, b]))
+      )
     }
   }
 }
