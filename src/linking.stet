@@ -9,8 +9,16 @@ pub data Candidate { driver: DriverId, accepted: List<RideId> = [] }
 pub data Run { driver: DriverId, rides: List<RideId> }
 
 // A driver's whole morning, in pickup order. An accepted ride is in nobody's `may_take`, which is
-// what keeps it from moving.
-type Route { driver: DriverId, rides: List<RideId>, may_take: SideTable<RideId, Bool> }
+// what keeps it from moving. `age` counts the passes of `shorten` that have begun since it changed.
+type Route {
+  driver: DriverId,
+  rides: List<RideId>,
+  may_take: SideTable<RideId, Bool>,
+  age: Int = 0,
+}
+
+// How a ride could join a route: as it is, or in the place of one ride that may be moved.
+type Fit = room | instead_of(RideId) | no_way
 
 pub fn link(
   schedule: Schedule,
@@ -79,7 +87,7 @@ fn cheapest_route(schedule: Schedule, routes: [Route], ride: RideId, except: [Si
 // Returns whether it placed any.
 fn place_leftovers(schedule: Schedule, edit routes: [Route], edit left: List<RideId>) -> Bool {
   // The searches share this, so that a pass tries to move each ride only once.
-  var tried = Set<RideId>(), still_left = List<RideId>()
+  var tried = SideTable<RideId, Bool>.filled(schedule.rides, false), still_left = List<RideId>()
   for ride in left {
     if not make_room(schedule, edit routes, ride, edit tried) { still_left.push(ride) }
   }
@@ -98,13 +106,24 @@ fn make_room(
   schedule: Schedule,
   edit routes: [Route],
   ride: RideId,
-  edit tried: Set<RideId>,
+  edit tried: SideTable<RideId, Bool>,
 ) -> Bool {
   var chains = Deque<Chain>()
   chains.push_back(Chain { rides: [ride], routes: [] })
   while chains.pop_front() is some(chain) {
     last = chain.rides[chain.routes.size]
-    if cheapest_route(schedule, routes, last, except: chain.routes) is some(end) {
+    var has_room = false, moves = List<(Size, RideId)>()
+    for at, route in routes {
+      match route.fit(schedule, last) {
+        :room => has_room = true
+        :instead_of(blocker) => if not tried[blocker] and not chain.routes.has(at) {
+          moves.push((at, blocker))
+        }
+        :no_way => {}
+      }
+    }
+
+    if has_room and cheapest_route(schedule, routes, last, except: chain.routes) is some(end) {
       for step, at in chain.routes {
         routes[at].rides.retain(other => other != chain.rides[step + 1])
         routes[at].insert(schedule, chain.rides[step])
@@ -114,12 +133,9 @@ fn make_room(
       return true
     }
 
-    for at, route in routes {
-      blocker = route.only_blocker(schedule, last) else continue
-      if not tried.has(blocker) and not chain.routes.has(at) {
-        tried.add(blocker)
-        chains.push_back(Chain { rides: chain.rides + [blocker], routes: chain.routes + [at] })
-      }
+    for (at, blocker) in moves {
+      tried[blocker] = true
+      chains.push_back(Chain { rides: chain.rides + [blocker], routes: chain.routes + [at] })
     }
   }
 
@@ -129,12 +145,16 @@ fn make_room(
 // Lets every two drivers trade rides where that saves empty driving, and returns whether any did.
 fn shorten(schedule: Schedule, edit routes: [Route]) -> Bool {
   var traded_any = false
+  for edit route in routes { route.age += 1 }
   for first in 0..routes.size {
     if not routes[first].rides.any(ride => routes[first].may_take[ride]) { continue }
     for second in 0..routes.size {
-      if first == second { continue }
+      // Two routes that went through the last pass unchanged still have nothing to trade.
+      if first == second or (routes[first].age > 1 and routes[second].age > 1) { continue }
       routes.edit_two(first, second, (a, b) => {
         if trade_tails(schedule, edit a, edit b) or hand_over(schedule, edit a, edit b) {
+          a.age = 0
+          b.age = 0
           traded_any = true
         }
       })
@@ -185,12 +205,11 @@ fn Route.can_end_with(self, schedule: Schedule, cut: Size, tail: [RideId]) -> Bo
   )
 }
 
-// The one ride that keeps `ride` out of this route, if there's just one and it may be moved.
-fn Route.only_blocker(self, schedule: Schedule, ride: RideId) -> RideId? {
-  if not @may_take[ride] { return none }
-  at = try @rides.find_where(other => not schedule.can_share_driver(ride, other))
+fn Route.fit(self, schedule: Schedule, ride: RideId) -> Fit {
+  if not @may_take[ride] { return :no_way }
+  at = @rides.find_where(other => not schedule.can_share_driver(ride, other)) else return :room
   is_alone = @rides[at + 1..].all(other => schedule.can_share_driver(ride, other))
-  if is_alone and @may_take[@rides[at]] { @rides[at] } else { none }
+  if is_alone and @may_take[@rides[at]] { :instead_of(@rides[at]) } else { :no_way }
 }
 
 fn Route.has_room(self, schedule: Schedule, ride: RideId) -> Bool {
@@ -212,6 +231,7 @@ fn Route.detour(self, schedule: Schedule, ride: RideId, cut: Size, resume: Size)
 
 fn Route.insert(edit self, schedule: Schedule, ride: RideId) {
   @rides.insert(@position_for(schedule, ride), ride)
+  @age = 0
 }
 
 fn Route.position_for(self, schedule: Schedule, ride: RideId) -> Size {
