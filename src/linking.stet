@@ -8,16 +8,14 @@ pub data Candidate { driver: DriverId, accepted: List<RideId> = [] }
 // The rides are in pickup order, and leave out those that the driver had already accepted.
 pub data Run { driver: DriverId, rides: List<RideId> }
 
+// What the search needs of a ride, in a form that's quick to compare. Times are in microseconds.
+type Trip { ride: RideId, from: PlaceId, to: PlaceId, pickup: Int, dropoff: Int }
+
 // A driver's whole morning, in pickup order. An accepted ride is in nobody's `may_take`, which is
 // what keeps it from moving. `age` counts the passes of `shorten` that have begun since it changed.
-type Route {
-  driver: DriverId,
-  rides: List<RideId>,
-  may_take: SideTable<RideId, Bool>,
-  age: Int = 0,
-}
+type Route { driver: DriverId, trips: List<Trip>, may_take: SideTable<RideId, Bool>, age: Int = 0 }
 
-// How a ride could join a route: as it is, or in the place of one ride that may be moved.
+// How a trip could join a route: as it is, or in the place of one trip that may be moved.
 type Fit = room | instead_of(RideId) | no_way
 
 pub fn link(
@@ -33,17 +31,17 @@ pub fn link(
       may_take[ride] = schedule.is_in_hours(driver, ride) and may_offer(driver, ride)
     }
 
-    Route { driver, rides: schedule.in_pickup_order(candidate.accepted), may_take }
+    Route { driver, trips: trips_in_order(schedule, candidate.accepted), may_take }
   })
 
-  var left = List<RideId>()
-  for ride in schedule.in_pickup_order(rides) {
-    at = cheapest_route(schedule, routes, ride, except: []) else {
-      left.push(ride)
+  var left = List<Trip>()
+  for trip in trips_in_order(schedule, rides) {
+    at = cheapest_route(schedule, routes, trip, except: []) else {
+      left.push(trip)
       continue
     }
 
-    routes[at].insert(schedule, ride)
+    routes[at].insert(trip)
   }
 
   // This ends, since each pass but the last covers more rides, or as many with less empty driving.
@@ -55,7 +53,7 @@ pub fn link(
   routes
     .map(route => Run {
       driver: route.driver,
-      rides: route.rides.filter(ride => route.may_take[ride]),
+      rides: route.trips.map(trip => trip.ride).filter(ride => route.may_take[ride]),
     })
     .filter(run => not run.rides.is_empty())
 }
@@ -71,12 +69,29 @@ pub fn empty_minutes(schedule: Schedule, driver: DriverId, rides: [RideId]) -> I
   total
 }
 
-// Finds the route to which the ride adds the least empty driving.
-fn cheapest_route(schedule: Schedule, routes: [Route], ride: RideId, except: [Size]) -> Size? {
+fn trips_in_order(schedule: Schedule, rides: [RideId]) -> List<Trip> {
+  schedule.in_pickup_order(rides).map(ride => trip_of(schedule, ride))
+}
+
+fn trip_of(schedule: Schedule, id: RideId) -> Trip {
+  ride = schedule.rides[id]
+  (pickup, dropoff) = (ride.pickup.at.micros(), schedule.dropoff(ride).micros())
+  Trip { ride: id, from: ride.from, to: ride.to, pickup, dropoff }
+}
+
+// The opposite of `Schedule.can_share_driver`, by which the board checks each run.
+fn Trip.clashes_with(self, schedule: Schedule, other: Trip) -> Bool {
+  (first, second) = if @pickup < other.pickup { (self, other) } else { (other, self) }
+  gap = second.pickup - first.dropoff
+  @pickup == other.pickup or gap < 0 or gap < 1m.micros() * schedule.minutes(first.to, second.from)
+}
+
+// Finds the route to which the trip adds the least empty driving.
+fn cheapest_route(schedule: Schedule, routes: [Route], trip: Trip, except: [Size]) -> Size? {
   var best: (Size, Int)? = none
   for at, route in routes {
-    if not route.has_room(schedule, ride) or except.has(at) { continue }
-    added = route.added_minutes(schedule, ride)
+    if not route.has_room(schedule, trip) or except.has(at) { continue }
+    added = route.added_minutes(schedule, trip)
     if best is some((_, least)) and least <= added { continue }
     best = (at, added)
   }
@@ -85,11 +100,11 @@ fn cheapest_route(schedule: Schedule, routes: [Route], ride: RideId, except: [Si
 }
 
 // Returns whether it placed any.
-fn place_leftovers(schedule: Schedule, edit routes: [Route], edit left: List<RideId>) -> Bool {
+fn place_leftovers(schedule: Schedule, edit routes: [Route], edit left: List<Trip>) -> Bool {
   // The searches share this, so that a pass tries to move each ride only once.
-  var tried = SideTable<RideId, Bool>.filled(schedule.rides, false), still_left = List<RideId>()
-  for ride in left {
-    if not make_room(schedule, edit routes, ride, edit tried) { still_left.push(ride) }
+  var tried = SideTable<RideId, Bool>.filled(schedule.rides, false), still_left = List<Trip>()
+  for trip in left {
+    if not make_room(schedule, edit routes, trip, edit tried) { still_left.push(trip) }
   }
 
   placed_any = still_left.size < left.size
@@ -97,21 +112,21 @@ fn place_leftovers(schedule: Schedule, edit routes: [Route], edit left: List<Rid
   placed_any
 }
 
-// A leftover takes the place of `rides[1]` in `routes[0]`, which takes the place of `rides[2]` in
-// `routes[1]`, and so on. The last ride still needs a route. No route is in a chain twice.
-type Chain { rides: List<RideId>, routes: List<Size> }
+// A leftover takes the place of `trips[1]` in `routes[0]`, which takes the place of `trips[2]` in
+// `routes[1]`, and so on. The last trip still needs a route. No route is in a chain twice.
+type Chain { trips: List<Trip>, routes: List<Size> }
 
-// Places the ride by the shortest chain of moves that it finds, and returns whether it found one.
+// Places the trip by the shortest chain of moves that it finds, and returns whether it found one.
 fn make_room(
   schedule: Schedule,
   edit routes: [Route],
-  ride: RideId,
+  trip: Trip,
   edit tried: SideTable<RideId, Bool>,
 ) -> Bool {
   var chains = Deque<Chain>()
-  chains.push_back(Chain { rides: [ride], routes: [] })
+  chains.push_back(Chain { trips: [trip], routes: [] })
   while chains.pop_front() is some(chain) {
-    last = chain.rides[chain.routes.size]
+    last = chain.trips[chain.routes.size]
     var has_room = false, moves = List<(Size, RideId)>()
     for at, route in routes {
       match route.fit(schedule, last) {
@@ -125,17 +140,18 @@ fn make_room(
 
     if has_room and cheapest_route(schedule, routes, last, except: chain.routes) is some(end) {
       for step, at in chain.routes {
-        routes[at].rides.retain(other => other != chain.rides[step + 1])
-        routes[at].insert(schedule, chain.rides[step])
+        routes[at].remove(chain.trips[step + 1].ride)
+        routes[at].insert(chain.trips[step])
       }
 
-      routes[end].insert(schedule, last)
+      routes[end].insert(last)
       return true
     }
 
     for (at, blocker) in moves {
       tried[blocker] = true
-      chains.push_back(Chain { rides: chain.rides + [blocker], routes: chain.routes + [at] })
+      trips = chain.trips + [trip_of(schedule, blocker)]
+      chains.push_back(Chain { trips, routes: chain.routes + [at] })
     }
   }
 
@@ -147,7 +163,7 @@ fn shorten(schedule: Schedule, edit routes: [Route]) -> Bool {
   var traded_any = false
   for edit route in routes { route.age += 1 }
   for first in 0..routes.size {
-    if not routes[first].rides.any(ride => routes[first].may_take[ride]) { continue }
+    if not routes[first].trips.any(trip => routes[first].may_take[trip.ride]) { continue }
     for second in 0..routes.size {
       // Two routes that went through the last pass unchanged still have nothing to trade.
       if first == second or (routes[first].age > 1 and routes[second].age > 1) { continue }
@@ -166,18 +182,18 @@ fn shorten(schedule: Schedule, edit routes: [Route]) -> Bool {
 
 // Cuts both routes just before one of `a`'s pickups, and joins each start to the other's end.
 fn trade_tails(schedule: Schedule, edit a: Route, edit b: Route) -> Bool {
-  for i in 0..a.rides.size {
-    if not b.may_take[a.rides[i]] { continue }
-    j = b.position_for(schedule, a.rides[i])
+  for i in 0..a.trips.size {
+    j = b.position_for(a.trips[i])
+    if j > 0 and b.trips[j - 1].clashes_with(schedule, a.trips[i]) { continue }
     (a_place, b_place) = (a.place_before(schedule, i), b.place_before(schedule, j))
     kept = a.minutes_to(schedule, a_place, i) + b.minutes_to(schedule, b_place, j)
     traded = b.minutes_to(schedule, a_place, j) + a.minutes_to(schedule, b_place, i)
     if traded < kept
-        and a.can_end_with(schedule, i, b.rides[j..])
-        and b.can_end_with(schedule, j, a.rides[i..]) {
-      a_tail = a.rides.split_off(i)
-      a.rides.append(b.rides.split_off(j))
-      b.rides.append(a_tail)
+        and a.can_end_with(schedule, i, b.trips[j..])
+        and b.can_end_with(schedule, j, a.trips[i..]) {
+      a_tail = a.trips.split_off(i)
+      a.trips.append(b.trips.split_off(j))
+      b.trips.append(a_tail)
       return true
     }
   }
@@ -185,13 +201,13 @@ fn trade_tails(schedule: Schedule, edit a: Route, edit b: Route) -> Bool {
   false
 }
 
-// Moves one ride from `a` to `b`.
+// Moves one trip from `a` to `b`.
 fn hand_over(schedule: Schedule, edit a: Route, edit b: Route) -> Bool {
-  for at in 0..a.rides.size {
-    ride = a.rides[at]
-    if b.has_room(schedule, ride)
-        and b.added_minutes(schedule, ride) < a.detour(schedule, ride, at, at + 1) {
-      b.insert(schedule, a.rides.remove(at))
+  for at in 0..a.trips.size {
+    trip = a.trips[at]
+    if b.has_room(schedule, trip)
+        and b.added_minutes(schedule, trip) < a.detour(schedule, trip, at, at + 1) {
+      b.insert(a.trips.remove(at))
       return true
     }
   }
@@ -199,51 +215,63 @@ fn hand_over(schedule: Schedule, edit a: Route, edit b: Route) -> Bool {
   false
 }
 
-fn Route.can_end_with(self, schedule: Schedule, cut: Size, tail: [RideId]) -> Bool {
-  tail.all(
-    ride => @may_take[ride] and @rides[..cut].all(other => schedule.can_share_driver(ride, other))
-  )
+fn Route.can_end_with(self, schedule: Schedule, cut: Size, tail: [Trip]) -> Bool {
+  tail.all(trip => {
+    not @trips[..cut].any(other => trip.clashes_with(schedule, other)) and @may_take[trip.ride]
+  })
 }
 
-fn Route.fit(self, schedule: Schedule, ride: RideId) -> Fit {
-  if not @may_take[ride] { return :no_way }
-  at = @rides.find_where(other => not schedule.can_share_driver(ride, other)) else return :room
-  is_alone = @rides[at + 1..].all(other => schedule.can_share_driver(ride, other))
-  if is_alone and @may_take[@rides[at]] { :instead_of(@rides[at]) } else { :no_way }
+fn Route.fit(self, schedule: Schedule, trip: Trip) -> Fit {
+  if @count_overlaps(trip) > 1 or not @may_take[trip.ride] { return :no_way }
+  at = @trips.find_where(other => trip.clashes_with(schedule, other)) else return :room
+  is_alone = not @trips[at + 1..].any(other => trip.clashes_with(schedule, other))
+  if is_alone and @may_take[@trips[at].ride] { :instead_of(@trips[at].ride) } else { :no_way }
 }
 
-fn Route.has_room(self, schedule: Schedule, ride: RideId) -> Bool {
-  @may_take[ride] and @rides.all(other => schedule.can_share_driver(ride, other))
+fn Route.has_room(self, schedule: Schedule, trip: Trip) -> Bool {
+  @count_overlaps(trip) == 0
+    and @may_take[trip.ride]
+    and not @trips.any(other => trip.clashes_with(schedule, other))
 }
 
-fn Route.added_minutes(self, schedule: Schedule, ride: RideId) -> Int {
-  at = @position_for(schedule, ride)
-  @detour(schedule, ride, at, at)
+// Most clashes are plain overlaps, which are much quicker to find.
+fn Route.count_overlaps(self, trip: Trip) -> Int {
+  @trips.count(other => max(trip.pickup, other.pickup) < min(trip.dropoff, other.dropoff))
 }
 
-// The empty driving that `ride` adds between the rides before `cut` and those from `resume` on.
-fn Route.detour(self, schedule: Schedule, ride: RideId, cut: Size, resume: Size) -> Int {
+fn Route.added_minutes(self, schedule: Schedule, trip: Trip) -> Int {
+  at = @position_for(trip)
+  @detour(schedule, trip, at, at)
+}
+
+// The empty driving that `trip` adds between the trips before `cut` and those from `resume` on.
+fn Route.detour(self, schedule: Schedule, trip: Trip, cut: Size, resume: Size) -> Int {
   place = @place_before(schedule, cut)
-  schedule.minutes(place, schedule.rides[ride].from)
-    + @minutes_to(schedule, schedule.rides[ride].to, resume)
+  schedule.minutes(place, trip.from)
+    + @minutes_to(schedule, trip.to, resume)
     - @minutes_to(schedule, place, resume)
 }
 
-fn Route.insert(edit self, schedule: Schedule, ride: RideId) {
-  @rides.insert(@position_for(schedule, ride), ride)
+fn Route.insert(edit self, trip: Trip) {
+  @trips.insert(@position_for(trip), trip)
   @age = 0
 }
 
-fn Route.position_for(self, schedule: Schedule, ride: RideId) -> Size {
-  @rides.partition_point(other => schedule.rides[other].pickup.at < schedule.rides[ride].pickup.at)
+fn Route.remove(edit self, ride: RideId) {
+  @trips.retain(trip => trip.ride != ride)
+  @age = 0
 }
 
-// Where the driver is before they set out for the ride at this position.
+fn Route.position_for(self, trip: Trip) -> Size {
+  @trips.count(other => other.pickup < trip.pickup)
+}
+
+// Where the driver is before they set out for the trip at this position.
 fn Route.place_before(self, schedule: Schedule, at: Size) -> PlaceId {
-  if at == 0 { schedule.drivers[@driver].base } else { schedule.rides[@rides[at - 1]].to }
+  if at == 0 { schedule.drivers[@driver].base } else { @trips[at - 1].to }
 }
 
 // The drive from `place` to the pickup at this position, or 0 if the route ends there.
 fn Route.minutes_to(self, schedule: Schedule, place: PlaceId, at: Size) -> Int {
-  if at == @rides.size { 0 } else { schedule.minutes(place, schedule.rides[@rides[at]].from) }
+  if at == @trips.size { 0 } else { schedule.minutes(place, @trips[at].from) }
 }

@@ -53,7 +53,7 @@ pub fn Schedule.minutes(self, from: PlaceId, to: PlaceId) -> Int {
   @places[from].minutes_to[Int(to)]
 }
 
-fn Schedule.dropoff(self, ride: Ride) -> Moment {
+pub fn Schedule.dropoff(self, ride: Ride) -> Moment {
   ride.pickup.at + 1m * @minutes(ride.from, ride.to)
 }
 
