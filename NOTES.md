@@ -24,7 +24,7 @@ None.
 ## Other rules
 - A driver has one open offer at a time, and one stretch of hours. Two drivers can't have the same phone. Numbers are compared by their digits, so one with and one without its country code count as two. A phone with letters is compared as it's written.
 - Empty driving counts from a driver's base to their last pickup. The way home is in neither that nor their hours.
-- Covering more rides comes before driving less. Work isn't shared out evenly.
+- Covering more rides comes before driving less. No run is linked with a ride whose place its driver could fill with two leftovers that they may be offered. Work isn't shared out evenly.
 - A late acceptance gets each ride that nobody else holds, that hasn't been moved since the offer and that still fits the driver's morning, until the passengers' notices are written.
 - If the ride is only on offer to someone else, it waits. When that offer ends without taking it, the ride goes to the earliest waiting reply whose driver it still fits, before it's offered again and before the notices. Offers that expire together all end first.
 - Replies carry no time, so an answer counts as in time if it's heard before its offer has been ended, as it may be after an outage.

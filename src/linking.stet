@@ -47,7 +47,11 @@ pub fn link(
   // This ends, since each pass but the last covers more rides, or as many with less empty driving.
   loop {
     placed_any = place_leftovers(schedule, edit routes, edit left)
-    if not shorten(schedule, edit routes) and not placed_any { break }
+    if shorten(schedule, edit routes) or placed_any { continue }
+    if not swap_for_pairs(schedule, edit routes, edit left) { break }
+
+    // A swap may leave room for more, and shortening routes that are still filling is wasted work.
+    while place_leftovers(schedule, edit routes, edit left) {}
   }
 
   routes
@@ -156,6 +160,58 @@ fn make_room(
   }
 
   false
+}
+
+// Has each driver give up any trip whose place two leftovers can fill, and returns whether any did.
+fn swap_for_pairs(schedule: Schedule, edit routes: [Route], edit left: List<Trip>) -> Bool {
+  left_before = left.size
+  for edit route in routes {
+    while route.find_swap(schedule, left) is some((given_up, pair)) {
+      route.remove(given_up)
+      for trip in pair { route.insert(trip) }
+      left.retain(trip => not pair.has(trip))
+      left.push(trip_of(schedule, given_up))
+    }
+  }
+
+  left.size < left_before
+}
+
+// One of the route's rides, and two leftovers that can take its place.
+fn Route.find_swap(self, schedule: Schedule, left: [Trip]) -> (RideId, [Trip; 2])? {
+  var kept_out_by = Map<RideId, List<Trip>>()
+  for trip in left {
+    :instead_of(blocker) = @fit(schedule, trip) else continue
+    kept_out_by.get_or_insert(blocker, []).push(trip)
+  }
+
+  for blocker, kept_out in kept_out_by {
+    if find_pair(schedule, kept_out) is some(pair) { return (blocker, pair) }
+  }
+
+  none
+}
+
+// Two of the trips that one driver can do. Trying every two would be too slow, and it's enough to
+// try the first that arrives at each place with the last that leaves each place.
+fn find_pair(schedule: Schedule, trips: [Trip]) -> [Trip; 2]? {
+  var first_to = Map<PlaceId, Trip>(), last_from = Map<PlaceId, Trip>()
+  for trip in trips {
+    edit first = first_to.get_or_insert(trip.to, trip)
+    if (trip.dropoff, trip.pickup) < (first.dropoff, first.pickup) { first = trip }
+    edit last = last_from.get_or_insert(trip.from, trip)
+    if trip.pickup > last.pickup { last = trip }
+  }
+
+  latest_first = last_from.values().sorted_by(trip => -trip.pickup)
+  for _, first in first_to {
+    for last in latest_first {
+      if last.pickup < first.dropoff { break }
+      if not first.clashes_with(schedule, last) { return [first, last] }
+    }
+  }
+
+  none
 }
 
 // Lets every two drivers trade rides where that saves empty driving, and returns whether any did.
