@@ -1684,6 +1684,36 @@ test "the short rides are offered first, and the long one if they're refused" {
   })
 }
 
+// ## Line breaks in cells
+
+// Gives the file another column, with these cells as they're written.
+fn write_with_notes(file: Str, text: Str, notes: [Str], ending: Str = "\n") {
+  lines = text.lines()
+  rows = List.filled_by(notes.size, at => "{lines[at + 1]},{notes[at]}{ending}")
+  write_file("day/{file}", "{lines[0]},notes{ending}{rows.join("")}")
+}
+
+test "ditto marks that would swallow a row are refused, and no evening begins" {
+  command = each("plan day", "who day R1", dispatch_day)
+  (file, text, line) =
+    each(("rides.csv", rides, 3), ("drivers.csv", drivers, 2), ("travel.csv", travel, 2))
+  with_tool(() => {
+    notes: [Str] = ["two bags", `"`, `"`]
+    write_with_notes(file, text, notes.last_items(line))
+    expect run_command(command)
+      == refused("{file}: line {line}: a cell has a line break. Look for a stray quotation mark")
+    expect Peers.messages.is_empty() and read_file_bytes("day/evening.state") is none
+  })
+}
+
+test "a quoted cell may have commas and quotation marks" {
+  with_tool(() => {
+    plain = run_command("plan day")
+    write_with_notes("rides.csv", rides, [`"two bags, one pram"`, `""""`, `""""`, ""], "\r\n")
+    expect run_command("plan day") == plain and plain.exit_code == 0
+  })
+}
+
 // ## Evenings that earlier versions saved
 
 // Saved 6 seconds into `dispatch_day`, with the layout in saved/0003. Xan has taken R1 and R3, but
