@@ -86,3 +86,37 @@ test "an address with letters is compared as it's written" {
   expect problem_with_phones("app:ann-1", "app:bo-1") == "none"
   expect problem_with_phones("app:bo-1", "app:bo-1") == "drivers.csv: app:bo-1 is listed twice"
 }
+
+const notes: [Str] = ["", "bags", `"`, `""`, `""""`, `"a, b"`, `"a`, `a"`, "\"a\nb\"", "\"\r\""]
+
+// The first note is the name of their column.
+test "every line of rides.csv is a ride, or the file is refused" (
+  picks: [u8; 4],
+  has_blank_lines: Bool,
+) {
+  ending = each("\n", "\r\n").repeat(if has_blank_lines { 2 } else { 1 })
+  count = each(1..4)
+  text = List
+    .filled_by(count + 1, at => {
+      start = if at == 0 { "{rides.lines()[0]}" } else { rides.lines()[1].replace("R1", "R{at}") }
+      "{start},{notes[Int(picks[at]) % notes.size]}{ending}"
+    })
+    .join("")
+
+  is_plain = picks[..count + 1].all(pick => Int(pick) % notes.size is 0 | 1 | 3 | 4 | 5)
+  read = parse(text, drivers, travel).rides.size catch _ { -1 }
+  expect read == if is_plain { count } else { -1 }
+}
+
+test "a line break is refused in any cell of any file, with the line where its row begins" {
+  (file, row, line_break) = (each(0..3), each(0..2), each("\n", "\r\n", "\r"))
+  var texts: List<Text> = [rides.replace(`"Lee, Ann"`, "Ann"), drivers, travel]
+  var rows = texts[file].lines().map(line => line.split(',').map(cell => "{cell}"))
+  edit cell = rows[row][each(0..6) % rows[0].size]
+  cell = "\"{cell}{line_break}\""
+  texts[file] = rows.map(cells => cells.join(",")).join("\n\n")
+
+  name = ["rides", "drivers", "travel"][file]
+  expect problem(texts[0], texts[1], texts[2])
+    .starts_with("{name}.csv: line {2 * row + 1}: a cell has a line break")
+}
