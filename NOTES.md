@@ -20,6 +20,7 @@ None.
 14. A cancelled ride stays cancelled. A driver who was released from a ride is never offered it, and only gets it back by `assign`.
 15. Once the notices are written and every message is delivered, a ride's passenger and driver were each last told its present time.
 16. Nobody wins a ride by answering an offer that showed it at another time.
+17. Every row of rides.csv is a ride, or the file is refused.
 
 ## Other rules
 - A driver has one open offer at a time, and one stretch of hours. Two drivers can't have the same phone. Numbers are compared by their digits, so one with and one without its country code count as two. A phone with letters is compared as it's written.
@@ -46,7 +47,7 @@ None.
 - A message that fails is tried again after 10 seconds. The command gives up 30 minutes after the cutoff, or after its own start if that's later.
 - If the command is frozen, as by Ctrl-Z or a stalled disk, at most 10 seconds of each freeze count toward the 10 minutes and the 30.
 - A new evening's cutoff has to be in the future, and before the first pickup. A ride's trip has to take at least a minute.
-- Once an evening has begun, edits to its CSV files are ignored, with a warning, and a different cutoff is refused.
+- Once an evening has begun, edits to its CSV files are ignored, with a warning, and a different cutoff is refused. A line break in an unused cell doesn't count as an edit.
 - An offer's expiry is shown by the cutoff's offset from UTC.
 - An offer doesn't name the passengers. A receipt or an update gives their names and phones.
 - `assign` and `who` go by the clock too: a driver who could no longer get to the ride from their base is ruled out.

@@ -9,8 +9,10 @@ import ./store { Store }
 
 const not_begun = "no evening has begun in this folder"
 
-pub fn read_schedule(folder: Path) -> Schedule {
-  input.parse(
+pub fn read_schedule(folder: Path) -> Schedule { read_lists(folder, input.parse) }
+
+fn read_lists(folder: Path, parse: fn(Str, Str, Str) -> Schedule fails BadInput) -> Schedule {
+  parse(
     read_csv("{folder}/rides.csv"),
     read_csv("{folder}/drivers.csv"),
     read_csv("{folder}/travel.csv"),
@@ -56,7 +58,11 @@ pub fn begin_or_resume(folder: Path, cutoff: Stamp) -> Evening {
   }
 
   // Refusing to go on would leave the passengers untold.
-  is_unchanged = (read_schedule(folder) == saved.board.as_booked()) catch _ { false }
+  is_unchanged = (read_lists(folder, input.parse_with_line_breaks)
+      == saved.board.as_booked()) catch _ {
+    false
+  }
+
   if not is_unchanged {
     Log.line(
       "rides: the CSV files have changed, but the evening keeps the lists that it began with"

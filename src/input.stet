@@ -26,6 +26,14 @@ data TravelRow is csv.Csv { from: Name, to: Name, minutes: Minutes }
 type PlaceIds = Map<Text, PlaceId>
 
 pub fn parse(rides_csv: Str, drivers_csv: Str, travel_csv: Str) -> Schedule {
+  check_one_line_per_row("rides.csv", rides_csv)
+  check_one_line_per_row("drivers.csv", drivers_csv)
+  check_one_line_per_row("travel.csv", travel_csv)
+  parse_with_line_breaks(rides_csv, drivers_csv, travel_csv)
+}
+
+// Only for comparing the files with a saved evening, which may have begun with such cells.
+pub fn parse_with_line_breaks(rides_csv: Str, drivers_csv: Str, travel_csv: Str) -> Schedule {
   var place_ids: PlaceIds = Map()
   rides = parse_rides(rides_csv, edit place_ids)
   drivers = parse_drivers(drivers_csv, edit place_ids)
@@ -91,6 +99,24 @@ fn parse_travel(text: Str, place_ids: PlaceIds) -> List<Place> {
       0
     }),
   })
+}
+
+// Two stray quotation marks would make one cell of all the rows between them. Other mistakes are
+// left for `decode` to report.
+fn check_one_line_per_row(file: Str, text: Str) {
+  var reader = csv.reader_with_blank_lines(text, ','), line = 1
+  loop {
+    has_row = reader.next() catch e {
+      if e.line > line { break }
+      false
+    }
+
+    if not has_row { return }
+    if reader.row.any(cell => cell.has('\n') or cell.has('\r')) { break }
+    line += 1
+  }
+
+  fail bad(file, "line {line}: a cell has a line break. Look for a stray quotation mark")
 }
 
 fn decode<Row: csv.Csv + Owned>(file: Str, text: Str) -> List<Row> {

@@ -120,3 +120,8 @@ test "a line break is refused in any cell of any file, with the line where its r
   expect problem(texts[0], texts[1], texts[2])
     .starts_with("{name}.csv: line {2 * row + 1}: a cell has a line break")
 }
+
+test "a stray quotation mark is blamed on its own row, and not on the next quoted cell" {
+  expect problem(rides.replace("Town,Airport", "Town,\"Airport").replace(" Bo ", `"Bo"`))
+    .starts_with("rides.csv: line 2: a cell has a line break")
+}
