@@ -735,6 +735,61 @@ test "a waiting driver who takes a ride at the same time misses the one that the
   })
 }
 
+// R1 and R2 are both at 05:00, so Mia is offered R2 once her offer of R1 has expired.
+fn with_two_clashing_rides(scene: fn()) {
+  with_mia_alone(() => {
+    write_rows(
+      "rides.csv",
+      rides,
+      [1, 2].map(number => ride_row(number, "05:00", "Town", "Airport")),
+    )
+    scene()
+  })
+}
+
+test "a driver who accepts every offer late gets the first of two rides that clash" {
+  with_two_clashing_rides(() => {
+    Peers.set_habit("Mia", ["R1", "R2"], 5.5s)
+    expect run_command(dispatch_day.replace("10s", "4s").replace("3s", "1s")).exit_code == 1
+    expect Peers.notices() == ["+15550101 Mia", "+15550102 warned"]
+    expect Peers.offers() == ["Mia R1", "Mia R2"]
+    expect receipts_to("Mia") == ["waits for R1", "has R1", "has R1, missed R2"]
+    expect not Peers.receipts_to("Mia")[0].text.contains("Another driver")
+  })
+}
+
+test "a late driver gets the ride however their own next offer ends without its ride" {
+  ending = each(Ending.refusal, Ending.cutoff, Ending.restart, Ending.unread_replies)
+  command = if ending is :cutoff { dispatch_day.replace("10s", "40s") } else { dispatch_day }
+  with_two_clashing_rides(() => {
+    Peers.set_habit("Mia", ["R1"], if ending is :cutoff { 45s } else { 15s })
+    var running = start_command(command)
+    wait(18s)
+    Peers.has_broken_replies = ending is :unread_replies
+    if ending is :refusal { Peers.add_reply("Mia", 2, []) }
+    if ending is :restart {
+      power_loss()
+      running = start_command(command)
+    }
+
+    expect running.wait_for_exit(12m) == 1 and Peers.offers() == ["Mia R1", "Mia R2"]
+    expect Peers.notices() == ["+15550101 Mia", "+15550102 warned"]
+    expect receipts_to("Mia").first_items(2) == ["waits for R1", "has R1"]
+  })
+}
+
+test "a driver's answer in time comes before their own late one" {
+  with_two_clashing_rides(() => {
+    running = start_command(dispatch_day)
+    wait(15s)
+    Peers.add_reply("Mia", 1, ["R1"])
+    Peers.add_reply("Mia", 2, ["R2"])
+    expect running.wait_for_exit(1m) == 1
+    expect Peers.notices() == ["+15550101 warned", "+15550102 Mia"]
+    expect receipts_to("Mia") == ["waits for R1", "has R2, missed R1", "has R2"]
+  })
+}
+
 // ## Offers that go out late
 
 // Xan is the only driver, and never answers. The gateway takes no message until `delay` has passed.
