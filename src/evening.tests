@@ -320,6 +320,38 @@ test "a ride that its offer doesn't take goes to the earliest late driver whom i
   queue.check(before_closing, evening.board)
 }
 
+// The harm, whatever the rules of waiting are. An answer is to one of the latest offers, and the
+// evening may close in any round.
+test "no passenger is warned while a driver who asked for their ride could take it" (
+  seed: u64,
+  rounds: [[(u8, u8); 2]; 8],
+) {
+  day = random_schedule(seed, 8, each(1, 3))
+  var evening = Evening.new("e", Stamp { at: minute(200) }, day)
+  var phones = Phones {}, asked = Set<(DriverId, RideId)>()
+  for round, answers in rounds.first_items(each(3, 5, 8)) {
+    now = minute(6 * round)
+    evening.pass_time_to(now)
+    evening.offer_round(now)
+    for message in send_all(edit evening, now) { phones.receive(message) }
+    if round < 2 or phones.offers.is_empty() { continue }
+    for (pick, bits) in answers {
+      latest = phones.offers.last_items(6)
+      offer = latest[Int(pick) % latest.size]
+      answer(edit evening, offer, ~bits, now)
+      asked.extend(picked(offer, ~bits).map(ride => (offer.driver, ride)))
+    }
+  }
+
+  evening.close(minute(200), had_unread_replies: false)
+  notices = send_all(edit evening, minute(200))
+  for (driver, ride) in asked {
+    theirs = evening.board.rides_with(:accepted(driver))
+    expect not notices.has(:warning(ride))
+      or theirs.any(other => not day.can_share_driver(ride, other))
+  }
+}
+
 type Seconds = Int where 0 <= it <= 600
 
 test "silence only counts as a refusal if the driver had at least half of the offer's time" (
