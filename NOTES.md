@@ -21,15 +21,16 @@ None.
 15. Once the notices are written and every message is delivered, a ride's passenger and driver were each last told its present time.
 16. Nobody wins a ride by answering an offer that showed it at another time.
 17. Every row of rides.csv is a ride, or the file is refused.
+18. Unless the operator made a change or a reply was unread or didn't count, no passenger is warned while a driver who asked for their ride before the notices could still take it.
 
 ## Other rules
 - A driver has one open offer at a time, and one stretch of hours. Two drivers can't have the same phone. Numbers are compared by their digits, so one with and one without its country code count as two. A phone with letters is compared as it's written.
 - Empty driving counts from a driver's base to their last pickup. The way home is in neither that nor their hours.
 - Covering more rides comes before driving less. No run is linked with a ride whose place its driver could fill with two leftovers that they may be offered. Work isn't shared out evenly.
 - A late acceptance gets each ride that nobody else holds, that hasn't been moved since the offer and that still fits the driver's morning, until the passengers' notices are written.
-- If the ride is only on offer to someone else, it waits. When that offer ends without taking it, the ride goes to the earliest waiting reply whose driver it still fits, before it's offered again and before the notices. Offers that expire together all end first.
+- If the ride is on offer to someone else, or only the driver's own open offer is in its way, it waits. When no offer is in its way any more, the ride goes to the earliest waiting reply whose driver it fits, before it's offered again and before the notices. That may be when a change takes the clashing ride out of the offer. Offers that expire together all end first.
 - Replies carry no time, so an answer counts as in time if it's heard before its offer has been ended, as it may be after an outage.
-- Waiting holds nothing, so a waiting driver may be offered a ride at the same time. If that's accepted or still on offer when the wait ends, they miss the one that they waited for.
+- Waiting holds nothing. A waiting driver may be offered a ride at the same time, and if they accept it, they miss the one that they waited for. While their own offer is in the way, the ride may be offered to another driver, or go to a later reply.
 - A driver can't take an acceptance back, even while it waits. Only the operator's `cancel`, `release` or `assign` undoes one.
 - If a driver can't be told that their acceptance counted, the ride stays theirs and its passenger is confirmed. The report lists the receipt, so that a person calls the driver.
 - A driver isn't offered a ride again after refusing it or letting it expire, but may still answer the old offer. A move wipes out the ride's refusals, and an answer to an offer from before it neither adds one nor takes one back. An offer that never went out, or an acceptance that came too late, doesn't count as a refusal.

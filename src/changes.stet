@@ -87,6 +87,9 @@ pub fn Evening.apply(edit self, change: Change, now: Moment) {
   prove keeps_true_letters(old @outbox, recalled, change)
 
   @end_waits_for(ride)
+
+  // The ride may have left an offer in which it kept that driver waiting for another.
+  @settle_waits(now)
   @replace_receipts(untrue)
   if is_moved {
     @replace_updates_to_others(ride, untrue)

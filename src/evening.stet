@@ -16,8 +16,8 @@ import ./outbox {
 import ./schedule { DriverId, RideId, Schedule }
 import ./stamp { Stamp }
 
-// A late acceptance of a ride that's on offer to another driver. `offer` is the one that it
-// answered.
+// A late acceptance of a ride that's on offer to another driver, or that clashes with one on offer
+// to its own. `offer` is the one that it answered.
 pub data Wait { driver: DriverId, offer: Int, ride: RideId }
 
 // `id` sets this evening's messages and replies apart from any other's at the gateway.
@@ -74,10 +74,10 @@ pub type Evening {
     every wait in @waits { (old @waits).has(wait) }
   }
 
-  // A ride that's waited for is never left free, where it could be offered again. The callers of
-  // `give_up_on` settle the waits.
+  // A wait doesn't outlast the offers in its way, or its ride could be offered again first. The
+  // callers of `give_up_on` settle the waits.
   claim every method except [give_up_on] {
-    if are_on_offer(old @waits, old @board) { are_on_offer(@waits, @board) }
+    if are_held_up(old @waits, old @board) { are_held_up(@waits, @board) }
   }
 
   // Nobody waits by an offer that showed the ride at another time.
@@ -92,6 +92,11 @@ pub type Evening {
         or (@board.holders.get(Int(wait.ride)) is not some(:offered(_))
           and any letter in @outbox.letters { gives_outcome(letter.message, wait) })
     }
+  }
+
+  // Nor does it end while the driver's own offer is in its way, except by a change.
+  claim every method except [apply] {
+    every wait in old @waits { @waits.has(wait) or not is_held_up(wait, @board) }
   }
 
   // Once the passengers' notices are written, only the operator's change moves a ride.
@@ -172,8 +177,15 @@ spec fn are_up_to_date(waits: [Wait], offers: Offers) -> Bool {
   every wait in waits { not offers.predates_move(wait.offer, wait.ride) }
 }
 
-spec fn are_on_offer(waits: [Wait], board: Board) -> Bool {
-  every wait in waits { board.holders.get(Int(wait.ride)) is some(:offered(_)) }
+spec fn are_held_up(waits: [Wait], board: Board) -> Bool {
+  every wait in waits { is_held_up(wait, board) }
+}
+
+// The ride is on offer, or it's free and clashes with one that's on offer to the waiting driver.
+spec fn is_held_up(wait: Wait, board: Board) -> Bool {
+  board.holders.get(Int(wait.ride)) is some(:offered(_))
+    or (board.holders.get(Int(wait.ride)) is some(:nobody)
+      and board.has_clash(:offered(wait.driver), wait.ride))
 }
 
 // The ride is free, and suits the waiting driver's hours, their base and their other rides.
@@ -279,6 +291,19 @@ pub fn Evening.hear(edit self, reply: Reply?, now: Moment) -> Bool {
     }
   }
 
+  // The harm: a driver who could take a free ride asks for it, and neither gets it nor waits.
+  claim every ride, holder in @board.holders {
+    every driver: DriverId {
+      if result
+          and not @is_closed
+          and holder is :nobody
+          and @asks_for(reply, driver, RideId(ride))
+          and @board.suits(driver, RideId(ride), now) {
+        waits_for(@waits, driver, ride)
+      }
+    }
+  }
+
   // An answer to an open offer ends it, and gets each ride that it asks for and can still get to.
   claim if reply is some(said) and (old self).open_offer_for(said) is some(offer) {
     result and @offers.open_to(offer.driver) is none and every ride in offer.rides {
@@ -341,43 +366,43 @@ pub fn Evening.hear(edit self, reply: Reply?, now: Moment) -> Bool {
 
   @offers.note_answer(offer, wanted)
   @settle_waits(now)
-  add_waits(edit @waits, @board, offer, wanted)
+  @waits.append(@new_waits(offer, wanted, now))
   @outbox.post(:receipt(@receipt_for(driver, offer.number, wanted: asked)))
   true
 }
 
-// Has the offer's driver wait for each wanted ride that's on offer to someone else, and that they
+// The offer's driver waits for each wanted ride that an open offer keeps from them, and that they
 // could win.
-fn add_waits(edit waits: List<Wait>, board: Board, offer: Offer, wanted: [RideId]) {
-  for done, ride in wanted {
-    invariant every wait in old waits { waits.has(wait) }
-    invariant every wait in waits {
-      (old waits).has(wait)
-        or (wait.driver == offer.driver
-          and wait.offer == offer.number
-          and wanted.has(wait.ride)
-          and board.holders.get(Int(wait.ride)) is some(:offered(_)))
-    }
+fn Evening.new_waits(self, offer: Offer, wanted: [RideId], now: Moment) -> List<Wait> {
+  driver = offer.driver
+  wanted.map(ride => Wait { driver, offer: offer.number, ride }).filter(wait => {
+    @has_offer_in_way(wait)
+      and not @waits.has(wait)
+      and not @board.was_released(driver, wait.ride)
+      and ((@board.holder(wait.ride) is :offered(other) and other != driver)
+        or @board.suits(driver, wait.ride, now))
+  })
+}
 
-    invariant every earlier in wanted[..done] {
-      if board.holders.get(Int(earlier)) is some(:offered(other))
-          and other != offer.driver
-          and not board.was_released(offer.driver, earlier) {
-        waits_for(waits, offer.driver, Int(earlier))
-      }
-    }
+// It's asked of every wait after every reply, so it goes by the open offer and not the whole board.
+fn Evening.has_offer_in_way(self, wait: Wait) -> Bool {
+  claim result == is_held_up(wait, @board)
 
-    if board.was_released(offer.driver, ride) { continue }
-    if board.holder(ride) is :offered(other) and other != offer.driver {
-      waits.push_unique(Wait { driver: offer.driver, offer: offer.number, ride })
-    }
+  match @board.holder(wait.ride) {
+    :offered(_) => true
+    :nobody => @offers.open_rides(wait.driver).any(other => {
+      @board.holder(other) is :offered(_) and not @board.schedule.can_share_driver(wait.ride, other)
+    })
+    :accepted(_) | :cancelled => false
   }
 }
 
 fn Evening.receipt_for(self, driver: DriverId, offer: Int, wanted: [RideId]) -> Receipt {
   claim result.driver == driver and result.offer == offer and result.could_accept is none
   claim every ride in wanted {
-    result.rides.has(ride) or result.missed.has(ride) or @waits.any(wait => wait.ride == ride)
+    result.rides.has(ride)
+      or result.missed.has(ride)
+      or @waits.any(wait => wait.offer == offer and wait.ride == ride)
   }
 
   rides = @board.rides_with(:accepted(driver))
@@ -390,6 +415,7 @@ fn Evening.receipt_for(self, driver: DriverId, offer: Int, wanted: [RideId]) -> 
     missed,
     waiting,
     gone: missed.filter(ride => @is_gone(driver, offer, ride)),
+    clashing: waiting.filter(ride => @board.holder(ride) is :nobody),
   }
 }
 
@@ -400,10 +426,10 @@ fn Evening.is_gone(self, driver: DriverId, offer: Int, ride: RideId) -> Bool {
     or @offers.predates_move(offer, ride)
 }
 
-// Ends the waits for rides that are no longer on offer. Each is tried as a late acceptance,
+// Ends the waits that no longer have an offer in their way. Each is tried as a late acceptance,
 // earliest first, and its driver is told the outcome.
 fn Evening.settle_waits(edit self, now: Moment) {
-  claim are_on_offer(@waits, @board)
+  claim are_held_up(@waits, @board)
 
   // The harm: a ride is left with no driver, although one who was waiting could take it.
   claim every wait in old @waits { not could_take(@board, wait, now) }
@@ -417,9 +443,12 @@ fn Evening.settle_waits(edit self, now: Moment) {
         and @board.schedule.can_reach(driver, RideId(ride), now))
   }
 
-  ended = @waits.filter(wait => @board.holder(wait.ride) is not :offered(_))
-  @waits.retain(wait => @board.holder(wait.ride) is :offered(_))
-  accept_in_order(edit @board, ended, now)
+  ready = @waits.filter(wait => not @has_offer_in_way(wait))
+  accept_in_order(edit @board, ready, now)
+
+  // A driver whose own offer is in the way may just have lost the ride to a later reply.
+  ended = @waits.filter(wait => not @has_offer_in_way(wait))
+  @waits = @waits.filter(wait => @has_offer_in_way(wait))
   @outbox.post_receipts(@outcomes_of(ended))
 }
 
@@ -444,7 +473,10 @@ fn accept_in_order(edit board: Board, ended: [Wait], now: Moment) {
 
 // One receipt for each offer whose waits have ended.
 fn Evening.outcomes_of(self, ended: [Wait]) -> List<Receipt> {
-  proved require every wait in ended { not @waits.any(other => other.ride == wait.ride) }
+  proved require every wait in ended {
+    not @waits.any(other => other.offer == wait.offer and other.ride == wait.ride)
+  }
+
   claim every receipt in result { is_true(:receipt(receipt), @board, @is_closed) }
   claim every wait in ended {
     any receipt in result { gives_outcome(:receipt(receipt), wait) }

@@ -1,3 +1,4 @@
+import ./board { Action }
 import ./samples { minute, random_schedule, valley }
 import ./schedule { Ride }
 import ./wording
@@ -98,24 +99,53 @@ test "a wait that ends too late to make the pickup gets no ride" {
     .has(:receipt(Receipt { driver: near, offer: 1, rides: [], missed: [RideId(0)] }))
 }
 
-test "a driver who missed a ride is asked again once it fits" {
+// R0 and R1 clash. Each driver let one expire, and has the other on offer. The near one waits for
+// R0.
+fn crossed_evening() -> Evening {
   day = valley([(300, 1, 0), (300, 2, 0)], [(1, 0, 600), (2, 0, 600)])
   var evening = Evening.new("e", Stamp { at: minute(100) }, day)
   evening.offer_round(minute(0))
   _ = send_all(edit evening, minute(0))
   evening.pass_time_to(minute(10))
   evening.offer_round(minute(10))
-
-  // The wait for R0 ends while the near driver's offer of R1 is in the way.
   expect evening.hear(reply("D0", 1, ["R0"]), minute(11))
+
+  // The far driver refuses R0, so only the near one's own offer is in the way.
   expect evening.hear(reply("D1", 4, []), minute(12))
-  expect evening.hear(reply("D0", 3, []), minute(12))
-  evening.offer_round(minute(12))
-  expect evening.board.holders == [:offered(near), :nobody]
+  expect evening.board.holders == [:nobody, :offered(near)] and evening.waits.size == 1
+  evening
+}
+
+test "a wait goes on until the driver's own offer has ended too" {
+  var evening = crossed_evening()
 
   // Another answer to the old offer leaves the new one open.
-  expect evening.hear(reply("D0", 1, []), minute(13))
-  expect evening.board.holder(RideId(0)) == :offered(near)
+  expect evening.hear(reply("D0", 1, []), minute(12))
+  expect evening.board.holders == [:nobody, :offered(near)]
+
+  expect evening.hear(reply("D0", 3, []), minute(12))
+  expect evening.board.holders == [:accepted(near), :nobody] and evening.waits.is_empty()
+}
+
+test "a wait for the driver's own offer doesn't keep the ride from another late driver" {
+  var evening = crossed_evening()
+  expect evening.hear(reply("D1", 4, ["R0"]), minute(13))
+  expect evening.board.holders == [:accepted(far), :offered(near)] and evening.waits.is_empty()
+  expect send_all(edit evening, minute(13))
+    .has(:receipt(Receipt { driver: near, offer: 1, rides: [], missed: [r0] }))
+}
+
+test "a change that takes the clashing ride out of the driver's offer ends their wait" {
+  action =
+    each(Action.cancel, Action.move(Stamp { at: minute(310) }), Action.assign(each(near, far)))
+  var evening = crossed_evening()
+  if each(true, false) { _ = send_all(edit evening, minute(12)) }
+  evening.apply(Change { ride: r1, action }, minute(13))
+  expect evening.waits.is_empty()
+
+  won = Receipt { driver: near, offer: 1, rides: [r0], missed: [] }
+  outcome = if action == :assign(near) { Receipt { ..won, rides: [r1], missed: [r0] } } else { won }
+  expect send_all(edit evening, minute(14)).count(message => message == :receipt(outcome)) == 1
 }
 
 test "an acceptance can't be taken back, or made for someone else" {
@@ -263,8 +293,8 @@ test "whatever happens, passengers are told what their drivers were" (
     })
 }
 
-// A plain model of waiting. Each entry is a driver who said yes to a ride while it was on offer to
-// another, with the earliest first.
+// A plain model of waiting. Each entry is a driver who said yes to a ride while an open offer was
+// in the way, with the earliest first.
 type Queue { entries: List<(DriverId, RideId)> = [] }
 
 // Checks who has each ride that was waited for, once a change has ended its offer.
@@ -283,7 +313,14 @@ fn Queue.check(edit self, before: Board, after: Board) {
   }
 
   expect after.holders == expected
-  @entries.retain(((_, ride)) => after.holder(ride) is :offered(_))
+  @entries.retain(((driver, ride)) => may_yet_win(after, driver, ride))
+}
+
+fn may_yet_win(board: Board, driver: DriverId, ride: RideId) -> Bool {
+  theirs = board.rides_with(:accepted(driver))
+  board.holder(ride) is :offered(_)
+    or (board.holder(ride) is :nobody
+      and theirs.all(other => board.schedule.can_share_driver(ride, other)))
 }
 
 // A round lasts for 6 minutes, and its answers may be to any offer so far.
@@ -304,11 +341,17 @@ test "a ride that its offer doesn't take goes to the earliest late driver whom i
     if phones.offers.is_empty() { continue }
     for (pick, bits) in answers.first_items(3) {
       offer = phones.offers[Int(pick) % phones.offers.size]
-      before = evening.board
+
+      // The answer itself comes first, for each ride that's in the driver's offer or is open to
+      // them.
+      var before = copy evening.board
+      for ride in picked(offer, bits) { before.accept(offer.driver, ride) }
       answer(edit evening, offer, bits, now)
       queue.check(before, evening.board)
       for ride in picked(offer, bits) {
-        if evening.board.holder(ride) is :offered(_) { queue.entries.push((offer.driver, ride)) }
+        if may_yet_win(evening.board, offer.driver, ride) {
+          queue.entries.push((offer.driver, ride))
+        }
       }
     }
 
@@ -737,6 +780,17 @@ fn Witness.change(edit self, edit evening: Evening, change: Change, now: Moment)
 
   var expected = copy before.board.holders
   expected[Int(ride)] = holder
+  for wait in before.waits.filter(wait => wait.ride != ride) {
+    day = evening.board.schedule
+    fits = day.ride_ids().all(other => {
+      expected[Int(other)].driver() != wait.driver or day.can_share_driver(wait.ride, other)
+    })
+
+    if fits and expected[Int(wait.ride)] is :nobody {
+      expected[Int(wait.ride)] = :accepted(wait.driver)
+    }
+  }
+
   expect evening.board.holders == expected
   expect evening.board.schedule.rides
     == before.board.schedule.rides.map(other => if other.name == "R{Int(ride)}" {

@@ -133,6 +133,10 @@ pub fn Offers.is_open(self, offer: Offer) -> Bool {
   @standings[offer.driver].open?.number == offer.number
 }
 
+pub fn Offers.open_rides(self, driver: DriverId) -> [RideId] {
+  if @standings[driver].open is some(offer) { offer.rides } else { [] }
+}
+
 // Links the free rides into runs for the drivers who have no open offer. Those who have been silent
 // for longer only get what the others can't take, since a silence wastes a whole offer's time.
 pub fn Offers.next_runs(self, board: Board, now: Moment) -> List<Run> {

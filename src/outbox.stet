@@ -13,6 +13,7 @@ const recall_delay = 5s
 // reply asked for and didn't get. A later receipt gives the outcome for each ride in `waiting`.
 // If the reply wasn't counted, `could_accept` has the rides of its offer. `gone` are the missed
 // rides that the operator's changes put out of reach, for which the driver isn't called late.
+// `clashing` are the waiting rides that only the driver's own open offer keeps from them.
 pub data Receipt {
   driver: DriverId,
   offer: Int,
@@ -21,6 +22,7 @@ pub data Receipt {
   waiting: List<RideId> = [],
   could_accept: List<RideId>? = none,
   gone: List<RideId> = [],
+  clashing: List<RideId> = [],
 }
 
 // Tells a driver what the operator has changed. `rides` are all of theirs, as in a receipt.

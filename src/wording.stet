@@ -62,13 +62,19 @@ fn receipt_envelope(schedule: Schedule, receipt: Receipt) -> Envelope {
   rides = schedule.in_pickup_order(receipt.rides)
   late = names(schedule, receipt.missed.filter(ride => not receipt.gone.has(ride)))
   gone = names(schedule, receipt.gone)
-  waiting = names(schedule, receipt.waiting)
+  offered = names(schedule, receipt.waiting.filter(ride => not receipt.clashing.has(ride)))
+  clashing = names(schedule, receipt.clashing)
   var lines: List<Text> = [receipt_opening(schedule, receipt)]
   if not late.is_empty() { lines.push("It came too late for {late.join(", ")}.") }
   if not gone.is_empty() { lines.push("No longer available: {gone.join(", ")}.") }
-  if not waiting.is_empty() {
-    lines.push("Not yours yet: {waiting.join(", ")}.")
+  if not offered.is_empty() {
+    lines.push("Not yours yet: {offered.join(", ")}.")
     lines.push("Another driver has been asked, and we'll tell you the outcome.")
+  }
+
+  if not clashing.is_empty() {
+    lines.push("Not yours yet: {clashing.join(", ")}.")
+    lines.push("That clashes with your open offer, and we'll tell you the outcome.")
   }
 
   lines.append(morning_lines(schedule, rides))
@@ -79,7 +85,7 @@ fn receipt_envelope(schedule: Schedule, receipt: Receipt) -> Envelope {
     offer: receipt.offer,
     rides: names(schedule, rides),
     missed: names(schedule, receipt.missed),
-    waiting,
+    waiting: names(schedule, receipt.waiting),
     text: lines.join("\n"),
   }
 }

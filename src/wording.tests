@@ -47,6 +47,23 @@ test "a receipt says that a ride that's waited for isn't the driver's yet" {
       + `Another driver has been asked, and we'll tell you the outcome.\nYou have no rides."}`
 }
 
+test "a receipt doesn't speak of another driver if the driver's own offer is in the way" {
+  waiting: List<RideId> = [RideId(2)]
+  receipt = Receipt {
+    driver: DriverId(1),
+    offer: 7,
+    rides: [],
+    missed: [],
+    waiting,
+    clashing: waiting,
+  }
+
+  expect sent(:receipt(receipt))
+    == `{"kind":"receipt","to":"d1","driver":"D1","offer":7,"rides":[],"missed":[],"waiting":["R2"],`
+      + `"text":"We have your answer to offer 7.\nNot yours yet: R2.\n`
+      + `That clashes with your open offer, and we'll tell you the outcome.\nYou have no rides."}`
+}
+
 test "a receipt says that an answer wasn't counted, and names the offer's rides" {
   offered: List<RideId> = [RideId(1), RideId(0)]
   receipt = Receipt { driver: DriverId(1), offer: 7, rides: [], missed: [], could_accept: offered }
