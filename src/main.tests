@@ -305,6 +305,27 @@ test "a driver who can't be told keeps the ride, and is listed" {
   })
 }
 
+test "a receipt that got 422 isn't listed once a later one is written" {
+  (accepted_first, is_mended) = (each(List<Text>(), ["R1"]), each(true, false))
+  with_mia_alone(() => {
+    running = start_command(dispatch_day)
+    wait(2s)
+    Peers.dead_phones = [mia]
+    Peers.add_reply("Mia", 1, accepted_first)
+    wait(3s)
+    expect run_command("status day").stdout.count("Not delivered") == 1
+
+    if is_mended { Peers.dead_phones = [] }
+    Peers.add_reply("Mia", 1, ["R1", "R2"])
+    exit_code = if is_mended { 0 } else { 3 }
+    expect running.wait_for_exit(1m) == exit_code
+    printed = running.stdout()
+    expect run_command("status day") == CommandResult { exit_code, stdout: printed }
+    expect printed.count("Not delivered") == if is_mended { 0 } else { 1 }
+    expect printed.ends_with("for Ann (+15550102)\n") == not is_mended
+  })
+}
+
 // With the first evening's keys, the gateway would take the second one's messages for repeats.
 test "two evenings share no idempotency key" {
   with_tool(() => {
@@ -1907,5 +1928,13 @@ test "an evening that began with a note of two lines carries on, and doesn't bla
     expect run_command("who day R1").stdout == "Nobody can take R1.\n"
     expect run_command(dispatch_day).stderr == ""
     expect Peers.notices() == ["+15550101 Mia", "+15550102 Mia"]
+  })
+}
+
+test "an out-of-date receipt that an earlier version listed isn't given to pass on" {
+  with_mia_alone(() => {
+    restore_listed_state()
+    expect not run_command("status day").stdout.contains("Not delivered")
+    expect run_command(dispatch_day).exit_code == 0
   })
 }
