@@ -850,6 +850,29 @@ fn Witness.deliver(edit self, edit evening: Evening, outcomes: u8, now: Moment) 
   }
 }
 
+// The lists of the driver's rides that the report gives, in its order.
+fn lists_to_pass_on(evening: Evening, driver: DriverId) -> List<List<RideId>> {
+  evening.untold().filter_map(message => match message {
+    :receipt(receipt) if receipt.driver == driver => receipt.rides
+    :update(update) if update.driver == driver => update.rides
+    else => none
+  })
+}
+
+// The last is true, and one that got 422 is only given if it's the driver's only one.
+fn check_lists_to_pass_on(evening: Evening) {
+  for driver in evening.board.schedule.driver_ids() {
+    lists = lists_to_pass_on(evening, driver)
+    if lists.last() is some(last) { expect last == evening.board.rides_with(:accepted(driver)) }
+    waiting = evening.outbox.letters.count(letter => {
+      (letter.message is :receipt(receipt) and receipt.driver == driver)
+        or (letter.message is :update(update) and update.driver == driver)
+    })
+
+    expect lists.size <= max(waiting, 1)
+  }
+}
+
 fn Witness.play(edit self, edit evening: Evening, event: Event, edit now: Moment) {
   before = evening
   match event {
@@ -887,6 +910,7 @@ fn Witness.play(edit self, edit evening: Evening, event: Event, edit now: Moment
     }
   }
 
+  check_lists_to_pass_on(evening)
   expect not evening.waits.any(wait => @outdated.has((wait.offer, wait.ride)))
   expect Set.of(evening.board.rides_with(:cancelled)) == @cancelled
   for (ride, driver) in @released {
@@ -929,8 +953,11 @@ test "whatever is changed, no message is untrue as it goes out, and everyone's l
   }
 
   for driver in evening.board.schedule.driver_ids() {
+    if lists_to_pass_on(evening, driver).is_empty() {
+      expect (witness.mornings.get(driver) else []) == evening.board.rides_with(:accepted(driver))
+    }
+
     if witness.reported.has("d{Int(driver)}") { continue }
-    expect (witness.mornings.get(driver) else []) == evening.board.rides_with(:accepted(driver))
     expect not witness.waiting.any(((_, waiter)) => waiter == driver)
   }
 }
