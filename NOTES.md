@@ -10,7 +10,7 @@ None.
 4. A passenger is told that a driver is coming only after that driver's acceptance is saved.
 5. At the cutoff every passenger whose ride isn't cancelled gets one notice: a confirmation if the ride has a driver, and a warning if it hasn't. Only the operator's change brings another.
 6. A crash and a restart lose no acceptance, if the replies can be read within the limits below, and tell nobody anything twice.
-7. Every message but an offer is kept until it's delivered, listed as undeliverable or replaced because a change made it untrue, and no two messages share an idempotency key.
+7. Every message but an offer is kept until it's delivered, listed as undeliverable or replaced because a change made it untrue, and no two messages share an idempotency key. An undeliverable receipt or update is dropped once a later one to that driver is written.
 8. A reply only wins rides of the offer that it answers. An answer in time gets those that it asks for, if the driver can still get to them and no change has taken them out of the offer.
 9. A ride is in one open offer at most, and is never held for an offer that has ended.
 10. A driver who answers in time never loses a ride to one who was waiting, unless the operator assigns it, or the notices have to be written with that answer unread.
@@ -22,6 +22,7 @@ None.
 16. Nobody wins a ride by answering an offer that showed it at another time.
 17. Every row of rides.csv is a ride, or the file is refused.
 18. Unless the operator made a change or a reply was unread or didn't count, no passenger is warned while a driver who asked for their ride before the notices could still take it.
+19. The last list of a driver's rides that the report gives to pass on is true.
 
 ## Other rules
 - A driver has one open offer at a time, and one stretch of hours. Two drivers can't have the same phone. Numbers are compared by their digits, so one with and one without its country code count as two. A phone with letters is compared as it's written.

@@ -622,19 +622,39 @@ pub fn Evening.untold(self) -> List<Message> {
     letter.message is :offer(_) or result.has(letter.message)
   }
 
-  claim every message in @outbox.undeliverable { message is :offer(_) or result.has(message) }
+  claim every at, message in @outbox.undeliverable { result.has(message) or @is_needless(at) }
 
-  messages = @outbox.undeliverable + @outbox.letters.map(letter => letter.message)
+  // An earlier version kept a list that got 422 even once a later one had been delivered.
+  listed = @outbox.to_pass_on().filter(message => not lists_wrong_rides(message, @board))
+  messages = listed + @outbox.letters.map(letter => letter.message)
   messages.filter(message => message is not :offer(_))
+}
+
+// Nobody has to be given this one of the undeliverable messages.
+pub spec fn Evening.is_needless(self, at: Size) -> Bool {
+  @outbox.undeliverable.get(at) is some(message)
+    and (message is :offer(_) or @outbox.is_superseded(at) or lists_wrong_rides(message, @board))
+}
+
+fn lists_wrong_rides(message: Message, board: Board) -> Bool {
+  match message {
+    :receipt(receipt) => receipt.rides != board.rides_with(:accepted(receipt.driver))
+    :update(update) => update.rides != board.rides_with(:accepted(update.driver))
+    else => false
+  }
 }
 
 pub fn Evening.record_delivery(edit self, letter: Letter, delivery: Delivery, now: Moment) {
   // Only this letter can leave, and only if it was sent or is now listed as undeliverable.
   claim keeps_letters(old @outbox, @outbox, if delivery is :unknown { none } else { letter.number })
-  claim (old @outbox.undeliverable).is_prefix_of(@outbox.undeliverable)
+  claim delivery is :sent or (old @outbox.undeliverable).is_prefix_of(@outbox.undeliverable)
   claim if is_waiting(old @outbox, letter) {
     @outbox.undeliverable
-      == old @outbox.undeliverable + if delivery is :unreachable { [letter.message] } else { [] }
+      == if delivery is :sent {
+        (old @outbox.undeliverable).filter(earlier => not letter.message.supersedes(earlier))
+      } else {
+        old @outbox.undeliverable + if delivery is :unreachable { [letter.message] } else { [] }
+      }
   }
 
   // It only ends an offer that can't be delivered.
