@@ -1685,6 +1685,47 @@ test "an old time that the gateway acts on late doesn't arrive after the new one
   })
 }
 
+// The first try at the first offer fails, and this returns just after the second has begun.
+fn start_with_an_offer_on_its_way(response: PeerResponse) -> HostProcess {
+  Peers.has_broken_messages = true
+  first = start_command(dispatch_day.replace("10s", "40s"))
+  wait(2s)
+  first.signal(:kill)
+  wait(10s)
+
+  Peers.has_broken_messages = false
+  set_peer("gateway", response)
+  running = start_command(dispatch_day)
+  wait(500ms)
+  set_peer("gateway", :ok)
+  running
+}
+
+fn move_and_assign_to_mia() {
+  Peers.changed = ["R1"]
+  expect move("R1", "05:30").stdout.starts_with("Moved")
+  expect run_command("assign day R1 Mia").stdout.starts_with("Assigned")
+}
+
+test "an offer that the gateway acts on late doesn't arrive after the update with the new time" {
+  with_mia_alone(() => {
+    running = start_with_an_offer_on_its_way(:late(4.5s))
+    move_and_assign_to_mia()
+    expect running.wait_for_exit(2m) == 1
+    expect Peers.told(mia).first_items(3) == ["offer Mia R1 R2", "offer Mia R2", "update Mia R1"]
+  })
+}
+
+test "nor does an offer that was being sent when the dispatch was killed" {
+  with_mia_alone(() => {
+    write_rows("rides.csv", rides, [ride_row(1, "05:00", "Town", "Airport")])
+    start_with_an_offer_on_its_way(:slow(3s)).signal(:kill)
+    move_and_assign_to_mia()
+    expect run_command(dispatch_day).exit_code == 0
+    expect Peers.told(mia) == ["offer Mia R1", "update Mia R1"] and last_text(mia).contains("05:30")
+  })
+}
+
 test "changes take under 15 seconds while the dispatch is busy with a slow gateway" {
   with_mia_and_noor(() => {
     running = start_with_two_refused_rides()
