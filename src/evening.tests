@@ -655,7 +655,8 @@ type Event =
 // What the operator has done and the phones have received, kept by the ticket's words. `reported`
 // has the phones that got a 422, whose owners are left to the operator. `outdated` has each offer
 // that was received, with each of its rides that has been moved since. `words` are by the letter's
-// number, and `last_words` by phone, leaving out offers.
+// number, and `last_words` by phone, leaving out offers. `in_flight` has the calls that the gateway
+// may still act on, by their letter's number.
 type Witness {
   cancelled: Set<RideId> = Set(),
   released: Set<(RideId, DriverId)> = Set(),
@@ -668,7 +669,10 @@ type Witness {
   outdated: Set<(Int, RideId)> = Set(),
   words: Map<Int, Text> = Map(),
   last_words: Map<Text, Text> = Map(),
+  in_flight: Map<Int, Call> = Map(),
 }
+
+type Call { message: Message, sent: wording.Envelope, at: Moment }
 
 fn owner(evening: Evening, ride: RideId) -> DriverId? {
   if evening.board.holder(ride) is :accepted(driver) { driver } else { none }
@@ -831,12 +835,24 @@ fn Witness.answer(edit self, edit evening: Evening, offer: Offer, bits: u8, now:
   }
 }
 
+// A call that shows a time that has since changed could arrive after whatever is sent now.
+fn Witness.expect_no_old_time_in_flight(self, evening: Evening, phone: Str, now: Moment) {
+  for _, call in @in_flight {
+    if call.sent.to == phone and now < call.at + 5s {
+      expect wording.envelope(evening.board.schedule, evening.cutoff, call.message) == call.sent
+    }
+  }
+}
+
 // Each call is taken, fails after it has arrived, fails before that, or gets a 422.
 fn Witness.deliver(edit self, edit evening: Evening, outcomes: u8, now: Moment) {
   for at, letter in evening.outbox.due(now, 4) {
     outcome = (outcomes >> (2 * at)) & 3
     sent = wording.envelope(evening.board.schedule, evening.cutoff, letter.message)
     expect @words.get_or_insert(letter.number, sent.text) == sent.text
+    @expect_no_old_time_in_flight(evening, sent.to, now)
+    @in_flight[letter.number] = Call { message: letter.message, sent, at: now }
+    if outcome is 0 | 3 { _ = @in_flight.swap_remove(letter.number) }
     if outcome <= 1 { @receive(evening, letter) }
     if outcome == 3 { @reported.add(sent.to) }
 
@@ -960,4 +976,30 @@ test "whatever is changed, no message is untrue as it goes out, and everyone's l
     if witness.reported.has("d{Int(driver)}") { continue }
     expect not witness.waiting.any(((_, waiter)) => waiter == driver)
   }
+}
+
+// Every offer's call has just failed, a second before it expires.
+test "nothing overtakes an offer with an old time, even one that has ended" (
+  seed: u64,
+  moves: [(u8, u8, u8); 3],
+) {
+  var evening = Evening.new("e", Stamp { at: minute(200) }, random_schedule(seed, 6, 3))
+  var now = minute(10) - 1s, witness = Witness {}
+  evening.offer_round(minute(0))
+  witness.deliver(edit evening, 0b01010101, now)
+  now = minute(10)
+  match each(0..4) {
+    0 => {}
+    1 => evening.pass_time_to(now)
+    2 => evening.close(now, had_unread_replies: false)
+    else => witness.play(edit evening, :answer(0, 255), edit now)
+  }
+
+  for (ride, time, driver) in moves {
+    for event in [Event.move(ride, time), Event.assign(ride, driver)] {
+      witness.play(edit evening, event, edit now)
+    }
+  }
+
+  for second in 0..6 { witness.deliver(edit evening, 0, now + 1s * second) }
 }
