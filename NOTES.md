@@ -57,7 +57,7 @@ None.
 - A change takes its ride out of any open offer. If that offer hasn't been delivered, it goes out under the same number with its other rides, or ends if it has none. The driver doesn't count as having refused the ride, and an answer that asks for it isn't called late. Unless the ride was moved, it's otherwise treated as a late one.
 - A receipt calls a missed ride "no longer available" if it's cancelled, if it has been moved since that offer, or if a change took it from that driver or from an offer of theirs.
 - A receipt that a change makes untrue is replaced by another receipt for the same offer. An update is replaced by one that has its other news too.
-- Once a change has replaced a waiting message, nothing goes to that person for 5 seconds, so that a call that the gateway is still acting on can't arrive last.
+- Once a change has replaced a waiting message, or replaced or ended an undelivered offer, nothing goes to that person for 5 seconds, even across a restart, so that a call that the gateway is still acting on can't arrive last. The same follows a change to a ride of an undelivered offer that ended in the 5 seconds before.
 - A ride that has a driver can't be moved to an earlier time that they could no longer get to from their base. A later time isn't checked by the clock, since they may be on their way.
 - An offer from before a move stays out of date for that ride, even if it's moved back.
 - A ride already has a time if it's the same instant, by whatever offset. Such a move changes nothing, not even how the time is shown, and isn't refused if the time has passed.

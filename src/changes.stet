@@ -78,7 +78,10 @@ pub fn Evening.apply(edit self, change: Change, now: Moment) {
   (holder, is_moved) = (@board.holder(ride), @board.pickup(ride) != was_at)
   if holder == was and not is_moved { return }
 
-  if was.driver() is some(driver) { take_out_of_offer(edit @offers, edit @outbox, driver, ride) }
+  if was.driver() is some(driver) {
+    take_out_of_offer(edit @offers, edit @outbox, driver, ride, now)
+  }
+
   if is_moved { @offers.note_move(ride) }
   prove @offers.cover_offered_rides(@board)
   untrue = @outbox.recall(change, now)
@@ -142,10 +145,16 @@ spec fn is_to_passenger(message: Message, ride: RideId) -> Bool {
 }
 
 // An offer that hasn't gone out is posted again, since a key must always carry the same message.
-fn take_out_of_offer(edit offers: Offers, edit outbox: Outbox, driver: DriverId, ride: RideId) {
+fn take_out_of_offer(
+  edit offers: Offers,
+  edit outbox: Outbox,
+  driver: DriverId,
+  ride: RideId,
+  now: Moment,
+) {
   rest = offers.take_out(driver, ride) else return
   if not outbox.has_offer_to(driver) { return }
-  outbox.drop_offer_to(driver)
+  outbox.drop_offer_to(driver, now)
   if rest.rides.is_empty() { offers.end(driver) } else { outbox.post(:offer(rest)) }
 }
 

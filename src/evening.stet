@@ -361,7 +361,7 @@ pub fn Evening.hear(edit self, reply: Reply?, now: Moment) -> Bool {
 
   if not @is_closed {
     accept_reachable(edit @board, driver, wanted, now)
-    if @offers.is_open(offer) { free_offered_rides(edit @board, edit @outbox, driver) }
+    if @offers.is_open(offer) { free_offered_rides(edit @board, edit @outbox, driver, now) }
   }
 
   @offers.note_answer(offer, wanted)
@@ -565,7 +565,7 @@ pub fn Evening.expire_offers(edit self, heard_until: Moment, now: Moment) {
       }
     }
 
-    if offer.expires <= heard_until { @give_up_on(offer) }
+    if offer.expires <= heard_until { @give_up_on(offer, now) }
   }
 
   // This comes last, or a waiting driver's own expired offer could keep them from a ride.
@@ -584,7 +584,7 @@ pub fn Evening.close(edit self, now: Moment, had_unread_replies: Bool) {
   }
 
   @offers.end_all()
-  @outbox.drop_offers()
+  @outbox.drop_offers(now)
   @board.withdraw_all()
   @settle_waits(now)
   @is_closed = true
@@ -668,22 +668,22 @@ pub fn Evening.record_delivery(edit self, letter: Letter, delivery: Delivery, no
   match delivery {
     :sent => @offers.note_sent(offer, now)
     :unreachable => {
-      @give_up_on(offer)
+      @give_up_on(offer, now)
       @settle_waits(now)
     }
     :unknown => {}
   }
 }
 
-fn Evening.give_up_on(edit self, offer: Offer) {
+fn Evening.give_up_on(edit self, offer: Offer, now: Moment) {
   require not @is_closed
 
   @offers.note_silence(offer, was_sent: not @outbox.has_offer_to(offer.driver))
-  free_offered_rides(edit @board, edit @outbox, offer.driver)
+  free_offered_rides(edit @board, edit @outbox, offer.driver, now)
 }
 
-fn free_offered_rides(edit board: Board, edit outbox: Outbox, driver: DriverId) {
-  outbox.drop_offer_to(driver)
+fn free_offered_rides(edit board: Board, edit outbox: Outbox, driver: DriverId, now: Moment) {
+  outbox.drop_offer_to(driver, now)
   board.withdraw(driver)
 }
 

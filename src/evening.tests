@@ -529,6 +529,18 @@ test "a message that replaces one that may be on its way waits 5 seconds, and no
   expect send_all(edit evening, minute(101) + 5s) == [:cancellation(r0)]
 }
 
+test "a change only holds a driver's messages for an offer that may be on its way" {
+  (was_sent, since_expiry) = (each(true, false), each(4999ms, 5s))
+  var evening = offered_evening()
+  if was_sent { _ = send_all(edit evening, minute(9)) }
+  evening.pass_time_to(minute(10))
+  now = minute(10) + since_expiry
+  evening.apply(Change { ride: r0, action: :assign(near) }, now)
+  is_held = not was_sent and since_expiry < 5s
+  expect [0s, 4999ms, 5s].map(delay => evening.outbox.due(now + delay, 1).is_empty())
+    == [is_held, is_held, false]
+}
+
 fn Evening.move_to(edit self, ride: RideId, pickup: Int, now: Moment) {
   @apply(Change { ride, action: :move(Stamp { at: minute(pickup) }) }, now)
 }

@@ -57,12 +57,16 @@ pub data Letter { number: Int, message: Message, failed_at: Moment? = none }
 // `unreachable` means that the gateway will never deliver it. After `unknown` it may have.
 pub type Delivery = sent | unreachable | unknown
 
+// An offer whose letter was dropped before the gateway had answered, so that it may yet arrive.
+data DroppedOffer { offer: Offer, at: Moment }
+
 // `recalled_at` has the last time that a letter to each person was recalled.
 pub type Outbox {
   pub readonly letters: List<Letter> = [],
   pub readonly undeliverable: List<Message> = [],
   last_number: Int = 0,
   recalled_at: Map<Recipient, Moment> = Map(),
+  dropped_offers: List<DroppedOffer> = [],
 }
   // No two letters share a number, and the next number is free.
   claim every letter in @letters { letter.number <= @last_number }
@@ -182,7 +186,8 @@ fn Message.listed_driver(self) -> DriverId? {
   }
 }
 
-// Removes and returns the undelivered messages that the change has made untrue.
+// Removes and returns the undelivered messages that the change has made untrue. Their recipients'
+// other letters are held, as are those of a driver whose dropped offer of the ride may yet arrive.
 pub fn Outbox.recall(edit self, change: Change, now: Moment) -> List<Message> {
   claim @last_number == old @last_number
   claim every letter in @letters {
@@ -202,6 +207,12 @@ pub fn Outbox.recall(edit self, change: Change, now: Moment) -> List<Message> {
   @undeliverable.retain(message => not message.is_outdated_by(change))
   @letters.retain(letter => not letter.message.is_outdated_by(change))
   for message in waiting { @recalled_at[message.recipient()] = now }
+  for dropped in @dropped_offers {
+    if dropped.offer.rides.has(change.ride) and now < dropped.at + recall_delay {
+      @recalled_at[:driver(dropped.offer.driver)] = now
+    }
+  }
+
   listed + waiting
 }
 
@@ -224,11 +235,26 @@ pub fn Outbox.has_offer_to(self, driver: DriverId) -> Bool {
   @letters.any(letter => letter.message.is_offer_to(driver))
 }
 
-pub fn Outbox.drop_offer_to(edit self, driver: DriverId) {
+pub fn Outbox.drop_offer_to(edit self, driver: DriverId, now: Moment) {
+  note_dropped(
+    edit @dropped_offers,
+    @letters.filter(letter => letter.message.is_offer_to(driver)),
+    now,
+  )
   @letters.retain(letter => not letter.message.is_offer_to(driver))
 }
 
-pub fn Outbox.drop_offers(edit self) { @letters.retain(letter => letter.message is not :offer(_)) }
+pub fn Outbox.drop_offers(edit self, now: Moment) {
+  note_dropped(edit @dropped_offers, @letters, now)
+  @letters.retain(letter => letter.message is not :offer(_))
+}
+
+fn note_dropped(edit dropped: List<DroppedOffer>, letters: [Letter], now: Moment) {
+  dropped.retain(earlier => now < earlier.at + recall_delay)
+  for letter in letters {
+    if letter.message is :offer(offer) { dropped.push(DroppedOffer { offer, at: now }) }
+  }
+}
 
 fn Message.is_offer_to(self, driver: DriverId) -> Bool {
   self is :offer(offer) and offer.driver == driver
