@@ -1386,6 +1386,23 @@ test "a move after the evening has finished is sent by the next run, which doesn
   })
 }
 
+test "a time that was given by the wrong offset can be corrected" {
+  with_mia_and_noor(() => {
+    finish_with_mia_accepting()
+    expect run_command("move day R1 2027-03-02T04:30Z").exit_code == 3
+    expect run_command(dispatch_day).exit_code == 0 and last_text(mia).contains("04:30")
+
+    expect move("R1", "05:30") == done_but_unsent(moved_to_half_past)
+    expect run_command("status day").stdout.contains("empty):\n  R1 at 2027-03-02 05:30")
+    sent = Peers.messages.size
+    expect run_command(dispatch_day).exit_code == 0 and Peers.told(mia).last() == "update Mia R1 R2"
+    expect [first_passenger, mia].all(phone => last_text(phone).contains("R1 at 2027-03-02 05:30"))
+
+    expect move("R1", "05:30") == done(moved_to_half_past)
+    expect run_command(dispatch_day).stderr == "" and Peers.messages.size == sent + 2
+  })
+}
+
 test "an answer in time misses a ride that was moved, which is then offered at its new time" {
   with_mia_and_noor(() => {
     write_drivers([("Mia", "Town", "04:00", "09:00")])
