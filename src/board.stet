@@ -106,7 +106,7 @@ pub spec fn has_made(change: Change, was: Board, now: Board) -> Bool {
         was.holders[at]
       }
     }
-    and if change.action is :move(pickup) and pickup.at != was.schedule.rides[at].pickup.at {
+    and if change.action is :move(pickup) and pickup != was.schedule.rides[at].pickup {
       differs_by_pickup(was.schedule, now.schedule, at, pickup)
     } else {
       identical(now.schedule, was.schedule)
@@ -143,11 +143,11 @@ pub spec fn Board.allows(self, change: Change, now: Moment) -> Bool {
 }
 
 spec fn Board.allows_move(self, ride: RideId, pickup: Stamp, now: Moment) -> Bool {
-  (was, moved) = (@pickup(ride).at, @schedule.with_pickup(ride, pickup))
-  pickup.at == was
+  (was, moved) = (@pickup(ride), @schedule.with_pickup(ride, pickup))
+  pickup == was
     or (pickup.at > now
       and if @holder(ride) is :accepted(driver) {
-        @fits(moved, driver, ride) and (pickup.at > was or moved.can_reach(driver, ride, now))
+        @fits(moved, driver, ride) and (pickup.at >= was.at or moved.can_reach(driver, ride, now))
       })
 }
 

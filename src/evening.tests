@@ -651,7 +651,8 @@ test "a run that was being linked loses a ride that's moved, or that a move leav
 }
 
 // A change picks its ride and its driver, and a release is from whoever has the ride if `is_apt`.
-// A move's times begin just before the cutoff, and end after every driver's hours.
+// A move's times begin just before the cutoff, and end after every driver's hours. `restate` moves
+// a ride to the instant that it has, by one of three offsets.
 // `deliver` ends each call in the way that `outcomes` picks for it.
 type Event =
   | round
@@ -663,6 +664,7 @@ type Event =
   | release(ride: u8, driver: u8, is_apt: Bool)
   | assign(ride: u8, driver: u8)
   | move(ride: u8, time: u8)
+  | restate(ride: u8, offset: u8)
 
 // What the operator has done and the phones have received, kept by the ticket's words. `reported`
 // has the phones that got a 422, whose owners are left to the operator. `outdated` has each offer
@@ -932,6 +934,11 @@ fn Witness.play(edit self, edit evening: Evening, event: Event, edit now: Moment
       Change { ride: RideId(ride % 6), action: :assign(DriverId(driver % 3)) },
       now,
     )
+    :restate(pick, offset) => {
+      ride = RideId(pick % 6)
+      pickup = Stamp { ..evening.board.pickup(ride), utc_offset: 3600 * (Int(offset) % 3 - 1) }
+      @change(edit evening, Change { ride, action: :move(pickup) }, now)
+    }
     :move(ride, time) => {
       pickup = Stamp { at: minute(190 + 10 * (Int(time) % 52)) }
       @change(edit evening, Change { ride: RideId(ride % 6), action: :move(pickup) }, now)
