@@ -60,7 +60,7 @@ None.
 - Once a change has replaced a waiting message, or replaced or ended an undelivered offer, nothing goes to that person for 5 seconds, even across a restart, so that a call that the gateway is still acting on can't arrive last. The same follows a change to a ride of an undelivered offer that ended in the 5 seconds before.
 - A ride that has a driver can't be moved to an earlier time that they could no longer get to from their base. A later time isn't checked by the clock, since they may be on their way.
 - An offer from before a move stays out of date for that ride, even if it's moved back.
-- A ride already has a time if it's the same instant, by whatever offset. Such a move changes nothing, not even how the time is shown, and isn't refused if the time has passed.
+- A ride already has a time only if both the instant and the offset match. Such a move changes nothing, and isn't refused if the time has passed. A new offset alone counts as a move to a later time.
 - A move replaces every undelivered message that shows the ride's time, even an update to a driver who has lost the ride.
 - A ride that's moved during a linking waits for the next round.
 - A change that changes nothing still exits with 3 if no dispatch is running and messages are waiting. Those that got 422 don't count as waiting.

@@ -330,7 +330,7 @@ pub fn Board.apply(edit self, change: Change, now: Moment) {
       if was is :accepted(other) { @releases.add((ride, other)) }
     }
     :move(pickup) => {
-      if pickup.at == @pickup(ride).at { return }
+      if pickup == @pickup(ride) { return }
       if pickup.at <= now { fail Refusal.not_after_now }
       moved = @schedule.with_pickup(ride, pickup)
       if was is :accepted(driver) {

@@ -77,6 +77,17 @@ test "the clock can rule out an earlier pickup for its driver, but not a later o
   expect board.move_to(0, 296, now: 296) fails Refusal.not_after_now
 }
 
+test "a new offset alone is judged like a later time" {
+  var board = Board.new(valley([(300, 1, 0)], [(2, 200, 600)]))
+  board.accept(xan, RideId(0))
+  pickup = Stamp { at: minute(300), utc_offset: each(-3600, 3600) }
+  change = Change { ride: RideId(0), action: :move(pickup) }
+  expect board.apply(change, minute(300)) fails Refusal.not_after_now
+
+  board.apply(change, minute(299))
+  expect board.pickup(RideId(0)) == pickup
+}
+
 test "a ride that's only on offer can be moved to any time, and is then free" {
   var board = new_board()
   board.offer(xan, [RideId(0), RideId(2)])

@@ -582,9 +582,9 @@ test "drivers still hear of an assignment that hadn't gone out when its ride was
   ]
 }
 
-test "a move to the same instant changes nothing, by any offset and even once it has passed" {
+test "a move to the same instant and offset changes nothing, even once it has passed" {
   var evening = offered_evening()
-  pickup = Stamp { at: minute(300), utc_offset: each(0, 3600) }
+  pickup = Stamp { at: minute(300) }
   evening.apply(Change { ride: r0, action: :move(pickup) }, minute(each(1, 301)))
   expect evening == offered_evening()
 }
