@@ -1502,6 +1502,43 @@ test "a ride can't be moved to the cutoff while the dispatch is running, but can
   })
 }
 
+// ## Drivers on the road
+
+// The evening has finished, with R1 at 05:00 and one more ride. It's then `minutes` after 05:00.
+fn with_mia_on_the_road(other_ride: Text, accepted: List<Text>, minutes: Int, scene: fn()) {
+  with_mia_alone(() => {
+    write_rows("rides.csv", rides, [ride_row(1, "05:00", "Town", "Airport"), other_ride])
+    write_rows("travel.csv", travel, ["Town,Airport,30", "Harbor,Airport,20", "Harbor,Town,40"])
+    Peers.set_habit("Mia", accepted, 1s)
+    expect run_command(dispatch_day).exit_code == 2 - accepted.size
+
+    // That ended just after 10:01 by the rides' clock, and the commands need a moment too.
+    move_clock(18h + 59m + 1m * minutes - 5s)
+    scene()
+  })
+}
+
+test "a driver who is due at the airport can be given a ride that leaves from there" {
+  with_mia_on_the_road(ride_row(3, "05:31", "Airport", "Town"), ["R1"], 1, () => {
+    expect run_command("who day R3") == done("Mia (+15550201) adds 0 min empty")
+    expect run_command("assign day R3 Mia") == done_but_unsent("Assigned R3 to Mia.")
+  })
+}
+
+test "a ride can be brought forward to when its driver is due there, and no further" {
+  with_mia_on_the_road(ride_row(3, "05:36", "Airport", "Town"), ["R1", "R3"], 1, () => {
+    expect move("R3", "05:29").exit_code == 2
+    expect move("R3", "05:30") == done_but_unsent("Moved R3 to 2027-03-02 05:30.")
+  })
+}
+
+test "once a drop-off is due, its driver may be there or back at their base" {
+  (from, minutes, exit_code) = each(("Town", 110, 3), ("Harbor", 100, 3), ("Harbor", 101, 2))
+  with_mia_on_the_road(ride_row(2, "07:00", from, "Airport"), ["R1"], minutes, () => {
+    expect run_command("assign day R2 Mia").exit_code == exit_code
+  })
+}
+
 // ## Changes that come together, or are cut short
 
 // R1 and R2 have the same pickup time, and both drivers have refused both.
