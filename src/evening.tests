@@ -1,6 +1,6 @@
 import ./board { Action }
 import ./samples { minute, random_schedule, valley }
-import ./schedule { Ride }
+import ./schedule { PlaceId, Ride }
 import ./wording
 
 const near = DriverId(0)
@@ -738,7 +738,17 @@ fn Witness.receive(edit self, evening: Evening, letter: Letter) {
 fn could_drive(board: Board, id: DriverId, ride: RideId, pickup: Stamp, now: Moment) -> Bool {
   day = board.schedule
   (driver, trip) = (day.drivers[id], Ride { ..day.rides[ride], pickup })
-  if max(now, driver.start) + 1m * day.minutes(driver.base, trip.from) > trip.pickup.at
+  var starts: List<(PlaceId, Moment)> = [(driver.base, now)]
+  accepted = day.in_pickup_order(board.rides_with(:accepted(id)).filter(other => other != ride))
+  for other in accepted.map(other => day.rides[other]) {
+    if other.pickup.at < trip.pickup.at {
+      starts.truncate(1)
+      starts.push((other.to, max(now, other.pickup.at + 1m * day.minutes(other.from, other.to))))
+    }
+  }
+
+  if starts.all(((place, time)) => time + 1m * day.minutes(place, trip.from) > trip.pickup.at)
+      or driver.start + 1m * day.minutes(driver.base, trip.from) > trip.pickup.at
       or trip.pickup.at + 1m * day.minutes(trip.from, trip.to) > driver.end {
     return false
   }
@@ -1021,4 +1031,24 @@ test "nothing overtakes an offer with an old time, even one that has ended" (
   }
 
   for second in 0..6 { witness.deliver(edit evening, 0, now + 1s * second) }
+}
+
+test "all through the morning, who, assign and move go by where a driver may be" (
+  seed: u64,
+  accepted: [u8; 3],
+  steps: [(u8, u8, u8); 30],
+) {
+  var evening = Evening.new("e", Stamp { at: minute(200) }, random_schedule(seed, 6, 3))
+  var now = minute(0), witness = Witness {}
+  for event in [Event.round, Event.deliver(0)] { witness.play(edit evening, event, edit now) }
+  for at, bits in accepted { witness.play(edit evening, :answer(u8(at), bits), edit now) }
+  evening.close(minute(200), had_unread_replies: false)
+
+  // Each move is to a time within the next hour.
+  for at, (ride, driver, time) in steps {
+    now = minute(290 + 10 * at)
+    for event in [Event.assign(ride, driver), Event.move(ride / 6, u8(10 + at) + time % 7)] {
+      witness.play(edit evening, event, edit now)
+    }
+  }
 }
