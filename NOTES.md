@@ -38,7 +38,7 @@ None.
 - An offer that the gateway can never deliver ends at once, and its driver isn't offered those rides again. The 422 is taken to mean that they never saw it, so a waiting driver gets the ride at once.
 - An offer that expires unanswered counts as never having gone out if its delivery is unknown, or if the gateway took it with less than half of its time left. That goes by when the command got the gateway's 2xx. An offer that was saved before this rule existed counts as having gone out in time.
 - Drivers whose latest offers went unanswered are only offered what the others can't take.
-- A ride isn't offered or given to a driver who could no longer get to it from their base.
+- A ride isn't offered to a driver who could no longer get to it from their base, and their reply doesn't win it.
 - An offer's time runs from when its round's linking ends, so any wait for the gateway comes out of it.
 - No offer lasts past the cutoff. Notices wait for the cutoff, even if every ride is covered sooner.
 - A reply that can't be read, or that names a driver or a ride that isn't in its offer, is logged, wins nothing and leaves the offer as it was. If it can be read and is from that offer's driver, they get a receipt, even if the offer has ended.
@@ -52,13 +52,13 @@ None.
 - Once an evening has begun, edits to its CSV files are ignored, with a warning, and a different cutoff is refused. A line break in an unused cell doesn't count as an edit.
 - An offer's expiry is shown by the cutoff's offset from UTC.
 - An offer doesn't name the passengers. A receipt or an update gives their names and phones.
-- `assign` and `who` go by the clock too: a driver who could no longer get to the ride from their base is ruled out.
+- `assign` and `who` go by the clock too. A driver has to be able to get to the ride from their base, leaving now, or from the destination of their last accepted ride before it, leaving at its drop-off or now if that's later.
 - A ride that's only on offer to a driver isn't theirs. It can't be released from them, `who` may list them, and losing it to `assign` doesn't count as a release.
 - A change takes its ride out of any open offer. If that offer hasn't been delivered, it goes out under the same number with its other rides, or ends if it has none. The driver doesn't count as having refused the ride, and an answer that asks for it isn't called late. Unless the ride was moved, it's otherwise treated as a late one.
 - A receipt calls a missed ride "no longer available" if it's cancelled, if it has been moved since that offer, or if a change took it from that driver or from an offer of theirs.
 - A receipt that a change makes untrue is replaced by another receipt for the same offer. An update is replaced by one that has its other news too.
 - Once a change has replaced a waiting message, or replaced or ended an undelivered offer, nothing goes to that person for 5 seconds, even across a restart, so that a call that the gateway is still acting on can't arrive last. The same follows a change to a ride of an undelivered offer that ended in the 5 seconds before.
-- A ride that has a driver can't be moved to an earlier time that they could no longer get to from their base. A later time isn't checked by the clock, since they may be on their way.
+- A ride that has a driver can't be moved to an earlier time that they could no longer get to by that rule. A later time isn't checked by the clock, since they may be on their way.
 - An offer from before a move stays out of date for that ride, even if it's moved back.
 - A ride already has a time only if both the instant and the offset match. Such a move changes nothing, and isn't refused if the time has passed. A new offset alone counts as a move to a later time.
 - A move replaces every undelivered message that shows the ride's time, even an update to a driver who has lost the ride.

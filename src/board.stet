@@ -13,7 +13,7 @@ pub fn Holder.driver(self) -> DriverId? {
 }
 
 // What keeps a driver from a ride. `too_far` means that they could no longer get to it from their
-// base.
+// base, or from their last accepted ride before it.
 pub type Obstacle = starts_later | ends_earlier | too_far | clash(RideId)
 
 // What the operator does to a ride.
@@ -137,7 +137,7 @@ pub spec fn Board.allows(self, change: Change, now: Moment) -> Bool {
     :assign(driver) => holder == :accepted(driver)
       or (holder is not :cancelled
         and @fits(@schedule, driver, change.ride)
-        and @schedule.can_reach(driver, change.ride, now))
+        and @can_get_to(@schedule, driver, change.ride, now))
     :move(pickup) => holder is not :cancelled and @allows_move(change.ride, pickup, now)
   }
 }
@@ -147,7 +147,8 @@ spec fn Board.allows_move(self, ride: RideId, pickup: Stamp, now: Moment) -> Boo
   pickup == was
     or (pickup.at > now
       and if @holder(ride) is :accepted(driver) {
-        @fits(moved, driver, ride) and (pickup.at >= was.at or moved.can_reach(driver, ride, now))
+        @fits(moved, driver, ride)
+          and (pickup.at >= was.at or @can_get_to(moved, driver, ride, now))
       })
 }
 
@@ -208,7 +209,7 @@ pub fn Board.has_clash(self, holder: Holder, ride: RideId) -> Bool {
 // All that keeps the driver from taking the ride, whoever holds it now.
 pub fn Board.obstacles(self, driver: DriverId, ride: RideId, now: Moment) -> List<Obstacle> {
   claim result.is_empty()
-    == (@fits(@schedule, driver, ride) and @schedule.can_reach(driver, ride, now))
+    == (@fits(@schedule, driver, ride) and @can_get_to(@schedule, driver, ride, now))
 
   @obstacles_in(@schedule, driver, ride, now)
 }
@@ -223,7 +224,7 @@ fn Board.obstacles_in(
 ) -> List<Obstacle> {
   proved require schedule.rides.size == @holders.size
   claim result.is_empty()
-    == (@fits(schedule, driver, ride) and schedule.can_reach(driver, ride, now))
+    == (@fits(schedule, driver, ride) and @can_get_to(schedule, driver, ride, now))
 
   var found = schedule.ride_ids()
     .filter(other => other != ride and @holder(other).driver() == driver)
@@ -231,12 +232,20 @@ fn Board.obstacles_in(
     .map(other => Obstacle.clash(other))
   if not schedule.can_reach(driver, ride, schedule.drivers[driver].start) {
     found.push(:starts_later)
-  } else if not schedule.can_reach(driver, ride, now) {
+  } else if not @can_get_to(schedule, driver, ride, now) {
     found.push(:too_far)
   }
 
   if not schedule.ends_in_hours(driver, ride) { found.push(:ends_earlier) }
   found
+}
+
+// Whether the driver can still be at the pickup, from their base or from their last accepted ride
+// before it. Nothing says which of the two they're at.
+fn Board.can_get_to(self, schedule: Schedule, driver: DriverId, ride: RideId, now: Moment) -> Bool {
+  schedule.can_reach(driver, ride, now)
+    or (schedule.last_before(ride, among: @rides_with(:accepted(driver))) is some(last)
+      and schedule.can_reach_after(last, ride, now))
 }
 
 // The ride is inside the driver's hours, and they can get between it and each of their others.

@@ -73,6 +73,17 @@ pub fn Schedule.can_reach(self, driver: DriverId, ride: RideId, leaving: Moment)
   leaving + 1m * @minutes(@drivers[driver].base, @rides[ride].from) <= @rides[ride].pickup.at
 }
 
+// The same for one who leaves `last`'s destination at its drop-off, or now if that's later.
+pub fn Schedule.can_reach_after(self, last: RideId, ride: RideId, now: Moment) -> Bool {
+  leaving = max(@dropoff(@rides[last]), now)
+  leaving + 1m * @minutes(@rides[last].to, @rides[ride].from) <= @rides[ride].pickup.at
+}
+
+pub fn Schedule.last_before(self, ride: RideId, among: [RideId]) -> RideId? {
+  earlier = among.filter(other => @rides[other].pickup.at < @rides[ride].pickup.at)
+  earlier.max_by(other => @rides[other].pickup.at)
+}
+
 pub fn Schedule.is_in_hours(self, driver: DriverId, ride: RideId) -> Bool {
   @can_reach(driver, ride, @drivers[driver].start) and @ends_in_hours(driver, ride)
 }
