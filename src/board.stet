@@ -90,12 +90,11 @@ pub spec fn respects_releases(was: Board, now: Board) -> Bool {
   }
 }
 
-// `now` is `was` with the change made, and no other ride has changed.
+// In `now`, the change has been made to its own ride, and no other ride has been moved.
 pub spec fn has_made(change: Change, was: Board, now: Board) -> Bool {
   at = Int(change.ride)
   now.holders.size == was.holders.size
     and at < was.holders.size
-    and (every ride, holder in was.holders { ride == at or now.holders[ride] == holder })
     and now.holders[at] == match change.action {
       :cancel => Holder.cancelled
       :release(_) => Holder.nobody
@@ -315,6 +314,7 @@ pub fn Board.withdraw_all(edit self) {
 pub fn Board.apply(edit self, change: Change, now: Moment) {
   claim succeeds == (old self).allows(change, now)
   claim if succeeds { has_made(change, old self, self) }
+  claim every ride, holder in old @holders { ride == Int(change.ride) or @holders[ride] == holder }
   claim if @holders == old @holders and not is_retimed(change.ride, old self, self) {
     identical(self, old self)
   }

@@ -6,7 +6,7 @@ pub fn Evening.apply(edit self, change: Change, now: Moment) {
   claim succeeds
     == (old @board.allows(change, now)
       and if change.action is :move(pickup) { pickup.at > @cutoff.at })
-  claim if succeeds { has_made(change, old @board, @board) }
+  claim if succeeds { carries_out(change, old self, self) }
 
   // A change that's refused, or that had been made already, leaves no trace.
   claim if fails or not has_changed(change.ride, old @board, @board) { identical(self, old self) }
@@ -88,6 +88,11 @@ pub fn Evening.apply(edit self, change: Change, now: Moment) {
   spec recalled = @outbox
   prove keeps_numbers(old @outbox, recalled)
   prove keeps_true_letters(old @outbox, recalled, change)
+  prove every letter in recalled.letters {
+    letter.message is :offer(_) or is_waiting(old @outbox, letter)
+  }
+
+  prove every letter in recalled.letters { not (is_moved and shows_time_of(letter.message, ride)) }
 
   @end_waits_for(ride)
 
@@ -107,11 +112,31 @@ pub fn Evening.apply(edit self, change: Change, now: Moment) {
 
   prove adds_letters_to_drivers(recalled, @outbox) and keeps_numbers(recalled, @outbox)
   prove keeps_true_letters(old @outbox, @outbox, change)
+  prove is_moved == is_retimed(ride, old @board, @board)
+  prove every letter in @outbox.letters {
+    letter.message is :offer(_) | :receipt(_) | :update(_) or is_waiting(old @outbox, letter)
+  }
+
+  prove every letter in @outbox.letters {
+    if is_moved and shows_time_of(letter.message, ride) { not is_waiting(old @outbox, letter) }
+  }
 
   if holder is :cancelled {
     @outbox.post(:cancellation(ride))
   } else if @is_closed {
     @outbox.post(notice_for(ride, holder))
+  }
+}
+
+// The change has been made. Any other ride is as it was, or was free and has gone to a driver who
+// was waiting for it.
+pub spec fn carries_out(change: Change, was: Evening, now: Evening) -> Bool {
+  has_made(change, was.board, now.board) and every ride, holder in was.board.holders {
+    ride == Int(change.ride)
+      or now.board.holders[ride] == holder
+      or (holder is :nobody
+        and now.board.holders[ride] is :accepted(driver)
+        and waits_for(was.waits, driver, ride))
   }
 }
 

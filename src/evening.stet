@@ -95,7 +95,7 @@ pub type Evening {
   }
 
   // Nor does it end while the driver's own offer is in its way, except by a change.
-  claim every method except [apply] {
+  claim every method except [apply, end_waits_for] {
     every wait in old @waits { @waits.has(wait) or not is_held_up(wait, @board) }
   }
 
@@ -291,11 +291,12 @@ pub fn Evening.hear(edit self, reply: Reply?, now: Moment) -> Bool {
     }
   }
 
-  // The harm: a driver who could take a free ride asks for it, and neither gets it nor waits.
-  claim every ride, holder in @board.holders {
+  // The harm: a driver who could take a free ride asks for it late, and neither gets it nor waits.
+  tested claim every ride, holder in @board.holders {
     every driver: DriverId {
       if result
           and not @is_closed
+          and (reply is some(said) and (old self).open_offer_for(said) is none)
           and holder is :nobody
           and @asks_for(reply, driver, RideId(ride))
           and @board.suits(driver, RideId(ride), now) {
@@ -366,22 +367,70 @@ pub fn Evening.hear(edit self, reply: Reply?, now: Moment) -> Bool {
 
   @offers.note_answer(offer, wanted)
   @settle_waits(now)
-  @waits.append(@new_waits(offer, wanted, now))
+  prove every ride in wanted {
+    if not @is_closed
+        and not old @offers.is_open(offer)
+        and @board.holder(ride) is :nobody
+        and @board.suits(driver, ride, now) {
+      @board.has_clash(:offered(driver), ride)
+    }
+  }
+
+  @waits = @waits_with(offer, wanted, now)
   @outbox.post(:receipt(@receipt_for(driver, offer.number, wanted: asked)))
   true
 }
 
-// The offer's driver waits for each wanted ride that an open offer keeps from them, and that they
-// could win.
-fn Evening.new_waits(self, offer: Offer, wanted: [RideId], now: Moment) -> List<Wait> {
-  driver = offer.driver
-  wanted.map(ride => Wait { driver, offer: offer.number, ride }).filter(wait => {
-    @has_offer_in_way(wait)
-      and not @waits.has(wait)
-      and not @board.was_released(driver, wait.ride)
-      and ((@board.holder(wait.ride) is :offered(other) and other != driver)
-        or @board.suits(driver, wait.ride, now))
-  })
+// The waits, with one for each wanted ride that an open offer keeps from this offer's driver, and
+// that they could win.
+fn Evening.waits_with(self, offer: Offer, wanted: [RideId], now: Moment) -> List<Wait> {
+  claim not @is_closed or result.is_empty()
+  claim adds_waits(@waits, result, @board, offer, wanted)
+  claim every ride in wanted {
+    if has_to_wait(@board, offer.driver, ride, now) { waits_for(result, offer.driver, Int(ride)) }
+  }
+
+  var waits = @waits
+  for done, ride in wanted {
+    invariant adds_waits(@waits, waits, @board, offer, wanted)
+    invariant every earlier in wanted[..done] {
+      if has_to_wait(@board, offer.driver, earlier, now) {
+        waits_for(waits, offer.driver, Int(earlier))
+      }
+    }
+
+    wait = Wait { driver: offer.driver, offer: offer.number, ride }
+    if @has_offer_in_way(wait) and could_win(@board, wait, now) { waits.push_unique(wait) }
+  }
+
+  waits
+}
+
+spec fn adds_waits(was: [Wait], now: [Wait], board: Board, offer: Offer, wanted: [RideId]) -> Bool {
+  (every wait in was { now.has(wait) }) and every wait in now {
+    was.has(wait)
+      or (wait.driver == offer.driver
+        and wait.offer == offer.number
+        and wanted.has(wait.ride)
+        and is_held_up(wait, board))
+  }
+}
+
+spec fn has_to_wait(board: Board, driver: DriverId, ride: RideId, now: Moment) -> Bool {
+  match board.holders.get(Int(ride)) {
+    some(:offered(other)) => other != driver and not board.was_released(driver, ride)
+    some(:nobody) => board.has_clash(:offered(driver), ride) and board.suits(driver, ride, now)
+    else => false
+  }
+}
+
+// A ride that's on offer to another driver is only judged once that offer ends.
+fn could_win(board: Board, wait: Wait, now: Moment) -> Bool {
+  if board.holder(wait.ride) is :offered(other) {
+    other != wait.driver and not board.was_released(wait.driver, wait.ride)
+  } else {
+    board.suits(wait.driver, wait.ride, now)
+  }
 }
 
 // It's asked of every wait after every reply, so it goes by the open offer and not the whole board.
@@ -399,6 +448,10 @@ fn Evening.has_offer_in_way(self, wait: Wait) -> Bool {
 
 fn Evening.receipt_for(self, driver: DriverId, offer: Int, wanted: [RideId]) -> Receipt {
   claim result.driver == driver and result.offer == offer and result.could_accept is none
+  claim every ride, holder in @board.holders {
+    if holder == :accepted(driver) { result.rides.has(RideId(ride)) }
+  }
+
   claim every ride in wanted {
     result.rides.has(ride)
       or result.missed.has(ride)
@@ -430,6 +483,8 @@ fn Evening.is_gone(self, driver: DriverId, offer: Int, ride: RideId) -> Bool {
 // earliest first, and its driver is told the outcome.
 fn Evening.settle_waits(edit self, now: Moment) {
   claim are_held_up(@waits, @board)
+  claim identical(self, Evening { ..old self, board: @board, waits: @waits, outbox: @outbox })
+  claim adds_letters_to_drivers(old @outbox, @outbox)
 
   // The harm: a ride is left with no driver, although one who was waiting could take it.
   claim every wait in old @waits { not could_take(@board, wait, now) }
@@ -504,6 +559,10 @@ fn accept_reachable(edit board: Board, driver: DriverId, wanted: [RideId], now: 
           and board.schedule.can_reach(driver, other, now) {
         board.holders[Int(other)] == :accepted(driver)
       }
+    }
+
+    invariant every other in wanted[..done] {
+      not (board.schedule.can_reach(driver, other, now) and board.is_open_to(driver, other))
     }
 
     if board.schedule.can_reach(driver, ride, now) { board.accept(driver, ride) }

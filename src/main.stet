@@ -2,10 +2,10 @@ import cli
 import client
 import io
 import system
-import ./board { Board, has_made }
+import ./board { Board }
 import ./dispatcher
 import ./gateway
-import ./evening { Evening, continues, follows }
+import ./evening { Evening, carries_out, continues, follows }
 import ./folder { refusal }
 import ./input { BadInput }
 import ./linking
@@ -27,7 +27,7 @@ claim before Store.save(_, now) {
     and if last store.decode returned was {
       continues(was, now)
         or any Evening.apply(_, change, _) returned _ {
-          follows(was, now) and has_made(change, was.board, now.board)
+          follows(was, now) and carries_out(change, was, now)
         }
     }
 }
@@ -148,7 +148,7 @@ fn make_change(path: Path, request: Request) -> Outcome {
   // It's only reported once it's saved, and nothing is saved if it's refused.
   claim before io.write_stdout(_) {
     last Store.save(_, now) returned _
-      and any Evening.apply(was, change, _) returned _ { has_made(change, was.board, now.board) }
+      and any Evening.apply(was, change, _) returned _ { carries_out(change, was, now) }
   }
 
   claim if fails BadInput { Store.save never called }
