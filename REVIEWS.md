@@ -1,4 +1,5 @@
 # Reviews
+Bugs 2 to 5 and gap 8 have since been fixed, and README.md now warns of gap 7. The other findings stand.
 
 ## 2027-01-08, of 4c2e07f
 I ran the built program against a stand-in gateway.
