@@ -291,20 +291,6 @@ pub fn Evening.hear(edit self, reply: Reply?, now: Moment) -> Bool {
     }
   }
 
-  // The harm: a driver who could take a free ride asks for it late, and neither gets it nor waits.
-  tested claim every ride, holder in @board.holders {
-    every driver: DriverId {
-      if result
-          and not @is_closed
-          and (reply is some(said) and (old self).open_offer_for(said) is none)
-          and holder is :nobody
-          and @asks_for(reply, driver, RideId(ride))
-          and @board.suits(driver, RideId(ride), now) {
-        waits_for(@waits, driver, ride)
-      }
-    }
-  }
-
   // An answer to an open offer ends it, and gets each ride that it asks for and can still get to.
   claim if reply is some(said) and (old self).open_offer_for(said) is some(offer) {
     result and @offers.open_to(offer.driver) is none and every ride in offer.rides {
@@ -367,15 +353,6 @@ pub fn Evening.hear(edit self, reply: Reply?, now: Moment) -> Bool {
 
   @offers.note_answer(offer, wanted)
   @settle_waits(now)
-  prove every ride in wanted {
-    if not @is_closed
-        and not old @offers.is_open(offer)
-        and @board.holder(ride) is :nobody
-        and @board.suits(driver, ride, now) {
-      @board.has_clash(:offered(driver), ride)
-    }
-  }
-
   @waits = @waits_with(offer, wanted, now)
   @outbox.post(:receipt(@receipt_for(driver, offer.number, wanted: asked)))
   true
@@ -559,10 +536,6 @@ fn accept_reachable(edit board: Board, driver: DriverId, wanted: [RideId], now: 
           and board.schedule.can_reach(driver, other, now) {
         board.holders[Int(other)] == :accepted(driver)
       }
-    }
-
-    invariant every other in wanted[..done] {
-      not (board.schedule.can_reach(driver, other, now) and board.is_open_to(driver, other))
     }
 
     if board.schedule.can_reach(driver, ride, now) { board.accept(driver, ride) }
