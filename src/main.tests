@@ -3,47 +3,23 @@
 import codec
 import tasks
 import server/scenarios {
-  Behavior, CommandResult, Peers, move_clock, power_loss, read_file_bytes, set_disk_fault, set_peer,
-  set_peer_behavior, start_command, wait, peer_address, remove_file, run_command, set_peer_deadline,
-  write_file, main_host, HostProcess, PeerResponse, check_concurrent,
+  CommandResult, HostProcess, PeerResponse, Peers, check_concurrent, main_host, move_clock,
+  power_loss, read_file_bytes, remove_file, run_command, set_disk_fault, set_peer, start_command,
+  wait, write_file,
 }
 import ./fake_gateway { FakeGateway }
-
-with scenarios, Peers = FakeGateway.new()
-
-const rides = """
-  ride,passenger,phone,pickup,from,to
-  R1,Ann,+101,2027-03-02T05:00+01:00,Town,Airport
-  R2,Bo,+102,2027-03-02T06:00+01:00,Airport,Town
-  R3,Cy,+103,2027-03-02T07:00+01:00,Town,Airport
-  R4,Di,+104,2027-03-02T05:00+01:00,Village,Airport
-  """
-
-const drivers = """
-  driver,phone,base,start,end
-  Xan,+201,Town,2027-03-02T04:00+01:00,2027-03-02T09:00+01:00
-  Yul,+202,Village,2027-03-02T04:00+01:00,2027-03-02T09:00+01:00
-  """
-
-const travel = """
-  from,to,minutes
-  Town,Airport,30
-  Village,Airport,50
-  Village,Town,20
-  """
-
-fn with_tool(scene: fn()) {
-  files: [(Str, [u8])] = [
-    ("day/rides.csv", rides),
-    ("day/drivers.csv", drivers),
-    ("day/travel.csv", travel),
-  ]
-  settings: [Str] = ["GATEWAY_URL={peer_address("gateway")}", "GATEWAY_TOKEN=placeholder-token"]
-  set_peer_deadline("gateway", 5s)
-  scenarios.run(main, autostart: false, settings: settings, files: files, scene)
+import ./scenes/commands {
+  dispatch_day, done, done_but_unsent, from_cutoff, is_just_after, last_text, move, receipts_to,
+  refused,
+}
+import ./scenes/mornings {
+  all_confirmed, all_warned, drivers, drivers_accept_after, finish_with_mia_accepting,
+  first_passenger, mia, noor, ride_row, rides, start_before_the_answers, start_with_mia_accepting,
+  start_with_two_refused_rides, travel, with_four_rides_finished, with_harbor, with_mia_alone,
+  with_mia_and_noor, with_one_ride, with_tool, write_drivers, write_rows,
 }
 
-const dispatch_day = "dispatch day --cutoff 2027-03-01T09:01Z --offer-time 10s --round-time 3s"
+with scenarios, Peers = FakeGateway.new()
 
 test "plan prints each driver's run" {
   with_tool(() => {
@@ -221,13 +197,6 @@ test "any file that a command needs and can't read makes it exit with 2, and sen
 }
 
 // ## Lateness and failures
-
-const all_confirmed: List<Text> = ["+101 Xan", "+102 Xan", "+103 Xan", "+104 Yul"]
-const all_warned: List<Text> = ["+101 warned", "+102 warned", "+103 warned", "+104 warned"]
-
-fn drivers_accept_after(delay: Duration) {
-  for driver in ["Xan", "Yul"] { Peers.set_habit(driver, ["R1", "R2", "R3", "R4"], delay) }
-}
 
 test "a late acceptance loses to the driver who was asked next" {
   with_tool(() => {
@@ -416,14 +385,6 @@ test "a flaky gateway and a crash lose no acceptance" (seconds: u8) {
 
 // ## The cutoff
 
-// The time that's `offset` from the cutoff of `dispatch_day`.
-fn from_cutoff(offset: Duration) -> Moment {
-  (Stamp.parse("2027-03-01T09:01Z") else panic("that's a time")).at + offset
-}
-
-// The command looks at the time once a second, and the simulated disk and network add a little.
-fn is_just_after(time: Moment, due: Moment) -> Bool { due <= time < due + 1.5s }
-
 test "notices go out at the cutoff, even if every ride was covered long before" {
   with_tool(() => {
     drivers_accept_after(1s)
@@ -555,14 +516,6 @@ test "a pause of any length, in a short outage or a backlog, changes nobody's no
 
 const unread_line = "Some replies may have been unread when the passengers were told.\n"
 
-// Returns 3 seconds into the evening. Both drivers have their offers, and will accept in time.
-fn start_before_the_answers() -> HostProcess {
-  drivers_accept_after(5s)
-  running = start_command(dispatch_day)
-  wait(3s)
-  running
-}
-
 test "an outage until 5 minutes after the cutoff loses no acceptance" {
   with_tool(() => {
     running = start_before_the_answers()
@@ -648,24 +601,6 @@ test "in any run of outages, an acceptance is only lost after that wait, and nev
 }
 
 // ## Late drivers who wait
-
-// Xan is offered R1 first. When that expires at 10 seconds, it's offered to Yul.
-fn with_one_ride(scene: fn()) {
-  with_tool(() => {
-    write_file("day/rides.csv", rides.lines()[..2].join("\n"))
-    scene()
-  })
-}
-
-fn receipts_to(driver: Str) -> List<Text> {
-  Peers.receipts_to(driver).map(receipt => {
-    lists = [("has", receipt.rides), ("missed", receipt.missed), ("waits for", receipt.waiting)]
-    lists
-      .filter(((_, names)) => not names.is_empty())
-      .map(((verb, names)) => "{verb} {names.join(" ")}")
-      .join(", ")
-  })
-}
 
 test "if every driver accepts late, the first of them gets the ride" {
   with_one_ride(() => {
@@ -926,39 +861,6 @@ test "a restart in the morning confirms no driver who can't get there any more" 
 
 // ## Who could take a ride
 
-fn write_rows(file: Str, header_from: Str, rows: [Text]) {
-  write_file("day/{file}", "{header_from.lines()[0]}\n{rows.join("\n")}")
-}
-
-fn ride_row(number: Int, pickup: Str, from: Str, to: Str) -> Text {
-  "R{number},Ann,+1555010{number},2027-03-02T{pickup}+01:00,{from},{to}"
-}
-
-// Each is a name, a base, a start and an end.
-fn write_drivers(rows: [(Str, Str, Str, Str)]) {
-  write_rows("drivers.csv", drivers, List.filled_by(rows.size, at => {
-    (name, base, start, end) = rows[at]
-    "{name},+1555020{at + 1},{base},2027-03-02T{start}+01:00,2027-03-02T{end}+01:00"
-  }))
-}
-
-fn with_harbor(scene: fn()) {
-  with_tool(() => {
-    write_rows("rides.csv", rides, [
-      ride_row(1, "05:00", "Town", "Airport"),
-      ride_row(2, "05:00", "Harbor", "Airport"),
-    ])
-    write_rows("travel.csv", travel, [
-      "Town,Airport,30", "Harbor,Town,10", "Town,Harbor,25", "Harbor,Airport,35",
-    ])
-    scene()
-  })
-}
-
-fn refused(message: Str) -> CommandResult {
-  CommandResult { exit_code: 2, stderr: "rides: {message}\n" }
-}
-
 test "before an evening, who lists the nearest first, and ties as drivers.csv has them" {
   with_harbor(() => {
     write_drivers([
@@ -1007,35 +909,6 @@ test "who goes by each driver's hours to the minute, and by the clock" {
   })
 }
 
-// Mia and Noor are based in Town. R1 is at 05:00 and R2 at 07:00, both from Town to Airport. With
-// no other rides, R1 is offered to Mia first, and R2 to Noor.
-fn with_mia_and_noor(scene: fn(), more_rides: [Text] = []) {
-  with_tool(() => {
-    both = [ride_row(1, "05:00", "Town", "Airport"), ride_row(2, "07:00", "Town", "Airport")]
-    write_rows("rides.csv", rides, both + more_rides)
-    write_drivers([("Mia", "Town", "04:00", "09:00"), ("Noor", "Town", "04:00", "09:00")])
-    scene()
-  })
-}
-
-// The same without Noor, so that both rides are offered to Mia.
-fn with_mia_alone(scene: fn()) {
-  with_mia_and_noor(() => {
-    write_drivers([("Mia", "Town", "04:00", "09:00")])
-    scene()
-  })
-}
-
-// Mia has R1 and R2, and R3 and R4 have no driver.
-fn with_four_rides_finished(scene: fn()) {
-  more = [ride_row(3, "06:00", "Airport", "Town"), ride_row(4, "05:59", "Town", "Airport")]
-  with_mia_and_noor(more_rides: more, () => {
-    Peers.set_habit("Mia", ["R1", "R2"], 1s)
-    expect run_command(dispatch_day).exit_code == 1
-    scene()
-  })
-}
-
 test "who counts a driver's other rides, and leaves out the ride's own driver" {
   with_four_rides_finished(() => {
     expect run_command("who day R3") == CommandResult {
@@ -1048,28 +921,6 @@ test "who counts a driver's other rides, and leaves out the ride's own driver" {
 }
 
 // ## Cancelling
-
-const mia = "+15550201"
-const noor = "+15550202"
-const first_passenger = "+15550101"
-
-fn done(line: Str) -> CommandResult { CommandResult { stdout: "{line}\n" } }
-
-fn done_but_unsent(line: Str) -> CommandResult {
-  CommandResult { exit_code: 3, stdout: "{line}\nRun dispatch again to send the messages.\n" }
-}
-
-// Returns 8 seconds into an evening in which the operator will change R1. Noor refuses every offer.
-fn start_with_mia_accepting(after: Duration = 1s) -> HostProcess {
-  Peers.changed = ["R1"]
-  Peers.set_habit("Mia", ["R1", "R2"], after)
-  Peers.set_habit("Noor", [], 1s)
-  running = start_command(dispatch_day)
-  wait(8s)
-  running
-}
-
-fn finish_with_mia_accepting() { expect start_with_mia_accepting().wait_for_exit(1m) == 0 }
 
 test "a cancelled ride's passenger and driver are told at once, and the report sets it apart" {
   with_mia_and_noor(() => {
@@ -1319,15 +1170,7 @@ test "an assignment is refused for a driver's hours, or for a ride that's on off
 
 // ## Moving
 
-fn move(ride: Str, time: Str) -> CommandResult {
-  run_command("move day {ride} 2027-03-02T{time}+01:00")
-}
-
 const moved_to_half_past = "Moved R1 to 2027-03-02 05:30."
-
-fn last_text(phone: Str) -> Text {
-  Peers.messages.values().last_where(message => message.to == phone)?.text else ""
-}
 
 test "a move is refused for a time that can't be read, and then if no evening has begun" {
   (ride, time, message) = each(
@@ -1540,16 +1383,6 @@ test "once a drop-off is due, its driver may be there or back at their base" {
 }
 
 // ## Changes that come together, or are cut short
-
-// R1 and R2 have the same pickup time, and both drivers have refused both.
-fn start_with_two_refused_rides() -> HostProcess {
-  write_rows("rides.csv", rides, [1, 2].map(number => ride_row(number, "05:00", "Town", "Airport")))
-  Peers.changed = ["R1", "R2"]
-  for driver in ["Mia", "Noor"] { Peers.set_habit(driver, [], 1s) }
-  running = start_command(dispatch_day)
-  wait(8s)
-  running
-}
 
 test "of two clashing assignments at one moment, one works and the other is refused" {
   is_running = each(true, false)
