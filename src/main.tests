@@ -14,9 +14,10 @@ import ./scenes/commands {
 }
 import ./scenes/mornings {
   all_confirmed, all_warned, drivers, drivers_accept_after, finish_with_mia_accepting,
-  first_passenger, mia, noor, ride_row, rides, start_before_the_answers, start_with_mia_accepting,
-  start_with_two_refused_rides, travel, with_four_rides_finished, with_harbor, with_mia_alone,
-  with_mia_and_noor, with_one_ride, with_tool, write_drivers, write_rows,
+  first_passenger, keep_rides, keep_xan_alone, mia, noor, ride_row, rides, start_before_the_answers,
+  start_with_mia_accepting, start_with_two_refused_rides, travel, with_four_rides_finished,
+  with_harbor, with_mia_alone, with_mia_and_noor, with_one_ride, with_tool, write_drivers,
+  write_rides, write_rows, write_travel, write_two_clashing_rides,
 }
 
 with scenarios, Peers = FakeGateway.new()
@@ -48,7 +49,7 @@ test "plan names a ride that nobody can drive" {
 
 test "a time is shown as it was written, even in UTC" {
   with_tool(() => {
-    write_file("day/rides.csv", "{rides.lines()[0]}\nR1,Ann,+101,2027-03-02T03:00Z,Town,Airport")
+    write_rides(["R1,Ann,+101,2027-03-02T03:00Z,Town,Airport"])
     expected = """
       Xan (0 min empty):
         R1 at 2027-03-02 03:00, Town to Airport
@@ -61,10 +62,12 @@ test "a time is shown as it was written, even in UTC" {
 
 // Xan is the only driver, and has two rides from Town to Airport.
 fn plan_two_trips(second_pickup: Str, travel_rows: Str) -> CommandResult {
-  second = "R2,Bo,+102,2027-03-02T{second_pickup}+01:00,Town,Airport"
-  write_file("day/rides.csv", "{rides.lines()[..2].join("\n")}\n{second}")
-  write_file("day/drivers.csv", drivers.lines()[..2].join("\n"))
-  write_file("day/travel.csv", "from,to,minutes\n{travel_rows}")
+  write_rides([
+    ride_row(1, "05:00", "Town", "Airport"),
+    ride_row(2, second_pickup, "Town", "Airport"),
+  ])
+  keep_xan_alone()
+  write_travel([travel_rows])
   run_command("plan day")
 }
 
@@ -88,24 +91,18 @@ test "a row of travel.csv is skipped if it's misspelled or names a place that is
 
 test "a trip whose only row is misspelled is refused" {
   with_tool(() => {
-    expect plan_two_trips("06:00", "Town,Airprot,30") == CommandResult {
-      exit_code: 2,
-      stderr: "rides: travel.csv: there's no time between Town and Airport\n",
-    }
+    expect plan_two_trips("06:00", "Town,Airprot,30")
+      == refused("travel.csv: there's no time between Town and Airport")
   })
 }
 
 test "a missing or wrong file exits with 2" {
   with_tool(() => {
     write_file("day/rides.csv", rides.replace("R2", "R1"))
-    expect run_command("plan day")
-      == CommandResult { exit_code: 2, stderr: "rides: rides.csv: R1 is listed twice\n" }
+    expect run_command("plan day") == refused("rides.csv: R1 is listed twice")
 
     remove_file("day/travel.csv")
-    expect run_command("plan day") == CommandResult {
-      exit_code: 2,
-      stderr: "rides: \"day/travel.csv\": no such file or folder\n",
-    }
+    expect run_command("plan day") == refused("\"day/travel.csv\": no such file or folder")
   })
 }
 
@@ -144,16 +141,14 @@ test "a wrong cutoff is refused before anything is sent" {
     ("2027-03-02T04:00Z", "the cutoff has to be before the pickup of R1"),
   )
   with_tool(() => {
-    expect run_command("dispatch day --cutoff {cutoff}")
-      == CommandResult { exit_code: 2, stderr: "rides: {message}\n" }
+    expect run_command("dispatch day --cutoff {cutoff}") == refused("{message}")
     expect Peers.messages.is_empty()
   })
 }
 
 test "status shows a running evening, and then its result" {
   with_tool(() => {
-    expect run_command("status day")
-      == CommandResult { exit_code: 2, stderr: "rides: no evening has begun in this folder\n" }
+    expect run_command("status day") == refused("no evening has begun in this folder")
 
     Peers.set_habit("Xan", ["R1", "R3"], 1s)
     running = start_command(dispatch_day)
@@ -190,8 +185,7 @@ test "any file that a command needs and can't read makes it exit with 2, and sen
   with_tool(() => {
     if read_file_bytes("day/{file}") is not none { remove_file("day/{file}") }
     write_file("day/{file}/inside", "")
-    expect run_command(command)
-      == CommandResult { exit_code: 2, stderr: "rides: \"day/{file}\": it's a folder\n" }
+    expect run_command(command) == refused("\"day/{file}\": it's a folder")
     expect Peers.messages.is_empty()
   })
 }
@@ -209,9 +203,7 @@ test "a late acceptance loses to the driver who was asked next" {
 
 test "answers that came while the command was down count, even after the cutoff" {
   with_tool(() => {
-    drivers_accept_after(5s)
-    _ = start_command(dispatch_day)
-    wait(3s)
+    _ = start_before_the_answers()
     power_loss()
     wait(5m)
     expect run_command(dispatch_day).exit_code == 0 and Peers.notices() == all_confirmed
@@ -220,9 +212,7 @@ test "answers that came while the command was down count, even after the cutoff"
 
 test "an offer doesn't expire while its answer can't be read" {
   with_tool(() => {
-    drivers_accept_after(5s)
-    running = start_command(dispatch_day)
-    wait(3s)
+    running = start_before_the_answers()
     set_peer("gateway", :down)
     wait(80s)
     set_peer("gateway", :ok)
@@ -264,9 +254,7 @@ test "a passenger who can't be reached is listed, and holds up nobody" {
 
 test "a driver who can't be told keeps the ride, and is listed" {
   with_tool(() => {
-    drivers_accept_after(5s)
-    running = start_command(dispatch_day)
-    wait(3s)
+    running = start_before_the_answers()
     Peers.dead_phones = ["+202"]
     expect running.wait_for_exit(2m) == 3 and Peers.notices() == all_confirmed
     expect running.stdout().count("Not delivered") == 1
@@ -344,8 +332,7 @@ test "a finished evening keeps its lists and its cutoff, and sends nothing more"
     expect run_command(dispatch_day.replace("09:01", "10:00")).exit_code == 2
 
     write_file("day/evening.state", "")
-    expect run_command(dispatch_day)
-      == CommandResult { exit_code: 2, stderr: "rides: evening.state is damaged\n" }
+    expect run_command(dispatch_day) == refused("evening.state is damaged")
     expect Peers.messages.size == sent
   })
 }
@@ -416,9 +403,7 @@ test "if reads hang, only the one that's under way outlasts the 10 minutes" {
 
 test "a restart after the cutoff hears a backlog that takes over a minute to read" {
   with_tool(() => {
-    drivers_accept_after(5s)
-    _ = start_command(dispatch_day)
-    wait(3s)
+    _ = start_before_the_answers()
     power_loss()
     Peers.add_junk(30)
     Peers.page_delay = 4s
@@ -456,9 +441,7 @@ test "pages that promise more and bring nothing count as unreadable" {
 
 test "a restart long after the cutoff still waits for replies that can't be read" {
   with_tool(() => {
-    drivers_accept_after(5s)
-    _ = start_command(dispatch_day)
-    wait(3s)
+    _ = start_before_the_answers()
     power_loss()
     wait(1h)
 
@@ -472,9 +455,7 @@ test "a restart long after the cutoff still waits for replies that can't be read
 
 test "one failed read after a pause doesn't lose the acceptances that came meanwhile" {
   with_tool(() => {
-    drivers_accept_after(5s)
-    running = start_command(dispatch_day)
-    wait(3s)
+    running = start_before_the_answers()
     main_host().pause(3m)
     Peers.has_broken_replies = true
     wait(3m + 1.5s)
@@ -494,9 +475,7 @@ test "a pause of any length, in a short outage or a backlog, changes nobody's no
   has_backlog: Bool,
 ) {
   with_tool(() => {
-    drivers_accept_after(5s)
-    running = start_command(dispatch_day)
-    wait(3s)
+    running = start_before_the_answers()
     if has_backlog {
       Peers.add_junk(30)
       Peers.page_delay = 4s
@@ -680,7 +659,7 @@ test "whatever fails while a driver waits, nobody is left waiting after the noti
 // R1 and R4 have the same pickup time, and the drivers are offered each other's when theirs expire.
 test "a waiting driver who takes a ride at the same time misses the one that they waited for" {
   with_tool(() => {
-    write_file("day/rides.csv", (rides.lines()[..2] + rides.lines()[4..]).join("\n"))
+    keep_rides(["R1", "R4"])
     Peers.set_habit("Xan", ["R1"], 15s)
     running = start_command(dispatch_day)
     wait(5s)
@@ -694,11 +673,7 @@ test "a waiting driver who takes a ride at the same time misses the one that the
 // R1 and R2 are both at 05:00, so Mia is offered R2 once her offer of R1 has expired.
 fn with_two_clashing_rides(scene: fn()) {
   with_mia_alone(() => {
-    write_rows(
-      "rides.csv",
-      rides,
-      [1, 2].map(number => ride_row(number, "05:00", "Town", "Airport")),
-    )
+    write_two_clashing_rides()
     scene()
   })
 }
@@ -750,7 +725,7 @@ test "a driver's answer in time comes before their own late one" {
 
 // Xan is the only driver, and never answers. The gateway takes no message until `delay` has passed.
 fn start_with_messages_held(delay: Duration, offer_time: Duration) -> HostProcess {
-  write_file("day/drivers.csv", drivers.lines()[..2].join("\n"))
+  keep_xan_alone()
   Peers.has_broken_messages = true
   running = start_command(long_dispatch(offer_time))
   wait(delay)
@@ -792,7 +767,7 @@ test "a slow read doesn't make an offer that went out at once seem late" {
 
 test "a driver who names a ride outside their offer is told, and can answer again" {
   with_tool(() => {
-    write_file("day/rides.csv", rides.lines()[..3].join("\n"))
+    keep_rides(["R1", "R2"])
     running = start_command(dispatch_day)
     wait(2s)
     Peers.add_reply("Xan", 1, ["R1", "R2", "R9"])
@@ -837,8 +812,7 @@ test "leftovers wait for the next round" {
 }
 
 test "a notice that fails is tried every 10 seconds, until 30 minutes after the cutoff" {
-  with_tool(() => {
-    write_file("day/rides.csv", rides.lines()[..2].join("\n"))
+  with_one_ride(() => {
     Peers.has_broken_messages = true
     expect run_command(dispatch_day).exit_code == 3
     tries = Peers.times_of("warning")
@@ -849,9 +823,7 @@ test "a notice that fails is tried every 10 seconds, until 30 minutes after the 
 
 test "a restart in the morning confirms no driver who can't get there any more" {
   with_tool(() => {
-    drivers_accept_after(5s)
-    _ = start_command(dispatch_day)
-    wait(3s)
+    _ = start_before_the_answers()
     power_loss()
     move_clock(20h)  // It's now 06:00 by the rides' clock.
     expect run_command(dispatch_day).exit_code == 1
@@ -952,8 +924,7 @@ test "a cancelled ride's passenger and driver are told at once, and the report s
 }
 
 test "an answer in time misses a ride that was cancelled, and gets the rest of its offer" {
-  with_mia_and_noor(() => {
-    write_drivers([("Mia", "Town", "04:00", "09:00")])
+  with_mia_alone(() => {
     running = start_with_mia_accepting(after: 9s)
     expect run_command("cancel day R1") == done("Cancelled R1.")
     expect run_command("status day").stdout.starts_with("Offered to Mia:\n  R2 at")
@@ -1081,7 +1052,7 @@ test "a confirmation that can't be delivered is no longer listed once its ride i
 
 test "an assignment outranks an open offer, and ends the wait for its ride" {
   with_mia_and_noor(() => {
-    write_rows("rides.csv", rides, [ride_row(1, "05:00", "Town", "Airport")])
+    write_rides([ride_row(1, "05:00", "Town", "Airport")])
     running = start_with_mia_accepting(after: 15s)
     Peers.set_habit("Noor", ["R1"], 9s)
     wait(10s)
@@ -1221,10 +1192,7 @@ test "a move after the evening has finished is sent by the next run, which doesn
     expect Peers.told(first_passenger) == ["confirmation Mia R1", "confirmation Mia R1"]
     expect last_text(first_passenger).contains("08:15")
 
-    write_rows("rides.csv", rides, [
-      ride_row(1, "05:01", "Town", "Airport"),
-      ride_row(2, "07:00", "Town", "Airport"),
-    ])
+    write_rides([ride_row(1, "05:01", "Town", "Airport"), ride_row(2, "07:00", "Town", "Airport")])
     expect run_command(dispatch_day).stderr.contains("the CSV files have changed")
   })
 }
@@ -1247,8 +1215,7 @@ test "a time that was given by the wrong offset can be corrected" {
 }
 
 test "an answer in time misses a ride that was moved, which is then offered at its new time" {
-  with_mia_and_noor(() => {
-    write_drivers([("Mia", "Town", "04:00", "09:00")])
+  with_mia_alone(() => {
     running = start_with_mia_accepting(after: 9s)
     expect move("R1", "05:30") == done(moved_to_half_past)
     expect running.wait_for_exit(1m) == 0
@@ -1262,7 +1229,7 @@ test "an answer in time misses a ride that was moved, which is then offered at i
 test "a moved ride is offered to those who passed on it, and an old offer neither wins nor waits" {
   answer_after = each(0s, 5s)  // R1 is then free, or on offer to Noor.
   with_mia_and_noor(() => {
-    write_rows("rides.csv", rides, [ride_row(1, "05:00", "Town", "Airport")])
+    write_rides([ride_row(1, "05:00", "Town", "Airport")])
     Peers.set_habit("Noor", [], 1s)
     running = start_command(dispatch_day)
     wait(20s)
@@ -1350,8 +1317,8 @@ test "a ride can't be moved to the cutoff while the dispatch is running, but can
 // The evening has finished, with R1 at 05:00 and one more ride. It's then `minutes` after 05:00.
 fn with_mia_on_the_road(other_ride: Text, accepted: List<Text>, minutes: Int, scene: fn()) {
   with_mia_alone(() => {
-    write_rows("rides.csv", rides, [ride_row(1, "05:00", "Town", "Airport"), other_ride])
-    write_rows("travel.csv", travel, ["Town,Airport,30", "Harbor,Airport,20", "Harbor,Town,40"])
+    write_rides([ride_row(1, "05:00", "Town", "Airport"), other_ride])
+    write_travel(["Town,Airport,30", "Harbor,Airport,20", "Harbor,Town,40"])
     Peers.set_habit("Mia", accepted, 1s)
     expect run_command(dispatch_day).exit_code == 2 - accepted.size
 
@@ -1489,11 +1456,7 @@ test "a run that was being linked loses the rides that a change has ruled out" {
     ("assign day R2 Mia", "Noor R1"),
   )
   with_mia_and_noor(() => {
-    write_rows(
-      "rides.csv",
-      rides,
-      [1, 2].map(number => ride_row(number, "05:00", "Town", "Airport")),
-    )
+    write_two_clashing_rides()
     Peers.changed = ["R1", "R2"]
     Peers.page_delay = 2s
     running = start_command(dispatch_day)
@@ -1505,8 +1468,7 @@ test "a run that was being linked loses the rides that a change has ruled out" {
 }
 
 test "a ride that's moved onto another of its run during the linking waits for the next round" {
-  with_mia_and_noor(() => {
-    write_drivers([("Mia", "Town", "04:00", "09:00")])
+  with_mia_alone(() => {
     Peers.page_delay = 2s
     running = start_command(dispatch_day)
     wait(1s)
@@ -1605,7 +1567,7 @@ test "an offer that the gateway acts on late doesn't arrive after the update wit
 
 test "nor does an offer that was being sent when the dispatch was killed" {
   with_mia_alone(() => {
-    write_rows("rides.csv", rides, [ride_row(1, "05:00", "Town", "Airport")])
+    write_rides([ride_row(1, "05:00", "Town", "Airport")])
     start_with_an_offer_on_its_way(:slow(3s)).signal(:kill)
     move_and_assign_to_mia()
     expect run_command(dispatch_day).exit_code == 0
@@ -1632,8 +1594,8 @@ test "changes take under 15 seconds while the dispatch is busy with a slow gatew
 // R1 goes to the coast at 04:30, and takes up Mia's whole morning.
 fn with_a_long_ride(short_rides: [Text], scene: fn()) {
   with_mia_alone(() => {
-    write_rows("rides.csv", rides, [ride_row(1, "04:30", "Town", "Coast")] + short_rides)
-    write_rows("travel.csv", travel, ["Town,Airport,30", "Town,Coast,120", "Airport,Coast,120"])
+    write_rides([ride_row(1, "04:30", "Town", "Coast")] + short_rides)
+    write_travel(["Town,Airport,30", "Town,Coast,120", "Airport,Coast,120"])
     scene()
   })
 }
@@ -1762,7 +1724,7 @@ const waiting_state_hex: List<Text> = [
 ]
 
 fn restore_waiting_state() {
-  write_file("day/rides.csv", rides.lines()[..3].join("\n"))
+  keep_rides(["R1", "R2"])
   write_file("day/evening.state", codec.from_hex(waiting_state_hex.join("")) else panic("it's hex"))
   Peers.add_reply("Xan", 1, ["R1"])
   wait(18s)

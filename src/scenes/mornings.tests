@@ -51,7 +51,7 @@ pub fn with_tool(scene: fn()) {
 // Xan is offered R1 first. When that expires at 10 seconds, it's offered to Yul.
 pub fn with_one_ride(scene: fn()) {
   with_tool(() => {
-    write_file("day/rides.csv", rides.lines()[..2].join("\n"))
+    keep_rides(["R1"])
     scene()
   })
 }
@@ -72,6 +72,22 @@ pub fn start_before_the_answers() -> HostProcess {
 
 pub fn write_rows(file: Str, header_from: Str, rows: [Text]) {
   write_file("day/{file}", "{header_from.lines()[0]}\n{rows.join("\n")}")
+}
+
+pub fn write_rides(rows: [Text]) { write_rows("rides.csv", rides, rows) }
+
+pub fn write_travel(rows: [Text]) { write_rows("travel.csv", travel, rows) }
+
+// Leaves just these of the rides in `rides`.
+pub fn keep_rides(names: [Str]) {
+  write_rides(rides.lines().filter(row => names.has(row.cut(',').0)).map(row => "{row}"))
+}
+
+pub fn keep_xan_alone() { write_rows("drivers.csv", drivers, [drivers.lines()[1]]) }
+
+// R1 and R2 are both at 05:00.
+pub fn write_two_clashing_rides() {
+  write_rides([1, 2].map(number => ride_row(number, "05:00", "Town", "Airport")))
 }
 
 pub fn ride_row(number: Int, pickup: Str, from: Str, to: Str) -> Text {
@@ -99,7 +115,7 @@ pub const first_passenger = "+15550101"
 pub fn with_mia_and_noor(scene: fn(), more_rides: [Text] = []) {
   with_tool(() => {
     both = [ride_row(1, "05:00", "Town", "Airport"), ride_row(2, "07:00", "Town", "Airport")]
-    write_rows("rides.csv", rides, both + more_rides)
+    write_rides(both + more_rides)
     write_drivers([("Mia", "Town", "04:00", "09:00"), ("Noor", "Town", "04:00", "09:00")])
     scene()
   })
@@ -115,13 +131,11 @@ pub fn with_mia_alone(scene: fn()) {
 
 pub fn with_harbor(scene: fn()) {
   with_tool(() => {
-    write_rows("rides.csv", rides, [
+    write_rides([
       ride_row(1, "05:00", "Town", "Airport"),
       ride_row(2, "05:00", "Harbor", "Airport"),
     ])
-    write_rows("travel.csv", travel, [
-      "Town,Airport,30", "Harbor,Town,10", "Town,Harbor,25", "Harbor,Airport,35",
-    ])
+    write_travel(["Town,Airport,30", "Harbor,Town,10", "Town,Harbor,25", "Harbor,Airport,35"])
     scene()
   })
 }
@@ -150,7 +164,7 @@ pub fn finish_with_mia_accepting() { expect start_with_mia_accepting().wait_for_
 
 // R1 and R2 have the same pickup time, and both drivers have refused both.
 pub fn start_with_two_refused_rides() -> HostProcess {
-  write_rows("rides.csv", rides, [1, 2].map(number => ride_row(number, "05:00", "Town", "Airport")))
+  write_two_clashing_rides()
   Peers.changed = ["R1", "R2"]
   for driver in ["Mia", "Noor"] { Peers.set_habit(driver, [], 1s) }
   running = start_command(dispatch_day)
