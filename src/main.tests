@@ -9,8 +9,8 @@ import server/scenarios {
 }
 import ./fake_gateway { FakeGateway }
 import ./scenes/commands {
-  dispatch_day, done, done_but_unsent, from_cutoff, is_just_after, last_text, move, receipts_to,
-  refused,
+  dispatch_day, dispatch_with, done, done_but_unsent, from_cutoff, is_just_after, last_text, move,
+  receipts_to, refused,
 }
 import ./scenes/mornings {
   all_confirmed, all_warned, drivers, drivers_accept_after, finish_with_mia_accepting,
@@ -289,7 +289,7 @@ test "two evenings share no idempotency key" {
     _ = run_command(dispatch_day)
     remove_file("day/evening.state")
     write_file("day/rides.csv", rides.replace("+10", "+30"))
-    expect run_command(dispatch_day.replace("09:01", "09:02")).exit_code == 1
+    expect run_command(dispatch_with(cutoff: "09:02")).exit_code == 1
     expect Peers.notices().size == 8 and Peers.offers().size == 8
   })
 }
@@ -329,7 +329,7 @@ test "a finished evening keeps its lists and its cutoff, and sends nothing more"
     stderr =
       "rides: the CSV files have changed, but the evening keeps the lists that it began with\n"
     expect run_command(dispatch_day) == CommandResult { stdout: first.stdout, stderr }
-    expect run_command(dispatch_day.replace("09:01", "10:00")).exit_code == 2
+    expect run_command(dispatch_with(cutoff: "10:00")).exit_code == 2
 
     write_file("day/evening.state", "")
     expect run_command(dispatch_day) == refused("evening.state is damaged")
@@ -349,7 +349,7 @@ test "whatever fails, each passenger gets one notice, which agrees with the driv
     // If the evening never began, its cutoff may have passed by now, and a later one is needed.
     has_begun = read_file_bytes("day/evening.state") is not none
     expect has_begun or Peers.messages.is_empty()
-    again = if has_begun { dispatch_day } else { dispatch_day.replace("09:01", "09:04") }
+    again = if has_begun { dispatch_day } else { dispatch_with(cutoff: "09:04") }
     expect run_command(again).exit_code == 1 and Peers.notices().size == 4
     expect Peers.lost_acceptances() == []
   })
@@ -387,7 +387,7 @@ test "an acceptance in the last moment before the cutoff counts" {
     drivers_accept_after(0s)
     Peers.earliest_answer = from_cutoff(-1ms)
     Peers.page_delay = page_delay
-    expect run_command(dispatch_day.replace("10s", "10m")).exit_code == 0
+    expect run_command(dispatch_with(offer_time: 10m)).exit_code == 0
     expect Peers.notices() == all_confirmed
   })
 }
@@ -584,7 +584,7 @@ test "in any run of outages, an acceptance is only lost after that wait, and nev
 test "if every driver accepts late, the first of them gets the ride" {
   with_one_ride(() => {
     drivers_accept_after(5.5s)
-    expect run_command(dispatch_day.replace("10s", "4s").replace("3s", "1s")).exit_code == 0
+    expect run_command(dispatch_with(offer_time: 4s, round_time: 1s)).exit_code == 0
     expect Peers.notices() == ["+101 Xan"] and Peers.offers() == ["Xan R1", "Yul R1"]
   })
 }
@@ -593,7 +593,7 @@ type Ending = expiry | refusal | cutoff | restart | unread_replies | dead_phone
 
 test "a late driver waits, and gets the ride however the next offer ends without it" {
   ending = each(Ending.all)
-  command = if ending is :cutoff { dispatch_day.replace("10s", "40s") } else { dispatch_day }
+  command = if ending is :cutoff { dispatch_with(offer_time: 40s) } else { dispatch_day }
   with_one_ride(() => {
     Peers.set_habit("Xan", ["R1"], if ending is :cutoff { 45s } else { 15s })
     if ending is :refusal { Peers.set_habit("Yul", [], 6s) }
@@ -643,7 +643,7 @@ test "an answer that may have been in time, behind failed reads, beats a waiting
 
 test "whatever fails while a driver waits, nobody is left waiting after the notices" {
   set_time_limit(120s)
-  command = dispatch_day.replace("09:01Z", "09:00:12Z").replace("10s", "4s").replace("3s", "1s")
+  command = dispatch_with(cutoff: "09:00:12", offer_time: 4s, round_time: 1s)
   with_one_ride(() => {
     Peers.set_habit("Xan", ["R1"], 6.5s)
     _ = start_command(command)
@@ -681,7 +681,7 @@ fn with_two_clashing_rides(scene: fn()) {
 test "a driver who accepts every offer late gets the first of two rides that clash" {
   with_two_clashing_rides(() => {
     Peers.set_habit("Mia", ["R1", "R2"], 5.5s)
-    expect run_command(dispatch_day.replace("10s", "4s").replace("3s", "1s")).exit_code == 1
+    expect run_command(dispatch_with(offer_time: 4s, round_time: 1s)).exit_code == 1
     expect Peers.notices() == ["+15550101 Mia", "+15550102 warned"]
     expect Peers.offers() == ["Mia R1", "Mia R2"]
     expect receipts_to("Mia") == ["waits for R1", "has R1", "has R1, missed R2"]
@@ -691,7 +691,7 @@ test "a driver who accepts every offer late gets the first of two rides that cla
 
 test "a late driver gets the ride however their own next offer ends without its ride" {
   ending = each(Ending.refusal, Ending.cutoff, Ending.restart, Ending.unread_replies)
-  command = if ending is :cutoff { dispatch_day.replace("10s", "40s") } else { dispatch_day }
+  command = if ending is :cutoff { dispatch_with(offer_time: 40s) } else { dispatch_day }
   with_two_clashing_rides(() => {
     Peers.set_habit("Mia", ["R1"], if ending is :cutoff { 45s } else { 15s })
     var running = start_command(command)
@@ -734,7 +734,7 @@ fn start_with_messages_held(delay: Duration, offer_time: Duration) -> HostProces
 }
 
 fn long_dispatch(offer_time: Duration) -> Text {
-  "dispatch day --cutoff 2027-03-01T09:12Z --offer-time {offer_time} --round-time 1s"
+  dispatch_with(cutoff: "09:12", offer_time, round_time: 1s)
 }
 
 test "an offer of 10 minutes is made again if it went out after 6, but not after 4" {
@@ -758,7 +758,7 @@ test "an offer's time is its own, even after a restart with another --offer-time
 test "a slow read doesn't make an offer that went out at once seem late" {
   with_one_ride(() => {
     Peers.page_delay = 4.5s
-    expect run_command(dispatch_day.replace("10s", "6s")).exit_code == 1
+    expect run_command(dispatch_with(offer_time: 6s)).exit_code == 1
     expect Peers.offers() == ["Xan R1", "Yul R1"]
   })
 }
@@ -786,7 +786,7 @@ test "a driver who names a ride outside their offer is told, and can answer agai
 
 test "an unanswered offer's rides move on when it expires" {
   with_tool(() => {
-    _ = run_command(dispatch_day.replace("3s", "1s"))
+    _ = run_command(dispatch_with(round_time: 1s))
     offered = Peers.times_of("offer")
     expect is_just_after(offered[2], offered[0] + 10s)
   })
@@ -797,7 +797,7 @@ test "an answer in an offer's last moment keeps its rides from the next driver" 
   with_tool(() => {
     drivers_accept_after(9.9s)
     Peers.page_delay = page_delay
-    expect run_command(dispatch_day.replace("3s", "1s")).exit_code == 0
+    expect run_command(dispatch_with(round_time: 1s)).exit_code == 0
     expect Peers.offers() == ["Xan R1 R2 R3", "Yul R4"] and Peers.notices() == all_confirmed
   })
 }
@@ -805,7 +805,7 @@ test "an answer in an offer's last moment keeps its rides from the next driver" 
 test "leftovers wait for the next round" {
   with_tool(() => {
     for driver in ["Xan", "Yul"] { Peers.set_habit(driver, [], 1s) }
-    _ = run_command(dispatch_day.replace("3s", "20s"))
+    _ = run_command(dispatch_with(round_time: 20s))
     offered = Peers.times_of("offer")
     expect is_just_after(offered[2], offered[0] + 20s)
   })
@@ -1320,7 +1320,8 @@ fn with_mia_on_the_road(other_ride: Text, accepted: List<Text>, minutes: Int, sc
     write_rides([ride_row(1, "05:00", "Town", "Airport"), other_ride])
     write_travel(["Town,Airport,30", "Harbor,Airport,20", "Harbor,Town,40"])
     Peers.set_habit("Mia", accepted, 1s)
-    expect run_command(dispatch_day).exit_code == 2 - accepted.size
+    has_both = accepted.size == 2
+    expect run_command(dispatch_day).exit_code == if has_both { 0 } else { 1 }
 
     // That ended just after 10:01 by the rides' clock, and the commands need a moment too.
     move_clock(18h + 59m + 1m * minutes - 5s)
@@ -1537,7 +1538,7 @@ test "an old time that the gateway acts on late doesn't arrive after the new one
 // The first try at the first offer fails, and this returns just after the second has begun.
 fn start_with_an_offer_on_its_way(response: PeerResponse) -> HostProcess {
   Peers.has_broken_messages = true
-  first = start_command(dispatch_day.replace("10s", "40s"))
+  first = start_command(dispatch_with(offer_time: 40s))
   wait(2s)
   first.signal(:kill)
   wait(10s)
@@ -1565,7 +1566,7 @@ test "an offer that the gateway acts on late doesn't arrive after the update wit
   })
 }
 
-test "nor does an offer that was being sent when the dispatch was killed" {
+test "an offer that was being sent when the dispatch was killed doesn't arrive after the update" {
   with_mia_alone(() => {
     write_rides([ride_row(1, "05:00", "Town", "Airport")])
     start_with_an_offer_on_its_way(:slow(3s)).signal(:kill)
@@ -1682,6 +1683,10 @@ test "a quoted cell may have commas and quotation marks" {
 
 // ## Evenings that earlier versions saved
 
+fn write_saved_evening(hex_lines: [Text]) {
+  write_file("day/evening.state", codec.from_hex(hex_lines.join("")) else panic("it's hex"))
+}
+
 // Saved 6 seconds into `dispatch_day`, with the layout in saved/0003. Xan has taken R1 and R3, but
 // his receipt hasn't gone out. Yul has an open offer of R4.
 const old_state_hex: List<Text> = [
@@ -1699,7 +1704,7 @@ const old_state_hex: List<Text> = [
 
 test "an evening that an earlier version saved carries on" {
   with_tool(() => {
-    write_file("day/evening.state", codec.from_hex(old_state_hex.join("")) else panic("it's hex"))
+    write_saved_evening(old_state_hex)
     Peers.set_habit("Yul", ["R2"], 1s)
     Peers.add_reply("Xan", 1, ["R1", "R3"])
     expect run_command(dispatch_day).exit_code == 1
@@ -1725,7 +1730,7 @@ const waiting_state_hex: List<Text> = [
 
 fn restore_waiting_state() {
   keep_rides(["R1", "R2"])
-  write_file("day/evening.state", codec.from_hex(waiting_state_hex.join("")) else panic("it's hex"))
+  write_saved_evening(waiting_state_hex)
   Peers.add_reply("Xan", 1, ["R1"])
   wait(18s)
 }
@@ -1756,10 +1761,7 @@ const assigned_state_hex: List<Text> = [
 ]
 
 fn restore_assigned_state() {
-  write_file(
-    "day/evening.state",
-    codec.from_hex(assigned_state_hex.join("")) else panic("it's hex"),
-  )
+  write_saved_evening(assigned_state_hex)
   Peers.changed = ["R1", "R2"]
   Peers.add_junk(3)
   wait(2m)
@@ -1806,7 +1808,7 @@ fn restore_listed_state() {
     ride_row(1, "05:00", "Town", "Airport") + ",\"two bags\none pram\"",
     ride_row(2, "07:00", "Town", "Airport") + ",",
   ])
-  write_file("day/evening.state", codec.from_hex(listed_state_hex.join("")) else panic("it's hex"))
+  write_saved_evening(listed_state_hex)
   Peers.add_reply("Mia", 1, [])
   Peers.add_reply("Mia", 1, ["R1", "R2"])
   wait(8s)

@@ -7,7 +7,16 @@ with scenarios, Peers = FakeGateway.new()
 
 // ## Commands
 
-pub const dispatch_day = "dispatch day --cutoff 2027-03-01T09:01Z --offer-time 10s --round-time 3s"
+// The cutoff is in UTC, so by default the evening lasts for a minute.
+pub fn dispatch_with(
+  cutoff: Str = "09:01",
+  offer_time: Duration = 10s,
+  round_time: Duration = 3s,
+) -> Text {
+  "dispatch day --cutoff 2027-03-01T{cutoff}Z --offer-time {offer_time} --round-time {round_time}"
+}
+
+pub const dispatch_day = dispatch_with()
 
 pub fn move(ride: Str, time: Str) -> CommandResult {
   run_command("move day {ride} 2027-03-02T{time}+01:00")
