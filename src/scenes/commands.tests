@@ -24,6 +24,8 @@ pub fn move(ride: Str, time: Str) -> CommandResult {
 
 // ## What they print
 
+pub const moved_to_half_past = "Moved R1 to 2027-03-02 05:30."
+
 pub fn done(line: Str) -> CommandResult { CommandResult { stdout: "{line}\n" } }
 
 pub fn done_but_unsent(line: Str) -> CommandResult {
