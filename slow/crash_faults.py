@@ -9,7 +9,7 @@ import subprocess
 TITLE = "whatever fails, each passenger gets one notice"
 LEAST_SHARE = 0.48
 
-command = ["stet", "test", "src/main.tests", "--only", TITLE, "--thorough", "--for", "4m", "--json"]
+command = ["stet", "test", "src/scenes/failures.tests", "--only", TITLE, "--thorough", "--for", "4m", "--json"]
 project = pathlib.Path(__file__).resolve().parent.parent
 result = subprocess.run(command, cwd=project, stdout=subprocess.PIPE, text=True)
 assert result.returncode == 0, result.stdout
