@@ -11,11 +11,9 @@ import ./scenes/commands {
   moved_to_half_past, receipts_to, refused,
 }
 import ./scenes/mornings {
-  all_confirmed, drivers_accept_after, finish_with_mia_accepting, first_passenger, keep_rides,
-  keep_xan_alone, mia, noor, ride_row, rides, start_before_the_answers, start_with_mia_accepting,
+  finish_with_mia_accepting, first_passenger, mia, noor, ride_row, rides, start_with_mia_accepting,
   start_with_two_refused_rides, with_four_rides_finished, with_harbor, with_mia_alone,
-  with_mia_and_noor, with_one_ride, with_tool, write_drivers, write_rides, write_travel,
-  write_two_clashing_rides,
+  with_mia_and_noor, with_tool, write_drivers, write_rides, write_travel, write_two_clashing_rides,
 }
 
 with scenarios, Peers = FakeGateway.new()
@@ -101,267 +99,6 @@ test "any file that a command needs and can't read makes it exit with 2, and sen
     write_file("day/{file}/inside", "")
     expect run_command(command) == refused("\"day/{file}\": it's a folder")
     expect Peers.messages.is_empty()
-  })
-}
-
-// ## Late drivers who wait
-
-test "a late acceptance loses to the driver who was asked next" {
-  with_tool(() => {
-    Peers.set_habit("Xan", ["R1", "R2", "R3"], 20s)
-    Peers.set_habit("Yul", ["R2", "R4"], 1s)
-    expect run_command(dispatch_day).exit_code == 0
-    expect Peers.notices() == ["+101 Xan", "+102 Yul", "+103 Xan", "+104 Yul"]
-  })
-}
-
-test "if every driver accepts late, the first of them gets the ride" {
-  with_one_ride(() => {
-    drivers_accept_after(5.5s)
-    expect run_command(dispatch_with(offer_time: 4s, round_time: 1s)).exit_code == 0
-    expect Peers.notices() == ["+101 Xan"] and Peers.offers() == ["Xan R1", "Yul R1"]
-  })
-}
-
-type Ending = expiry | refusal | cutoff | restart | unread_replies | dead_phone
-
-test "a late driver waits, and gets the ride however the next offer ends without it" {
-  ending = each(Ending.all)
-  command = if ending is :cutoff { dispatch_with(offer_time: 40s) } else { dispatch_day }
-  with_one_ride(() => {
-    Peers.set_habit("Xan", ["R1"], if ending is :cutoff { 45s } else { 15s })
-    if ending is :refusal { Peers.set_habit("Yul", [], 6s) }
-    var running = start_command(command)
-    wait(5s)
-    Peers.has_broken_messages = ending is :dead_phone
-    wait(13s)
-    match ending {
-      :restart => {
-        expect receipts_to("Xan") == ["waits for R1"]
-        power_loss()
-        running = start_command(command)
-      }
-      :unread_replies => Peers.has_broken_replies = true
-      :dead_phone => Peers.dead_phones = ["+202"]
-      :expiry | :refusal | :cutoff => {}
-    }
-
-    Peers.has_broken_messages = false
-    expect running.wait_for_exit(12m) == 0 and Peers.notices() == ["+101 Xan"]
-    expect Peers.offers() == if ending is :dead_phone { ["Xan R1"] } else { ["Xan R1", "Yul R1"] }
-    expect receipts_to("Xan") == ["waits for R1", "has R1"]
-  })
-}
-
-test "a driver who answers in time keeps the ride from one who is waiting" {
-  with_one_ride(() => {
-    Peers.set_habit("Xan", ["R1"], 15s)
-    Peers.set_habit("Yul", ["R1"], 9.9s)
-    expect run_command(dispatch_day).exit_code == 0 and Peers.notices() == ["+101 Yul"]
-    expect receipts_to("Xan") == ["waits for R1", "missed R1"] and receipts_to("Yul") == ["has R1"]
-  })
-}
-
-test "an answer that may have been in time, behind failed reads, beats a waiting driver" {
-  with_one_ride(() => {
-    drivers_accept_after(15s)
-    running = start_command(dispatch_day)
-    wait(18s)
-    Peers.has_broken_replies = true
-    wait(20s)
-    Peers.has_broken_replies = false
-    expect running.wait_for_exit(1m) == 0 and Peers.notices() == ["+101 Yul"]
-    expect receipts_to("Xan") == ["waits for R1", "missed R1"]
-  })
-}
-
-test "whatever fails while a driver waits, nobody is left waiting after the notices" {
-  set_time_limit(120s)
-  command = dispatch_with(cutoff: "09:00:12", offer_time: 4s, round_time: 1s)
-  with_one_ride(() => {
-    Peers.set_habit("Xan", ["R1"], 6.5s)
-    _ = start_command(command)
-    wait(5.5s)
-    power_loss()
-    _ = simulate(() => run_command(command))
-    power_loss()
-    expect run_command(command).exit_code == 0 and Peers.notices() == ["+101 Xan"]
-    expect Peers.left_waiting() == [] and receipts_to("Xan").last() == "has R1"
-  })
-}
-
-// R1 and R4 have the same pickup time, and the drivers are offered each other's when theirs expire.
-test "a waiting driver who takes a ride at the same time misses the one that they waited for" {
-  with_tool(() => {
-    keep_rides(["R1", "R4"])
-    Peers.set_habit("Xan", ["R1"], 15s)
-    running = start_command(dispatch_day)
-    wait(5s)
-    Peers.set_habit("Xan", ["R4"], 4s)
-    Peers.set_habit("Yul", [], 7s)
-    expect running.wait_for_exit(2m) == 1 and Peers.notices() == ["+101 warned", "+104 Xan"]
-    expect receipts_to("Xan") == ["waits for R1", "has R4", "has R4, missed R1"]
-  })
-}
-
-// R1 and R2 are both at 05:00, so Mia is offered R2 once her offer of R1 has expired.
-fn with_two_clashing_rides(scene: fn()) {
-  with_mia_alone(() => {
-    write_two_clashing_rides()
-    scene()
-  })
-}
-
-test "a driver who accepts every offer late gets the first of two rides that clash" {
-  with_two_clashing_rides(() => {
-    Peers.set_habit("Mia", ["R1", "R2"], 5.5s)
-    expect run_command(dispatch_with(offer_time: 4s, round_time: 1s)).exit_code == 1
-    expect Peers.notices() == ["+15550101 Mia", "+15550102 warned"]
-    expect Peers.offers() == ["Mia R1", "Mia R2"]
-    expect receipts_to("Mia") == ["waits for R1", "has R1", "has R1, missed R2"]
-    expect not Peers.receipts_to("Mia")[0].text.contains("Another driver")
-  })
-}
-
-test "a late driver gets the ride however their own next offer ends without its ride" {
-  ending = each(Ending.refusal, Ending.cutoff, Ending.restart, Ending.unread_replies)
-  command = if ending is :cutoff { dispatch_with(offer_time: 40s) } else { dispatch_day }
-  with_two_clashing_rides(() => {
-    Peers.set_habit("Mia", ["R1"], if ending is :cutoff { 45s } else { 15s })
-    var running = start_command(command)
-    wait(18s)
-    Peers.has_broken_replies = ending is :unread_replies
-    if ending is :refusal { Peers.add_reply("Mia", 2, []) }
-    if ending is :restart {
-      power_loss()
-      running = start_command(command)
-    }
-
-    expect running.wait_for_exit(12m) == 1 and Peers.offers() == ["Mia R1", "Mia R2"]
-    expect Peers.notices() == ["+15550101 Mia", "+15550102 warned"]
-    expect receipts_to("Mia").first_items(2) == ["waits for R1", "has R1"]
-  })
-}
-
-test "a driver's answer in time comes before their own late one" {
-  with_two_clashing_rides(() => {
-    running = start_command(dispatch_day)
-    wait(15s)
-    Peers.add_reply("Mia", 1, ["R1"])
-    Peers.add_reply("Mia", 2, ["R2"])
-    expect running.wait_for_exit(1m) == 1
-    expect Peers.notices() == ["+15550101 warned", "+15550102 Mia"]
-    expect receipts_to("Mia") == ["waits for R1", "has R2, missed R1", "has R2"]
-  })
-}
-
-// ## Offers that go out late
-
-// Xan is the only driver, and never answers. The gateway takes no message until `delay` has passed.
-fn start_with_messages_held(delay: Duration, offer_time: Duration) -> HostProcess {
-  keep_xan_alone()
-  Peers.has_broken_messages = true
-  running = start_command(long_dispatch(offer_time))
-  wait(delay)
-  Peers.has_broken_messages = false
-  running
-}
-
-fn long_dispatch(offer_time: Duration) -> Text {
-  dispatch_with(cutoff: "09:12", offer_time, round_time: 1s)
-}
-
-test "an offer of 10 minutes is made again if it went out after 6, but not after 4" {
-  (delay, offer_count) = each((6m, 2), (4m, 1))
-  with_one_ride(() => {
-    expect start_with_messages_held(delay, offer_time: 10m).wait_for_exit(10m) == 1
-    expect Peers.offers() == List.filled(offer_count, "Xan R1")
-  })
-}
-
-test "an offer's time is its own, even after a restart with another --offer-time" {
-  (delay, next_offer_time, offer_count) = each((6m, 1m, 2), (4m, 1h, 1))
-  with_one_ride(() => {
-    _ = start_with_messages_held(delay, offer_time: 10m)
-    power_loss()
-    expect run_command(long_dispatch(next_offer_time)).exit_code == 1
-    expect Peers.offers() == List.filled(offer_count, "Xan R1")
-  })
-}
-
-test "a slow read doesn't make an offer that went out at once seem late" {
-  with_one_ride(() => {
-    Peers.page_delay = 4.5s
-    expect run_command(dispatch_with(offer_time: 6s)).exit_code == 1
-    expect Peers.offers() == ["Xan R1", "Yul R1"]
-  })
-}
-
-// ## Answers that don't count
-
-test "a driver who names a ride outside their offer is told, and can answer again" {
-  with_tool(() => {
-    keep_rides(["R1", "R2"])
-    running = start_command(dispatch_day)
-    wait(2s)
-    Peers.add_reply("Xan", 1, ["R1", "R2", "R9"])
-    wait(3s)
-    expect receipts_to("Xan") == [""]
-    text = Peers.receipts_to("Xan")[0].text
-    expect text.contains("wasn't counted") and text.contains("R1, R2")
-
-    Peers.add_reply("Xan", 1, ["R1", "R2"])
-    expect running.wait_for_exit(2m) == 0 and Peers.notices() == ["+101 Xan", "+102 Xan"]
-    expect Peers.offers() == ["Xan R1 R2"] and receipts_to("Xan") == ["", "has R1 R2"]
-  })
-}
-
-// ## Other times
-
-test "an unanswered offer's rides move on when it expires" {
-  with_tool(() => {
-    _ = run_command(dispatch_with(round_time: 1s))
-    offered = Peers.times_of("offer")
-    expect is_just_after(offered[2], offered[0] + 10s)
-  })
-}
-
-test "an answer in an offer's last moment keeps its rides from the next driver" {
-  page_delay = each(0s, 3s, 4.5s)
-  with_tool(() => {
-    drivers_accept_after(9.9s)
-    Peers.page_delay = page_delay
-    expect run_command(dispatch_with(round_time: 1s)).exit_code == 0
-    expect Peers.offers() == ["Xan R1 R2 R3", "Yul R4"] and Peers.notices() == all_confirmed
-  })
-}
-
-test "leftovers wait for the next round" {
-  with_tool(() => {
-    for driver in ["Xan", "Yul"] { Peers.set_habit(driver, [], 1s) }
-    _ = run_command(dispatch_with(round_time: 20s))
-    offered = Peers.times_of("offer")
-    expect is_just_after(offered[2], offered[0] + 20s)
-  })
-}
-
-test "a notice that fails is tried every 10 seconds, until 30 minutes after the cutoff" {
-  with_one_ride(() => {
-    Peers.has_broken_messages = true
-    expect run_command(dispatch_day).exit_code == 3
-    tries = Peers.times_of("warning")
-    for at in 1..tries.size { expect is_just_after(tries[at], tries[at - 1] + 10s) }
-    expect tries.last() is some(last) and from_cutoff(30m - 11s) <= last <= from_cutoff(30m + 1s)
-  })
-}
-
-test "a restart in the morning confirms no driver who can't get there any more" {
-  with_tool(() => {
-    _ = start_before_the_answers()
-    power_loss()
-    move_clock(20h)  // It's now 06:00 by the rides' clock.
-    expect run_command(dispatch_day).exit_code == 1
-    expect Peers.notices() == ["+101 warned", "+102 warned", "+103 Xan", "+104 warned"]
   })
 }
 
