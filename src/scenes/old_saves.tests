@@ -1,6 +1,6 @@
 // Evenings that earlier versions saved, which have to carry on.
 import codec
-import server/scenarios { Peers, run_command, wait, write_file }
+import server/scenarios { Peers, run_command, start_command, wait, write_file }
 import ../fake_gateway { FakeGateway }
 import ./commands {
   dispatch_day, done_but_unsent, last_text, move, moved_to_half_past, receipts_to,
@@ -167,5 +167,36 @@ test "an out-of-date receipt that an earlier version listed isn't given to pass 
     restore_listed_state()
     expect not run_command("status day").stdout.contains("Not delivered")
     expect run_command(dispatch_day).exit_code == 0
+  })
+}
+
+// Saved 11.5 seconds into `with_mia_and_noor`'s evening, with the layout in saved/0007. Both offers
+// expired at 10 seconds, with their delivery unknown. R1, which was in Mia's, has just been moved.
+const held_state_hex: List<Text> = [
+  "57dff9e5890207b911cb36d85d429a189d32abd6aca6b500843411ea65646ddefc62c02197c02197832c2fa745a0",
+  "c6a202df30e04644546f776e42001e47416972706f7274421e00a206610ab815df3099662a69dd99010042523149",
+  "2b313535353031303143416e6e827122ad4219100e1e00024796b168060100425232492b31353535303130324341",
+  "6e6e827122ad4219100e1e007824d8b26806a205241fdf30f461996604a91e00c04b85b46806434d69611e008c69",
+  "54b06806492b3135353530323031001e00c04b85b46806444e6f6f721e008c6954b06806492b3135353530323032",
+  "00606200827122ad4219100e1e0030fd2ab1680660582465663930626635662d323737392d346561352d62316465",
+  "2d353939613833633339626333827122ad42001e008b9b41a16806857f1001230d2cfecbb0dd0262c18bfc001eb2",
+  "8ab73ea16806a2020408ad4285a745766b2aa70df98bfc4100011ec85b083ea168061e48f2a03ea16806001e7abf",
+  "a13ea1680685a745766b2aa70df98bfc4101021ec85b083ea168061e48f2a03ea16806011e7abfa13ea168066060",
+  "83809886b9e9dfa205230d7e119717831da5e60060e001600060e00160620002a205a745766b2aa70df98bfc4100",
+  "011ec85b083ea168061e48f2a03ea16806004101021ec85b083ea168061e48f2a03ea16806010000",
+]
+
+test "a saved evening keeps its holds, and the offers that may be on their way" {
+  with_mia_and_noor(() => {
+    write_saved_evening(held_state_hex)
+    Peers.changed = ["R1", "R2"]
+    wait(12s)
+    expect run_command("assign day R2 Noor") == done_but_unsent("Assigned R2 to Noor.")
+    _ = start_command(dispatch_day)
+    wait(4s)
+    expect Peers.messages.is_empty()
+
+    wait(2.5s)
+    expect Peers.told(mia) == ["offer Mia R1"] and Peers.told(noor) == ["update Noor R2"]
   })
 }
