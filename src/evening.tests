@@ -20,6 +20,10 @@ fn offered_evening() -> Evening {
 
 fn reply(driver: Str, offer: Int, accept: List<Text>) -> Reply { Reply { driver, offer, accept } }
 
+pub fn saved_and_read_back(evening: Evening) -> Evening {
+  bytes.try_decode<Evening>(bytes.encode(evening)) else panic("it reads back")
+}
+
 // Sends all that's due, and returns it.
 fn send_all(edit evening: Evening, now: Moment) -> List<Message> {
   var sent = List<Message>()
@@ -268,8 +272,7 @@ test "whatever happens, passengers are told what their drivers were" (
         phones.receive(letter.message)
         evening.record_delivery(letter, delivery, now)
       }
-      :restart =>
-        evening = bytes.try_decode<Evening>(bytes.encode(evening)) else panic("it reads back")
+      :restart => evening = saved_and_read_back(evening)
     }
 
     // No ride is stuck on an offer that has ended.
@@ -355,7 +358,7 @@ test "a ride that its offer doesn't take goes to the earliest late driver whom i
       }
     }
 
-    evening = bytes.try_decode<Evening>(bytes.encode(evening)) else panic("it reads back")
+    evening = saved_and_read_back(evening)
   }
 
   before_closing = evening.board
@@ -406,9 +409,7 @@ test "silence only counts as a refusal if the driver had at least half of the of
   var evening = Evening.new("e", Stamp { at: minute(100) }, day)
   evening.offer_round(minute(20))
   evening.record_delivery(evening.outbox.letters[0], :sent, minute(20) + delay)
-  if has_restart {
-    evening = bytes.try_decode<Evening>(bytes.encode(evening)) else panic("it reads back")
-  }
+  if has_restart { evening = saved_and_read_back(evening) }
 
   evening.pass_time_to(minute(30))
   evening.offer_round(minute(30))
@@ -926,8 +927,7 @@ fn Witness.play(edit self, edit evening: Evening, event: Event, edit now: Moment
       evening.pass_time_to(now)
     }
     :deliver(outcomes) => @deliver(edit evening, outcomes, now)
-    :restart =>
-      evening = bytes.try_decode<Evening>(bytes.encode(evening)) else panic("it reads back")
+    :restart => evening = saved_and_read_back(evening)
     :cancel(ride) => @change(edit evening, Change { ride: RideId(ride % 6), action: :cancel }, now)
     :release(pick, driver, is_apt) => {
       ride = RideId(pick % 6)
