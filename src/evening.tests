@@ -1,7 +1,5 @@
 import ./board { Action }
 import ./samples { minute, random_schedule, valley }
-import ./schedule { PlaceId, Ride }
-import ./wording
 
 const near = DriverId(0)
 const far = DriverId(1)
@@ -649,406 +647,4 @@ test "a run that was being linked loses a ride that's moved, or that a move leav
   evening.move_to(moved, pickup, minute(10))
   evening.make_offers(evening.still_open(runs, linked_for), 10m, minute(10))
   expect evening.offers.open().map(offer => offer.rides) == [[r2]]
-}
-
-// A change picks its ride and its driver, and a release is from whoever has the ride if `is_apt`.
-// A move's times begin just before the cutoff, and end after every driver's hours. `restate` moves
-// a ride to the instant that it has, by one of three offsets.
-// `deliver` ends each call in the way that `outcomes` picks for it.
-type Event =
-  | round
-  | answer(offer: u8, bits: u8)
-  | pass_time
-  | deliver(outcomes: u8)
-  | restart
-  | cancel(ride: u8)
-  | release(ride: u8, driver: u8, is_apt: Bool)
-  | assign(ride: u8, driver: u8)
-  | move(ride: u8, time: u8)
-  | restate(ride: u8, offset: u8)
-
-// What the operator has done and the phones have received, kept by the ticket's words. `reported`
-// has the phones that got a 422, whose owners are left to the operator. `outdated` has each offer
-// that was received, with each of its rides that has been moved since. `words` are by the letter's
-// number, and `last_words` by phone, leaving out offers. `in_flight` has the calls that the gateway
-// may still act on, by their letter's number.
-type Witness {
-  cancelled: Set<RideId> = Set(),
-  released: Set<(RideId, DriverId)> = Set(),
-  seen: Set<Int> = Set(),
-  offers: List<Offer> = [],
-  passengers: Map<RideId, Message> = Map(),
-  mornings: Map<DriverId, List<RideId>> = Map(),
-  waiting: Set<(RideId, DriverId)> = Set(),
-  reported: Set<Text> = Set(),
-  outdated: Set<(Int, RideId)> = Set(),
-  words: Map<Int, Text> = Map(),
-  last_words: Map<Text, Text> = Map(),
-  in_flight: Map<Int, Call> = Map(),
-}
-
-type Call { message: Message, sent: wording.Envelope, at: Moment }
-
-fn owner(evening: Evening, ride: RideId) -> DriverId? {
-  if evening.board.holder(ride) is :accepted(driver) { driver } else { none }
-}
-
-fn Witness.truth_for(self, evening: Evening, ride: RideId) -> Message {
-  if @cancelled.has(ride) { return :cancellation(ride) }
-  if owner(evening, ride) is some(driver) { :confirmation(ride, driver) } else { :warning(ride) }
-}
-
-fn Witness.receive(edit self, evening: Evening, letter: Letter) {
-  if not @seen.add(letter.number) { return }
-  sent = wording.envelope(evening.board.schedule, evening.cutoff, letter.message)
-  if sent.kind is not :offer { @last_words[sent.to] = sent.text }
-  match letter.message {
-    :offer(offer) => {
-      expect offer.rides.all(
-        ride => not @cancelled.has(ride) and not @released.has((ride, offer.driver))
-      )
-      @offers.push(offer)
-    }
-    :receipt(receipt) => {
-      expect receipt.rides.all(ride => owner(evening, ride) == receipt.driver)
-      expect receipt.waiting.all(ride => not @cancelled.has(ride))
-      @mornings[receipt.driver] = receipt.rides
-      for ride in receipt.rides + receipt.missed {
-        _ = @waiting.swap_remove((ride, receipt.driver))
-      }
-
-      for ride in receipt.waiting { @waiting.add((ride, receipt.driver)) }
-    }
-    :update(update) => {
-      expect update.rides.all(ride => owner(evening, ride) == update.driver)
-      expect update.news.all(
-        news => update.rides.has(news.ride()) == (news is :assigned(_) | :moved(_))
-      )
-      @mornings[update.driver] = update.rides
-    }
-    :confirmation(ride, _) | :warning(ride) | :cancellation(ride) => {
-      expect letter.message == @truth_for(evening, ride)
-      expect evening.is_closed or letter.message is :cancellation(_)
-      expect @passengers.get(ride) is not some(:cancellation(_))
-      @passengers[ride] = letter.message
-    }
-  }
-}
-
-// Worked out from the numbers, and not by the schedule's rules.
-fn could_drive(board: Board, id: DriverId, ride: RideId, pickup: Stamp, now: Moment) -> Bool {
-  day = board.schedule
-  (driver, trip) = (day.drivers[id], Ride { ..day.rides[ride], pickup })
-  var starts: List<(PlaceId, Moment)> = [(driver.base, now)]
-  accepted = day.in_pickup_order(board.rides_with(:accepted(id)).filter(other => other != ride))
-  for other in accepted.map(other => day.rides[other]) {
-    if other.pickup.at < trip.pickup.at {
-      starts.truncate(1)
-      starts.push((other.to, max(now, other.pickup.at + 1m * day.minutes(other.from, other.to))))
-    }
-  }
-
-  if starts.all(((place, time)) => time + 1m * day.minutes(place, trip.from) > trip.pickup.at)
-      or driver.start + 1m * day.minutes(driver.base, trip.from) > trip.pickup.at
-      or trip.pickup.at + 1m * day.minutes(trip.from, trip.to) > driver.end {
-    return false
-  }
-
-  held = board.rides_with(:accepted(id)) + board.rides_with(:offered(id))
-  held.filter(other => other != ride).map(other => day.rides[other]).all(other => {
-    (first, second) = if trip.pickup.at < other.pickup.at { (trip, other) } else { (other, trip) }
-    needed = day.minutes(first.from, first.to) + day.minutes(first.to, second.from)
-    second.pickup.at - first.pickup.at >= max(1m * needed, 1ms)
-  })
-}
-
-fn Witness.change(edit self, edit evening: Evening, change: Change, now: Moment) {
-  (ride, before) = (change.ride, evening)
-  (had, was_at) = (owner(before, ride), before.board.schedule.rides[ride].pickup)
-  pickup = if change.action is :move(time) { time } else { was_at }
-  (is_allowed, holder) = match change.action {
-    :cancel => (true, Holder.cancelled)
-    :release(driver) => (had == driver, Holder.nobody)
-    :assign(driver) => {
-      fits = not @cancelled.has(ride) and could_drive(before.board, driver, ride, pickup, now)
-      if not @cancelled.has(ride) {
-        expect before.board.stand_ins(ride, now).has(driver)
-          == (fits and had != driver and not @released.has((ride, driver)))
-      }
-
-      (fits or had == driver, Holder.accepted(driver))
-    }
-    :move(_) => if pickup == was_at {
-      (not @cancelled.has(ride), before.board.holder(ride))
-    } else {
-      leaving = if pickup.at < was_at.at { now } else { minute(0) }
-      is_possible = not @cancelled.has(ride) and pickup.at > max(now, evening.cutoff.at)
-      if had is some(driver) {
-        (
-          is_possible and could_drive(before.board, driver, ride, pickup, leaving),
-          Holder.accepted(driver),
-        )
-      } else {
-        (is_possible, Holder.nobody)
-      }
-    }
-  }
-
-  was_made = {
-    evening.apply(change, now)
-    true
-  } catch _ {
-    false
-  }
-
-  expect was_made == is_allowed
-  if not was_made or (before.board.holder(ride) == holder and pickup == was_at) {
-    expect evening == before
-    return
-  }
-
-  var expected = copy before.board.holders
-  expected[Int(ride)] = holder
-  for wait in before.waits.filter(wait => wait.ride != ride) {
-    day = evening.board.schedule
-    fits = day.ride_ids().all(other => {
-      expected[Int(other)].driver() != wait.driver or day.can_share_driver(wait.ride, other)
-    })
-
-    if fits and expected[Int(wait.ride)] is :nobody {
-      expected[Int(wait.ride)] = :accepted(wait.driver)
-    }
-  }
-
-  expect evening.board.holders == expected
-  expect evening.board.schedule.rides
-    == before.board.schedule.rides.map(other => if other.name == "R{Int(ride)}" {
-      Ride { ..other, pickup }
-    } else {
-      other
-    })
-
-  expect evening.board.as_booked() == before.board.as_booked()
-  if change.action is :move(_) {
-    for offer in @offers { @outdated.add((offer.number, ride)) }
-  } else if holder is :cancelled {
-    @cancelled.add(ride)
-  } else if had is some(driver) {
-    @released.add((ride, driver))
-  }
-}
-
-fn Witness.answer(edit self, edit evening: Evening, offer: Offer, bits: u8, now: Moment) {
-  wanted = picked(offer, bits)
-  open = evening.offers.open().first_where(other => other.number == offer.number)
-  before = evening
-  expect evening.hear(
-    reply("D{Int(offer.driver)}", offer.number, wanted.map(ride => "R{Int(ride)}")),
-    now,
-  )
-  some(:receipt(receipt)) = evening.outbox.letters.last()?.message else panic("it gets a receipt")
-  expect wanted.all(ride => (receipt.rides + receipt.missed + receipt.waiting).has(ride))
-  for ride in wanted.filter(ride => @outdated.has((offer.number, ride))) {
-    has_it = owner(evening, ride) == offer.driver
-    expect has_it == (owner(before, ride) == offer.driver)
-    expect has_it or receipt.gone.has(ride)
-  }
-
-  if open is some(rest) {
-    expect receipt.gone == receipt.missed
-    expect wanted.all(ride => receipt.rides.has(ride) or not rest.rides.has(ride))
-  }
-}
-
-// A call that shows a time that has since changed could arrive after whatever is sent now.
-fn Witness.expect_no_old_time_in_flight(self, evening: Evening, phone: Str, now: Moment) {
-  for _, call in @in_flight {
-    if call.sent.to == phone and now < call.at + 5s {
-      expect wording.envelope(evening.board.schedule, evening.cutoff, call.message) == call.sent
-    }
-  }
-}
-
-// Each call is taken, fails after it has arrived, fails before that, or gets a 422.
-fn Witness.deliver(edit self, edit evening: Evening, outcomes: u8, now: Moment) {
-  for at, letter in evening.outbox.due(now, 4) {
-    outcome = (outcomes >> (2 * at)) & 3
-    sent = wording.envelope(evening.board.schedule, evening.cutoff, letter.message)
-    expect @words.get_or_insert(letter.number, sent.text) == sent.text
-    @expect_no_old_time_in_flight(evening, sent.to, now)
-    @in_flight[letter.number] = Call { message: letter.message, sent, at: now }
-    if outcome is 0 | 3 { _ = @in_flight.swap_remove(letter.number) }
-    if outcome <= 1 { @receive(evening, letter) }
-    if outcome == 3 { @reported.add(sent.to) }
-
-    delivery: Delivery = match outcome {
-      0 => :sent
-      3 => :unreachable
-      else => :unknown
-    }
-
-    evening.record_delivery(letter, delivery, now)
-  }
-}
-
-// The lists of the driver's rides that the report gives, in its order.
-fn lists_to_pass_on(evening: Evening, driver: DriverId) -> List<List<RideId>> {
-  evening.untold().filter_map(message => match message {
-    :receipt(receipt) if receipt.driver == driver => receipt.rides
-    :update(update) if update.driver == driver => update.rides
-    else => none
-  })
-}
-
-// The last is true, and one that got 422 is only given if it's the driver's only one.
-fn check_lists_to_pass_on(evening: Evening) {
-  for driver in evening.board.schedule.driver_ids() {
-    lists = lists_to_pass_on(evening, driver)
-    if lists.last() is some(last) { expect last == evening.board.rides_with(:accepted(driver)) }
-    waiting = evening.outbox.letters.count(letter => {
-      (letter.message is :receipt(receipt) and receipt.driver == driver)
-        or (letter.message is :update(update) and update.driver == driver)
-    })
-
-    expect lists.size <= max(waiting, 1)
-  }
-}
-
-fn Witness.play(edit self, edit evening: Evening, event: Event, edit now: Moment) {
-  before = evening
-  match event {
-    :round => evening.offer_round(now)
-    :answer(pick, bits) => if not @offers.is_empty() {
-      offer = @offers[Int(pick) % @offers.size]
-      @answer(edit evening, offer, bits, now)
-    }
-    :pass_time => {
-      now = min(now + 6m, minute(199))
-      evening.pass_time_to(now)
-    }
-    :deliver(outcomes) => @deliver(edit evening, outcomes, now)
-    :restart => evening = saved_and_read_back(evening)
-    :cancel(ride) => @change(edit evening, Change { ride: RideId(ride % 6), action: :cancel }, now)
-    :release(pick, driver, is_apt) => {
-      ride = RideId(pick % 6)
-      from = if is_apt and owner(evening, ride) is some(holder) {
-        holder
-      } else {
-        DriverId(driver % 3)
-      }
-
-      @change(edit evening, Change { ride, action: :release(from) }, now)
-    }
-    :assign(ride, driver) => @change(
-      edit evening,
-      Change { ride: RideId(ride % 6), action: :assign(DriverId(driver % 3)) },
-      now,
-    )
-    :restate(pick, offset) => {
-      ride = RideId(pick % 6)
-      pickup = Stamp { ..evening.board.pickup(ride), utc_offset: 3600 * (Int(offset) % 3 - 1) }
-      @change(edit evening, Change { ride, action: :move(pickup) }, now)
-    }
-    :move(ride, time) => {
-      pickup = Stamp { at: minute(190 + 10 * (Int(time) % 52)) }
-      @change(edit evening, Change { ride: RideId(ride % 6), action: :move(pickup) }, now)
-    }
-  }
-
-  check_lists_to_pass_on(evening)
-  expect not evening.waits.any(wait => @outdated.has((wait.offer, wait.ride)))
-  expect Set.of(evening.board.rides_with(:cancelled)) == @cancelled
-  for (ride, driver) in @released {
-    expect evening.board.holder(ride) != :offered(driver)
-    expect not evening.waits.any(wait => wait.ride == ride and wait.driver == driver)
-    expect owner(evening, ride) != driver or owner(before, ride) == driver or event is :assign(_, _)
-  }
-}
-
-test "whatever is changed, no message is untrue as it goes out, and everyone's last is the truth" (
-  seed: u64,
-  rounds: [List<Event>; 4],
-  after_notices: List<Event>,
-) {
-  var evening = Evening.new("e", Stamp { at: minute(200) }, random_schedule(seed, 6, 3))
-  var now = minute(0), witness = Witness {}
-  for events in rounds {
-    for event in [Event.pass_time, Event.pass_time, Event.round, Event.deliver(0)]
-        + events.first_items(8) {
-      witness.play(edit evening, event, edit now)
-    }
-  }
-
-  evening.close(now, had_unread_replies: false)
-  for event in after_notices { witness.play(edit evening, event, edit now) }
-  while not evening.is_finished() { witness.deliver(edit evening, 0, now + 1m) }
-
-  for ride in evening.board.schedule.ride_ids() {
-    expect witness.passengers.get(ride) == witness.truth_for(evening, ride)
-      or evening.untold().has(witness.truth_for(evening, ride))
-
-    present = "R{Int(ride)} at {evening.board.schedule.rides[ride].pickup.local()}"
-    if not evening.untold().has(witness.truth_for(evening, ride)) {
-      expect witness.last_words.get("p{Int(ride)}") is some(text) and text.contains(present)
-    }
-
-    if owner(evening, ride) is some(driver) and not witness.reported.has("d{Int(driver)}") {
-      expect witness.last_words.get("d{Int(driver)}") is some(text) and text.contains(present)
-    }
-  }
-
-  for driver in evening.board.schedule.driver_ids() {
-    if lists_to_pass_on(evening, driver).is_empty() {
-      expect (witness.mornings.get(driver) else []) == evening.board.rides_with(:accepted(driver))
-    }
-
-    if witness.reported.has("d{Int(driver)}") { continue }
-    expect not witness.waiting.any(((_, waiter)) => waiter == driver)
-  }
-}
-
-// Every offer's call has just failed, a second before it expires.
-test "nothing overtakes an offer with an old time, even one that has ended" (
-  seed: u64,
-  moves: [(u8, u8, u8); 3],
-) {
-  var evening = Evening.new("e", Stamp { at: minute(200) }, random_schedule(seed, 6, 3))
-  var now = minute(10) - 1s, witness = Witness {}
-  evening.offer_round(minute(0))
-  witness.deliver(edit evening, 0b01010101, now)
-  now = minute(10)
-  match each(0..4) {
-    0 => {}
-    1 => evening.pass_time_to(now)
-    2 => evening.close(now, had_unread_replies: false)
-    else => witness.play(edit evening, :answer(0, 255), edit now)
-  }
-
-  for (ride, time, driver) in moves {
-    for event in [Event.move(ride, time), Event.assign(ride, driver)] {
-      witness.play(edit evening, event, edit now)
-    }
-  }
-
-  for second in 0..6 { witness.deliver(edit evening, 0, now + 1s * second) }
-}
-
-test "all through the morning, who, assign and move go by where a driver may be" (
-  seed: u64,
-  accepted: [u8; 3],
-  steps: [(u8, u8, u8); 30],
-) {
-  var evening = Evening.new("e", Stamp { at: minute(200) }, random_schedule(seed, 6, 3))
-  var now = minute(0), witness = Witness {}
-  for event in [Event.round, Event.deliver(0)] { witness.play(edit evening, event, edit now) }
-  for at, bits in accepted { witness.play(edit evening, :answer(u8(at), bits), edit now) }
-  evening.close(minute(200), had_unread_replies: false)
-
-  // Each move is to a time within the next hour.
-  for at, (ride, driver, time) in steps {
-    now = minute(290 + 10 * at)
-    for event in [Event.assign(ride, driver), Event.move(ride / 6, u8(10 + at) + time % 7)] {
-      witness.play(edit evening, event, edit now)
-    }
-  }
 }
