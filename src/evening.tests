@@ -1,5 +1,5 @@
 import ./board { Action }
-import ./samples { minute, random_schedule, valley }
+import ./samples { minute, valley }
 
 const near = DriverId(0)
 const far = DriverId(1)
@@ -217,183 +217,6 @@ test "at the cutoff a ride that's only offered gets a warning, and can't be acce
     :receipt(Receipt { driver: far, offer: 2, rides: [], missed: [RideId(0)] }),
   ]
   expect evening.is_finished()
-}
-
-// `answer` picks one of the offers that were sent, however old, and accepts a ride for each bit.
-type Step = round | answer(offer: u8, bits: u8) | pass_time | deliver(Delivery) | restart
-
-// What the drivers have been sent, and which rides they've been told are theirs.
-type Phones { offers: List<Offer> = [], promised: Map<RideId, DriverId> = Map() }
-
-fn Phones.receive(edit self, message: Message) {
-  if message is :offer(offer) { @offers.push(offer) }
-  if message is :receipt(receipt) {
-    for ride in receipt.rides {
-      expect @promised.get_or_insert(ride, receipt.driver) == receipt.driver
-    }
-  }
-}
-
-fn picked(offer: Offer, bits: u8) -> List<RideId> {
-  offer.rides.filter(ride => (bits >> Int(ride)) & 1 == 1)
-}
-
-fn answer(edit evening: Evening, offer: Offer, bits: u8, now: Moment) {
-  wanted = picked(offer, bits)
-  is_in_time = evening.offers.is_open(offer)
-  expect evening.hear(
-    reply("D{Int(offer.driver)}", offer.number, wanted.map(ride => "R{Int(ride)}")),
-    now,
-  )
-  if is_in_time {
-    expect wanted.all(ride => evening.board.holder(ride) == :accepted(offer.driver))
-  }
-}
-
-test "whatever happens, passengers are told what their drivers were" (
-  seed: u64,
-  steps: List<Step>,
-) {
-  var evening = Evening.new("e", Stamp { at: minute(200) }, random_schedule(seed, 8, 3))
-  var now = minute(0), phones = Phones {}
-  for step in [Step.round, Step.deliver(:sent)] + steps {
-    match step {
-      :round => evening.offer_round(now)
-      :answer(pick, bits) => if not phones.offers.is_empty() {
-        answer(edit evening, phones.offers[Int(pick) % phones.offers.size], bits, now)
-      }
-      :pass_time => {
-        now = min(now + 6m, minute(200))
-        evening.pass_time_to(now)
-      }
-      :deliver(delivery) => for letter in evening.outbox.due(now, 9) {
-        phones.receive(letter.message)
-        evening.record_delivery(letter, delivery, now)
-      }
-      :restart => evening = saved_and_read_back(evening)
-    }
-
-    // No ride is stuck on an offer that has ended.
-    for ride in evening.board.schedule.ride_ids() {
-      if evening.board.holder(ride) is :offered(driver) {
-        expect evening.offers.open().any(offer => offer.driver == driver and offer.rides.has(ride))
-      }
-    }
-  }
-
-  evening.close(minute(200), had_unread_replies: false)
-  last = send_all(edit evening, minute(201))
-  for message in last { phones.receive(message) }
-  expect last.filter(message => message is not :receipt(_))
-    == evening.board.schedule.ride_ids().map(ride => {
-      if phones.promised.get(ride) is some(driver) {
-        Message.confirmation(ride, driver)
-      } else {
-        Message.warning(ride)
-      }
-    })
-}
-
-// A plain model of waiting. Each entry is a driver who said yes to a ride while an open offer was
-// in the way, with the earliest first.
-type Queue { entries: List<(DriverId, RideId)> = [] }
-
-// Checks who has each ride that was waited for, once a change has ended its offer.
-fn Queue.check(edit self, before: Board, after: Board) {
-  var expected = copy after.holders
-  for (_, ride) in @entries {
-    if after.holder(ride).driver() != before.holder(ride).driver() { expected[Int(ride)] = :nobody }
-  }
-
-  for (driver, ride) in @entries {
-    fits = after.schedule.ride_ids().all(other => {
-      expected[Int(other)].driver() != driver or after.schedule.can_share_driver(ride, other)
-    })
-
-    if expected[Int(ride)] is :nobody and fits { expected[Int(ride)] = :accepted(driver) }
-  }
-
-  expect after.holders == expected
-  @entries.retain(((driver, ride)) => may_yet_win(after, driver, ride))
-}
-
-fn may_yet_win(board: Board, driver: DriverId, ride: RideId) -> Bool {
-  theirs = board.rides_with(:accepted(driver))
-  board.holder(ride) is :offered(_)
-    or (board.holder(ride) is :nobody
-      and theirs.all(other => board.schedule.can_share_driver(ride, other)))
-}
-
-// A round lasts for 6 minutes, and its answers may be to any offer so far.
-test "a ride that its offer doesn't take goes to the earliest late driver whom it fits" (
-  seed: u64,
-  rounds: [List<(u8, u8)>; 8],
-) {
-  var evening = Evening.new("e", Stamp { at: minute(200) }, random_schedule(seed, 8, 4))
-  var queue = Queue {}, phones = Phones {}
-  for round, answers in rounds {
-    now = minute(6 * round)
-    before_expiry = evening.board
-    evening.pass_time_to(now)
-    queue.check(before_expiry, evening.board)
-
-    evening.offer_round(now)
-    for message in send_all(edit evening, now) { phones.receive(message) }
-    if phones.offers.is_empty() { continue }
-    for (pick, bits) in answers.first_items(3) {
-      offer = phones.offers[Int(pick) % phones.offers.size]
-
-      // The answer itself comes first, for each ride that's in the driver's offer or is open to
-      // them.
-      var before = copy evening.board
-      for ride in picked(offer, bits) { before.accept(offer.driver, ride) }
-      answer(edit evening, offer, bits, now)
-      queue.check(before, evening.board)
-      for ride in picked(offer, bits) {
-        if may_yet_win(evening.board, offer.driver, ride) {
-          queue.entries.push((offer.driver, ride))
-        }
-      }
-    }
-
-    evening = saved_and_read_back(evening)
-  }
-
-  before_closing = evening.board
-  evening.close(minute(200), had_unread_replies: false)
-  queue.check(before_closing, evening.board)
-}
-
-// The harm, whatever the rules of waiting are. An answer is to one of the latest offers, and the
-// evening may close in any round.
-test "no passenger is warned while a driver who asked for their ride could take it" (
-  seed: u64,
-  rounds: [[(u8, u8); 2]; 8],
-) {
-  day = random_schedule(seed, 8, each(1, 3))
-  var evening = Evening.new("e", Stamp { at: minute(200) }, day)
-  var phones = Phones {}, asked = Set<(DriverId, RideId)>()
-  for round, answers in rounds.first_items(each(3, 5, 8)) {
-    now = minute(6 * round)
-    evening.pass_time_to(now)
-    evening.offer_round(now)
-    for message in send_all(edit evening, now) { phones.receive(message) }
-    if round < 2 or phones.offers.is_empty() { continue }
-    for (pick, bits) in answers {
-      latest = phones.offers.last_items(6)
-      offer = latest[Int(pick) % latest.size]
-      answer(edit evening, offer, ~bits, now)
-      asked.extend(picked(offer, ~bits).map(ride => (offer.driver, ride)))
-    }
-  }
-
-  evening.close(minute(200), had_unread_replies: false)
-  notices = send_all(edit evening, minute(200))
-  for (driver, ride) in asked {
-    theirs = evening.board.rides_with(:accepted(driver))
-    expect not notices.has(:warning(ride))
-      or theirs.any(other => not day.can_share_driver(ride, other))
-  }
 }
 
 type Seconds = Int where 0 <= it <= 600

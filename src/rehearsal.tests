@@ -3,7 +3,7 @@
 import ./board { Board, Change, Holder }
 import ./evening { Evening, saved_and_read_back }
 import ./offers { Offer, Reply }
-import ./outbox { Delivery, Message }
+import ./outbox { Delivery, Message, Receipt }
 import ./samples { minute, random_schedule }
 import ./schedule { DriverId, PlaceId, Ride, RideId }
 import ./stamp { Stamp }
@@ -29,11 +29,12 @@ pub type RideBits = u8
 
 pub const every_ride: RideBits = u8.max_value()
 
-pub table Outcome    | arrives: Bool | delivery: Delivery {
-  taken              | true          | :sent
-  arrived_but_failed | true          | :unknown
-  lost               | false         | :unknown
-  rejected           | false         | :unreachable
+pub table Outcome      | arrives: Bool | delivery: Delivery {
+  taken                | true          | :sent
+  arrived_but_failed   | true          | :unknown
+  lost                 | false         | :unknown
+  rejected             | false         | :unreachable
+  arrived_but_rejected | true          | :unreachable
 }
 
 // A release is from whoever has the ride if `is_apt`. `restate` moves a ride to the instant that it
@@ -88,7 +89,7 @@ pub fn Rehearsal.step(edit self, step: Step) {
     :answer(pick, accepted) => if not @phones.offers.is_empty() {
       @answer(pick_from(@phones.offers, pick), accepted)
     }
-    :pass_time => @pass_time_to(min(@now + 6m, cutoff - 1m))
+    :pass_time => @pass_time_to(min(@now + 6m, cutoff))
     :deliver(outcomes) => @deliver(outcomes)
     :restart => @evening = saved_and_read_back(@evening)
   }
@@ -124,6 +125,7 @@ pub fn Rehearsal.answer(edit self, offer: Offer, accepted: RideBits) {
   if before.offers.open().first_where(other => other.number == offer.number) is some(open) {
     expect receipt.gone == receipt.missed
     expect wanted.all(ride => receipt.rides.has(ride) or not open.rides.has(ride))
+    expect wanted.all(ride => owner(@evening, ride) == offer.driver or @operator.changed.has(ride))
   }
 }
 
@@ -132,6 +134,7 @@ fn Rehearsal.deliver(edit self, outcomes: [Outcome]) {
     call = Call { message: letter.message, sent: words_of(@evening, letter.message), at: @now }
     @calls.check(@evening, letter.number, call)
     @calls.note(letter.number, call, outcomes[at])
+    if letter.message is :receipt(receipt) { @promise(receipt) }
     if outcomes[at].arrives and @calls.arrived.add(letter.number) {
       @operator.check_message(@evening, letter.message)
       @phones.receive(call)
@@ -141,9 +144,22 @@ fn Rehearsal.deliver(edit self, outcomes: [Outcome]) {
   }
 }
 
-// The gateway takes every letter that's due.
-pub fn Rehearsal.deliver_all(edit self) {
-  while not @evening.outbox.due(@now, 1).is_empty() { @deliver([Outcome.taken; 4]) }
+// Only the operator's change lets one ride be promised to two drivers.
+fn Rehearsal.promise(edit self, receipt: Receipt) {
+  for ride in receipt.rides.filter(ride => not @operator.changed.has(ride)) {
+    expect @calls.promised.get_or_insert(ride, receipt.driver) == receipt.driver
+  }
+}
+
+// The gateway takes every letter that's due. Returns their messages.
+pub fn Rehearsal.deliver_all(edit self) -> List<Message> {
+  var sent = List<Message>()
+  while @evening.outbox.due(@now, 1).first() is some(letter) {
+    sent.push(letter.message)
+    @deliver([Outcome.taken])
+  }
+
+  sent
 }
 
 pub fn Rehearsal.pick_ride(self, pick: u8) -> RideId {
@@ -203,6 +219,7 @@ pub fn Rehearsal.change(edit self, change: Change) {
 
 // What has to hold after every event.
 fn Rehearsal.check_evening(self, before: Evening, was_assignment: Bool) {
+  check_no_ride_is_stuck(@evening)
   check_lists_to_pass_on(@evening)
   expect not @evening.waits.any(wait => @operator.moved_since.has((wait.offer, wait.ride)))
   expect Set.of(@evening.board.rides_with(:cancelled)) == @operator.cancelled
@@ -210,6 +227,15 @@ fn Rehearsal.check_evening(self, before: Evening, was_assignment: Bool) {
     expect @evening.board.holder(ride) != :offered(driver)
     expect not @evening.waits.any(wait => wait.ride == ride and wait.driver == driver)
     expect owner(@evening, ride) != driver or owner(before, ride) == driver or was_assignment
+  }
+}
+
+// No ride is held for an offer that has ended.
+fn check_no_ride_is_stuck(evening: Evening) {
+  for ride in evening.board.schedule.ride_ids() {
+    if evening.board.holder(ride) is :offered(driver) {
+      expect evening.offers.open().any(offer => offer.driver == driver and offer.rides.has(ride))
+    }
   }
 }
 
@@ -240,6 +266,7 @@ fn check_lists_to_pass_on(evening: Evening) {
 
 // `moved_since` has the number of each offer that has arrived, with each ride that was moved later.
 pub type Operator {
+  changed: Set<RideId> = Set(),
   cancelled: Set<RideId> = Set(),
   released: Set<(RideId, DriverId)> = Set(),
   moved_since: Set<(Int, RideId)> = Set(),
@@ -247,6 +274,7 @@ pub type Operator {
 
 // `had` is the driver who had accepted the ride.
 fn Operator.note(edit self, change: Change, had: DriverId?, offers: [Offer]) {
+  @changed.add(change.ride)
   match change.action {
     :cancel => @cancelled.add(change.ride)
     :release(_) | :assign(_) => if had is some(driver) { @released.add((change.ride, driver)) }
@@ -374,11 +402,13 @@ fn words_of(evening: Evening, message: Message) -> Envelope {
   wording.envelope(evening.board.schedule, evening.cutoff, message)
 }
 
-// Letters are known by their numbers.
+// Letters are known by their numbers. `promised` has each ride that a receipt has called a
+// driver's, whether or not it arrived.
 pub type Calls {
   first_words: Map<Int, Text> = Map(),
   arrived: Set<Int> = Set(),
-  in_flight: Map<Int, Call> = Map(),                // The gateway may still act on these.
+  in_flight: Map<Int, Call> = Map(),  // The gateway may still act on these.
+  pub readonly promised: Map<RideId, DriverId> = Map(),
   pub readonly rejected_phones: Set<Text> = Set(),  // Their owners are left to the operator.
 }
 
