@@ -20,8 +20,9 @@ pub type Obstacle = starts_later | ends_earlier | too_far | clash(RideId)
 pub data Change { ride: RideId, action: Action }
 pub type Action = cancel | release(DriverId) | assign(DriverId) | move(Stamp)
 
-// `would_strand` means that the ride's driver couldn't make its new time.
-pub type Refusal =
+// Why a change isn't allowed. `would_strand` means that the ride's driver couldn't make its new
+// time.
+pub type Objection =
   | cancelled
   | not_theirs(DriverId)
   | ruled_out(DriverId, List<Obstacle>)
@@ -323,30 +324,30 @@ pub fn Board.apply(edit self, change: Change, now: Moment) {
 
   ride = change.ride
   was = @holder(ride)
-  if was is :cancelled and change.action is not :cancel { fail Refusal.cancelled }
+  if was is :cancelled and change.action is not :cancel { fail Objection.cancelled }
   match change.action {
     :cancel => @holders[Int(ride)] = :cancelled
     :release(driver) => {
-      if was != :accepted(driver) { fail Refusal.not_theirs(driver) }
+      if was != :accepted(driver) { fail Objection.not_theirs(driver) }
       @holders[Int(ride)] = :nobody
       @releases.add((ride, driver))
     }
     :assign(driver) => {
       if was == :accepted(driver) { return }
       obstacles = @obstacles(driver, ride, now)
-      if not obstacles.is_empty() { fail Refusal.ruled_out(driver, obstacles) }
+      if not obstacles.is_empty() { fail Objection.ruled_out(driver, obstacles) }
       @holders[Int(ride)] = :accepted(driver)
       if was is :accepted(other) { @releases.add((ride, other)) }
     }
     :move(pickup) => {
       if pickup == @pickup(ride) { return }
-      if pickup.at <= now { fail Refusal.not_after_now }
+      if pickup.at <= now { fail Objection.not_after_now }
       moved = @schedule.with_pickup(ride, pickup)
       if was is :accepted(driver) {
         // The clock doesn't rule out a delay, since the driver may have left their base already.
         leaving = if pickup.at < @pickup(ride).at { now } else { moved.drivers[driver].start }
         obstacles = @obstacles_in(moved, driver, ride, leaving)
-        if not obstacles.is_empty() { fail Refusal.would_strand(driver, obstacles) }
+        if not obstacles.is_empty() { fail Objection.would_strand(driver, obstacles) }
       } else {
         @holders[Int(ride)] = :nobody
       }

@@ -61,7 +61,7 @@ test "a ride that has a driver is only moved to a time that they can make, to th
   )
 
   before = board
-  expect board.move_to(0, refused) fails Refusal.would_strand(xan, [obstacle])
+  expect board.move_to(0, refused) fails Objection.would_strand(xan, [obstacle])
   expect board == before
 
   board.move_to(0, allowed)
@@ -71,10 +71,10 @@ test "a ride that has a driver is only moved to a time that they can make, to th
 test "the clock can rule out an earlier pickup for its driver, but not a later one" {
   var board = Board.new(valley([(300, 1, 0)], [(2, 200, 600)]))
   board.accept(xan, RideId(0))
-  expect board.move_to(0, 289, now: 270) fails Refusal.would_strand(xan, [:too_far])
+  expect board.move_to(0, 289, now: 270) fails Objection.would_strand(xan, [:too_far])
   board.move_to(0, 290, now: 270)
   board.move_to(0, 295, now: 289)
-  expect board.move_to(0, 296, now: 296) fails Refusal.not_after_now
+  expect board.move_to(0, 296, now: 296) fails Objection.not_after_now
 }
 
 test "a new offset alone is judged like a later time" {
@@ -82,7 +82,7 @@ test "a new offset alone is judged like a later time" {
   board.accept(xan, RideId(0))
   pickup = Stamp { at: minute(300), utc_offset: each(-3600, 3600) }
   change = Change { ride: RideId(0), action: :move(pickup) }
-  expect board.apply(change, minute(300)) fails Refusal.not_after_now
+  expect board.apply(change, minute(300)) fails Objection.not_after_now
 
   board.apply(change, minute(299))
   expect board.pickup(RideId(0)) == pickup

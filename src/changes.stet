@@ -1,7 +1,7 @@
 // The operator's changes to an evening, and the messages that they call for.
 part of evening
 
-// Fails with a Refusal if it isn't allowed.
+// Fails with an Objection if it isn't allowed.
 pub fn Evening.apply(edit self, change: Change, now: Moment) {
   claim succeeds
     == (old @board.allows(change, now)
@@ -70,7 +70,7 @@ pub fn Evening.apply(edit self, change: Change, now: Moment) {
 
   ride = change.ride
   if change.action is :move(pickup) and pickup.at <= @cutoff.at {
-    fail Refusal.not_after_cutoff(@cutoff)
+    fail Objection.not_after_cutoff(@cutoff)
   }
 
   (was, was_at) = (@board.holder(ride), @board.pickup(ride))

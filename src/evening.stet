@@ -4,7 +4,7 @@ part changes
 
 import bytes { Bytes }
 import ./board {
-  Board, Change, Holder, Refusal, has_made, is_retimed, keeps_acceptances, keeps_changes,
+  Board, Change, Holder, Objection, has_made, is_retimed, keeps_acceptances, keeps_changes,
   respects_releases,
 }
 import ./linking { Run }

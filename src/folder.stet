@@ -2,7 +2,8 @@
 import io
 import uuid
 import ./evening { Evening }
-import ./input { BadInput }
+import ./input
+import ./refusal { Refusal }
 import ./schedule { Schedule }
 import ./stamp { Stamp }
 import ./store { Store }
@@ -11,7 +12,7 @@ const not_begun = "no evening has begun in this folder"
 
 pub fn read_schedule(folder: Path) -> Schedule { read_lists(folder, input.parse) }
 
-fn read_lists(folder: Path, parse: fn(Str, Str, Str) -> Schedule fails BadInput) -> Schedule {
+fn read_lists(folder: Path, parse: fn(Str, Str, Str) -> Schedule fails Refusal) -> Schedule {
   parse(
     read_csv("{folder}/rides.csv"),
     read_csv("{folder}/drivers.csv"),
@@ -20,25 +21,25 @@ fn read_lists(folder: Path, parse: fn(Str, Str, Str) -> Schedule fails BadInput)
 }
 
 fn read_csv(path: Path) -> Text {
-  io.read_text(path) catch e { fail refusal("{e}") }
+  io.read_text(path) catch e { fail Refusal("{e}") }
 }
 
 // Returns none if no evening has begun in this folder.
 pub fn read_evening(folder: Path) -> Evening? {
-  store.load(folder) catch io.Error(e) { fail refusal("{e}") }
+  store.load(folder) catch io.Error(e) { fail Refusal("{e}") }
 }
 
 pub fn read_begun_evening(folder: Path) -> Evening {
-  read_evening(folder) else fail refusal(not_begun)
+  read_evening(folder) else fail Refusal(not_begun)
 }
 
 // Waits for a turn at the evening. A folder that has none is left as it is.
 pub fn open_to_change(folder: Path) -> Store {
   {
-    if not store.has_evening(folder) { fail refusal(not_begun) }
+    if not store.has_evening(folder) { fail Refusal(not_begun) }
     Store.open(folder)
   } catch io.Error(e) {
-    fail refusal(
+    fail Refusal(
       if e.reason is :busy {
         "another command is holding this folder, so nothing was changed"
       } else {
@@ -52,7 +53,7 @@ pub fn open_to_change(folder: Path) -> Store {
 pub fn begin_or_resume(folder: Path, cutoff: Stamp) -> Evening {
   saved = read_evening(folder) else return begin(read_schedule(folder), cutoff)
   if saved.cutoff.at != cutoff.at {
-    fail refusal(
+    fail Refusal(
       "this folder's evening has its cutoff at {saved.cutoff.local()}. Use a new folder for a new evening"
     )
   }
@@ -73,12 +74,10 @@ pub fn begin_or_resume(folder: Path, cutoff: Stamp) -> Evening {
 }
 
 fn begin(take schedule: Schedule, cutoff: Stamp) -> Evening {
-  if cutoff.at <= Clock.now() { fail refusal("the cutoff has already passed") }
+  if cutoff.at <= Clock.now() { fail Refusal("the cutoff has already passed") }
   if schedule.rides.first_where(ride => ride.pickup.at <= cutoff.at) is some(ride) {
-    fail refusal("the cutoff has to be before the pickup of {ride.name}")
+    fail Refusal("the cutoff has to be before the pickup of {ride.name}")
   }
 
   Evening.new("{uuid.v4(Random.bytes(16))}", cutoff, schedule)
 }
-
-pub fn refusal(take message: Text) -> BadInput { BadInput { message } }

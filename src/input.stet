@@ -1,10 +1,9 @@
 // Turns the operator's three CSV files into a schedule, or says what's wrong with them.
 import csv
 import unicode
+import ./refusal { Refusal }
 import ./schedule { Driver, Minutes, Place, PlaceId, Ride, Schedule }
 import ./stamp { Stamp }
-
-pub data BadInput { message: Text }
 
 type Name = Text
   where not it.is_blank(), "can't be blank",
@@ -148,4 +147,4 @@ fn check_unique(file: Str, names: [Text], key: fn(Str) -> Text) {
   }
 }
 
-fn bad(file: Str, problem: Str) -> BadInput { BadInput { message: "{file}: {problem}" } }
+fn bad(file: Str, problem: Str) -> Refusal { Refusal("{file}: {problem}") }

@@ -6,9 +6,9 @@ import ./board { Board }
 import ./dispatcher
 import ./gateway
 import ./evening { Evening, carries_out, continues, follows }
-import ./folder { refusal }
-import ./input { BadInput }
+import ./folder
 import ./linking
+import ./refusal { Refusal }
 import ./report
 import ./requests { Request }
 import ./stamp { Stamp }
@@ -99,7 +99,7 @@ table Outcome    | exit_code: u8 {
   done           | 0
   some_uncovered | 1
   nobody_fits    | 1
-  bad_input      | 2
+  refused        | 2
   unfinished     | 3
 }
 
@@ -117,10 +117,10 @@ fn plan(path: Path) -> Outcome {
 
 fn dispatch(path: Path, options: Dispatch) -> Outcome {
   cutoff = Stamp.parse(options.cutoff)
-    else fail refusal("--cutoff has to be a time like 2027-01-08T21:00+01:00")
-  service = gateway.from_settings() catch e { fail refusal("{e}") }
+    else fail Refusal("--cutoff has to be a time like 2027-01-08T21:00+01:00")
+  service = gateway.from_settings() catch e { fail Refusal("{e}") }
   var saved = Store.open_to_dispatch(path) catch e {
-    fail refusal(
+    fail Refusal(
       if e.reason is :busy { "another dispatch is running in this folder" } else { "{e}" }
     )
   }
@@ -151,13 +151,13 @@ fn make_change(path: Path, request: Request) -> Outcome {
       and any Evening.apply(was, change, _) returned _ { carries_out(change, was, now) }
   }
 
-  claim if fails BadInput { Store.save never called }
+  claim if fails Refusal { Store.save never called }
 
   var saved = folder.open_to_change(path)
   var tonight = folder.read_begun_evening(path)
   change = request.change_in(tonight.board.schedule)
-  tonight.apply(change, Clock.now()) catch reason {
-    fail refusal(requests.refusal_text(tonight.board, change.ride, reason))
+  tonight.apply(change, Clock.now()) catch objection {
+    fail Refusal(requests.objection_text(tonight.board, change.ride, objection))
   }
 
   needs_dispatch = not tonight.outbox.letters.is_empty() and not saved.has_running_dispatch()
@@ -174,7 +174,7 @@ fn who(path: Path, name: Str) -> Outcome {
   rides = folder.read_evening(path)?.board else Board.new(folder.read_schedule(path))
   ride = requests.ride_named(rides.schedule, name)
   if rides.holder(ride) is :cancelled {
-    fail refusal(requests.refusal_text(rides, ride, :cancelled))
+    fail Refusal(requests.objection_text(rides, ride, :cancelled))
   }
 
   drivers = rides.stand_ins(ride, Clock.now())
@@ -215,8 +215,8 @@ fn main() -> u8 {
   options = cli.read<Options>("rides") catch e { return cli.report(e) }
   outcome = run(options.command) catch failure {
     return match failure {
-      BadInput(bad) => stop(:bad_input, bad.message)
-      store.Damaged(_) => stop(:bad_input, "evening.state is damaged")
+      Refusal(refusal) => stop(:refused, refusal.message)
+      store.Damaged(_) => stop(:refused, "evening.state is damaged")
       io.Error(e) => stop(:unfinished, "{e}")
     }
   }

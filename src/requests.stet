@@ -1,6 +1,6 @@
 // Reads what the operator typed about a ride, and words the answers.
-import ./board { Board, Change, Obstacle, Refusal }
-import ./folder { refusal }
+import ./board { Board, Change, Obstacle, Objection }
+import ./refusal { Refusal }
 import ./schedule { DriverId, RideId, Schedule }
 import ./stamp { Stamp }
 
@@ -35,9 +35,9 @@ pub fn Request.done_line(self) -> Text {
   }
 }
 
-pub fn refusal_text(board: Board, ride: RideId, reason: Refusal) -> Text {
+pub fn objection_text(board: Board, ride: RideId, objection: Objection) -> Text {
   name = board.schedule.rides[ride].name
-  match reason {
+  match objection {
     :cancelled => "{name} has been cancelled"
     :not_theirs(driver) => "{board.schedule.drivers[driver].name} doesn't have {name}"
     :ruled_out(driver, obstacles) =>
@@ -68,17 +68,17 @@ fn obstacle_text(board: Board, obstacle: Obstacle) -> Text {
 }
 
 pub fn parse_pickup(text: Str) -> Stamp {
-  Stamp.parse(text) else fail refusal("\"{text}\" isn't a time like 2027-01-09T05:30+01:00")
+  Stamp.parse(text) else fail Refusal("\"{text}\" isn't a time like 2027-01-09T05:30+01:00")
 }
 
 pub fn ride_named(schedule: Schedule, name: Str) -> RideId {
   at = schedule.rides.find_where(ride => ride.name == name)
-    else fail refusal("there's no ride {name}")
+    else fail Refusal("there's no ride {name}")
   RideId(at)
 }
 
 fn driver_named(schedule: Schedule, name: Str) -> DriverId {
   at = schedule.drivers.find_where(driver => driver.name == name)
-    else fail refusal("there's no driver {name}")
+    else fail Refusal("there's no driver {name}")
   DriverId(at)
 }
