@@ -648,33 +648,7 @@ pub fn Evening.idempotency_key(self, letter: Letter) -> Text { "{@id}-{letter.nu
 
 pub fn Evening.is_finished(self) -> Bool { @is_closed and @outbox.letters.is_empty() }
 
-// The messages that haven't reached anyone, but for offers, whose loss leaves nobody misinformed.
-pub fn Evening.untold(self) -> List<Message> {
-  claim every letter in @outbox.letters {
-    letter.message is :offer(_) or result.has(letter.message)
-  }
-
-  claim every at, message in @outbox.undeliverable { result.has(message) or @is_needless(at) }
-
-  // An earlier version kept a list that got 422 even once a later one had been delivered.
-  listed = @outbox.to_pass_on().filter(message => not lists_wrong_rides(message, @board))
-  messages = listed + @outbox.letters.map(letter => letter.message)
-  messages.filter(message => message is not :offer(_))
-}
-
-// Nobody has to be given this one of the undeliverable messages.
-pub spec fn Evening.is_needless(self, at: Size) -> Bool {
-  @outbox.undeliverable.get(at) is some(message)
-    and (message is :offer(_) or @outbox.is_superseded(at) or lists_wrong_rides(message, @board))
-}
-
-fn lists_wrong_rides(message: Message, board: Board) -> Bool {
-  match message {
-    :receipt(receipt) => receipt.rides != board.rides_with(:accepted(receipt.driver))
-    :update(update) => update.rides != board.rides_with(:accepted(update.driver))
-    else => false
-  }
-}
+pub fn Evening.untold(self) -> List<Message> { @outbox.untold(@board) }
 
 pub fn Evening.record_delivery(edit self, letter: Letter, delivery: Delivery, now: Moment) {
   // Only this letter can leave, and only if it was sent or is now listed as undeliverable.
@@ -683,7 +657,7 @@ pub fn Evening.record_delivery(edit self, letter: Letter, delivery: Delivery, no
   claim if is_waiting(old @outbox, letter) {
     @outbox.undeliverable
       == if delivery is :sent {
-        (old @outbox.undeliverable).filter(earlier => not letter.message.supersedes(earlier))
+        (old @outbox.undeliverable).filter(earlier => not letter.message.replaces_list(earlier))
       } else {
         old @outbox.undeliverable + if delivery is :unreachable { [letter.message] } else { [] }
       }

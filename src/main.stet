@@ -187,7 +187,9 @@ fn outcome_of(tonight: Evening) -> Outcome {
   claim if result is not :unfinished {
     tonight.is_closed
       and tonight.outbox.letters.all(letter => letter.message is :offer(_))
-      and every at in 0..tonight.outbox.undeliverable.size { tonight.is_needless(at) }
+      and every at in 0..tonight.outbox.undeliverable.size {
+        tonight.outbox.is_needless(at, tonight.board)
+      }
   }
 
   if not tonight.is_closed or not tonight.untold().is_empty() { return :unfinished }

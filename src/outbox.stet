@@ -1,6 +1,8 @@
 // The messages that the gateway hasn't yet taken, and the order in which to try them.
+part undeliverable
+
 import bytes { Bytes }
-import ./board { Change }
+import ./board { Board, Change }
 import ./offers { Offer }
 import ./schedule { DriverId, RideId }
 
@@ -142,47 +144,9 @@ pub fn Outbox.due(self, now: Moment, limit: Size) -> List<Letter> {
 pub fn Outbox.record(edit self, number: Int, delivery: Delivery, now: Moment) {
   at = @letters.find_where(letter => letter.number == number) else panic("it was due")
   match delivery {
-    :sent => {
-      sent = @letters.remove(at).message
-      @undeliverable.retain(earlier => not sent.supersedes(earlier))
-    }
+    :sent => forget_replaced_lists(edit @undeliverable, @letters.remove(at).message)
     :unreachable => @undeliverable.push(@letters.remove(at).message)
     :unknown => @letters[at].failed_at = now
-  }
-}
-
-// The undeliverable messages, less those that a later one supersedes, whether that's undeliverable
-// too or still waiting. `record` has dropped those whose successor was sent.
-pub fn Outbox.to_pass_on(self) -> List<Message> {
-  claim every at, message in @undeliverable { result.has(message) or @is_superseded(at) }
-
-  var kept = List<Message>()
-  for at, message in @undeliverable {
-    invariant every done in 0..at { kept.has(@undeliverable[done]) or @is_superseded(done) }
-
-    if not @is_superseded(at) { kept.push(message) }
-  }
-
-  kept
-}
-
-pub fn Outbox.is_superseded(self, at: Size) -> Bool {
-  earlier = @undeliverable[at]
-  earlier.listed_driver() is not none
-    and (@undeliverable[at + 1..].any(later => later.supersedes(earlier))
-      or @letters.any(later => later.message.supersedes(earlier)))
-}
-
-// A receipt or an update lists all of a driver's rides, so they only need the latest.
-pub fn Message.supersedes(self, earlier: Message) -> Bool {
-  @listed_driver() is some(driver) and earlier.listed_driver() == driver
-}
-
-fn Message.listed_driver(self) -> DriverId? {
-  match self {
-    :receipt(receipt) => receipt.driver
-    :update(update) => update.driver
-    else => none
   }
 }
 
@@ -202,7 +166,7 @@ pub fn Outbox.recall(edit self, change: Change, now: Moment) -> List<Message> {
     @undeliverable.has(message) != message.is_outdated_by(change)
   }
 
-  listed = @to_pass_on().filter(message => message.is_outdated_by(change))
+  listed = @still_listed().filter(message => message.is_outdated_by(change))
   waiting = @letters.map(letter => letter.message).filter(message => message.is_outdated_by(change))
   @undeliverable.retain(message => not message.is_outdated_by(change))
   @letters.retain(letter => not letter.message.is_outdated_by(change))
