@@ -1,5 +1,5 @@
 // The messages that the gateway hasn't yet taken, and the order in which to try them.
-part undeliverable
+part holds, undeliverable
 
 import bytes { Bytes }
 import ./board { Board, Change }
@@ -7,9 +7,6 @@ import ./offers { Offer }
 import ./schedule { DriverId, RideId }
 
 const retry_delay = 10s
-
-// A call has 5 seconds, in which the gateway may act on it even if it failed or we were killed.
-const recall_delay = 5s
 
 // The answer to a driver's reply. `rides` are all of theirs so far, and `missed` are those that the
 // reply asked for and didn't get. A later receipt gives the outcome for each ride in `waiting`.
@@ -59,15 +56,12 @@ pub data Letter { number: Int, message: Message, failed_at: Moment? = none }
 // `unreachable` means that the gateway will never deliver it. After `unknown` it may have.
 pub type Delivery = sent | unreachable | unknown
 
-// An offer whose letter was dropped before the gateway had answered, so that it may yet arrive.
-data DroppedOffer { offer: Offer, at: Moment }
-
-// `recalled_at` has the last time that a letter to each person was recalled.
+// `held_since` has when each person's latest hold began.
 pub type Outbox {
   pub readonly letters: List<Letter> = [],
   pub readonly undeliverable: List<Message> = [],
   last_number: Int = 0,
-  recalled_at: Map<Recipient, Moment> = Map(),
+  held_since: Map<Recipient, Moment> = Map(),
   dropped_offers: List<DroppedOffer> = [],
 }
   // No two letters share a number, and the next number is free.
@@ -78,7 +72,7 @@ pub type Outbox {
     every earlier in 0..at { @letters[earlier].number < letter.number }
   }
 
-pub Outbox is Bytes
+pub Outbox is Bytes { held_since as "recalled_at" }
 
 // Each letter in `now` was in `was` with the same number and message, or has a number that `was`
 // had never used.
@@ -132,7 +126,7 @@ pub fn Outbox.due(self, now: Moment, limit: Size) -> List<Letter> {
 
     // A time that seems to be in the future means that the clock was set back.
     if letter.failed_at is some(at) and at <= now < at + retry_delay { continue }
-    if @recalled_at.get(recipient) is some(at) and at <= now < at + recall_delay { continue }
+    if @is_held(recipient, now) { continue }
     ready.push(letter)
   }
 
@@ -150,8 +144,8 @@ pub fn Outbox.record(edit self, number: Int, delivery: Delivery, now: Moment) {
   }
 }
 
-// Removes and returns the undelivered messages that the change has made untrue. Their recipients'
-// other letters are held, as are those of a driver whose dropped offer of the ride may yet arrive.
+// Removes and returns the undelivered messages that the change has made untrue, and holds the
+// letters of everyone to whom an untrue one may be on its way.
 pub fn Outbox.recall(edit self, change: Change, now: Moment) -> List<Message> {
   claim @last_number == old @last_number
   claim every letter in @letters {
@@ -170,13 +164,7 @@ pub fn Outbox.recall(edit self, change: Change, now: Moment) -> List<Message> {
   waiting = @letters.map(letter => letter.message).filter(message => message.is_outdated_by(change))
   @undeliverable.retain(message => not message.is_outdated_by(change))
   @letters.retain(letter => not letter.message.is_outdated_by(change))
-  for message in waiting { @recalled_at[message.recipient()] = now }
-  for dropped in @dropped_offers {
-    if dropped.offer.rides.has(change.ride) and now < dropped.at + recall_delay {
-      @recalled_at[:driver(dropped.offer.driver)] = now
-    }
-  }
-
+  @hold_recipients(waiting + @dropped_offers_of(change.ride, now), now)
   listed + waiting
 }
 
@@ -211,13 +199,6 @@ pub fn Outbox.drop_offer_to(edit self, driver: DriverId, now: Moment) {
 pub fn Outbox.drop_offers(edit self, now: Moment) {
   note_dropped(edit @dropped_offers, @letters, now)
   @letters.retain(letter => letter.message is not :offer(_))
-}
-
-fn note_dropped(edit dropped: List<DroppedOffer>, letters: [Letter], now: Moment) {
-  dropped.retain(earlier => now < earlier.at + recall_delay)
-  for letter in letters {
-    if letter.message is :offer(offer) { dropped.push(DroppedOffer { offer, at: now }) }
-  }
 }
 
 fn Message.is_offer_to(self, driver: DriverId) -> Bool {
