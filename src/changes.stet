@@ -192,17 +192,6 @@ spec fn adds_letters_to_drivers(was: Outbox, now: Outbox) -> Bool {
     }
 }
 
-fn Evening.end_waits_for(edit self, ride: RideId) {
-  proved require @board.holders.get(Int(ride)) is not some(:offered(_))
-  claim identical(self, Evening { ..old self, waits: @waits, outbox: @outbox })
-  claim adds_letters_to_drivers(old @outbox, @outbox)
-  claim every wait in @waits { wait.ride != ride }
-
-  ended = @waits.filter(wait => wait.ride == ride)
-  @waits.retain(wait => wait.ride != ride)
-  @outbox.post_receipts(@outcomes_of(ended))
-}
-
 fn Evening.replace_receipts(edit self, untrue: [Message]) {
   claim identical(self, Evening { ..old self, outbox: @outbox })
   claim adds_letters_to_drivers(old @outbox, @outbox)
