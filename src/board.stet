@@ -191,18 +191,9 @@ pub fn Board.is_open_to(self, driver: DriverId, ride: RideId) -> Bool {
     }
 }
 
-// Whether the driver could take the ride if it were free, and they had no open offer.
-pub fn Board.suits(self, driver: DriverId, ride: RideId, now: Moment) -> Bool {
-  not @was_released(driver, ride)
-    and @schedule.is_in_hours(driver, ride)
-    and @schedule.can_reach(driver, ride, now)
-    and not @has_clash(:accepted(driver), ride)
-}
-
-// Whether the ride clashes with any that has this holder.
-pub fn Board.has_clash(self, holder: Holder, ride: RideId) -> Bool {
-  any other, held in @holders {
-    held == holder and not @schedule.can_share_driver(ride, RideId(other))
+pub fn Board.clashes_with_accepted(self, driver: DriverId, ride: RideId) -> Bool {
+  any other, holder in @holders {
+    holder == :accepted(driver) and not @schedule.can_share_driver(ride, RideId(other))
   }
 }
 

@@ -94,7 +94,7 @@ pub fn Evening.apply(edit self, change: Change, now: Moment) {
 
   prove every letter in recalled.letters { not (is_moved and shows_time_of(letter.message, ride)) }
 
-  @end_waits_for(ride)
+  @end_waits(@waits.filter(wait => wait.ride == ride))
 
   // The ride may have left an offer in which it kept that driver waiting for another.
   @settle_waits(now)

@@ -91,7 +91,7 @@ pub type Evening {
   }
 
   // Nor does it end while the driver's own offer is in its way, except by a change.
-  claim every method except [apply, end_waits_for] {
+  claim every method except [apply, end_waits] {
     every wait in old @waits { @waits.has(wait) or not is_held_up(wait, @board) }
   }
 

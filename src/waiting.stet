@@ -8,8 +8,32 @@ pub data Wait { driver: DriverId, offer: Int, ride: RideId }
 
 // ## Beginning to wait
 
-// The waits, with one for each wanted ride that an open offer keeps from this offer's driver, and
-// that they could win.
+// Whether a driver who has just asked for the ride, and hasn't got it, waits for it.
+fn Evening.must_wait(self, driver: DriverId, ride: RideId, now: Moment) -> Bool {
+  if @board.was_released(driver, ride) { return false }
+  match @board.holder(ride) {
+    // Whether the ride fits them is only judged once the other driver's offer ends.
+    :offered(other) => other != driver
+
+    // Their own open offer has to be all that's in the way.
+    :nobody => @clashes_with_open_offer(driver, ride)
+      and @board.schedule.is_in_hours(driver, ride)
+      and @board.schedule.can_reach(driver, ride, now)
+      and not @board.clashes_with_accepted(driver, ride)
+    :accepted(_) | :cancelled => false
+  }
+}
+
+// It's asked of every wait after every reply, so it goes by the open offer and not the whole board.
+fn Evening.clashes_with_open_offer(self, driver: DriverId, ride: RideId) -> Bool {
+  claim result == clashes_with_any(@board, :offered(driver), ride)
+
+  @offers.open_rides(driver).any(other => {
+    @board.holder(other) is :offered(_) and not @board.schedule.can_share_driver(ride, other)
+  })
+}
+
+// The waits, with one for each wanted ride that this offer's driver must wait for.
 fn Evening.waits_with(self, offer: Offer, wanted: [RideId], now: Moment) -> List<Wait> {
   claim not @is_closed or result.is_empty()
   claim adds_waits(@waits, result, @board, offer, wanted)
@@ -27,35 +51,27 @@ fn Evening.waits_with(self, offer: Offer, wanted: [RideId], now: Moment) -> List
     }
 
     wait = Wait { driver: offer.driver, offer: offer.number, ride }
-    if @has_offer_in_way(wait) and could_win(@board, wait, now) { waits.push_unique(wait) }
+    if @must_wait(offer.driver, ride, now) { waits.push_unique(wait) }
   }
 
   waits
 }
 
-// A ride that's on offer to another driver is only judged once that offer ends.
-fn could_win(board: Board, wait: Wait, now: Moment) -> Bool {
-  if board.holder(wait.ride) is :offered(other) {
-    other != wait.driver and not board.was_released(wait.driver, wait.ride)
-  } else {
-    board.suits(wait.driver, wait.ride, now)
-  }
-}
+// ## Ending a wait
 
-// It's asked of every wait after every reply, so it goes by the open offer and not the whole board.
 fn Evening.has_offer_in_way(self, wait: Wait) -> Bool {
   claim result == is_held_up(wait, @board)
 
   match @board.holder(wait.ride) {
     :offered(_) => true
-    :nobody => @offers.open_rides(wait.driver).any(other => {
-      @board.holder(other) is :offered(_) and not @board.schedule.can_share_driver(wait.ride, other)
-    })
+    :nobody => @clashes_with_open_offer(wait.driver, wait.ride)
     :accepted(_) | :cancelled => false
   }
 }
 
-// ## Ending a wait
+fn Evening.unblocked_waits(self) -> List<Wait> {
+  @waits.filter(wait => not @has_offer_in_way(wait))
+}
 
 // Ends the waits that no longer have an offer in their way. Each is tried as a late acceptance,
 // earliest first, and its driver is told the outcome.
@@ -76,13 +92,11 @@ fn Evening.settle_waits(edit self, now: Moment) {
         and @board.schedule.can_reach(driver, RideId(ride), now))
   }
 
-  ready = @waits.filter(wait => not @has_offer_in_way(wait))
-  accept_in_order(edit @board, ready, now)
+  accept_in_order(edit @board, @unblocked_waits(), now)
 
-  // A driver whose own offer is in the way may just have lost the ride to a later reply.
-  ended = @waits.filter(wait => not @has_offer_in_way(wait))
-  @waits = @waits.filter(wait => @has_offer_in_way(wait))
-  @outbox.post_receipts(@outcomes_of(ended))
+  // There may be more by now: a wait for a driver's own offer is over once a later reply has its
+  // ride.
+  @end_waits(@unblocked_waits())
 }
 
 fn accept_in_order(edit board: Board, ended: [Wait], now: Moment) {
@@ -104,14 +118,18 @@ fn accept_in_order(edit board: Board, ended: [Wait], now: Moment) {
   }
 }
 
-fn Evening.end_waits_for(edit self, ride: RideId) {
-  proved require @board.holders.get(Int(ride)) is not some(:offered(_))
+// Ends these waits as things stand, and tells their drivers the outcome.
+fn Evening.end_waits(edit self, ended: [Wait]) {
+  proved require every wait in ended {
+    @waits.has(wait) and @board.holders.get(Int(wait.ride)) is not some(:offered(_))
+  }
+
   claim identical(self, Evening { ..old self, waits: @waits, outbox: @outbox })
   claim adds_letters_to_drivers(old @outbox, @outbox)
-  claim every wait in @waits { wait.ride != ride }
+  claim every wait in @waits { not ended.has(wait) }
+  claim every wait in old @waits { @waits.has(wait) or ended.has(wait) }
 
-  ended = @waits.filter(wait => wait.ride == ride)
-  @waits.retain(wait => wait.ride != ride)
+  @waits.retain(wait => not ended.has(wait))
   @outbox.post_receipts(@outcomes_of(ended))
 }
 
@@ -157,13 +175,24 @@ spec fn are_held_up(waits: [Wait], board: Board) -> Bool {
 spec fn is_held_up(wait: Wait, board: Board) -> Bool {
   board.holders.get(Int(wait.ride)) is some(:offered(_))
     or (board.holders.get(Int(wait.ride)) is some(:nobody)
-      and board.has_clash(:offered(wait.driver), wait.ride))
+      and clashes_with_any(board, :offered(wait.driver), wait.ride))
+}
+
+// The ride clashes with one that has this holder.
+spec fn clashes_with_any(board: Board, holder: Holder, ride: RideId) -> Bool {
+  any other, held in board.holders {
+    held == holder and not board.schedule.can_share_driver(ride, RideId(other))
+  }
 }
 
 spec fn has_to_wait(board: Board, driver: DriverId, ride: RideId, now: Moment) -> Bool {
   match board.holders.get(Int(ride)) {
     some(:offered(other)) => other != driver and not board.was_released(driver, ride)
-    some(:nobody) => board.has_clash(:offered(driver), ride) and board.suits(driver, ride, now)
+    some(:nobody) => clashes_with_any(board, :offered(driver), ride)
+      and not clashes_with_any(board, :accepted(driver), ride)
+      and not board.was_released(driver, ride)
+      and board.schedule.is_in_hours(driver, ride)
+      and board.schedule.can_reach(driver, ride, now)
     else => false
   }
 }
