@@ -180,9 +180,14 @@ pub fn Board.was_released(self, driver: DriverId, ride: RideId) -> Bool {
   @releases.has((ride, driver))
 }
 
+// ## Whether a driver can have a ride
+//
+// An offer or a reply needs `is_free_for`. The operator outranks whoever holds the ride and any
+// release, and has to be told why a change is refused, so their commands ask for obstacles.
+
 // Whether nobody holds the ride, it was never taken from the driver, and it fits their hours and
-// all their other rides.
-pub fn Board.is_open_to(self, driver: DriverId, ride: RideId) -> Bool {
+// all their other rides, accepted or offered. It doesn't go by the clock.
+pub fn Board.is_free_for(self, driver: DriverId, ride: RideId) -> Bool {
   @holder(ride) is :nobody
     and not @was_released(driver, ride)
     and @schedule.is_in_hours(driver, ride)
@@ -191,22 +196,29 @@ pub fn Board.is_open_to(self, driver: DriverId, ride: RideId) -> Bool {
     }
 }
 
+// This leaves out the rides on offer to the driver, for one who can wait for that offer to end.
 pub fn Board.clashes_with_accepted(self, driver: DriverId, ride: RideId) -> Bool {
   any other, holder in @holders {
     holder == :accepted(driver) and not @schedule.can_share_driver(ride, RideId(other))
   }
 }
 
-// All that keeps the driver from taking the ride, whoever holds it now.
-pub fn Board.obstacles(self, driver: DriverId, ride: RideId, now: Moment) -> List<Obstacle> {
+// All that keeps the driver from taking the ride, whoever holds it: their hours, their other rides,
+// accepted or offered, and whether they can still get there.
+pub fn Board.obstacles_to_assigning(
+  self,
+  driver: DriverId,
+  ride: RideId,
+  now: Moment,
+) -> List<Obstacle> {
   claim result.is_empty()
     == (@fits(@schedule, driver, ride) and @can_get_to(@schedule, driver, ride, now))
 
-  @obstacles_in(@schedule, driver, ride, now)
+  @obstacles_by_schedule(@schedule, driver, ride, now)
 }
 
-// The same, by a schedule that may have the ride at another time.
-fn Board.obstacles_in(
+// The same, by a schedule that may have the ride at another time, as for a move.
+fn Board.obstacles_by_schedule(
   self,
   schedule: Schedule,
   driver: DriverId,
@@ -253,9 +265,11 @@ pub fn Board.stand_ins(self, ride: RideId, now: Moment) -> List<DriverId> {
   @schedule.driver_ids().filter(driver => {
     @holder(ride) != :accepted(driver)
       and not @was_released(driver, ride)
-      and @obstacles(driver, ride, now).is_empty()
+      and @obstacles_to_assigning(driver, ride, now).is_empty()
   })
 }
+
+// ## Changing who holds a ride
 
 // The linker isn't proved, so each ride of its run is checked here.
 pub fn Board.offer(edit self, driver: DriverId, rides: [RideId]) {
@@ -265,15 +279,15 @@ pub fn Board.offer(edit self, driver: DriverId, rides: [RideId]) {
   }
 
   for ride in rides {
-    if not @is_open_to(driver, ride) { panic("a run only has rides that are open to its driver") }
+    if not @is_free_for(driver, ride) { panic("a run only has rides that are free for its driver") }
     @holders[Int(ride)] = :offered(driver)
   }
 }
 
-// Gives the ride to the driver if it's on offer to them, or else if it's still open to them, as it
+// Gives the ride to the driver if it's on offer to them, or else if it's still free for them, as it
 // may be after their offer has ended.
 pub fn Board.accept(edit self, driver: DriverId, ride: RideId) {
-  claim if old @holder(ride) == :offered(driver) or old @is_open_to(driver, ride) {
+  claim if old @holder(ride) == :offered(driver) or old @is_free_for(driver, ride) {
     @holder(ride) == :accepted(driver)
   } else {
     @holder(ride) == old @holder(ride)
@@ -281,7 +295,7 @@ pub fn Board.accept(edit self, driver: DriverId, ride: RideId) {
 
   claim every other, holder in old @holders { other == Int(ride) or @holders[other] == holder }
 
-  if @holder(ride) == :offered(driver) or @is_open_to(driver, ride) {
+  if @holder(ride) == :offered(driver) or @is_free_for(driver, ride) {
     @holders[Int(ride)] = :accepted(driver)
   }
 }
@@ -325,7 +339,7 @@ pub fn Board.apply(edit self, change: Change, now: Moment) {
     }
     :assign(driver) => {
       if was == :accepted(driver) { return }
-      obstacles = @obstacles(driver, ride, now)
+      obstacles = @obstacles_to_assigning(driver, ride, now)
       if not obstacles.is_empty() { fail Objection.ruled_out(driver, obstacles) }
       @holders[Int(ride)] = :accepted(driver)
       if was is :accepted(other) { @releases.add((ride, other)) }
@@ -337,7 +351,7 @@ pub fn Board.apply(edit self, change: Change, now: Moment) {
       if was is :accepted(driver) {
         // The clock doesn't rule out a delay, since the driver may have left their base already.
         leaving = if pickup.at < @pickup(ride).at { now } else { moved.drivers[driver].start }
-        obstacles = @obstacles_in(moved, driver, ride, leaving)
+        obstacles = @obstacles_by_schedule(moved, driver, ride, leaving)
         if not obstacles.is_empty() { fail Objection.would_strand(driver, obstacles) }
       } else {
         @holders[Int(ride)] = :nobody

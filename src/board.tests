@@ -30,19 +30,19 @@ test "a late acceptance gets a free ride, unless it clashes with the driver's ne
   expect board.holders == [:nobody, :offered(xan), :accepted(xan)]
 }
 
-test "a ride that ends after a driver's hours isn't open to them" {
-  expect not new_board().is_open_to(yul, RideId(2))
+test "a ride that ends after a driver's hours isn't free for them" {
+  expect not new_board().is_free_for(yul, RideId(2))
 }
 
 test "all that rules a driver out is given, and a ride doesn't clash with itself" {
   var board = new_board()
   board.offer(xan, [RideId(0)])
-  expect board.obstacles(xan, RideId(0), minute(300)) == []
-  expect board.obstacles(xan, RideId(1), minute(311)) == [:clash(RideId(0)), :too_far]
-  expect board.obstacles(yul, RideId(2), minute(0)) == [:ends_earlier]
+  expect board.obstacles_to_assigning(xan, RideId(0), minute(300)) == []
+  expect board.obstacles_to_assigning(xan, RideId(1), minute(311)) == [:clash(RideId(0)), :too_far]
+  expect board.obstacles_to_assigning(yul, RideId(2), minute(0)) == [:ends_earlier]
 
   late_start = Board.new(valley([(300, 1, 0)], [(2, 281, 600)]))
-  expect late_start.obstacles(xan, RideId(0), minute(0)) == [:starts_later]
+  expect late_start.obstacles_to_assigning(xan, RideId(0), minute(0)) == [:starts_later]
 }
 
 fn Board.move_to(edit self, ride: Int, pickup: Int, now: Int = 0) {

@@ -197,13 +197,13 @@ pub fn Evening.still_open(self, runs: [Run], linked_for: Board) -> List<Run> {
     .map(run => Run {
       ..run,
       rides: run.rides.filter(ride => {
-        @board.pickup(ride) == linked_for.pickup(ride) and @board.is_open_to(run.driver, ride)
+        @board.pickup(ride) == linked_for.pickup(ride) and @board.is_free_for(run.driver, ride)
       }),
     })
     .filter(run => not run.rides.is_empty())
 }
 
-// Offers each run to its driver. Its rides have to be open to them still.
+// Offers each run to its driver. Its rides have to be free for them still.
 pub fn Evening.make_offers(edit self, runs: [Run], offer_time: Duration, now: Moment) {
   if not @takes_offers(now) { return }
   expires = min(now + offer_time, @cutoff.at)

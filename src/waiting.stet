@@ -212,7 +212,7 @@ spec fn could_take(board: Board, wait: Wait, now: Moment) -> Bool {
   board.holders.get(Int(wait.ride)) is some(:nobody)
     and Int(wait.driver) < board.schedule.drivers.size
     and board.schedule.can_reach(wait.driver, wait.ride, now)
-    and board.is_open_to(wait.driver, wait.ride)
+    and board.is_free_for(wait.driver, wait.ride)
 }
 
 spec fn gives_outcome(message: Message, wait: Wait) -> Bool {
