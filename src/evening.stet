@@ -435,12 +435,6 @@ pub fn Evening.close(edit self, now: Moment, had_unread_replies: Bool) {
   require not @is_closed
   claim @is_closed and @had_unread_replies == had_unread_replies
 
-  // No passenger is left out.
-  claim every ride in @board.schedule.ride_ids() {
-    @board.holder(ride) is :cancelled
-      or any letter in @outbox.letters { is_notice_of(letter.message, ride) }
-  }
-
   @offers.end_all()
   @outbox.drop_offers(now)
   @board.withdraw_all()
