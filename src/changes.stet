@@ -68,65 +68,135 @@ pub fn Evening.apply(edit self, change: Change, now: Moment) {
     @outbox.undeliverable.has(message) or message.is_outdated_by(change)
   }
 
-  ride = change.ride
   if change.action is :move(pickup) and pickup.at <= @cutoff.at {
     fail Objection.not_after_cutoff(@cutoff)
   }
 
+  ride = change.ride
   (was, was_at) = (@board.holder(ride), @board.pickup(ride))
   @board.apply(change, now)
-  (holder, is_moved) = (@board.holder(ride), @board.pickup(ride) != was_at)
-  if holder == was and not is_moved { return }
+  if @board.holder(ride) == was and @board.pickup(ride) == was_at { return }
 
+  // Take back the offers and the messages that no longer hold.
   if was.driver() is some(driver) {
     take_out_of_offer(edit @offers, edit @outbox, driver, ride, now)
   }
 
-  if is_moved { @offers.note_move(ride) }
-  prove @offers.cover_offered_rides(@board)
+  if change.action is :move(_) { @offers.note_move(ride) }
   untrue = @outbox.recall(change, now)
+
+  // The claims on letters are proved in two halves: what has been taken back, and what's added.
   spec recalled = @outbox
-  prove keeps_numbers(old @outbox, recalled)
-  prove keeps_true_letters(old @outbox, recalled, change)
-  prove every letter in recalled.letters {
-    letter.message is :offer(_) or is_waiting(old @outbox, letter)
-  }
+  prove only_recalls(old @outbox, recalled, change)
 
-  prove every letter in recalled.letters { not (is_moved and shows_time_of(letter.message, ride)) }
-
+  // End the waits for the ride. It may also have left an offer that was in the way of others.
   @end_waits(@waits.filter(wait => wait.ride == ride))
-
-  // The ride may have left an offer in which it kept that driver waiting for another.
   @settle_waits(now)
-  @replace_receipts(untrue)
-  if is_moved {
-    @replace_updates_to_others(ride, untrue)
-  } else if was is :accepted(driver) {
-    loss: News = if holder is :cancelled { :cancelled(ride) } else { :released(ride) }
-    @post_update(driver, loss, untrue)
-  }
 
-  if holder is :accepted(driver) {
-    @post_update(driver, if is_moved { :moved(ride) } else { :assigned(ride) }, untrue)
-  }
+  // Tell the drivers, and then the passenger.
+  @replace_receipts(untrue.receipts)
+  @post_updates(news_of(change, was), untrue.updates)
 
-  prove adds_letters_to_drivers(recalled, @outbox) and keeps_numbers(recalled, @outbox)
-  prove keeps_true_letters(old @outbox, @outbox, change)
-  prove is_moved == is_retimed(ride, old @board, @board)
-  prove every letter in @outbox.letters {
-    letter.message is :offer(_) | :receipt(_) | :update(_) or is_waiting(old @outbox, letter)
-  }
-
-  prove every letter in @outbox.letters {
-    if is_moved and shows_time_of(letter.message, ride) { not is_waiting(old @outbox, letter) }
-  }
-
-  if holder is :cancelled {
-    @outbox.post(:cancellation(ride))
-  } else if @is_closed {
-    @outbox.post(notice_for(ride, holder))
+  // This is the second half.
+  proof new_letters_undo_nothing(old @outbox, recalled, @outbox, change)
+  if passenger_message(ride, @board.holder(ride), @is_closed) is some(message) {
+    @outbox.post(message)
   }
 }
+
+// An offer that hasn't gone out is posted again, since a key must always carry the same message.
+fn take_out_of_offer(
+  edit offers: Offers,
+  edit outbox: Outbox,
+  driver: DriverId,
+  ride: RideId,
+  now: Moment,
+) {
+  rest = offers.take_out(driver, ride) else return
+  if not outbox.has_offer_to(driver) { return }
+  outbox.drop_offer_to(driver, now)
+  if rest.rides.is_empty() { offers.end(driver) } else { outbox.post(:offer(rest)) }
+}
+
+fn Evening.replace_receipts(edit self, untrue: [Receipt]) {
+  claim identical(self, Evening { ..old self, outbox: @outbox })
+  claim adds_letters_to_drivers(old @outbox, @outbox)
+
+  for receipt in untrue {
+    replacement = Message.receipt(@corrected(receipt))
+
+    // The outcome of a wait may say the same as the receipt that it would have followed.
+    if not @outbox.letters.any(letter => letter.message == replacement) {
+      @outbox.post(replacement)
+    }
+  }
+}
+
+// Answers the same reply as things stand now. A ride that it won and has since lost is missed.
+fn Evening.corrected(self, receipt: Receipt) -> Receipt {
+  asked = receipt.rides + receipt.missed + receipt.waiting
+  wanted =
+    @offers.rides_in(receipt.offer).filter(ride => receipt.could_accept is none and asked.has(ride))
+  Receipt {
+    ..@receipt_for(receipt.driver, receipt.offer, wanted),
+    could_accept: receipt.could_accept,
+  }
+}
+
+// Which drivers have to hear of the change, and what. `was` is who held the ride before it.
+fn news_of(change: Change, was: Holder) -> List<(DriverId, News)> {
+  ride = change.ride
+  match (change.action, was) {
+    (:cancel, :accepted(driver)) => [(driver, :cancelled(ride))]
+    (:release(driver), _) => [(driver, :released(ride))]
+    (:assign(driver), :accepted(other)) => [(other, :released(ride)), (driver, :assigned(ride))]
+    (:assign(driver), _) => [(driver, :assigned(ride))]
+    (:move(_), :accepted(driver)) => [(driver, :moved(ride))]
+    (:cancel | :move(_), _) => []
+  }
+}
+
+// Gives these drivers their latest news. What's still true in the untrue updates goes out too.
+fn Evening.post_updates(edit self, latest: [(DriverId, News)], untrue: [Update]) {
+  claim identical(self, Evening { ..old self, outbox: @outbox })
+  claim adds_letters_to_drivers(old @outbox, @outbox)
+  claim every (driver, _) in latest {
+    any letter in @outbox.letters { updates(letter.message, driver, @board) }
+  }
+
+  // A driver who lost the ride before it was moved has no fresh news, but still has to hear that.
+  for update in untrue {
+    if not latest.any(((driver, _)) => driver == update.driver) {
+      @post_update(update.driver, update.news)
+    }
+  }
+
+  for done, (driver, news) in latest {
+    invariant every (told, _) in latest[..done] {
+      any letter in @outbox.letters { updates(letter.message, told, @board) }
+    }
+
+    unsent = untrue.filter(update => update.driver == driver).flat_map(update => update.news)
+    @post_update(driver, unsent.filter(earlier => not news.supersedes(earlier)) + [news])
+  }
+}
+
+fn Evening.post_update(edit self, driver: DriverId, take news: List<News>) {
+  claim identical(self, Evening { ..old self, outbox: @outbox })
+  claim adds_letters_to_drivers(old @outbox, @outbox)
+  claim any letter in @outbox.letters { updates(letter.message, driver, @board) }
+
+  @outbox.post(:update(Update { driver, news, rides: @board.rides_with(:accepted(driver)) }))
+}
+
+// A cancellation goes out at once, but anything else is left to the notices if they're still to
+// come.
+fn passenger_message(ride: RideId, holder: Holder, is_closed: Bool) -> Message? {
+  if holder is :cancelled { return :cancellation(ride) }
+  if is_closed { notice_for(ride, holder) } else { none }
+}
+
+// ## Terms for the claims
 
 // The change has been made. Any other ride is as it was, or was free and has gone to a driver who
 // was waiting for it.
@@ -150,6 +220,15 @@ spec fn keeps_true_letters(was: Outbox, now: Outbox, change: Change) -> Bool {
   }
 }
 
+// `now` is `was` with more letters to drivers.
+spec fn adds_letters_to_drivers(was: Outbox, now: Outbox) -> Bool {
+  was.letters.is_prefix_of(now.letters)
+    and now.undeliverable == was.undeliverable
+    and every letter in now.letters {
+      letter.message is :receipt(_) | :update(_) or was.letters.has(letter)
+    }
+}
+
 spec fn updates(message: Message, driver: DriverId, board: Board) -> Bool {
   message is :update(update) and update.driver == driver and every ride, holder in board.holders {
     update.rides.has(RideId(ride)) == (holder == :accepted(driver))
@@ -169,80 +248,26 @@ spec fn is_to_passenger(message: Message, ride: RideId) -> Bool {
   message is :confirmation(about, _) | :warning(about) | :cancellation(about) and about == ride
 }
 
-// An offer that hasn't gone out is posted again, since a key must always carry the same message.
-fn take_out_of_offer(
-  edit offers: Offers,
-  edit outbox: Outbox,
-  driver: DriverId,
-  ride: RideId,
-  now: Moment,
-) {
-  rest = offers.take_out(driver, ride) else return
-  if not outbox.has_offer_to(driver) { return }
-  outbox.drop_offer_to(driver, now)
-  if rest.rides.is_empty() { offers.end(driver) } else { outbox.post(:offer(rest)) }
-}
-
-// `now` is `was` with more letters to drivers.
-spec fn adds_letters_to_drivers(was: Outbox, now: Outbox) -> Bool {
-  was.letters.is_prefix_of(now.letters)
-    and now.undeliverable == was.undeliverable
-    and every letter in now.letters {
-      letter.message is :receipt(_) | :update(_) or was.letters.has(letter)
-    }
-}
-
-fn Evening.replace_receipts(edit self, untrue: [Message]) {
-  claim identical(self, Evening { ..old self, outbox: @outbox })
-  claim adds_letters_to_drivers(old @outbox, @outbox)
-
-  for message in untrue {
-    :receipt(receipt) = message else continue
-    replacement = Message.receipt(@corrected(receipt))
-
-    // The outcome of a wait may say the same as the receipt that it would have followed.
-    if not @outbox.letters.any(letter => letter.message == replacement) {
-      @outbox.post(replacement)
-    }
+// `now` is `was` less the letters that the change has made untrue, with nothing new but an offer.
+spec fn only_recalls(was: Outbox, now: Outbox, change: Change) -> Bool {
+  keeps_numbers(was, now) and keeps_true_letters(was, now, change) and every letter in now.letters {
+    (letter.message is :offer(_) or is_waiting(was, letter))
+      and not (change.action is :move(_) and shows_time_of(letter.message, change.ride))
   }
 }
 
-// Answers the same reply as things stand now. A ride that it won and has since lost is missed.
-fn Evening.corrected(self, receipt: Receipt) -> Receipt {
-  asked = receipt.rides + receipt.missed + receipt.waiting
-  wanted =
-    @offers.rides_in(receipt.offer).filter(ride => receipt.could_accept is none and asked.has(ride))
-  Receipt {
-    ..@receipt_for(receipt.driver, receipt.offer, wanted),
-    could_accept: receipt.could_accept,
+// Adding letters to drivers neither loses a true letter nor brings back one that was recalled.
+proof fn new_letters_undo_nothing(was: Outbox, recalled: Outbox, now: Outbox, change: Change) {
+  require only_recalls(was, recalled, change)
+  require adds_letters_to_drivers(recalled, now), keeps_numbers(recalled, now)
+  claim keeps_numbers(was, now) and keeps_true_letters(was, now, change)
+  claim every letter in now.letters {
+    letter.message is :offer(_) | :receipt(_) | :update(_) or is_waiting(was, letter)
   }
-}
 
-// A driver who has lost the moved ride still has to hear so.
-fn Evening.replace_updates_to_others(edit self, ride: RideId, untrue: [Message]) {
-  claim identical(self, Evening { ..old self, outbox: @outbox })
-  claim adds_letters_to_drivers(old @outbox, @outbox)
-
-  for message in untrue {
-    if message is :update(update) and not is_accepted(@board, ride, update.driver) {
-      @outbox.post(:update(Update { ..update, rides: @board.rides_with(:accepted(update.driver)) }))
+  claim every letter in now.letters {
+    if change.action is :move(_) and shows_time_of(letter.message, change.ride) {
+      not is_waiting(was, letter)
     }
   }
-}
-
-// It also has the news that's still true from any updates that it replaces.
-fn Evening.post_update(edit self, driver: DriverId, latest: News, untrue: [Message]) {
-  claim identical(self, Evening { ..old self, outbox: @outbox })
-  claim adds_letters_to_drivers(old @outbox, @outbox)
-  claim any letter in @outbox.letters { updates(letter.message, driver, @board) }
-
-  var news = List<News>()
-  for message in untrue {
-    if message is :update(update) and update.driver == driver {
-      news.append(update.news.filter(earlier => not latest.supersedes(earlier)))
-    }
-  }
-
-  news.push(latest)
-  @outbox.post(:update(Update { driver, news, rides: @board.rides_with(:accepted(driver)) }))
 }

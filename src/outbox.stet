@@ -144,9 +144,12 @@ pub fn Outbox.record(edit self, number: Int, delivery: Delivery, now: Moment) {
   }
 }
 
-// Removes and returns the undelivered messages that the change has made untrue, and holds the
+// The recalled messages that say something which their replacements have to repeat.
+pub data Recalled { receipts: List<Receipt>, updates: List<Update> }
+
+// Removes the undelivered messages that the change has made untrue, and holds the
 // letters of everyone to whom an untrue one may be on its way.
-pub fn Outbox.recall(edit self, change: Change, now: Moment) -> List<Message> {
+pub fn Outbox.recall(edit self, change: Change, now: Moment) -> Recalled {
   claim @last_number == old @last_number
   claim every letter in @letters {
     (old @letters).has(letter) and not letter.message.is_outdated_by(change)
@@ -165,7 +168,14 @@ pub fn Outbox.recall(edit self, change: Change, now: Moment) -> List<Message> {
   @undeliverable.retain(message => not message.is_outdated_by(change))
   @letters.retain(letter => not letter.message.is_outdated_by(change))
   @hold_recipients(waiting + @dropped_offers_of(change.ride, now), now)
-  listed + waiting
+
+  var recalled = Recalled { receipts: [], updates: [] }
+  for message in listed + waiting {
+    if message is :receipt(receipt) { recalled.receipts.push(receipt) }
+    if message is :update(update) { recalled.updates.push(update) }
+  }
+
+  recalled
 }
 
 // A change always ends the waits for its ride. An offer goes by its driver's open offer instead.
