@@ -97,7 +97,7 @@ pub fn Evening.apply(edit self, change: Change, now: Moment) {
   @replace_receipts(untrue.receipts)
   @post_updates(news_of(change, was), untrue.updates)
 
-  // This is the second half.
+  // The proof's second half covers the letters that were just added.
   proof new_letters_undo_nothing(old @outbox, recalled, @outbox, change)
   if passenger_message(ride, @board.holder(ride), @is_closed) is some(message) {
     @outbox.post(message)
@@ -112,6 +112,12 @@ fn take_out_of_offer(
   ride: RideId,
   now: Moment,
 ) {
+  // No other letter is added or lost.
+  claim keeps_numbers(old outbox, outbox) and keeps_letters(old outbox, outbox, settled: none)
+  claim every letter in outbox.letters {
+    letter.message is :offer(_) or (old outbox.letters).has(letter)
+  }
+
   rest = offers.take_out(driver, ride) else return
   if not outbox.has_offer_to(driver) { return }
   outbox.drop_offer_to(driver, now)
