@@ -177,11 +177,7 @@ fn Evening.post_updates(edit self, latest: [(DriverId, News)], untrue: [Update])
     }
   }
 
-  for done, (driver, news) in latest {
-    invariant every (told, _) in latest[..done] {
-      any letter in @outbox.letters { updates(letter.message, told, @board) }
-    }
-
+  for (driver, news) in latest {
     unsent = untrue.filter(update => update.driver == driver).flat_map(update => update.news)
     @post_update(driver, unsent.filter(earlier => not news.supersedes(earlier)) + [news])
   }

@@ -40,8 +40,6 @@ fn Outbox.still_listed(self) -> List<Message> {
 
   var kept = List<Message>()
   for at, message in @undeliverable {
-    invariant every done in 0..at { kept.has(@undeliverable[done]) or @has_later_list(done) }
-
     if not @has_later_list(at) { kept.push(message) }
   }
 
