@@ -25,10 +25,11 @@ None.
 - A driver has one stretch of hours. Two drivers can't have the same phone. Numbers are compared by their digits, so one with and one without its country code count as two. A phone with letters is compared as it's written.
 - A ride's trip has to take at least a minute. A new evening's cutoff has to be in the future, and before the first pickup.
 - Once an evening has begun, edits to its CSV files are ignored, with a warning, and a different cutoff is refused. A line break in an unused cell doesn't count as an edit.
+- The refusal of a cell with a line break, CR or LF, names the line where its row begins.
 
 ### Offers
-- Covering more rides comes before driving less, and work isn't shared out evenly. Empty driving counts from a driver's base to their last pickup. The way home is in neither that nor their hours.
-- A driver has one open offer at a time. Drivers whose latest offers went unanswered are only offered what the others can't take.
+- Covering more rides comes before driving less, and work isn't shared out evenly. No run is linked with a ride whose place its driver could fill with two leftovers that they may be offered. Empty driving counts from a driver's base to their last pickup. The way home is in neither that nor their hours.
+- A driver has one open offer at a time, and no offer lasts past the cutoff or the notices. Drivers whose latest offers went unanswered are only offered what the others can't take.
 - A ride isn't offered to a driver who could no longer get to it from their base, and their reply doesn't win it.
 - An offer's expiry is shown by the cutoff's offset from UTC. An offer doesn't name the passengers, but a receipt or an update gives their names and phones.
 - A driver isn't offered a ride again after refusing it or letting it expire, but may still answer the old offer. An acceptance that came too late doesn't count as a refusal.
@@ -51,11 +52,13 @@ None.
 - A message that fails is tried again after 10 seconds.
 
 ### Changes
+- Before an evening has begun, `who` reads the CSV files, and the changes are refused. `who` leaves out the ride's own driver, and any who were released from it. The report lists cancelled rides apart, and leaves them out of its totals.
+- `who`, `assign` and a move to an earlier time ask whether the driver can still get to the ride. They may leave their base now, or the destination of their last accepted ride before it, at its drop-off or now if that's later. Their hours still go by their base. A move to a later time, or to a new offset alone, doesn't ask, since they may be on their way.
 - A ride that's only on offer to a driver isn't theirs. It can't be released from them, `who` may list them, and losing it to `assign` doesn't count as a release.
-- A change takes its ride out of any open offer. If that offer hasn't been delivered, it goes out under the same number with its other rides, or ends if it has none. The driver doesn't count as having refused the ride. Unless the ride was moved, an answer that asks for it is treated as a late one.
-- A move wipes out the ride's refusals. An offer from before it stays out of date for that ride, even if it's moved back, and an answer to that offer neither adds a refusal nor takes one back. A ride that's moved during a linking waits for the next round.
-- A move to the instant and the offset that the ride already has changes nothing, and isn't refused if the time has passed. A move to a later time doesn't ask whether the driver can still get there, since they may be on their way.
+- A change takes its ride out of any open offer, whose other rides stand. If that offer hasn't been delivered, it goes out under the same number with its other rides, or ends if it has none. The driver doesn't count as having refused the ride. Unless the ride was moved, an answer that asks for it is treated as a late one.
+- A moved ride keeps its driver. Its refusals are wiped out, so if it has no driver, it's offered afresh until the cutoff. An offer from before the move stays out of date for that ride, even if it's moved back, and an answer to that offer neither adds a refusal nor takes one back. A ride that's moved during a linking, or that a change leaves no room for in its run, waits for the next round.
+- A move to the instant and the offset that the ride already has changes nothing, and isn't refused if the time has passed.
 - A receipt that a change makes untrue is replaced by another for the same offer, and an update by one that has its other news too. A move replaces every undelivered message that shows the ride's time, even an update to a driver who has lost the ride.
-- The 5-second hold follows a change that replaces a waiting message, or that replaces or ends an undelivered offer. It also follows a change to a ride of an undelivered offer that ended in the 5 seconds before.
+- Once a change has replaced a waiting message, or replaced or ended an undelivered offer, nothing goes to that person for 5 seconds, even across a restart, so that a call that the gateway is still acting on can't arrive last. The same follows a change to a ride of an undelivered offer that ended in the 5 seconds before. This hold comes out of an offer's time.
 - A change that changes nothing still exits with 3 if no dispatch is running and messages are waiting. Those that got 422 don't count as waiting.
-- A change that can't get its turn in 12 seconds, as when the dispatch was frozen in the middle of its calls, is refused.
+- A change takes at most 15 seconds. One that can't get its turn in 12 seconds, as when the dispatch was frozen in the middle of its calls, is refused.

@@ -1,4 +1,4 @@
-// The service that carries messages to phones, and keeps the drivers' replies. README.md has its
+// The service that carries messages to phones, and keeps the drivers' replies. GATEWAY.md has its
 // API.
 import json { Json, RawJson }
 import web
