@@ -45,15 +45,15 @@ None.
 - A receipt calls a missed ride "no longer available", and not late, if it's cancelled, if it has been moved since that offer, or if a change took it from that driver or from an offer of theirs.
 
 ### The cutoff and outages
-- The notices wait for the cutoff, even if every ride is covered sooner. A reply after the notices gets no ride, and one after the command has ended gets no receipt.
+- A reply after the notices gets no ride, and one after the command has ended gets no receipt.
 - The 10 minutes for which the notices wait for replies, and the 30 after which the command gives up, run from the cutoff, or from the command's start if that's later. A call that's under way may finish first. If the command is frozen, as by Ctrl-Z or a stalled disk, at most 10 seconds of each freeze count.
-- Time in which a read of the replies can't connect, or gets 401 or 403, doesn't count toward the 10 minutes. If they aren't over when the command gives up, the evening stays open, and a later run hears the replies and finishes it.
+- If the 10 minutes aren't over when the command gives up, the evening stays open, and a later run hears the replies and finishes it.
 - An acceptance that's still unread when the notices are written gets no ride, which may then go to a waiting driver. `status` warns of unread replies as the report does, and that doesn't change the exit code.
 - A message that fails is tried again after 10 seconds.
 
 ### Changes
 - Before an evening has begun, `who` reads the CSV files, and the changes are refused. `who` leaves out the ride's own driver, and any who were released from it. The report lists cancelled rides apart, and leaves them out of its totals.
-- `who`, `assign` and a move to an earlier time ask whether the driver can still get to the ride. They may leave their base now, or the destination of their last accepted ride before it, at its drop-off or now if that's later. Their hours still go by their base. A move to a later time, or to a new offset alone, doesn't ask, since they may be on their way.
+- `who`, `assign` and a move to an earlier time ask whether the driver can still get to the ride. They may leave their base now, or the destination of their last accepted ride before it, at its drop-off or now if that's later. Their hours go by their base. A move to a later time, or to a new offset alone, doesn't ask, since they may be on their way.
 - A ride that's only on offer to a driver isn't theirs. It can't be released from them, `who` may list them, and losing it to `assign` doesn't count as a release.
 - A change takes its ride out of any open offer, whose other rides stand. If that offer hasn't been delivered, it goes out under the same number with its other rides, or ends if it has none. The driver doesn't count as having refused the ride. Unless the ride was moved, an answer that asks for it is treated as a late one.
 - A moved ride keeps its driver. Its refusals are wiped out, so if it has no driver, it's offered afresh until the cutoff. An offer from before the move stays out of date for that ride, even if it's moved back, and an answer to that offer neither adds a refusal nor takes one back. A ride that's moved during a linking, or that a change leaves no room for in its run, waits for the next round.
